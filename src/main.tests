@@ -1,0 +1,45 @@
+// These tests run the real main on a simulated network, disk and clock, which starts on 2027-03-01
+// just after 09:00 UTC.
+import server/scenarios { power_loss, start, write_bytes }
+
+with scenarios
+
+fn with_server(scenario: fn()) {
+  scenarios.run(main, settings: ["--listen", "127.0.0.1:8090"], scenario)
+}
+
+// Sends a request on the named connection, which stays open. Returns the reply, which is empty if
+// there wasn't one.
+fn send(connection: Str, request: Str) -> Text {
+  write_bytes(connection, "{request}\n", 10s).bytes().utf8_lossy().trim_end()
+}
+
+test "a booking keeps its earliest departure, through a power failure" {
+  with_server(() => {
+    for day in ["03", "02", "04"] {
+      expect send("gateway", "BOOKED pnr 2027-03-{day}T12:00:00Z") == "OK"
+    }
+
+    power_loss()
+    start([])
+    expect send("operator", "SHOW pnr") == "OK 1\npnr 2027-03-02T17:30:00+05:30"
+    expect send("operator", "SHOW other") == "ERR missing"
+  })
+}
+
+test "a line that isn't a command closes the connection, and the lines after it aren't run" {
+  with_server(() => {
+    reply = write_bytes("gateway", "HELLO\nBOOKED pnr 2027-03-02T12:00:00Z\n", 1s)
+    expect reply.bytes() == "ERR unknown\n"
+    expect reply.is_closed()
+    expect send("operator", "SHOW pnr") == "ERR missing"
+  })
+}
+
+test "a line that's too long closes the connection" {
+  with_server(() => {
+    reply = write_bytes("gateway", "BOOKED {"x".repeat(2000)}\n", 1s)
+    expect reply.bytes() == "ERR long\n"
+    expect reply.is_closed()
+  })
+}

@@ -1,0 +1,31 @@
+// Parses a line into a request. README.md lists the commands.
+import time
+import ./rejection { Rejection }
+import ./reports { ConfirmationId, Time }
+
+pub type Request = report(Report) | query(Query)
+
+pub type Report = | booked(confirmation: ConfirmationId, departure: Time)
+
+pub type Query = | show(confirmation: ConfirmationId)
+
+pub fn parse(line: [u8]) -> Request {
+  text = line.utf8() else fail Rejection.unknown
+  match text.words().list()[..] {
+    ["BOOKED", id, departure] => :report(:booked(parse_confirmation(id), parse_time(departure)))
+    ["SHOW", id] => :query(:show(parse_confirmation(id)))
+    [word, ..] if is_command(word) => fail Rejection.args
+    else => fail Rejection.unknown
+  }
+}
+
+fn is_command(word: Str) -> Bool { word is "BOOKED" | "SHOW" }
+
+fn parse_confirmation(word: Str) -> ConfirmationId {
+  ConfirmationId.of(word) else fail Rejection.bad
+}
+
+fn parse_time(word: Str) -> Time {
+  moment = time.parse(word) else fail Rejection.bad
+  Time.of(moment) else fail Rejection.bad
+}
