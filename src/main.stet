@@ -1,6 +1,7 @@
 // receipts --listen HOST:PORT [--data DIR]
 //
 // Matches carriers' delivery receipts to booking confirmations. README.md lists the commands.
+// GATEWAY_TOKENS and OPERATOR_TOKENS each hold NAME:TOKEN pairs, with commas between them.
 import cli
 import net
 import system
@@ -8,6 +9,7 @@ import tasks
 import server/listener
 import server/saved_state
 import server/saved_state_disk
+import ./access
 import ./state { database }
 import ./talk
 
@@ -16,13 +18,13 @@ data Options is cli.Cli {
   data: cli.File?,      // the folder that holds the records (data by default)
 }
 
-fn run_listener(address: net.Address) {
+fn run_listener(address: net.Address, tokens: access.Tokens) {
   has_listened = listener.serve(
     address.host,
     address.port,
     talk.options,
     port => Console.line("listening on {address.line_with_port(port)}"),
-    connection => talk.handle_connection(edit connection),
+    connection => talk.handle_connection(edit connection, tokens),
     talk.send_goodbye,
   )
   if not has_listened { tasks.quit(1) }
@@ -33,8 +35,9 @@ fn run_listener(address: net.Address) {
 fn main() {
   system.private_file_modes()  // so that this machine's other users can't read what it saves
   options = cli.read<Options>("receipts")
+  tokens = access.read_tokens()
   data: Path = options.data?.path() else "data"
   with saved_state.Store = saved_state_disk.open_in(database, data) {
-    database.upkeep().run(() => run_listener(options.listen))
+    database.upkeep().run(() => run_listener(options.listen, tokens))
   }
 }

@@ -1,11 +1,38 @@
 // These tests run the real main on a simulated network, disk and clock, which starts on 2027-03-01
 // just after 09:00 UTC.
-import server/scenarios { power_loss, start, write_bytes }
+import server/scenarios { close, power_loss, start, write_bytes }
 
 with scenarios
 
+// The scenario starts with the connections "gateway" and "operator" signed in.
 fn with_server(scenario: fn()) {
-  scenarios.run(main, settings: ["--listen", "127.0.0.1:8090"], scenario)
+  scenarios.run(
+    main,
+    settings: [
+      "--listen",
+      "127.0.0.1:8090",
+      "GATEWAY_TOKENS=delhi:delhi-0123456789abcdef,mumbai:mumbai-0123456789abcdef",
+      "OPERATOR_TOKENS=asha:asha-0123456789abcdef",
+    ],
+    () => {
+      sign_in_both()
+      scenario()
+    },
+  )
+}
+
+fn sign_in(connection: Str, role: Str, name: Str) {
+  expect send(connection, "AUTH {role} {name}-0123456789abcdef") == "OK"
+}
+
+fn sign_in_both() {
+  sign_in("gateway", "gateway", "delhi")
+  sign_in("operator", "operator", "asha")
+}
+
+fn reconnect() {
+  for connection in ["gateway", "operator"] { close(connection) }
+  sign_in_both()
 }
 
 // Sends a request on the named connection, which stays open. Returns the reply, which is empty if
@@ -22,6 +49,7 @@ test "a booking keeps its earliest departure, through a power failure" {
 
     power_loss()
     start([])
+    reconnect()
     expect send("operator", "SHOW pnr") == "OK 1\npnr 2027-03-02T17:30:00+05:30"
     expect send("operator", "SHOW other") == "ERR missing"
   })
@@ -41,5 +69,27 @@ test "a line that's too long closes the connection" {
     reply = write_bytes("gateway", "BOOKED {"x".repeat(2000)}\n", 1s)
     expect reply.bytes() == "ERR long\n"
     expect reply.is_closed()
+  })
+}
+
+test "nothing is run without the right token" {
+  with_server(() => {
+    first_line = each(
+      "BOOKED pnr 2027-03-02T12:00:00Z",
+      "AUTH gateway wrong",
+      "AUTH gateway asha-0123456789abcdef",
+      "AUTH operator delhi-0123456789abcdef",
+    )
+    reply = write_bytes("stranger", "{first_line}\nBOOKED pnr 2027-03-02T12:00:00Z\n", 1s)
+    expect reply.bytes() == "ERR denied\n"
+    expect reply.is_closed()
+    expect send("operator", "SHOW pnr") == "ERR missing"
+  })
+}
+
+test "a gateway can't read, and an operator can't report" {
+  with_server(() => {
+    expect send("gateway", "SHOW pnr") == "ERR denied"
+    expect send("operator", "BOOKED pnr 2027-03-02T12:00:00Z") == "ERR denied"
   })
 }

@@ -1,5 +1,6 @@
 // Parses a line into a request. README.md lists the commands.
 import time
+import ./access { Role }
 import ./rejection { Rejection }
 import ./reports { ConfirmationId, Time }
 
@@ -8,6 +9,14 @@ pub type Request = report(Report) | query(Query)
 pub type Report = | booked(confirmation: ConfirmationId, departure: Time)
 
 pub type Query = | show(confirmation: ConfirmationId)
+
+// Parses a connection's first line, and returns the role and the token.
+pub fn parse_sign_in(line: [u8]) -> (Role, Text)? {
+  match (try line.utf8()).words().list()[..] {
+    ["AUTH", role, token] => (try Role.from_name(role), token)
+    else => none
+  }
+}
 
 pub fn parse(line: [u8]) -> Request {
   text = line.utf8() else fail Rejection.unknown

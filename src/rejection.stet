@@ -3,4 +3,6 @@ pub type Rejection =
   | unknown  // There's no such command.
   | args     // It has the wrong number of arguments.
   | bad      // An argument is malformed or out of range.
+  | denied   // The token is wrong, or the command is for the other role.
+  | busy     // There are too many connections, or this address has sent too many wrong tokens.
   | missing  // There's no such confirmation.

@@ -5,6 +5,7 @@ import net
 import server/listener
 import server/rules
 import server/store
+import ./access { Caller, Tokens }
 import ./protocol { Report }
 import ./queries
 import ./rejection { Rejection }
@@ -19,11 +20,19 @@ pub const options: listener.Options = listener.Options {
   files_per_connection: 0,
 }
 
-pub fn handle_connection(edit connection: listener.Connection) {
+pub fn handle_connection(edit connection: listener.Connection, tokens: Tokens) {
+  connection.mark_idle()
+  (role, token) = protocol.parse_sign_in(connection.read_line(max_line_size))
+    else return connection.send("ERR denied\n")
+  caller = tokens.sign_in(connection.socket, role, token) catch reason {
+    return connection.send("ERR {reason.name}\n")
+  }
+
+  connection.send("OK\n")
   loop {
     connection.mark_idle()  // A shutdown doesn't wait for a connection that is between requests.
     line = connection.read_line(max_line_size)
-    reply = respond(line) catch e {
+    reply = respond(caller, line) catch e {
       match e {
         // The client may be speaking another protocol, so its later lines mustn't run as commands.
         Rejection(:unknown) => return connection.send("ERR unknown\n")
@@ -47,10 +56,12 @@ pub fn send_goodbye(socket: net.Conn, reason: listener.EndReason) {
   }
 }
 
-fn respond(line: [u8]) -> Text {
-  match protocol.parse(line) {
-    :query(query) => store.read_state(database.state(), state => queries.run(state, query))
-    :report(report) => save(report)
+fn respond(caller: Caller, line: [u8]) -> Text {
+  match (caller, protocol.parse(line)) {
+    (:operator(_), :query(query)) =>
+      store.read_state(database.state(), state => queries.run(state, query))
+    (:gateway(_), :report(report)) => save(report)
+    (:gateway(_), :query(_)) | (:operator(_), :report(_)) => fail Rejection.denied
   }
 }
 
