@@ -1,12 +1,15 @@
 // Parses a line into a request. README.md lists the commands.
 import time
-import ./access { Role }
+import ./access { Caller, Role }
 import ./rejection { Rejection }
-import ./reports { ConfirmationId, Time }
+import ./reports {
+  AttemptId, AttemptLabel, ConfirmationId, MessageId, Name, PartId, PartNumber, Sending, Submission,
+  Time,
+}
 
-pub type Request = report(Report) | query(Query)
+pub type Request = command(Command) | query(Query)
 
-pub type Report = | booked(confirmation: ConfirmationId, departure: Time)
+pub type Command = booked(confirmation: ConfirmationId, departure: Time) | sent(Sending)
 
 pub type Query = | show(confirmation: ConfirmationId)
 
@@ -18,17 +21,65 @@ pub fn parse_sign_in(line: [u8]) -> (Role, Text)? {
   }
 }
 
-pub fn parse(line: [u8]) -> Request {
+// A caller can only make the requests of its role.
+pub fn parse(caller: Caller, line: [u8]) -> Request {
   text = line.utf8() else fail Rejection.unknown
-  match text.words().list()[..] {
-    ["BOOKED", id, departure] => :report(:booked(parse_confirmation(id), parse_time(departure)))
-    ["SHOW", id] => :query(:show(parse_confirmation(id)))
-    [word, ..] if is_command(word) => fail Rejection.args
-    else => fail Rejection.unknown
+  words = text.words().list()
+  command = words.first() else fail Rejection.unknown
+  match (caller, role_for(command) else fail Rejection.unknown) {
+    (:gateway(name), :gateway) => :command(parse_report(name, words))
+    (:operator(_), :operator) => :query(parse_query(words))
+    (:gateway(_), :operator) | (:operator(_), :gateway) => fail Rejection.denied
   }
 }
 
-fn is_command(word: Str) -> Bool { word is "BOOKED" | "SHOW" }
+table role_for(command: Str) -> Role? {
+  "BOOKED" or "SENT" => :gateway
+  "SHOW"             => :operator
+  else               => none
+}
+
+fn parse_report(gateway: Name, words: [Str]) -> Command {
+  match words {
+    ["BOOKED", id, departure] => :booked(parse_confirmation(id), parse_time(departure))
+    ["SENT", id, departure, label, position, carrier, message_id, sent_at] => {
+      (number, part_count) = parse_position(position)
+      attempt = AttemptId { gateway, label: parse_label(label) }
+      submission = Submission {
+        carrier: parse_name(carrier),
+        message_id: parse_message_id(message_id),
+        sent_at: parse_time(sent_at),
+        part: PartId { confirmation: parse_confirmation(id), attempt, number },
+      }
+
+      if submission.part.number > part_count { fail Rejection.bad }
+      :sent(Sending { submission, part_count, departure: parse_time(departure) })
+    }
+    else => fail Rejection.args
+  }
+}
+
+fn parse_query(words: [Str]) -> Query {
+  match words {
+    ["SHOW", id] => :show(parse_confirmation(id))
+    else => fail Rejection.args
+  }
+}
+
+// Parses "2/3", which is the second part of three.
+fn parse_position(word: Str) -> (PartNumber, PartNumber) {
+  (number, count) = word.cut('/')
+  (parse_part_number(number), parse_part_number(count else fail Rejection.bad))
+}
+
+fn parse_part_number(word: Str) -> PartNumber {
+  number = word.parse_digits(10) else fail Rejection.bad
+  PartNumber.of(number) else fail Rejection.bad
+}
+
+fn parse_name(word: Str) -> Name { Name.of(word) else fail Rejection.bad }
+fn parse_label(word: Str) -> AttemptLabel { AttemptLabel.of(word) else fail Rejection.bad }
+fn parse_message_id(word: Str) -> MessageId { MessageId.of(word) else fail Rejection.bad }
 
 fn parse_confirmation(word: Str) -> ConfirmationId {
   ConfirmationId.of(word) else fail Rejection.bad

@@ -1,15 +1,28 @@
+fn from_gateway(line: Str) -> Request { parse(:gateway("delhi"), line) }
+fn from_operator(line: Str) -> Request { parse(:operator("asha"), line) }
+
 test "a time needs its zone, and a plausible year" {
   for departure in ["2027-03-02T12:00:00", "1999-12-31T23:59:59Z", "3000-01-01T00:00:00Z", "noon"] {
-    expect parse("BOOKED pnr {departure}") fails :bad
+    expect from_gateway("BOOKED pnr {departure}") fails :bad
   }
 
-  expect parse("BOOKED pnr 2027-03-02T17:30:00+05:30") == parse("BOOKED pnr 2027-03-02T12:00:00Z")
+  expect from_gateway("BOOKED pnr 2027-03-02T17:30:00+05:30")
+    == from_gateway("BOOKED pnr 2027-03-02T12:00:00Z")
 }
 
-expect parse("BOOKED pnr") fails :args
-expect parse("SHOW {"x".repeat(65)}") fails :bad
-expect parse("") fails :unknown
+expect from_gateway("BOOKED pnr") fails :args
+expect from_operator("SHOW {"x".repeat(65)}") fails :bad
+expect from_gateway("") fails :unknown
 
-test "any line is parsed or rejected" (line: List<u8>) {
-  _ = parse(line) catch _ {}
+test "any line is parsed or rejected" (caller: Caller, line: List<u8>) {
+  _ = parse(caller, line) catch _ {}
 }
+
+test "a part's number is between 1 and the number of parts" {
+  position = each("0/2", "3/2", "1/256", "1", "1/", "-1/2", "1/2/3", "1/99999999999999999999")
+  expect from_gateway(
+    "SENT pnr 2027-03-02T12:00:00Z 1 {position} jio 7 2027-03-01T09:00:00Z"
+  ) fails :bad
+}
+
+expect from_gateway("SENT pnr 2027-03-02T12:00:00Z 1 1/1 Jio 7 2027-03-01T09:00:00Z") fails :bad

@@ -2,7 +2,7 @@
 import time
 import ./protocol { Query }
 import ./rejection { Rejection }
-import ./reports { ConfirmationId, Time }
+import ./reports { ConfirmationId, Submission, Time }
 import ./state { State }
 
 const india_offset_minutes = 330
@@ -17,7 +17,22 @@ pub fn run(state: State, query: Query) -> Text {
 
 fn show(state: State, id: ConfirmationId) -> List<Text> {
   confirmation = state.confirmations.get(id) else fail Rejection.missing
-  ["{id} {format_time(confirmation.departure)}"]
+  var lines: List<Text> = ["{id} {format_time(confirmation.departure)}"]
+  for attempt in confirmation.attempts.sorted_by(it => it.id) {
+    lines.push("attempt {attempt.id.gateway}/{attempt.id.label} parts={attempt.part_count}")
+    for entry in attempt.entries.sorted_by(
+      it => (it.submission.part.number, it.submission.sent_at, it.submission)
+    ) {
+      lines.push("part {format_submission(entry.submission)}")
+    }
+  }
+
+  lines
+}
+
+fn format_submission(submission: Submission) -> Text {
+  Submission { carrier, message_id, sent_at, part } = submission
+  "{part.number} {carrier} {message_id} {format_time(sent_at)}"
 }
 
 fn format_time(at: Time) -> Text {

@@ -4,11 +4,37 @@
 // The railway's name for one confirmation, such as a PNR.
 pub type ConfirmationId = Text where is_word(it)
 
+// A carrier's identifier for one part. The carrier may give it to another part later.
+pub type MessageId = Text where is_word(it)
+
+pub type AttemptLabel = Text where is_word(it)
+
+// A multipart message numbers its parts in one byte.
+pub type PartNumber = Int where 1 <= it <= 255
+
 // The name of a carrier, a gateway or an operator. It's in lower case, so it has one spelling.
 pub type Name = Text where is_name(it)
 
 // The years 2000 to 2999. Anything else is a clock that was never set.
 pub type Time = Moment where 946_684_800 <= it.seconds() < 32_503_680_000
+
+// Each gateway chooses its own labels, so two gateways' first attempts are different attempts.
+pub data AttemptId { gateway: Name, label: AttemptLabel }
+
+pub AttemptId is Ordered
+
+pub data PartId { confirmation: ConfirmationId, attempt: AttemptId, number: PartNumber }
+
+pub PartId is Ordered
+
+// One part, handed to one carrier, once. A part that's retried has several submissions.
+pub data Submission { carrier: Name, message_id: MessageId, sent_at: Time, part: PartId }
+
+pub Submission is Ordered
+
+// A gateway's record of sending.
+pub data Sending { submission: Submission, part_count: PartNumber, departure: Time }
+  where submission.part.number <= part_count
 
 fn is_word(text: Str) -> Bool { 1 <= text.size <= 64 and text.bytes.all(c => c is '!'..='~') }
 

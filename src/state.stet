@@ -2,7 +2,7 @@
 import server/saved_state
 import server/store
 import ./confirmations { Confirmation }
-import ./reports { ConfirmationId, Time }
+import ./reports { ConfirmationId, Sending, Time }
 
 pub type State {
   pub readonly confirmations: store.Table<ConfirmationId, Confirmation, store.OnDisk> =
@@ -10,6 +10,8 @@ pub type State {
 }
 
 pub State is store.Tables
+
+pub fn new() -> State { State {} }
 
 pub const database = saved_state.Database<State>.new()
 
@@ -20,5 +22,14 @@ pub State is saved_state.Stored {
 pub fn State.record_booking(edit self, id: ConfirmationId, departure: Time) {
   var confirmation = @confirmations.get(id) else Confirmation(departure)
   confirmation.note_departure(departure)
+  @confirmations.put(id, confirmation)
+}
+
+// If this fails, it has changed nothing.
+pub fn State.record_sending(edit self, sending: Sending) {
+  id = sending.submission.part.confirmation
+  var confirmation = @confirmations.get(id) else Confirmation(sending.departure)
+  _ = confirmation.add(sending)
+  confirmation.note_departure(sending.departure)
   @confirmations.put(id, confirmation)
 }

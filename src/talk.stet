@@ -6,7 +6,8 @@ import server/listener
 import server/rules
 import server/store
 import ./access { Caller, Tokens }
-import ./protocol { Report }
+import ./commands
+import ./protocol
 import ./queries
 import ./rejection { Rejection }
 import ./state { database }
@@ -57,18 +58,9 @@ pub fn send_goodbye(socket: net.Conn, reason: listener.EndReason) {
 }
 
 fn respond(caller: Caller, line: [u8]) -> Text {
-  match (caller, protocol.parse(line)) {
-    (:operator(_), :query(query)) =>
-      store.read_state(database.state(), state => queries.run(state, query))
-    (:gateway(_), :report(report)) => save(report)
-    (:gateway(_), :query(_)) | (:operator(_), :report(_)) => fail Rejection.denied
+  match protocol.parse(caller, line) {
+    :query(query) => store.read_state(database.state(), state => queries.run(state, query))
+    :command(command) =>
+      database.change(rules.no_caller(), (state, _) => commands.run(edit state, command))
   }
-}
-
-fn save(report: Report) -> Text {
-  database.change(rules.no_caller(), (state, _) => match report {
-    :booked(id, departure) => state.record_booking(id, departure)
-  })
-
-  "OK"
 }

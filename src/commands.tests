@@ -1,0 +1,33 @@
+import ./desk { Desk }
+
+test "submissions are gathered into attempts, and each gateway has its own" {
+  var desk = Desk()
+  desk.report("SENT pnr @18:00 1 2/2 jio b @10:01")
+  desk.report("SENT pnr @18:00 1 1/2 airtel a @10:00")
+  desk.report("SENT pnr @18:00 1 1/2 airtel a @10:00")
+  expect desk.request(:gateway("mumbai"), "SENT pnr @17:00 1 1/1 jio c @10:30") == "OK"
+  expect desk.ask("SHOW pnr") == """
+    OK 6
+    pnr @17:00
+    attempt delhi/1 parts=2
+    part 1 airtel a @10:00
+    part 2 jio b @10:01
+    attempt mumbai/1 parts=1
+    part 1 jio c @10:30
+    """
+}
+
+test "an attempt can't change its number of parts" {
+  var desk = Desk()
+  desk.report("SENT pnr @18:00 1 1/3 jio a @10:00")
+  shown = desk.ask("SHOW pnr")
+  expect desk.request(:gateway("delhi"), "SENT pnr @17:00 1 1/1 jio b @10:00") == "ERR conflict"
+  expect desk.ask("SHOW pnr") == shown
+}
+
+test "a confirmation has room for 1,000 submissions, which can still be repeated" {
+  var desk = Desk()
+  for n in 0..1000 { desk.report("SENT pnr @18:00 1 1/1 jio {n} @10:00") }
+  expect desk.request(:gateway("delhi"), "SENT pnr @18:00 2 1/1 jio x @10:00") == "ERR full"
+  desk.report("SENT pnr @18:00 1 1/1 jio 0 @10:00")
+}

@@ -1,0 +1,35 @@
+// Helpers that run the protocol's lines on a State, with no server.
+import ./access { Caller }
+import ./commands
+import ./protocol
+import ./queries
+import ./state { State }
+
+// A word such as @10:05 stands for that time in India on 2027-03-01, in requests and in replies.
+pub type Desk { pub state: State = state.new() }
+
+pub fn Desk.new() -> Desk { Desk {} }
+
+pub fn Desk.request(edit self, caller: Caller, line: Str) -> Text {
+  reply = {
+    match protocol.parse(caller, expand_times(line)) {
+      :command(command) => commands.run(edit @state, command)
+      :query(query) => queries.run(@state, query)
+    }
+  } catch reason {
+    "ERR {reason.name}"
+  }
+
+  reply.replace("2027-03-01T", "@").replace(":00+05:30", "")
+}
+
+pub fn Desk.report(edit self, line: Str) { expect @request(:gateway("delhi"), line) == "OK" }
+
+pub fn Desk.ask(edit self, line: Str) -> Text { @request(:operator("asha"), line) }
+
+fn expand_times(line: Str) -> Text { line.words().map(word => expand_time(word)).join(" ") }
+
+fn expand_time(word: Str) -> Text {
+  time_of_day = word.strip_prefix("@") else return word
+  "2027-03-01T{time_of_day}:00+05:30"
+}
