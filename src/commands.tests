@@ -8,12 +8,12 @@ test "submissions are gathered into attempts, and each gateway has its own" {
   expect desk.request(:gateway("mumbai"), "SENT pnr @17:00 1 1/1 jio c @10:30") == "OK"
   expect desk.ask("SHOW pnr") == """
     OK 6
-    pnr @17:00
-    attempt delhi/1 parts=2
-    part 1 airtel a @10:00
-    part 2 jio b @10:01
-    attempt mumbai/1 parts=1
-    part 1 jio c @10:30
+    pnr @17:00 pending
+    attempt delhi/1 parts=2 pending
+    part 1 airtel a @10:00 awaiting
+    part 2 jio b @10:01 awaiting
+    attempt mumbai/1 parts=1 pending
+    part 1 jio c @10:30 awaiting
     """
 }
 

@@ -2,16 +2,21 @@
 import server/store
 import ./rejection { Rejection }
 import ./reports { AttemptId, PartNumber, Sending, Submission, Time }
+import ./status { Status }
 
 // Each change rewrites the whole confirmation, so a gateway that retries for ever has to be
 // stopped.
 const max_submissions = 1_000
 
-pub data Entry { submission: Submission }
+pub data Entry { submission: Submission, status: Status = :awaiting }
 
 pub data Attempt { id: AttemptId, part_count: PartNumber, entries: List<Entry> }
 
 pub type Confirmation { pub readonly departure: Time, pub readonly attempts: List<Attempt> = [] }
+  // A part is never filed under another attempt.
+  claim every attempt in @attempts {
+    every entry in attempt.entries { entry.submission.part.attempt == attempt.id }
+  }
 
 pub Confirmation is store.Row
 
@@ -44,4 +49,96 @@ pub fn Confirmation.add(edit self, sending: Sending) -> Bool {
   }
 
   true
+}
+
+pub fn Confirmation.status_of(self, submission: Submission) -> Status {
+  (attempt, entry) = @position_of(submission)
+  @attempts[attempt].entries[entry].status
+}
+
+pub fn Confirmation.set_status(edit self, submission: Submission, status: Status) {
+  (attempt, entry) = @position_of(submission)
+  @attempts[attempt].entries[entry].status = status
+}
+
+fn Confirmation.position_of(self, submission: Submission) -> (Size, Size) {
+  attempt = @attempts.find_where(it => it.id == submission.part.attempt)
+    else panic("the submission's attempt was recorded")
+  entry = @attempts[attempt].entries.find_where(it => it.submission == submission)
+    else panic("the submission was recorded")
+  (attempt, entry)
+}
+
+// ## Outcomes
+
+pub type Outcome = unsent | pending | delivered | failed
+
+pub fn Confirmation.outcome(self) -> Outcome {
+  // **A confirmation is delivered only when every part of a single attempt is delivered,** and then
+  // it always is.
+  claim (result is :delivered) == any attempt in @attempts { is_whole(attempt) }
+
+  // Operators aren't told that it has failed while some attempt could still arrive.
+  claim (result is :failed)
+    == (@attempts.size > 0 and every attempt in @attempts { is_lost(attempt) })
+
+  if @attempts.is_empty() { return :unsent }
+  if @attempts.any(attempt => attempt.outcome() is :delivered) { return :delivered }
+  if @attempts.all(attempt => attempt.outcome() is :failed) { :failed } else { :pending }
+}
+
+pub fn Attempt.outcome(self) -> Outcome {
+  claim (result is :delivered) == is_whole(self)
+  claim (result is :failed) == is_lost(self)
+
+  var outcome = Outcome.delivered
+  for number in 1..@part_count + 1 {
+    invariant (outcome is :delivered) == every earlier in 1..number { has_arrived(self, earlier) }
+    invariant outcome is not :failed
+      and every earlier in 1..number { not has_failed(self, earlier) }
+
+    match @outcome_of_part(number) {
+      :failed => return :failed
+      :unsent | :pending => outcome = :pending
+      :delivered => {}
+    }
+  }
+
+  outcome
+}
+
+fn Attempt.outcome_of_part(self, number: Int) -> Outcome {
+  claim (result is :delivered) == has_arrived(self, number)
+  claim (result is :failed) == has_failed(self, number)
+
+  if not @entries.any(it => it.is_part(number)) { return :unsent }
+  if @entries.any(it => it.is_part(number) and it.status is :delivered(_)) { return :delivered }
+  if @entries.any(it => it.is_part(number) and it.status is not :failed) {
+    :pending
+  } else {
+    :failed
+  }
+}
+
+fn Entry.is_part(self, number: Int) -> Bool { @submission.part.number == number }
+
+spec fn is_whole(attempt: Attempt) -> Bool {
+  every number in 1..attempt.part_count + 1 { has_arrived(attempt, number) }
+}
+
+spec fn is_lost(attempt: Attempt) -> Bool {
+  any number in 1..attempt.part_count + 1 { has_failed(attempt, number) }
+}
+
+spec fn has_arrived(attempt: Attempt, number: Int) -> Bool {
+  any entry in attempt.entries {
+    entry.submission.part.number == number and entry.status is :delivered(_)
+  }
+}
+
+spec fn has_failed(attempt: Attempt, number: Int) -> Bool {
+  (any entry in attempt.entries { entry.submission.part.number == number })
+    and every entry in attempt.entries {
+      if entry.submission.part.number == number { entry.status is :failed }
+    }
 }

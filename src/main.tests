@@ -50,7 +50,7 @@ test "a booking keeps its earliest departure, through a power failure" {
     power_loss()
     start([])
     reconnect()
-    expect send("operator", "SHOW pnr") == "OK 1\npnr 2027-03-02T17:30:00+05:30"
+    expect send("operator", "SHOW pnr") == "OK 1\npnr 2027-03-02T17:30:00+05:30 unsent"
     expect send("operator", "SHOW other") == "ERR missing"
   })
 }

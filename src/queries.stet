@@ -17,13 +17,17 @@ pub fn run(state: State, query: Query) -> Text {
 
 fn show(state: State, id: ConfirmationId) -> List<Text> {
   confirmation = state.confirmations.get(id) else fail Rejection.missing
-  var lines: List<Text> = ["{id} {format_time(confirmation.departure)}"]
+  var lines: List<Text> = [
+    "{id} {format_time(confirmation.departure)} {confirmation.outcome().name}",
+  ]
   for attempt in confirmation.attempts.sorted_by(it => it.id) {
-    lines.push("attempt {attempt.id.gateway}/{attempt.id.label} parts={attempt.part_count}")
+    lines.push(
+      "attempt {attempt.id.gateway}/{attempt.id.label} parts={attempt.part_count} {attempt.outcome().name}"
+    )
     for entry in attempt.entries.sorted_by(
       it => (it.submission.part.number, it.submission.sent_at, it.submission)
     ) {
-      lines.push("part {format_submission(entry.submission)}")
+      lines.push("part {format_submission(entry.submission)} {entry.status.label()}")
     }
   }
 

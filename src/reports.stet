@@ -36,6 +36,29 @@ pub Submission is Ordered
 pub data Sending { submission: Submission, part_count: PartNumber, departure: Time }
   where submission.part.number <= part_count
 
+pub type Meaning = progress | delivery | failure
+
+// The `stat` of an SMPP receipt.
+pub table Stat  | code: Str | meaning: Meaning {
+  enroute       | "ENROUTE" | :progress
+  accepted      | "ACCEPTD" | :progress
+  unknown       | "UNKNOWN" | :progress
+  delivered     | "DELIVRD" | :delivery
+  undeliverable | "UNDELIV" | :failure
+  expired       | "EXPIRED" | :failure
+  deleted       | "DELETED" | :failure
+  rejected      | "REJECTD" | :failure
+}
+
+// Both times are by the carrier's clock. Two receipts that agree in every field are one receipt.
+pub data Receipt {
+  carrier: Name,
+  message_id: MessageId,
+  stat: Stat,
+  done_at: Time,        // when the message reached this state
+  submitted_at: Time?,  // when the carrier took the message, if it says
+}
+
 fn is_word(text: Str) -> Bool { 1 <= text.size <= 64 and text.bytes.all(c => c is '!'..='~') }
 
 fn is_name(text: Str) -> Bool {
