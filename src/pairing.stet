@@ -1,0 +1,145 @@
+// Decides which submission a receipt belongs to.
+must not panic
+
+import ./reports { Receipt, Submission }
+
+// How far a carrier's clock may be from a gateway's. SMPP also rounds times down to the minute.
+const clock_tolerance = 2m
+
+// How long a carrier may go on trying to deliver a message.
+const longest_delivery = 72h
+
+// Both ends are included.
+pub data Span { first: Moment, last: Moment }
+
+pub fn Span.has(self, at: Moment) -> Bool { @first <= at <= @last }
+
+// The rule in plain form, for the claims.
+pub spec fn could_belong(receipt: Receipt, submission: Submission) -> Bool {
+  is_in_time = match receipt.submitted_at {
+    some(submitted_at) => -2m <= submitted_at - submission.sent_at <= 2m
+    none => receipt.done_at - submission.sent_at <= 72h
+  }
+
+  receipt.carrier == submission.carrier
+    and receipt.message_id == submission.message_id
+    and receipt.done_at - submission.sent_at >= -2m
+    and is_in_time
+}
+
+pub fn fits(receipt: Receipt, submission: Submission) -> Bool {
+  claim result == could_belong(receipt, submission)
+
+  receipt.carrier == submission.carrier
+    and receipt.message_id == submission.message_id
+    and sending_times(receipt).has(submission.sent_at)
+}
+
+// When the receipt's submission may have been sent.
+pub fn sending_times(receipt: Receipt) -> Span {
+  match receipt.submitted_at {
+    some(at) => Span {
+      first: at - clock_tolerance,
+      last: min(at, receipt.done_at) + clock_tolerance,
+    }
+    none => Span {
+      first: receipt.done_at - longest_delivery,
+      last: receipt.done_at + clock_tolerance,
+    }
+  }
+}
+
+// Where to look for a submission's receipts, among those that give the time of submission.
+pub fn submitted_times(submission: Submission) -> Span {
+  claim every receipt: Receipt {
+    if could_belong(receipt, submission) and receipt.submitted_at is some(at) { result.has(at) }
+  }
+
+  Span { first: submission.sent_at - clock_tolerance, last: submission.sent_at + clock_tolerance }
+}
+
+// Where to look among those that don't.
+pub fn done_times(submission: Submission) -> Span {
+  claim every receipt: Receipt {
+    if could_belong(receipt, submission) and receipt.submitted_at is none {
+      result.has(receipt.done_at)
+    }
+  }
+
+  Span { first: submission.sent_at - clock_tolerance, last: submission.sent_at + longest_delivery }
+}
+
+pub type Pairing =
+  | unmatched  // No submission fits it yet.
+  | paired(Submission)
+  | doubtful  // Several fit it.
+
+// The submission that the receipt counts for.
+pub fn Pairing.owner(self) -> Submission? {
+  match self {
+    :paired(submission) => submission
+    :unmatched | :doubtful => none
+  }
+}
+
+// Returns the pairing once one more submission is known.
+pub fn Pairing.considering(self, receipt: Receipt, submission: Submission) -> Pairing {
+  // A record of sending that comes late takes back a pairing that it puts in doubt.
+  claim if self is :paired(other) and other != submission and could_belong(receipt, submission) {
+    result.owner() is none
+  }
+
+  if not fits(receipt, submission) { return self }
+  match self {
+    :unmatched => :paired(submission)
+    :paired(other) if other != submission => :doubtful
+    :paired(_) | :doubtful => self
+  }
+}
+
+pub fn pair(receipt: Receipt, submissions: [Submission]) -> Pairing {
+  // **A receipt that could belong to two submissions confirms neither.**
+  claim if result.owner() is some(owner) {
+    every other in submissions {
+      if could_belong(receipt, other) { other == owner }
+    }
+  }
+
+  claim describes(result, receipt, submissions)
+
+  var pairing = Pairing.unmatched
+  for done, submission in submissions {
+    invariant describes(pairing, receipt, submissions[..done])
+
+    pairing = pairing.considering(receipt, submission)
+  }
+
+  pairing
+}
+
+// It makes no difference whether a record of sending arrives before the receipt or after it.
+pub proof fn a_late_record_is_as_good(
+  pairing: Pairing,
+  receipt: Receipt,
+  known: [Submission],
+  late: Submission,
+) {
+  require describes(pairing, receipt, known)
+  claim describes(pairing.considering(receipt, late), receipt, known + [late])
+}
+
+pub spec fn describes(pairing: Pairing, receipt: Receipt, submissions: [Submission]) -> Bool {
+  match pairing {
+    :unmatched => every each in submissions { not could_belong(receipt, each) }
+    :paired(owner) => submissions.has(owner)
+      and could_belong(receipt, owner)
+      and every each in submissions {
+        if could_belong(receipt, each) { each == owner }
+      }
+    :doubtful => any one in submissions {
+      any other in submissions {
+        one != other and could_belong(receipt, one) and could_belong(receipt, other)
+      }
+    }
+  }
+}
