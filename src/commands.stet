@@ -12,5 +12,6 @@ fn apply(edit state: State, command: Command) {
   match command {
     :booked(id, departure) => state.record_booking(id, departure)
     :sent(sending) => state.record_sending(sending)
+    :receipt(receipt) => state.record_receipt(receipt)
   }
 }

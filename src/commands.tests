@@ -31,3 +31,48 @@ test "a confirmation has room for 1,000 submissions, which can still be repeated
   expect desk.request(:gateway("delhi"), "SENT pnr @18:00 2 1/1 jio x @10:00") == "ERR full"
   desk.report("SENT pnr @18:00 1 1/1 jio 0 @10:00")
 }
+
+test "a receipt may come before the record of sending" {
+  var desk = Desk()
+  desk.report("RECEIPT jio b DELIVRD @10:01 @10:00")
+  desk.report("SENT pnr @18:00 1 1/2 airtel a @10:00")
+  desk.report("RECEIPT airtel a DELIVRD @10:01 -")
+  expect desk.outcome("pnr") == :pending
+  desk.report("SENT pnr @18:00 1 2/2 jio b @10:00")
+  expect desk.outcome("pnr") == :delivered
+  desk.report("RECEIPT jio b ENROUTE @10:09 @10:00")
+  expect desk.outcome("pnr") == :delivered
+}
+
+test "a late record of sending takes back a delivery that it puts in doubt" {
+  var desk = Desk()
+  desk.report("SENT first @18:00 1 1/1 jio 7 @10:00")
+  desk.report("RECEIPT jio 7 DELIVRD @12:01 -")
+  expect desk.outcome("first") == :delivered
+  desk.report("SENT second @18:00 1 1/1 jio 7 @12:00")
+  expect desk.outcome("first") == :pending and desk.outcome("second") == :pending
+
+  // The carrier repeats the receipt, with the time of submission.
+  desk.report("RECEIPT jio 7 DELIVRD @12:01 @12:00")
+  expect desk.outcome("first") == :pending and desk.outcome("second") == :delivered
+}
+
+test "a submission that loses one receipt to doubt keeps its others" {
+  var desk = Desk()
+  desk.report("SENT first @18:00 1 1/1 jio 7 @10:00")
+  desk.report("RECEIPT jio 7 DELIVRD @10:01 -")
+  desk.report("RECEIPT jio 7 UNDELIV @12:01 -")
+  expect desk.outcome("first") == :pending
+  desk.report("SENT second @18:00 1 1/1 jio 7 @12:00")
+  expect desk.outcome("first") == :delivered and desk.outcome("second") == :pending
+}
+
+test "a receipt that was done long before it was submitted matches nothing" {
+  var desk = Desk()
+  for sent_at in ["@09:00", "@10:00", "@11:00"] {
+    desk.report("SENT pnr @18:00 1 1/1 jio 7 {sent_at}")
+  }
+
+  desk.report("RECEIPT jio 7 DELIVRD @09:00 @11:00")
+  expect desk.outcome("pnr") == :pending
+}

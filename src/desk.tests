@@ -1,6 +1,7 @@
 // Helpers that run the protocol's lines on a State, with no server.
 import ./access { Caller }
 import ./commands
+import ./confirmations { Outcome }
 import ./protocol
 import ./queries
 import ./state { State }
@@ -26,6 +27,10 @@ pub fn Desk.request(edit self, caller: Caller, line: Str) -> Text {
 pub fn Desk.report(edit self, line: Str) { expect @request(:gateway("delhi"), line) == "OK" }
 
 pub fn Desk.ask(edit self, line: Str) -> Text { @request(:operator("asha"), line) }
+
+pub fn Desk.outcome(self, id: Str) -> Outcome {
+  (@state.confirmations.get(id) else panic("there's no such confirmation")).outcome()
+}
 
 fn expand_times(line: Str) -> Text { line.words().map(word => expand_time(word)).join(" ") }
 

@@ -3,13 +3,16 @@ import time
 import ./access { Caller, Role }
 import ./rejection { Rejection }
 import ./reports {
-  AttemptId, AttemptLabel, ConfirmationId, MessageId, Name, PartId, PartNumber, Sending, Submission,
-  Time,
+  AttemptId, AttemptLabel, ConfirmationId, MessageId, Name, PartId, PartNumber, Receipt, Sending,
+  Stat, Submission, Time,
 }
 
 pub type Request = command(Command) | query(Query)
 
-pub type Command = booked(confirmation: ConfirmationId, departure: Time) | sent(Sending)
+pub type Command =
+  | booked(confirmation: ConfirmationId, departure: Time)
+  | sent(Sending)
+  | receipt(Receipt)
 
 pub type Query = | show(confirmation: ConfirmationId)
 
@@ -34,9 +37,9 @@ pub fn parse(caller: Caller, line: [u8]) -> Request {
 }
 
 table role_for(command: Str) -> Role? {
-  "BOOKED" or "SENT" => :gateway
-  "SHOW"             => :operator
-  else               => none
+  "BOOKED" or "SENT" or "RECEIPT" => :gateway
+  "SHOW"                          => :operator
+  else                            => none
 }
 
 fn parse_report(gateway: Name, words: [Str]) -> Command {
@@ -55,6 +58,7 @@ fn parse_report(gateway: Name, words: [Str]) -> Command {
       if submission.part.number > part_count { fail Rejection.bad }
       :sent(Sending { submission, part_count, departure: parse_time(departure) })
     }
+    ["RECEIPT", ..] => :receipt(parse_receipt(words[1..]))
     else => fail Rejection.args
   }
 }
@@ -63,6 +67,17 @@ fn parse_query(words: [Str]) -> Query {
   match words {
     ["SHOW", id] => :show(parse_confirmation(id))
     else => fail Rejection.args
+  }
+}
+
+fn parse_receipt(words: [Str]) -> Receipt {
+  [carrier, message_id, code, done_at, submitted_at] = words else fail Rejection.args
+  Receipt {
+    carrier: parse_name(carrier),
+    message_id: parse_message_id(message_id),
+    stat: Stat.all.first_where(stat => stat.code == code) else fail Rejection.bad,
+    done_at: parse_time(done_at),
+    submitted_at: if submitted_at == "-" { none } else { parse_time(submitted_at) },
   }
 }
 

@@ -26,3 +26,5 @@ test "a part's number is between 1 and the number of parts" {
 }
 
 expect from_gateway("SENT pnr 2027-03-02T12:00:00Z 1 1/1 Jio 7 2027-03-01T09:00:00Z") fails :bad
+expect from_gateway("RECEIPT jio 7 DELIVERED 2027-03-01T09:00:00Z -") fails :bad
+expect from_gateway("RECEIPT jio 7 DELIVRD 2027-03-01T09:00:00Z") fails :args

@@ -2,11 +2,17 @@
 import server/saved_state
 import server/store
 import ./confirmations { Confirmation }
-import ./reports { ConfirmationId, Sending, Time }
+import ./pairing { Pairing }
+import ./receipts { Filed }
+import ./reports { ConfirmationId, Receipt, Sending, Submission, Time }
+import ./status { Status }
+import ./submissions
 
 pub type State {
   pub readonly confirmations: store.Table<ConfirmationId, Confirmation, store.OnDisk> =
     store.Table(),
+  pub readonly submissions: submissions.Table = store.Table(),
+  pub readonly receipts: receipts.Table = store.Table(),
 }
 
 pub State is store.Tables
@@ -16,7 +22,18 @@ pub fn new() -> State { State {} }
 pub const database = saved_state.Database<State>.new()
 
 pub State is saved_state.Stored {
-  fn rules(_before: State, _after: State, edit _tx: saved_state.Tx) {}
+  // This runs after every change, and nothing is saved if a rule is broken.
+  fn rules(before: State, after: State, edit tx: saved_state.Tx) {
+    // Without its rival, a submission would be the sure owner of a doubtful receipt.
+    submissions_are_kept = after.submissions.all_old_rows(before.submissions, _ => false)
+    tx.guard_rule("a submission is never forgotten", submissions_are_kept)
+
+    receipts_are_kept = after.receipts.all_changes(
+      before.receipts,
+      (_, was, now) => was is none or was?.receipt == now?.receipt,
+    )
+    tx.guard_rule("a receipt is never altered or forgotten", receipts_are_kept)
+  }
 }
 
 pub fn State.record_booking(edit self, id: ConfirmationId, departure: Time) {
@@ -27,9 +44,51 @@ pub fn State.record_booking(edit self, id: ConfirmationId, departure: Time) {
 
 // If this fails, it has changed nothing.
 pub fn State.record_sending(edit self, sending: Sending) {
-  id = sending.submission.part.confirmation
+  submission = sending.submission
+  id = submission.part.confirmation
   var confirmation = @confirmations.get(id) else Confirmation(sending.departure)
-  _ = confirmation.add(sending)
+  is_new = confirmation.add(sending)
   confirmation.note_departure(sending.departure)
+  @confirmations.put(id, confirmation)
+  if not is_new { return }
+
+  @submissions.insert(submissions.key_of(submission), submissions.Known {})
+  var losers = Set<Submission>()
+  for filed in receipts.open_to(@receipts, submission) {
+    revised = filed.pairing.considering(filed.receipt, submission)
+    if revised == filed.pairing { continue }
+    @file(filed.receipt, revised)
+    if filed.pairing.owner() is some(loser) { losers.add(loser) }
+  }
+
+  for loser in losers { @recount(loser) }
+}
+
+pub fn State.record_receipt(edit self, receipt: Receipt) {
+  if @receipts.has(receipts.key_of(receipt)) { return }
+
+  // Two candidates are enough for a doubt.
+  @file(receipt, pairing.pair(receipt, submissions.candidates(@submissions, receipt, 2)))
+}
+
+// Stores a receipt, and counts it for its owner. If it had another owner, call `recount` for that.
+fn State.file(edit self, receipt: Receipt, paired_as: Pairing) {
+  @receipts.put(receipts.key_of(receipt), Filed { receipt, pairing: paired_as })
+  if paired_as.owner() is some(owner) { @change_status(owner, it => it.after(receipt)) }
+}
+
+// Works out a submission's status again, after it has lost a receipt.
+fn State.recount(edit self, submission: Submission) {
+  remaining = receipts.owned_by(@receipts, submission).map(filed => filed.receipt)
+  @change_status(submission, _ => status.status_from(remaining))
+}
+
+fn State.change_status(edit self, submission: Submission, revise: fn(Status) -> Status) {
+  id = submission.part.confirmation
+  var confirmation = @confirmations.get(id) else panic("a submission has a confirmation")
+  previous = confirmation.status_of(submission)
+  revised = revise(previous)
+  if revised == previous { return }
+  confirmation.set_status(submission, revised)
   @confirmations.put(id, confirmation)
 }
