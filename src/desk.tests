@@ -28,6 +28,16 @@ pub fn Desk.report(edit self, line: Str) { expect @request(:gateway("delhi"), li
 
 pub fn Desk.ask(edit self, line: Str) -> Text { @request(:operator("asha"), line) }
 
+// Returns the lines of each page of a list.
+pub fn Desk.pages(edit self, request: Str) -> List<List<Text>> {
+  var pages = List<List<Text>>(), cursor = ""
+  loop {
+    lines = @ask("{request} {cursor}").lines().map(line => "{line}")
+    pages.push(copy lines[1..])
+    cursor = lines[0].words().get(2) else return pages
+  }
+}
+
 pub fn Desk.outcome(self, id: Str) -> Outcome {
   (@state.confirmations.get(id) else panic("there's no such confirmation")).outcome()
 }

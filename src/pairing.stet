@@ -143,3 +143,11 @@ pub spec fn describes(pairing: Pairing, receipt: Receipt, submissions: [Submissi
     }
   }
 }
+
+pub fn Pairing.label(self) -> Str {
+  match self {
+    :unmatched => "unmatched"
+    :paired(_) => "paired"
+    :doubtful => "doubtful"
+  }
+}

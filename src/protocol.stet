@@ -14,7 +14,10 @@ pub type Command =
   | sent(Sending)
   | receipt(Receipt)
 
-pub type Query = | show(confirmation: ConfirmationId)
+pub type Query =
+  | show(confirmation: ConfirmationId)
+  | doubtful(carrier: Name, cursor: Text)
+  | unmatched(carrier: Name, cursor: Text)
 
 // Parses a connection's first line, and returns the role and the token.
 pub fn parse_sign_in(line: [u8]) -> (Role, Text)? {
@@ -37,9 +40,9 @@ pub fn parse(caller: Caller, line: [u8]) -> Request {
 }
 
 table role_for(command: Str) -> Role? {
-  "BOOKED" or "SENT" or "RECEIPT" => :gateway
-  "SHOW"                          => :operator
-  else                            => none
+  "BOOKED" or "SENT" or "RECEIPT"     => :gateway
+  "SHOW" or "DOUBTFUL" or "UNMATCHED" => :operator
+  else                                => none
 }
 
 fn parse_report(gateway: Name, words: [Str]) -> Command {
@@ -66,6 +69,8 @@ fn parse_report(gateway: Name, words: [Str]) -> Command {
 fn parse_query(words: [Str]) -> Query {
   match words {
     ["SHOW", id] => :show(parse_confirmation(id))
+    ["DOUBTFUL", carrier, ..] => :doubtful(parse_name(carrier), parse_cursor(words[2..]))
+    ["UNMATCHED", carrier, ..] => :unmatched(parse_name(carrier), parse_cursor(words[2..]))
     else => fail Rejection.args
   }
 }
@@ -78,6 +83,15 @@ fn parse_receipt(words: [Str]) -> Receipt {
     stat: Stat.all.first_where(stat => stat.code == code) else fail Rejection.bad,
     done_at: parse_time(done_at),
     submitted_at: if submitted_at == "-" { none } else { parse_time(submitted_at) },
+  }
+}
+
+// The first page of a list has no cursor.
+fn parse_cursor(words: [Str]) -> Text {
+  match words {
+    [] => ""
+    [cursor] => cursor
+    else => fail Rejection.args
   }
 }
 

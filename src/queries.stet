@@ -1,18 +1,31 @@
-// Answers operators' questions. A reply is `OK n` followed by n lines.
+// Answers operators' questions. A reply is `OK n` followed by n lines, and a list that goes on has
+// the next page's cursor after the n.
 import time
+import server/store { Page }
+import ./confirmations { Entry }
+import ./pairing { Pairing }
 import ./protocol { Query }
+import ./receipts
 import ./rejection { Rejection }
-import ./reports { ConfirmationId, Submission, Time }
+import ./reports { AttemptId, ConfirmationId, Name, Receipt, Submission, Time }
 import ./state { State }
+import ./submissions
 
 const india_offset_minutes = 330
+const page_size = 100
+
+// The most receipts that are shown for a submission, or submissions for a receipt.
+const max_details = 20
 
 pub fn run(state: State, query: Query) -> Text {
-  lines = match query {
-    :show(id) => show(state, id)
+  page = match query {
+    :show(id) => Page { items: show(state, id) }
+    :doubtful(carrier, cursor) => unpaired(state, carrier, :doubtful, cursor)
+    :unmatched(carrier, cursor) => unpaired(state, carrier, :unmatched, cursor)
   }
 
-  (["OK {lines.size}"] + lines).join("\n")
+  cursor = if page.next is some(next) { " {next}" } else { "" }
+  (["OK {page.items.size}{cursor}"] + page.items).join("\n")
 }
 
 fn show(state: State, id: ConfirmationId) -> List<Text> {
@@ -22,22 +35,65 @@ fn show(state: State, id: ConfirmationId) -> List<Text> {
   ]
   for attempt in confirmation.attempts.sorted_by(it => it.id) {
     lines.push(
-      "attempt {attempt.id.gateway}/{attempt.id.label} parts={attempt.part_count} {attempt.outcome().name}"
+      "attempt {format_attempt(attempt.id)} parts={attempt.part_count} {attempt.outcome().name}"
     )
-    for entry in attempt.entries.sorted_by(
-      it => (it.submission.part.number, it.submission.sent_at, it.submission)
-    ) {
-      lines.push("part {format_submission(entry.submission)} {entry.status.label()}")
+    for entry in attempt.entries.sorted_by(it => (it.submission.part.number, it.submission)) {
+      lines.append(show_entry(state, entry))
     }
   }
 
   lines
 }
 
-fn format_submission(submission: Submission) -> Text {
-  Submission { carrier, message_id, sent_at, part } = submission
-  "{part.number} {carrier} {message_id} {format_time(sent_at)}"
+fn show_entry(state: State, entry: Entry) -> List<Text> {
+  Submission { carrier, message_id, sent_at, part } = entry.submission
+  finals = receipts.fitting(
+    state.receipts,
+    entry.submission,
+    max_details + 1,
+    it => it.receipt.stat.is_final(),
+  )
+  details = finals.map(it => "receipt {format_receipt(it.receipt)} {it.pairing.label()}")
+  ["part {part.number} {carrier} {message_id} {format_time(sent_at)} {entry.status.label()}"]
+    + shortened(details)
 }
+
+// Lists a carrier's final receipts that have this pairing, newest first.
+fn unpaired(state: State, carrier: Name, paired_as: Pairing, cursor: Str) -> Page<Text> {
+  newest_first =
+    state.receipts.all_by(it => it.unpaired).under((carrier, paired_as.label())).reversed()
+  page = newest_first.page<Receipt>(cursor, page_size, (_, filed) => filed.receipt)
+  Page { items: page.items.flat_map(receipt => show_candidates(state, receipt)), next: page.next }
+}
+
+fn show_candidates(state: State, receipt: Receipt) -> List<Text> {
+  candidates = submissions.candidates(state.submissions, receipt, max_details + 1)
+  details = candidates.map(it => "could_be {format_candidate(it)}")
+  ["receipt {format_receipt(receipt)}"] + shortened(details)
+}
+
+fn shortened(take details: List<Text>) -> List<Text> {
+  if details.size > max_details {
+    details.truncate(max_details)
+    details.push("more")
+  }
+
+  details
+}
+
+// ## Words
+
+fn format_receipt(receipt: Receipt) -> Text {
+  submitted_at = if receipt.submitted_at is some(at) { format_time(at) } else { "-" }
+  "{receipt.carrier} {receipt.message_id} {receipt.stat.code} {format_time(receipt.done_at)} {submitted_at}"
+}
+
+fn format_candidate(submission: Submission) -> Text {
+  Submission { part, sent_at, .. } = submission
+  "{part.confirmation} {format_attempt(part.attempt)} {part.number} {format_time(sent_at)}"
+}
+
+fn format_attempt(id: AttemptId) -> Text { "{id.gateway}/{id.label}" }
 
 fn format_time(at: Time) -> Text {
   time.Timestamp.of(at).format_with_offset(india_offset_minutes)

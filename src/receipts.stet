@@ -19,11 +19,17 @@ pub data Indexes {
   // The receipts whose pairing another submission could change. Without this, each use of a heavily
   // reused identifier would have to read all of its doubtful receipts.
   open: store.Index<Place>,
+  // The final receipts that count for nobody yet, by carrier, pairing and the time they were done.
+  unpaired: store.Index<(Name, Text, Time)>,
 }
 
 pub Indexes is store.Indexes<Key, Filed> {
   fn add_keys(edit self, key: Key, filed: Filed) {
     if filed.pairing is :unmatched | :paired(_) { @open.add((key.0, key.1, key.2, key.3)) }
+    Receipt { carrier, stat, done_at, .. } = filed.receipt
+    if stat.is_final() and filed.pairing is :unmatched | :doubtful {
+      @unpaired.add((carrier, filed.pairing.label(), done_at))
+    }
   }
 }
 

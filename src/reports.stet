@@ -50,6 +50,8 @@ pub table Stat  | code: Str | meaning: Meaning {
   rejected      | "REJECTD" | :failure
 }
 
+pub fn Stat.is_final(self) -> Bool { @meaning is not :progress }
+
 // Both times are by the carrier's clock. Two receipts that agree in every field are one receipt.
 pub data Receipt {
   carrier: Name,

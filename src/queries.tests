@@ -1,0 +1,51 @@
+import ./desk { Desk }
+
+test "operators see which receipts are in doubt, and between which submissions" {
+  var desk = Desk()
+  desk.report("SENT first @18:00 1 1/1 jio 7 @10:00")
+  desk.report("RECEIPT jio 7 EXPIRED @11:00 @10:00")
+  desk.report("RECEIPT jio 7 ENROUTE @12:00 -")
+  desk.report("RECEIPT jio 7 DELIVRD @12:01 -")
+  desk.report("SENT second @18:00 a 2/2 jio 7 @12:00")
+  expect desk.ask("DOUBTFUL airtel") == "OK 0"
+  expect desk.ask("DOUBTFUL jio") == """
+    OK 3
+    receipt jio 7 DELIVRD @12:01 -
+    could_be first delhi/1 1 @10:00
+    could_be second delhi/a 2 @12:00
+    """
+  expect desk.ask("SHOW first") == """
+    OK 5
+    first @18:00 failed
+    attempt delhi/1 parts=1 failed
+    part 1 jio 7 @10:00 failed
+    receipt jio 7 EXPIRED @11:00 @10:00 paired
+    receipt jio 7 DELIVRD @12:01 - doubtful
+    """
+}
+
+test "a receipt is listed as unmatched until its record of sending comes" {
+  var desk = Desk()
+  desk.report("RECEIPT jio 7 DELIVRD @10:01 -")
+  desk.report("RECEIPT jio 8 DELIVRD @10:02 -")
+  expect desk.ask("UNMATCHED jio")
+    == "OK 2\nreceipt jio 8 DELIVRD @10:02 -\nreceipt jio 7 DELIVRD @10:01 -"
+  desk.report("SENT pnr @18:00 1 1/1 jio 8 @10:00")
+  expect desk.ask("UNMATCHED jio") == "OK 1\nreceipt jio 7 DELIVRD @10:01 -"
+}
+
+test "a long list of receipts comes in pages" {
+  var desk = Desk()
+  for id in 0..250 { desk.report("RECEIPT jio {id} DELIVRD @10:01 -") }
+  pages = desk.pages("UNMATCHED jio")
+  expect pages.map(page => page.size) == [100, 100, 50]
+  expect Set.of(pages.flat_map(page => page)).size == 250
+}
+
+test "a receipt with very many candidates says that there are more" {
+  var desk = Desk()
+  for n in 0..30 { desk.report("SENT pnr{n} @18:00 1 1/1 jio 0 @10:00") }
+  desk.report("RECEIPT jio 0 DELIVRD @10:01 -")
+  lines = desk.pages("DOUBTFUL jio")[0]
+  expect lines.size == 22 and lines[21] == "more"
+}
