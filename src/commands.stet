@@ -13,5 +13,7 @@ fn apply(edit state: State, command: Command) {
     :booked(id, departure) => state.record_booking(id, departure)
     :sent(sending) => state.record_sending(sending)
     :receipt(receipt) => state.record_receipt(receipt)
+    :assign(receipt, submission, operator) => state.assign(receipt, submission, operator)
+    :dismiss(receipt, operator) => state.dismiss(receipt, operator)
   }
 }

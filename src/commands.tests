@@ -76,3 +76,55 @@ test "a receipt that was done long before it was submitted matches nothing" {
   desk.report("RECEIPT jio 7 DELIVRD @09:00 @11:00")
   expect desk.outcome("pnr") == :pending
 }
+
+const doubted = "jio 7 DELIVRD @12:01 -"
+
+fn desk_with_doubt() -> Desk {
+  var desk = Desk()
+  desk.report("SENT first @18:00 1 1/1 jio 7 @10:00")
+  desk.report("SENT second @18:00 1 1/1 jio 7 @12:00")
+  desk.report("RECEIPT {doubted}")
+  desk
+}
+
+test "an operator resolves a doubt, and can correct the decision" {
+  var desk = desk_with_doubt()
+  expect desk.ask("ASSIGN {doubted} first delhi/1 1 @10:00") == "OK"
+  expect desk.outcome("first") == :delivered and desk.outcome("second") == :pending
+  expect desk.ask("DOUBTFUL jio") == "OK 0"
+
+  expect desk.ask("ASSIGN {doubted} second delhi/1 1 @12:00") == "OK"
+  expect desk.outcome("first") == :pending and desk.outcome("second") == :delivered
+  expect desk.ask("SHOW first").ends_with("{doubted} assigned second delhi/1 1 @12:00 by=asha")
+
+  expect desk.ask("DISMISS {doubted}") == "OK"
+  expect desk.outcome("first") == :pending and desk.outcome("second") == :pending
+}
+
+test "a decision outlasts a repeat of the receipt, and another use of the identifier" {
+  var desk = desk_with_doubt()
+  expect desk.ask("ASSIGN {doubted} second delhi/1 1 @12:00") == "OK"
+  desk.report("RECEIPT {doubted}")
+  desk.report("SENT third @18:00 1 1/1 jio 7 @11:00")
+  expect desk.outcome("second") == :delivered and desk.outcome("third") == :pending
+}
+
+test "an operator can't make up a receipt, or give one to a submission that it doesn't fit" {
+  var desk = desk_with_doubt()
+  desk.report("SENT later @18:00 1 1/1 jio 7 @13:00")
+  expect desk.ask("ASSIGN {doubted} later delhi/1 1 @13:00") == "ERR unrelated"
+  expect desk.ask("ASSIGN {doubted} first delhi/2 1 @10:00") == "ERR missing"
+  expect desk.ask("ASSIGN jio 7 DELIVRD @10:01 - first delhi/1 1 @10:00") == "ERR missing"
+  expect desk.ask("DISMISS jio 7 DELIVRD @10:01 -") == "ERR missing"
+  expect desk.request(:gateway("delhi"), "ASSIGN {doubted} first delhi/1 1 @10:00") == "ERR denied"
+  expect ["first", "second", "later"].all(id => desk.outcome(id) == :pending)
+}
+
+test "dismissing a failure settles conflicting receipts" {
+  var desk = Desk()
+  desk.report("SENT pnr @18:00 1 1/1 jio 7 @10:00")
+  for stat in ["UNDELIV", "DELIVRD"] { desk.report("RECEIPT jio 7 {stat} @10:01 -") }
+  expect desk.outcome("pnr") == :pending
+  expect desk.ask("DISMISS jio 7 UNDELIV @10:01 -") == "OK"
+  expect desk.outcome("pnr") == :delivered
+}

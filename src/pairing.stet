@@ -1,7 +1,7 @@
 // Decides which submission a receipt belongs to.
 must not panic
 
-import ./reports { Receipt, Submission }
+import ./reports { Name, Receipt, Submission }
 
 // How far a carrier's clock may be from a gateway's. SMPP also rounds times down to the minute.
 const clock_tolerance = 2m
@@ -73,12 +73,14 @@ pub type Pairing =
   | unmatched  // No submission fits it yet.
   | paired(Submission)
   | doubtful  // Several fit it.
+  | assigned(submission: Submission, operator: Name)
+  | dismissed(operator: Name)
 
 // The submission that the receipt counts for.
 pub fn Pairing.owner(self) -> Submission? {
   match self {
-    :paired(submission) => submission
-    :unmatched | :doubtful => none
+    :paired(submission) | :assigned(submission, _) => submission
+    :unmatched | :doubtful | :dismissed(_) => none
   }
 }
 
@@ -89,11 +91,14 @@ pub fn Pairing.considering(self, receipt: Receipt, submission: Submission) -> Pa
     result.owner() is none
   }
 
+  // No report resolves a doubt, or undoes an operator's decision.
+  claim if self is :doubtful | :assigned(_, _) | :dismissed(_) { result == self }
+
   if not fits(receipt, submission) { return self }
   match self {
     :unmatched => :paired(submission)
     :paired(other) if other != submission => :doubtful
-    :paired(_) | :doubtful => self
+    :paired(_) | :doubtful | :assigned(_, _) | :dismissed(_) => self
   }
 }
 
@@ -128,8 +133,10 @@ pub proof fn a_late_record_is_as_good(
   claim describes(pairing.considering(receipt, late), receipt, known + [late])
 }
 
+// Whether this is the right pairing for a receipt that no operator has decided.
 pub spec fn describes(pairing: Pairing, receipt: Receipt, submissions: [Submission]) -> Bool {
   match pairing {
+    :assigned(_, _) | :dismissed(_) => false
     :unmatched => every each in submissions { not could_belong(receipt, each) }
     :paired(owner) => submissions.has(owner)
       and could_belong(receipt, owner)
@@ -149,5 +156,7 @@ pub fn Pairing.label(self) -> Str {
     :unmatched => "unmatched"
     :paired(_) => "paired"
     :doubtful => "doubtful"
+    :assigned(_, _) => "assigned"
+    :dismissed(_) => "dismissed"
   }
 }

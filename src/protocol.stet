@@ -13,6 +13,8 @@ pub type Command =
   | booked(confirmation: ConfirmationId, departure: Time)
   | sent(Sending)
   | receipt(Receipt)
+  | assign(receipt: Receipt, submission: Submission, operator: Name)
+  | dismiss(receipt: Receipt, operator: Name)
 
 pub type Query =
   | show(confirmation: ConfirmationId)
@@ -34,15 +36,15 @@ pub fn parse(caller: Caller, line: [u8]) -> Request {
   command = words.first() else fail Rejection.unknown
   match (caller, role_for(command) else fail Rejection.unknown) {
     (:gateway(name), :gateway) => :command(parse_report(name, words))
-    (:operator(_), :operator) => :query(parse_query(words))
+    (:operator(name), :operator) => parse_from_operator(name, words)
     (:gateway(_), :operator) | (:operator(_), :gateway) => fail Rejection.denied
   }
 }
 
 table role_for(command: Str) -> Role? {
-  "BOOKED" or "SENT" or "RECEIPT"     => :gateway
-  "SHOW" or "DOUBTFUL" or "UNMATCHED" => :operator
-  else                                => none
+  "BOOKED" or "SENT" or "RECEIPT" => :gateway
+  "SHOW" or "DOUBTFUL" or "UNMATCHED" or "ASSIGN" or "DISMISS" => :operator
+  else                            => none
 }
 
 fn parse_report(gateway: Name, words: [Str]) -> Command {
@@ -63,6 +65,28 @@ fn parse_report(gateway: Name, words: [Str]) -> Command {
     }
     ["RECEIPT", ..] => :receipt(parse_receipt(words[1..]))
     else => fail Rejection.args
+  }
+}
+
+fn parse_from_operator(operator: Name, words: [Str]) -> Request {
+  match words {
+    ["ASSIGN", _, _, _, _, _, id, attempt, number, sent_at] => {
+      receipt = parse_receipt(words[1..6])
+      submission = Submission {
+        carrier: receipt.carrier,
+        message_id: receipt.message_id,
+        sent_at: parse_time(sent_at),
+        part: PartId {
+          confirmation: parse_confirmation(id),
+          attempt: parse_attempt(attempt),
+          number: parse_part_number(number),
+        },
+      }
+
+      :command(:assign(receipt, submission, operator))
+    }
+    ["DISMISS", ..] => :command(:dismiss(parse_receipt(words[1..]), operator))
+    else => :query(parse_query(words))
   }
 }
 
@@ -93,6 +117,12 @@ fn parse_cursor(words: [Str]) -> Text {
     [cursor] => cursor
     else => fail Rejection.args
   }
+}
+
+// Parses "delhi/1", which is a gateway and its label.
+fn parse_attempt(word: Str) -> AttemptId {
+  (gateway, label) = word.cut('/')
+  AttemptId { gateway: parse_name(gateway), label: parse_label(label else fail Rejection.bad) }
 }
 
 // Parses "2/3", which is the second part of three.

@@ -53,7 +53,7 @@ fn show_entry(state: State, entry: Entry) -> List<Text> {
     max_details + 1,
     it => it.receipt.stat.is_final(),
   )
-  details = finals.map(it => "receipt {format_receipt(it.receipt)} {it.pairing.label()}")
+  details = finals.map(it => "receipt {format_receipt(it.receipt)} {format_pairing(it.pairing)}")
   ["part {part.number} {carrier} {message_id} {format_time(sent_at)} {entry.status.label()}"]
     + shortened(details)
 }
@@ -88,6 +88,15 @@ fn format_receipt(receipt: Receipt) -> Text {
   "{receipt.carrier} {receipt.message_id} {receipt.stat.code} {format_time(receipt.done_at)} {submitted_at}"
 }
 
+fn format_pairing(paired_as: Pairing) -> Text {
+  match paired_as {
+    :assigned(owner, operator) => "assigned {format_candidate(owner)} by={operator}"
+    :dismissed(operator) => "dismissed by={operator}"
+    :unmatched | :paired(_) | :doubtful => paired_as.label()
+  }
+}
+
+// These are the words that ASSIGN takes after a receipt's.
 fn format_candidate(submission: Submission) -> Text {
   Submission { part, sent_at, .. } = submission
   "{part.confirmation} {format_attempt(part.attempt)} {part.number} {format_time(sent_at)}"

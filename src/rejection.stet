@@ -1,10 +1,11 @@
 // Why a request was rejected. The client gets "ERR" and the case's name.
 pub type Rejection =
-  | unknown   // There's no such command.
-  | args      // It has the wrong number of arguments.
-  | bad       // An argument is malformed or out of range.
-  | denied    // The token is wrong, or the command is for the other role.
-  | busy      // There are too many connections, or this address has sent too many wrong tokens.
-  | missing   // There's no such confirmation.
-  | conflict  // The attempt has already been reported with a different number of parts.
-  | full      // The confirmation has too many submissions.
+  | unknown    // There's no such command.
+  | args       // It has the wrong number of arguments.
+  | bad        // An argument is malformed or out of range.
+  | denied     // The token is wrong, or the command is for the other role.
+  | busy       // There are too many connections, or this address has sent too many wrong tokens.
+  | missing    // There's no such confirmation, submission or receipt.
+  | conflict   // The attempt has already been reported with a different number of parts.
+  | full       // The confirmation has too many submissions.
+  | unrelated  // The receipt couldn't belong to that submission.

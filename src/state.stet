@@ -4,7 +4,8 @@ import server/store
 import ./confirmations { Confirmation }
 import ./pairing { Pairing }
 import ./receipts { Filed }
-import ./reports { ConfirmationId, Receipt, Sending, Submission, Time }
+import ./rejection { Rejection }
+import ./reports { ConfirmationId, Name, Receipt, Sending, Submission, Time }
 import ./status { Status }
 import ./submissions
 
@@ -35,6 +36,8 @@ pub State is saved_state.Stored {
     tx.guard_rule("a receipt is never altered or forgotten", receipts_are_kept)
   }
 }
+
+// ## Gateways' reports
 
 pub fn State.record_booking(edit self, id: ConfirmationId, departure: Time) {
   var confirmation = @confirmations.get(id) else Confirmation(departure)
@@ -70,6 +73,27 @@ pub fn State.record_receipt(edit self, receipt: Receipt) {
   // Two candidates are enough for a doubt.
   @file(receipt, pairing.pair(receipt, submissions.candidates(@submissions, receipt, 2)))
 }
+
+// ## Operators' decisions
+// A decision replaces any earlier one. If it fails, it has changed nothing.
+
+pub fn State.assign(edit self, receipt: Receipt, submission: Submission, operator: Name) {
+  if not @submissions.has(submissions.key_of(submission)) { fail Rejection.missing }
+  if not pairing.fits(receipt, submission) { fail Rejection.unrelated }
+  @decide(receipt, :assigned(submission, operator))
+}
+
+pub fn State.dismiss(edit self, receipt: Receipt, operator: Name) {
+  @decide(receipt, :dismissed(operator))
+}
+
+fn State.decide(edit self, receipt: Receipt, decision: Pairing) {
+  filed = @receipts.get(receipts.key_of(receipt)) else fail Rejection.missing
+  @file(receipt, decision)
+  if filed.pairing.owner() is some(previous) { @recount(previous) }
+}
+
+// ## Keeping statuses up to date
 
 // Stores a receipt, and counts it for its owner. If it had another owner, call `recount` for that.
 fn State.file(edit self, receipt: Receipt, paired_as: Pairing) {
