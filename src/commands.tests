@@ -8,7 +8,7 @@ test "submissions are gathered into attempts, and each gateway has its own" {
   expect desk.request(:gateway("mumbai"), "SENT pnr @17:00 1 1/1 jio c @10:30") == "OK"
   expect desk.ask("SHOW pnr") == """
     OK 6
-    pnr @17:00 pending
+    pnr @17:00 pending attempts=2 doubts=0
     attempt delhi/1 parts=2 pending
     part 1 airtel a @10:00 awaiting
     part 2 jio b @10:01 awaiting

@@ -1,7 +1,7 @@
 // One booking's confirmation, and the attempts to send it.
 import server/store
 import ./rejection { Rejection }
-import ./reports { AttemptId, PartNumber, Sending, Submission, Time }
+import ./reports { AttemptId, ConfirmationId, PartNumber, Sending, Submission, Time }
 import ./status { Status }
 
 // Each change rewrites the whole confirmation, so a gateway that retries for ever has to be
@@ -68,6 +68,18 @@ fn Confirmation.position_of(self, submission: Submission) -> (Size, Size) {
     else panic("the submission was recorded")
   (attempt, entry)
 }
+
+// ## The table
+
+pub data Indexes { undelivered: store.Index<Moment> }
+
+pub Indexes is store.Indexes<ConfirmationId, Confirmation> {
+  fn add_keys(edit self, _id: ConfirmationId, confirmation: Confirmation) {
+    if confirmation.outcome() is not :delivered { @undelivered.add(confirmation.departure) }
+  }
+}
+
+pub type Table = store.Table<ConfirmationId, Confirmation, store.OnDisk, Indexes>
 
 // ## Outcomes
 

@@ -6,6 +6,9 @@ import ./protocol
 import ./queries
 import ./state { State }
 
+// The time, for a request that is relative to it: 12:00 in India on 2027-03-01.
+const noon = Moment.from_seconds(1_803_882_600)
+
 // A word such as @10:05 stands for that time in India on 2027-03-01, in requests and in replies.
 pub type Desk { pub state: State = state.new() }
 
@@ -13,7 +16,7 @@ pub fn Desk.new() -> Desk { Desk {} }
 
 pub fn Desk.request(edit self, caller: Caller, line: Str) -> Text {
   reply = {
-    match protocol.parse(caller, expand_times(line)) {
+    match protocol.parse(caller, expand_times(line), noon) {
       :command(command) => commands.run(edit @state, command)
       :query(query) => queries.run(@state, query)
     }

@@ -1,6 +1,6 @@
 // These tests run the real main on a simulated network, disk and clock, which starts on 2027-03-01
 // just after 09:00 UTC.
-import server/scenarios { close, power_loss, start, write_bytes }
+import server/scenarios { close, move_clock, power_loss, start, write_bytes }
 
 with scenarios
 
@@ -50,7 +50,8 @@ test "a booking keeps its earliest departure, through a power failure" {
     power_loss()
     start([])
     reconnect()
-    expect send("operator", "SHOW pnr") == "OK 1\npnr 2027-03-02T17:30:00+05:30 unsent"
+    expect send("operator", "SHOW pnr")
+      == "OK 1\npnr 2027-03-02T17:30:00+05:30 unsent attempts=0 doubts=0"
     expect send("operator", "SHOW other") == "ERR missing"
   })
 }
@@ -91,5 +92,28 @@ test "a gateway can't read, and an operator can't report" {
   with_server(() => {
     expect send("gateway", "SHOW pnr") == "ERR denied"
     expect send("operator", "BOOKED pnr 2027-03-02T12:00:00Z") == "ERR denied"
+  })
+}
+
+test "a passenger comes onto the list as departure approaches" {
+  with_server(() => {
+    expect send("gateway", "BOOKED pnr 2027-03-01T12:00:00Z") == "OK"
+    expect send("operator", "DUE now +2h") == "OK 0"
+    move_clock(90m)
+    expect send("operator", "DUE now +2h")
+      == "OK 1\npnr 2027-03-01T17:30:00+05:30 unsent attempts=0 doubts=0"
+  })
+}
+
+test "a cursor still works once the clock has moved on" {
+  with_server(() => {
+    for n in 100..201 {
+      expect send("gateway", "BOOKED pnr{n} 2027-03-01T10:00:00Z") == "OK"
+    }
+
+    first_page = send("operator", "DUE now +2h")
+    ["OK", "100", cursor] = first_page.lines()[0].words().list()[..] else panic("there's no cursor")
+    move_clock(5m)
+    expect send("operator", "DUE now +2h {cursor}").starts_with("OK 1\npnr200 ")
   })
 }

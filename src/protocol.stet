@@ -16,8 +16,12 @@ pub type Command =
   | assign(receipt: Receipt, submission: Submission, operator: Name)
   | dismiss(receipt: Receipt, operator: Name)
 
+// It includes `from`, and not `until`.
+pub data Period { from: Time, until: Time }
+
 pub type Query =
   | show(confirmation: ConfirmationId)
+  | due(period: Period, cursor: Text)
   | doubtful(carrier: Name, cursor: Text)
   | unmatched(carrier: Name, cursor: Text)
 
@@ -30,20 +34,20 @@ pub fn parse_sign_in(line: [u8]) -> (Role, Text)? {
 }
 
 // A caller can only make the requests of its role.
-pub fn parse(caller: Caller, line: [u8]) -> Request {
+pub fn parse(caller: Caller, line: [u8], now: Moment) -> Request {
   text = line.utf8() else fail Rejection.unknown
   words = text.words().list()
   command = words.first() else fail Rejection.unknown
   match (caller, role_for(command) else fail Rejection.unknown) {
     (:gateway(name), :gateway) => :command(parse_report(name, words))
-    (:operator(name), :operator) => parse_from_operator(name, words)
+    (:operator(name), :operator) => parse_from_operator(name, words, now)
     (:gateway(_), :operator) | (:operator(_), :gateway) => fail Rejection.denied
   }
 }
 
 table role_for(command: Str) -> Role? {
   "BOOKED" or "SENT" or "RECEIPT" => :gateway
-  "SHOW" or "DOUBTFUL" or "UNMATCHED" or "ASSIGN" or "DISMISS" => :operator
+  "SHOW" or "DUE" or "DOUBTFUL" or "UNMATCHED" or "ASSIGN" or "DISMISS" => :operator
   else                            => none
 }
 
@@ -68,7 +72,7 @@ fn parse_report(gateway: Name, words: [Str]) -> Command {
   }
 }
 
-fn parse_from_operator(operator: Name, words: [Str]) -> Request {
+fn parse_from_operator(operator: Name, words: [Str], now: Moment) -> Request {
   match words {
     ["ASSIGN", _, _, _, _, _, id, attempt, number, sent_at] => {
       receipt = parse_receipt(words[1..6])
@@ -86,13 +90,14 @@ fn parse_from_operator(operator: Name, words: [Str]) -> Request {
       :command(:assign(receipt, submission, operator))
     }
     ["DISMISS", ..] => :command(:dismiss(parse_receipt(words[1..]), operator))
-    else => :query(parse_query(words))
+    else => :query(parse_query(words, now))
   }
 }
 
-fn parse_query(words: [Str]) -> Query {
+fn parse_query(words: [Str], now: Moment) -> Query {
   match words {
     ["SHOW", id] => :show(parse_confirmation(id))
+    ["DUE", from, until, ..] => :due(parse_period(from, until, now), parse_cursor(words[3..]))
     ["DOUBTFUL", carrier, ..] => :doubtful(parse_name(carrier), parse_cursor(words[2..]))
     ["UNMATCHED", carrier, ..] => :unmatched(parse_name(carrier), parse_cursor(words[2..]))
     else => fail Rejection.args
@@ -148,3 +153,26 @@ fn parse_time(word: Str) -> Time {
   moment = time.parse(word) else fail Rejection.bad
   Time.of(moment) else fail Rejection.bad
 }
+
+fn parse_period(from: Str, until: Str, now: Moment) -> Period {
+  period = Period { from: parse_relative_time(from, now), until: parse_relative_time(until, now) }
+  if period.until < period.from { fail Rejection.bad }
+  period
+}
+
+// Parses a time, "now", or a distance from now such as "+90m" or "-2h".
+fn parse_relative_time(word: Str, now: Moment) -> Time {
+  moment = if word == "now" {
+    now
+  } else if word.strip_prefix("+") is some(distance) {
+    now + parse_distance(distance)
+  } else if word.strip_prefix("-") is some(distance) {
+    now - parse_distance(distance)
+  } else {
+    return parse_time(word)
+  }
+
+  Time.of(moment) else fail Rejection.bad
+}
+
+fn parse_distance(word: Str) -> Duration { time.parse_duration(word) else fail Rejection.bad }

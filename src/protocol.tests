@@ -1,5 +1,7 @@
-fn from_gateway(line: Str) -> Request { parse(:gateway("delhi"), line) }
-fn from_operator(line: Str) -> Request { parse(:operator("asha"), line) }
+const now = Moment.from_seconds(1_800_000_000)
+
+fn from_gateway(line: Str) -> Request { parse(:gateway("delhi"), line, now) }
+fn from_operator(line: Str) -> Request { parse(:operator("asha"), line, now) }
 
 test "a time needs its zone, and a plausible year" {
   for departure in ["2027-03-02T12:00:00", "1999-12-31T23:59:59Z", "3000-01-01T00:00:00Z", "noon"] {
@@ -15,7 +17,7 @@ expect from_operator("SHOW {"x".repeat(65)}") fails :bad
 expect from_gateway("") fails :unknown
 
 test "any line is parsed or rejected" (caller: Caller, line: List<u8>) {
-  _ = parse(caller, line) catch _ {}
+  _ = parse(caller, line, now) catch _ {}
 }
 
 test "a part's number is between 1 and the number of parts" {
@@ -28,3 +30,11 @@ test "a part's number is between 1 and the number of parts" {
 expect from_gateway("SENT pnr 2027-03-02T12:00:00Z 1 1/1 Jio 7 2027-03-01T09:00:00Z") fails :bad
 expect from_gateway("RECEIPT jio 7 DELIVERED 2027-03-01T09:00:00Z -") fails :bad
 expect from_gateway("RECEIPT jio 7 DELIVRD 2027-03-01T09:00:00Z") fails :args
+
+expect from_operator("DUE -90m +2h")
+  == :query(:due(Period { from: now - 90m, until: now + 2h }, ""))
+
+expect from_operator("DUE +2h now") fails :bad
+expect from_operator("DUE now +99999999h") fails :bad
+expect from_operator("DUE now +2") fails :bad
+expect from_operator("DUE now +2h cursor extra") fails :args

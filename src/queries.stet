@@ -2,9 +2,9 @@
 // the next page's cursor after the n.
 import time
 import server/store { Page }
-import ./confirmations { Entry }
+import ./confirmations { Confirmation, Entry }
 import ./pairing { Pairing }
-import ./protocol { Query }
+import ./protocol { Period, Query }
 import ./receipts
 import ./rejection { Rejection }
 import ./reports { AttemptId, ConfirmationId, Name, Receipt, Submission, Time }
@@ -20,6 +20,7 @@ const max_details = 20
 pub fn run(state: State, query: Query) -> Text {
   page = match query {
     :show(id) => Page { items: show(state, id) }
+    :due(period, cursor) => due(state, period, cursor)
     :doubtful(carrier, cursor) => unpaired(state, carrier, :doubtful, cursor)
     :unmatched(carrier, cursor) => unpaired(state, carrier, :unmatched, cursor)
   }
@@ -28,11 +29,31 @@ pub fn run(state: State, query: Query) -> Text {
   (["OK {page.items.size}{cursor}"] + page.items).join("\n")
 }
 
+// Lists the undelivered confirmations that depart in the period, soonest first.
+fn due(state: State, period: Period, cursor: Str) -> Page<Text> {
+  undelivered =
+    state.confirmations.all_by(it => it.undelivered).from(period.from).before(period.until)
+  undelivered.page<Text>(cursor, page_size, (id, confirmation) => summary(state, id, confirmation))
+}
+
+fn summary(state: State, id: ConfirmationId, confirmation: Confirmation) -> Text {
+  Confirmation { departure, attempts } = confirmation
+  doubts = attempts.sum(attempt => attempt.entries.count(entry => needs_decision(state, entry)))
+  "{id} {format_time(departure)} {confirmation.outcome().name} attempts={attempts.size} doubts={doubts}"
+}
+
+// Whether the submission has no final status, though an operator's decision might give it one.
+fn needs_decision(state: State, entry: Entry) -> Bool {
+  match entry.status {
+    :delivered(_) | :failed => false
+    :conflicting => true
+    :awaiting | :in_progress => receipts.has_doubt(state.receipts, entry.submission)
+  }
+}
+
 fn show(state: State, id: ConfirmationId) -> List<Text> {
   confirmation = state.confirmations.get(id) else fail Rejection.missing
-  var lines: List<Text> = [
-    "{id} {format_time(confirmation.departure)} {confirmation.outcome().name}",
-  ]
+  var lines: List<Text> = [summary(state, id, confirmation)]
   for attempt in confirmation.attempts.sorted_by(it => it.id) {
     lines.push(
       "attempt {format_attempt(attempt.id)} parts={attempt.part_count} {attempt.outcome().name}"

@@ -16,7 +16,7 @@ test "operators see which receipts are in doubt, and between which submissions" 
     """
   expect desk.ask("SHOW first") == """
     OK 5
-    first @18:00 failed
+    first @18:00 failed attempts=1 doubts=0
     attempt delhi/1 parts=1 failed
     part 1 jio 7 @10:00 failed
     receipt jio 7 EXPIRED @11:00 @10:00 paired
@@ -48,4 +48,46 @@ test "a receipt with very many candidates says that there are more" {
   desk.report("RECEIPT jio 0 DELIVRD @10:01 -")
   lines = desk.pages("DOUBTFUL jio")[0]
   expect lines.size == 22 and lines[21] == "more"
+}
+
+test "every kind of undelivered confirmation is due, soonest first" {
+  var desk = Desk()
+  desk.report("BOOKED forgotten @15:00")
+  for (id, departure) in [
+    ("bounced", "@14:00"),
+    ("silent", "@13:00"),
+    ("torn", "@16:00"),
+    ("fine", "@13:00"),
+  ] {
+    desk.report("SENT {id} {departure} 1 1/1 jio {id} @10:00")
+  }
+
+  for id in ["bounced", "torn"] { desk.report("RECEIPT jio {id} UNDELIV @10:01 -") }
+  for id in ["fine", "torn"] { desk.report("RECEIPT jio {id} DELIVRD @10:01 -") }
+  expect desk.ask("DUE now +6h") == """
+    OK 4
+    silent @13:00 pending attempts=1 doubts=0
+    bounced @14:00 failed attempts=1 doubts=0
+    forgotten @15:00 unsent attempts=0 doubts=0
+    torn @16:00 pending attempts=1 doubts=1
+    """
+  expect desk.ask("DUE @14:00 @15:00") == "OK 1\nbounced @14:00 failed attempts=1 doubts=0"
+  expect desk.ask("DUE @14:00 @14:00") == "OK 0"
+}
+
+test "a confirmation is due again if its delivery falls into doubt" {
+  var desk = Desk()
+  desk.report("SENT first @13:00 1 1/1 jio 7 @10:00")
+  desk.report("RECEIPT jio 7 DELIVRD @11:01 -")
+  expect desk.ask("DUE now +2h") == "OK 0"
+  desk.report("SENT second @23:00 1 1/1 jio 7 @11:00")
+  expect desk.ask("DUE now +2h") == "OK 1\nfirst @13:00 pending attempts=1 doubts=1"
+}
+
+test "the pages miss nobody on a full train" {
+  var desk = Desk()
+  for n in 0..250 { desk.report("BOOKED pnr{n} @13:00") }
+  pages = desk.pages("DUE now +2h")
+  expect pages.map(page => page.size) == [100, 100, 50]
+  expect Set.of(pages.flat_map(page => page)).size == 250
 }

@@ -86,10 +86,17 @@ pub fn fitting(
   found
 }
 
-pub fn owned_by(
-  receipts: Table,
-  submission: Submission,
-  limit: Int = system.no_limit,
-) -> List<Filed> {
-  fitting(receipts, submission, limit, filed => filed.pairing.owner() == submission)
+pub fn owned_by(receipts: Table, submission: Submission) -> List<Filed> {
+  fitting(receipts, submission, system.no_limit, filed => filed.pairing.owner() == submission)
+}
+
+// Whether a final receipt is in doubt between this submission and another.
+pub fn has_doubt(receipts: Table, submission: Submission) -> Bool {
+  doubts = fitting(
+    receipts,
+    submission,
+    1,
+    filed => filed.pairing is :doubtful and filed.receipt.stat.is_final(),
+  )
+  not doubts.is_empty()
 }

@@ -10,8 +10,7 @@ import ./status { Status }
 import ./submissions
 
 pub type State {
-  pub readonly confirmations: store.Table<ConfirmationId, Confirmation, store.OnDisk> =
-    store.Table(),
+  pub readonly confirmations: confirmations.Table = store.Table(),
   pub readonly submissions: submissions.Table = store.Table(),
   pub readonly receipts: receipts.Table = store.Table(),
 }

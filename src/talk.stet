@@ -58,7 +58,7 @@ pub fn send_goodbye(socket: net.Conn, reason: listener.EndReason) {
 }
 
 fn respond(caller: Caller, line: [u8]) -> Text {
-  match protocol.parse(caller, line) {
+  match protocol.parse(caller, line, Clock.now()) {
     :query(query) => store.read_state(database.state(), state => queries.run(state, query))
     :command(command) =>
       database.change(rules.no_caller(), (state, _) => commands.run(edit state, command))
