@@ -22,6 +22,7 @@ pub data Period { from: Time, until: Time }
 pub type Query =
   | show(confirmation: ConfirmationId)
   | due(period: Period, cursor: Text)
+  | carriers(period: Period)
   | doubtful(carrier: Name, cursor: Text)
   | unmatched(carrier: Name, cursor: Text)
 
@@ -47,7 +48,7 @@ pub fn parse(caller: Caller, line: [u8], now: Moment) -> Request {
 
 table role_for(command: Str) -> Role? {
   "BOOKED" or "SENT" or "RECEIPT" => :gateway
-  "SHOW" or "DUE" or "DOUBTFUL" or "UNMATCHED" or "ASSIGN" or "DISMISS" => :operator
+  "SHOW" or "DUE" or "CARRIERS" or "DOUBTFUL" or "UNMATCHED" or "ASSIGN" or "DISMISS" => :operator
   else                            => none
 }
 
@@ -98,6 +99,7 @@ fn parse_query(words: [Str], now: Moment) -> Query {
   match words {
     ["SHOW", id] => :show(parse_confirmation(id))
     ["DUE", from, until, ..] => :due(parse_period(from, until, now), parse_cursor(words[3..]))
+    ["CARRIERS", from, until] => :carriers(parse_period(from, until, now))
     ["DOUBTFUL", carrier, ..] => :doubtful(parse_name(carrier), parse_cursor(words[2..]))
     ["UNMATCHED", carrier, ..] => :unmatched(parse_name(carrier), parse_cursor(words[2..]))
     else => fail Rejection.args

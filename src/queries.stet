@@ -2,6 +2,7 @@
 // the next page's cursor after the n.
 import time
 import server/store { Page }
+import ./carriers { Tally }
 import ./confirmations { Confirmation, Entry }
 import ./pairing { Pairing }
 import ./protocol { Period, Query }
@@ -21,6 +22,7 @@ pub fn run(state: State, query: Query) -> Text {
   page = match query {
     :show(id) => Page { items: show(state, id) }
     :due(period, cursor) => due(state, period, cursor)
+    :carriers(period) => Page { items: performance(state, period) }
     :doubtful(carrier, cursor) => unpaired(state, carrier, :doubtful, cursor)
     :unmatched(carrier, cursor) => unpaired(state, carrier, :unmatched, cursor)
   }
@@ -79,6 +81,12 @@ fn show_entry(state: State, entry: Entry) -> List<Text> {
     + shortened(details)
 }
 
+fn performance(state: State, period: Period) -> List<Text> {
+  totals = carriers.totals(state.tallies, period.from, period.until)
+  active = totals.entry_list().filter(it => it.value != Tally {})
+  active.sorted_by(it => it.key).map(it => "{it.key} {format_tally(it.value)}")
+}
+
 // Lists a carrier's final receipts that have this pairing, newest first.
 fn unpaired(state: State, carrier: Name, paired_as: Pairing, cursor: Str) -> Page<Text> {
   newest_first =
@@ -103,6 +111,18 @@ fn shortened(take details: List<Text>) -> List<Text> {
 }
 
 // ## Words
+
+fn format_tally(tally: Tally) -> Text {
+  // It's rounded down, so that only a carrier that has delivered everything gets 100.
+  percent = if tally.sent() > 0 { "{100 * tally.delivered / tally.sent()}" } else { "-" }
+  mean = if tally.delivered > 0 { "{tally.delivery_seconds / tally.delivered}" } else { "-" }
+  [
+    "sent={tally.sent()} delivered={tally.delivered} failed={tally.failed}",
+    "pending={tally.pending} conflicting={tally.conflicting}",
+    "delivered_percent={percent} mean_seconds={mean}",
+    "doubtful_receipts={tally.doubtful_receipts} unmatched_receipts={tally.unmatched_receipts}",
+  ].join(" ")
+}
 
 fn format_receipt(receipt: Receipt) -> Text {
   submitted_at = if receipt.submitted_at is some(at) { format_time(at) } else { "-" }

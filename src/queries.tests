@@ -91,3 +91,32 @@ test "the pages miss nobody on a full train" {
   expect pages.map(page => page.size) == [100, 100, 50]
   expect Set.of(pages.flat_map(page => page)).size == 250
 }
+
+test "each carrier's submissions are counted once, under their present status" {
+  var desk = Desk()
+  for id in ["a", "b", "c", "d", "e", "f"] { desk.report("SENT {id} @18:00 1 1/1 jio {id} @10:00") }
+  desk.report("SENT early @18:00 1 1/1 jio early @09:59")
+  desk.report("SENT late @18:00 1 1/1 jio f @11:00")
+  for receipt in [
+    "jio a DELIVRD @10:05",
+    "jio a DELIVRD @10:03",
+    "jio b DELIVRD @09:59",
+    "jio c EXPIRED @11:30",
+    "jio d DELIVRD @10:01",
+    "jio d UNDELIV @10:01",
+    "jio e ENROUTE @10:01",
+    "jio f DELIVRD @10:59",
+    "airtel a DELIVRD @10:01",
+    "bsnl a ENROUTE @10:01",
+  ] {
+    desk.report("RECEIPT {receipt} -")
+  }
+
+  expect desk.ask("CARRIERS @10:00 @11:00") == """
+    OK 2
+    airtel sent=0 delivered=0 failed=0 pending=0 conflicting=0 delivered_percent=- mean_seconds=- doubtful_receipts=0 unmatched_receipts=1
+    jio sent=6 delivered=2 failed=1 pending=2 conflicting=1 delivered_percent=33 mean_seconds=90 doubtful_receipts=1 unmatched_receipts=0
+    """
+  expect desk.ask("CARRIERS @10:14 @10:46") == desk.ask("CARRIERS @10:00 @11:00")
+  expect desk.ask("CARRIERS -3h now").contains("jio sent=8 ")
+}

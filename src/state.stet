@@ -1,6 +1,7 @@
 // The stored data, and every way to change it.
 import server/saved_state
 import server/store
+import ./carriers
 import ./confirmations { Confirmation }
 import ./pairing { Pairing }
 import ./receipts { Filed }
@@ -13,6 +14,7 @@ pub type State {
   pub readonly confirmations: confirmations.Table = store.Table(),
   pub readonly submissions: submissions.Table = store.Table(),
   pub readonly receipts: receipts.Table = store.Table(),
+  pub readonly tallies: carriers.Table = store.Table(),
 }
 
 pub State is store.Tables
@@ -55,11 +57,15 @@ pub fn State.record_sending(edit self, sending: Sending) {
   if not is_new { return }
 
   @submissions.insert(submissions.key_of(submission), submissions.Known {})
+  carriers.update(edit @tallies, submission.carrier, submission.sent_at, tally => {
+    tally.count_submission(submission.sent_at, :awaiting, 1)
+  })
+
   var losers = Set<Submission>()
   for filed in receipts.open_to(@receipts, submission) {
     revised = filed.pairing.considering(filed.receipt, submission)
     if revised == filed.pairing { continue }
-    @file(filed.receipt, revised)
+    @file(filed.receipt, filed.pairing, revised)
     if filed.pairing.owner() is some(loser) { losers.add(loser) }
   }
 
@@ -70,7 +76,7 @@ pub fn State.record_receipt(edit self, receipt: Receipt) {
   if @receipts.has(receipts.key_of(receipt)) { return }
 
   // Two candidates are enough for a doubt.
-  @file(receipt, pairing.pair(receipt, submissions.candidates(@submissions, receipt, 2)))
+  @file(receipt, none, pairing.pair(receipt, submissions.candidates(@submissions, receipt, 2)))
 }
 
 // ## Operators' decisions
@@ -88,15 +94,20 @@ pub fn State.dismiss(edit self, receipt: Receipt, operator: Name) {
 
 fn State.decide(edit self, receipt: Receipt, decision: Pairing) {
   filed = @receipts.get(receipts.key_of(receipt)) else fail Rejection.missing
-  @file(receipt, decision)
+  @file(receipt, filed.pairing, decision)
   if filed.pairing.owner() is some(previous) { @recount(previous) }
 }
 
 // ## Keeping statuses up to date
 
 // Stores a receipt, and counts it for its owner. If it had another owner, call `recount` for that.
-fn State.file(edit self, receipt: Receipt, paired_as: Pairing) {
+fn State.file(edit self, receipt: Receipt, previous: Pairing?, paired_as: Pairing) {
   @receipts.put(receipts.key_of(receipt), Filed { receipt, pairing: paired_as })
+  carriers.update(edit @tallies, receipt.carrier, receipt.done_at, tally => {
+    if previous is some(was) { tally.count_receipt(receipt, was, -1) }
+    tally.count_receipt(receipt, paired_as, 1)
+  })
+
   if paired_as.owner() is some(owner) { @change_status(owner, it => it.after(receipt)) }
 }
 
@@ -114,4 +125,8 @@ fn State.change_status(edit self, submission: Submission, revise: fn(Status) -> 
   if revised == previous { return }
   confirmation.set_status(submission, revised)
   @confirmations.put(id, confirmation)
+  carriers.update(edit @tallies, submission.carrier, submission.sent_at, tally => {
+    tally.count_submission(submission.sent_at, previous, -1)
+    tally.count_submission(submission.sent_at, revised, 1)
+  })
 }

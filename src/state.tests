@@ -14,7 +14,7 @@ fn is_allowed(make_edit: fn(edit State)) -> Bool {
 }
 
 test "what has been reported can't be removed" {
-  expect is_allowed(state => state.file(receipt(:delivered, 1m), :doubtful))
+  expect is_allowed(state => state.file(receipt(:delivered, 1m), none, :doubtful))
   expect not is_allowed(state => state.receipts.remove(receipts.key_of(receipt(:delivered, 1m))))
   expect not is_allowed(state => state.submissions.remove(submissions.key_of(submission(0s))))
 }
