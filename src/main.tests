@@ -1,6 +1,7 @@
 // These tests run the real main on a simulated network, disk and clock, which starts on 2027-03-01
 // just after 09:00 UTC.
-import server/scenarios { close, move_clock, power_loss, start, write_bytes }
+import tasks
+import server/scenarios { close, move_clock, power_loss, set_disk_fault, start, write_bytes }
 
 with scenarios
 
@@ -115,5 +116,109 @@ test "a cursor still works once the clock has moved on" {
     ["OK", "100", cursor] = first_page.lines()[0].words().list()[..] else panic("there's no cursor")
     move_clock(5m)
     expect send("operator", "DUE now +2h {cursor}").starts_with("OK 1\npnr200 ")
+  })
+}
+
+// The confirmation has one part, and its identifier is 7.
+fn sent(id: Str) -> Text {
+  "SENT {id} 2027-03-01T12:00:00Z 1 1/1 jio 7 2027-03-01T09:00:00Z"
+}
+
+const delivery = "RECEIPT jio 7 DELIVRD 2027-03-01T09:00:05Z -"
+
+// Returns a confirmation's outcome and counts, or the error.
+fn summary(id: Str) -> Text {
+  reply = send("operator", "SHOW {id}")
+  line = reply.lines().get(1) else return reply
+  line.words().list()[2..].join(" ")
+}
+
+test "lines that are sent together are answered in order, and a rejected one spoils no other" {
+  with_server(() => {
+    lines: List<Text> = [
+      delivery,
+      sent("a"),
+      sent("a").replace("1/1", "1/2"),
+      sent("a"),
+      "SENT a",
+      "SHOW a",
+      sent("a"),
+    ]
+    expect send("gateway", lines.join(each("\n", "\r\n")))
+      == "OK\nOK\nERR conflict\nOK\nERR args\nERR denied\nOK"
+    expect summary("a") == "delivered attempts=1 doubts=0"
+  })
+}
+
+test "a line that's cut off isn't run" {
+  with_server(() => {
+    expect write_bytes("gateway", "{sent("a")}\n{delivery}", 1s).bytes() == "OK\n"
+    close("gateway")
+    expect summary("a") == "pending attempts=1 doubts=0"
+  })
+}
+
+test "when two gateways and a receipt race for one identifier, neither is confirmed" {
+  with_server(() => {
+    sign_in("mumbai", "gateway", "mumbai")
+    sign_in("relay", "gateway", "delhi")
+    reports: List<(Str, Text)> = [
+      ("gateway", sent("a")),
+      ("mumbai", sent("b")),
+      ("relay", delivery),
+    ]
+    replies = simulate(only: [], () => tasks.map(reports, ((name, line)) => send(name, line)))
+    expect replies == ["OK", "OK", "OK"]
+    for id in ["a", "b"] { expect summary(id) == "pending attempts=1 doubts=1" }
+  })
+}
+
+test "when two operators decide one doubt at once, only one confirmation gets the receipt" {
+  with_server(() => {
+    expect send("gateway", "{sent("a")}\n{sent("b")}\n{delivery}") == "OK\nOK\nOK"
+    for id in ["a", "b"] { sign_in(id, "operator", "asha") }
+    assign = delivery.replace("RECEIPT", "ASSIGN")
+    replies = simulate(
+      only: [],
+      () => tasks.map(["a", "b"], id => send(id, "{assign} {id} delhi/1 1 2027-03-01T09:00:00Z")),
+    )
+    expect replies == ["OK", "OK"]
+    expect [summary("a"), summary("b")].sorted()
+      == ["delivered attempts=1 doubts=0", "pending attempts=1 doubts=0"]
+  })
+}
+
+test "a report that can't be saved isn't acknowledged" {
+  with_server(() => {
+    set_disk_fault(:full)
+    expect send("gateway", sent("a")) == "ERR down"
+    expect summary("a") == "ERR missing"
+
+    set_disk_fault(:ok)
+    reconnect()
+    expect send("gateway", sent("a")) == "OK"
+  })
+}
+
+// This runs many times, each with a different fault inside `simulate`: a crash, a power loss, a
+// full disk or a failed sync, at each write and sync in turn.
+test "whatever fails, a report is saved whole or not at all, and an acknowledged one is kept" {
+  with_server(() => {
+    expect send("gateway", "{sent("a")}\n{delivery}") == "OK\nOK"
+    reply = simulate(() => send("gateway", sent("b")))
+
+    reconnect()
+    doubted = "pending attempts=1 doubts=1"
+    was_saved = summary("a") == doubted and summary("b") == doubted
+    was_dropped = summary("a") == "delivered attempts=1 doubts=0" and summary("b") == "ERR missing"
+    expect was_saved or (was_dropped and reply != "OK")
+
+    // A gateway that isn't sure sends it again.
+    expect send("gateway", sent("b")) == "OK"
+    power_loss()
+    start([])
+    reconnect()
+    expect summary("a") == doubted and summary("b") == doubted
+    expect send("operator", "CARRIERS -1h +1h").contains("jio sent=2 delivered=0 ")
   })
 }

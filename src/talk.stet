@@ -7,12 +7,13 @@ import server/rules
 import server/store
 import ./access { Caller, Tokens }
 import ./commands
-import ./protocol
+import ./protocol { Command }
 import ./queries
 import ./rejection { Rejection }
 import ./state { database }
 
 const max_line_size = 1_024
+const max_batch_size = 256
 
 pub const options: listener.Options = listener.Options {
   idle_timeout: 10m,
@@ -33,7 +34,7 @@ pub fn handle_connection(edit connection: listener.Connection, tokens: Tokens) {
   loop {
     connection.mark_idle()  // A shutdown doesn't wait for a connection that is between requests.
     line = connection.read_line(max_line_size)
-    reply = respond(caller, line) catch e {
+    reply = respond(edit connection, caller, line) catch e {
       match e {
         // The client may be speaking another protocol, so its later lines mustn't run as commands.
         Rejection(:unknown) => return connection.send("ERR unknown\n")
@@ -57,10 +58,37 @@ pub fn send_goodbye(socket: net.Conn, reason: listener.EndReason) {
   }
 }
 
-fn respond(caller: Caller, line: [u8]) -> Text {
+fn respond(edit connection: listener.Connection, caller: Caller, line: [u8]) -> Text {
   match protocol.parse(caller, line, Clock.now()) {
     :query(query) => store.read_state(database.state(), state => queries.run(state, query))
-    :command(command) =>
-      database.change(rules.no_caller(), (state, _) => commands.run(edit state, command))
+    :command(first) => {
+      // Commands that have already arrived share one wait for the disk.
+      var batch: List<Command> = [first]
+      while batch.size < max_batch_size {
+        batch.push(take_waiting_command(edit connection, caller) else break)
+      }
+
+      save(batch).join("\n")
+    }
   }
+}
+
+// Consumes the next line only if it has fully arrived, and is a valid command.
+fn take_waiting_command(edit connection: listener.Connection, caller: Caller) -> Command? {
+  end = try connection.buffered().first_items(max_line_size).find('\n')
+  request = protocol.parse(caller, connection.buffered()[..end], Clock.now()) catch _ {
+    return none
+  }
+
+  :command(command) = request else return none
+  connection.skip(end + 1)
+  command
+}
+
+// Returns a reply for each command.
+fn save(batch: [Command]) -> List<Text> {
+  database.change(
+    rules.no_caller(),
+    (state, _) => batch.map(command => commands.run(edit state, command)),
+  )
 }
