@@ -1,0 +1,144 @@
+#!/usr/bin/env python3
+"""Runs the built server on real sockets: a busy spell, the largest confirmation, a carrier that
+gives every message one identifier, and a kill. BOOKINGS sets the size of the busy spell."""
+import os
+import random
+import socket
+import subprocess
+import threading
+import time
+
+PORT = int(os.environ["PORT"])
+BOOKINGS = int(os.environ.get("BOOKINGS", 10_000))
+GATEWAYS = 4
+CARRIERS = ["airtel", "bsnl", "jio", "vi"]
+TOKENS = {"gateway": "gateway-0123456789abcdef", "operator": "operator-0123456789abcdef"}
+DAY = 86_400
+
+
+def stamp(seconds):
+    return time.strftime("%Y-%m-%dT%H:%M:%SZ", time.gmtime(1_800_000_000 + seconds))
+
+
+def start_server():
+    server = subprocess.Popen(
+        [os.environ["PROGRAM"], "--listen", f"127.0.0.1:{PORT}", "--data", "data"],
+        env={
+            **os.environ,
+            "GATEWAY_TOKENS": f"delhi:{TOKENS['gateway']}",
+            "OPERATOR_TOKENS": f"asha:{TOKENS['operator']}",
+        },
+        stdout=subprocess.PIPE,
+    )
+    assert server.stdout.readline().startswith(b"listening"), "the server didn't start"
+    return server
+
+
+class Client:
+    def __init__(self, role):
+        self.socket = socket.create_connection(("127.0.0.1", PORT), timeout=120)
+        self.replies = self.socket.makefile()
+        self.report([f"AUTH {role} {TOKENS[role]}"])
+
+    def report(self, lines):
+        for first in range(0, len(lines), 500):
+            batch = lines[first : first + 500]
+            self.socket.sendall("".join(f"{line}\n" for line in batch).encode())
+            for line in batch:
+                reply = self.replies.readline()
+                assert reply == "OK\n", f"{line} gave {reply!r}"
+
+    def ask(self, request):
+        """Returns the lines of every page."""
+        lines, cursor = [], [""]
+        while cursor:
+            self.socket.sendall(f"{request} {cursor[0]}\n".encode())
+            status, count, *cursor = self.replies.readline().split()
+            assert status == "OK", f"{request} gave {status} {count}"
+            lines += [self.replies.readline().rstrip() for _ in range(int(count))]
+        return lines
+
+
+def booking_reports(number):
+    """A booking has three parts, and every 50th loses its last. Identifiers are 16 bits."""
+    carrier = CARRIERS[number % 4]
+    sent = number * DAY // 1_300_000
+    departure = stamp(2 * DAY + number * 7919 % (60 * DAY))
+    for part in (1, 2, 3):
+        message_id = f"{(number // 4 * 3 + part) % 65_536:x}"
+        stat = "UNDELIV" if part == 3 and number % 50 == 0 else "DELIVRD"
+        yield f"SENT pnr{number} {departure} 1 {part}/3 {carrier} {message_id} {stamp(sent)}"
+        yield f"RECEIPT {carrier} {message_id} {stat} {stamp(sent + 5)} {stamp(sent)}"
+
+
+def run_gateway(index):
+    client, rng = Client("gateway"), random.Random(index)
+    for first in range(index * 100, BOOKINGS, GATEWAYS * 100):
+        numbers = range(first, min(first + 100, BOOKINGS))
+        lines = [line for number in numbers for line in booking_reports(number)]
+        rng.shuffle(lines)
+        client.report(lines)
+
+
+def busy_spell():
+    threads = [threading.Thread(target=run_gateway, args=(i,)) for i in range(GATEWAYS)]
+    for thread in threads:
+        thread.start()
+    for thread in threads:
+        thread.join()
+
+
+def check_busy_spell():
+    operator = Client("operator")
+    lost = {f"pnr{number}" for number in range(0, BOOKINGS, 50)}
+    due = operator.ask(f"DUE {stamp(0)} {stamp(70 * DAY)}")
+    assert sorted(line.split()[0] for line in due) == sorted(lost), "the wrong bookings are due"
+
+    carriers = operator.ask(f"CARRIERS {stamp(0)} {stamp(70 * DAY)}")
+    figures = [dict(word.split("=") for word in line.split()[1:]) for line in carriers]
+    assert sum(int(each["sent"]) for each in figures) == 3 * BOOKINGS
+    assert sum(int(each["failed"]) for each in figures) == len(lost)
+
+
+def largest_confirmation():
+    name, label, at = "p" * 64, "l" * 64, stamp(100 * DAY)
+    gateway, operator = Client("gateway"), Client("operator")
+    gateway.report([f"SENT {name} {at} {label} {n % 255 + 1}/255 jio {n:064} {at}" for n in range(1000)])
+    gateway.report([f"RECEIPT jio {n:064} DELIVRD {at} -" for n in range(254)])
+    assert " pending " in operator.ask(f"SHOW {name}")[0]
+    gateway.report([f"RECEIPT jio {254:064} DELIVRD {at} -"])
+    assert " delivered " in operator.ask(f"SHOW {name}")[0]
+
+
+def one_identifier():
+    count, at = 10_000, 200 * DAY
+    lines = []
+    for n in range(count):
+        lines.append(f"RECEIPT broken 0 DELIVRD {stamp(at + count - n)} -")
+        lines.append(f"SENT zero{n} {stamp(at)} 1 1/1 broken 0 {stamp(at)}")
+    Client("gateway").report(lines)
+    operator = Client("operator")
+    due = operator.ask(f"DUE {stamp(at)} {stamp(at + 1)}")
+    assert len(due) == count and all(line.endswith("doubts=1") for line in due)
+    assert sum(line.startswith("receipt") for line in operator.ask("DOUBTFUL broken")) == count
+
+
+def timed(step):
+    began = time.monotonic()
+    result = step()
+    print(f"{step.__name__}: {time.monotonic() - began:.1f} s", flush=True)
+    return result
+
+
+server = start_server()
+try:
+    timed(busy_spell)
+    server.kill()
+    server.wait()
+    server = timed(start_server)
+    for step in (check_busy_spell, largest_confirmation, one_identifier):
+        timed(step)
+    server.terminate()
+    assert server.wait(30) == 0, "the server didn't stop cleanly"
+finally:
+    server.kill()
