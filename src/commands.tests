@@ -8,7 +8,7 @@ test "submissions are gathered into attempts, and each gateway has its own" {
   expect desk.request(:gateway("mumbai"), "SENT pnr @17:00 1 1/1 jio c @10:30") == "OK"
   expect desk.ask("SHOW pnr") == """
     OK 6
-    pnr @17:00 pending attempts=2 doubts=0
+    pnr @17:00,@18:00 pending attempts=2 doubts=0
     attempt delhi/1 parts=2 pending
     part 1 airtel a @10:00 awaiting
     part 2 jio b @10:01 awaiting
@@ -127,4 +127,26 @@ test "dismissing a failure settles conflicting receipts" {
   expect desk.outcome("pnr") == :pending
   expect desk.ask("DISMISS jio 7 UNDELIV @10:01 -") == "OK"
   expect desk.outcome("pnr") == :delivered
+}
+
+test "a confirmation has room for 100 departure times" {
+  var desk = Desk()
+  for year in 2100..2200 { desk.report("BOOKED pnr {year}-01-01T00:00:00Z") }
+  shown = desk.ask("SHOW pnr")
+  for line in ["BOOKED pnr @18:00", "SENT pnr @18:00 1 1/1 jio 7 @10:00"] {
+    expect desk.request(:gateway("delhi"), line) == "ERR full"
+  }
+
+  expect desk.ask("SHOW pnr") == shown
+}
+
+test "the words of DOUBTFUL can be pasted into ASSIGN, whatever the times and labels" {
+  var desk = Desk()
+  desk.report("SENT first @18:00 a/b 1/1 jio 7 2027-03-02T00:00:00.123456789-08:00")
+  desk.report("SENT second @18:00 a/b 1/1 jio 7 2027-03-02T09:00:00Z")
+  desk.report("RECEIPT jio 7 DELIVRD 2027-03-02T10:00:01.000001Z -")
+  lines = desk.pages("DOUBTFUL jio")[0]
+  expect desk.ask("ASSIGN {lines[0].trim_prefix("receipt")} {lines[1].trim_prefix("could_be")}")
+    == "OK"
+  expect desk.outcome("first") == :delivered
 }

@@ -7,12 +7,16 @@ import ./status { Status }
 // Each change rewrites the whole confirmation, so a gateway that retries for ever has to be
 // stopped.
 const max_submissions = 1_000
+const max_departures = 100
 
 pub data Entry { submission: Submission, status: Status = :awaiting }
 
 pub data Attempt { id: AttemptId, part_count: PartNumber, entries: List<Entry> }
 
-pub type Confirmation { pub readonly departure: Time, pub readonly attempts: List<Attempt> = [] }
+pub type Confirmation {
+  pub readonly departures: List<Time>,
+  pub readonly attempts: List<Attempt> = [],
+}
   // A part is never filed under another attempt.
   claim every attempt in @attempts {
     every entry in attempt.entries { entry.submission.part.attempt == attempt.id }
@@ -20,11 +24,19 @@ pub type Confirmation { pub readonly departure: Time, pub readonly attempts: Lis
 
 pub Confirmation is store.Row
 
-pub fn Confirmation.new(departure: Time) -> Confirmation { Confirmation { departure } }
+pub fn Confirmation.new(departure: Time) -> Confirmation {
+  Confirmation { departures: [departure] }
+}
 
-// Reports may disagree. The earliest time is kept, so operators never hear of a passenger too late.
+// Reports disagree when a train is rescheduled, and their order doesn't say which is right. So
+// every time is kept, and the passenger is listed before each.
 pub fn Confirmation.note_departure(edit self, departure: Time) {
-  if departure < @departure { @departure = departure }
+  claim if succeeds { @departures.has(departure) }
+  claim every earlier in old @departures { @departures.has(earlier) }
+
+  if @departures.has(departure) { return }
+  if @departures.size >= max_departures { fail Rejection.full }
+  @departures.push(departure)
 }
 
 // Returns false if the submission was already recorded.
@@ -75,7 +87,13 @@ pub data Indexes { undelivered: store.Index<Moment> }
 
 pub Indexes is store.Indexes<ConfirmationId, Confirmation> {
   fn add_keys(edit self, _id: ConfirmationId, confirmation: Confirmation) {
-    if confirmation.outcome() is not :delivered { @undelivered.add(confirmation.departure) }
+    // **A passenger whose confirmation isn't delivered is on the operators' list.**
+    claim if not any attempt in confirmation.attempts { is_whole(attempt) } {
+      every departure in confirmation.departures { @undelivered.has(departure) }
+    }
+
+    if confirmation.outcome() is :delivered { return }
+    for departure in confirmation.departures { @undelivered.add(departure) }
   }
 }
 

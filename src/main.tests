@@ -42,9 +42,9 @@ fn send(connection: Str, request: Str) -> Text {
   write_bytes(connection, "{request}\n", 10s).bytes().utf8_lossy().trim_end()
 }
 
-test "a booking keeps its earliest departure, through a power failure" {
+test "a booking keeps its departure times, through a power failure" {
   with_server(() => {
-    for day in ["03", "02", "04"] {
+    for day in ["03", "02", "03"] {
       expect send("gateway", "BOOKED pnr 2027-03-{day}T12:00:00Z") == "OK"
     }
 
@@ -52,7 +52,7 @@ test "a booking keeps its earliest departure, through a power failure" {
     start([])
     reconnect()
     expect send("operator", "SHOW pnr")
-      == "OK 1\npnr 2027-03-02T17:30:00+05:30 unsent attempts=0 doubts=0"
+      == "OK 1\npnr 2027-03-02T17:30:00+05:30,2027-03-03T17:30:00+05:30 unsent attempts=0 doubts=0"
     expect send("operator", "SHOW other") == "ERR missing"
   })
 }

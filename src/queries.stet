@@ -35,13 +35,21 @@ pub fn run(state: State, query: Query) -> Text {
 fn due(state: State, period: Period, cursor: Str) -> Page<Text> {
   undelivered =
     state.confirmations.all_by(it => it.undelivered).from(period.from).before(period.until)
-  undelivered.page<Text>(cursor, page_size, (id, confirmation) => summary(state, id, confirmation))
+  page = undelivered.page<Text>(
+    cursor,
+    page_size,
+    (id, confirmation) => summary(state, id, confirmation),
+  )
+
+  // The index has a rescheduled confirmation once for each of its times.
+  Page { items: Set.of(page.items).keys(), next: page.next }
 }
 
 fn summary(state: State, id: ConfirmationId, confirmation: Confirmation) -> Text {
-  Confirmation { departure, attempts } = confirmation
+  Confirmation { departures, attempts } = confirmation
+  times = departures.sorted().map(at => format_time(at)).join(",")
   doubts = attempts.sum(attempt => attempt.entries.count(entry => needs_decision(state, entry)))
-  "{id} {format_time(departure)} {confirmation.outcome().name} attempts={attempts.size} doubts={doubts}"
+  "{id} {times} {confirmation.outcome().name} attempts={attempts.size} doubts={doubts}"
 }
 
 // Whether the submission has no final status, though an operator's decision might give it one.

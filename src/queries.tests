@@ -120,3 +120,11 @@ test "each carrier's submissions are counted once, under their present status" {
   expect desk.ask("CARRIERS @10:14 @10:46") == desk.ask("CARRIERS @10:00 @11:00")
   expect desk.ask("CARRIERS -3h now").contains("jio sent=8 ")
 }
+
+test "a rescheduled passenger is due before each time, and appears once on a page" {
+  var desk = Desk()
+  for departure in ["@15:00", "@11:00", "@20:00"] { desk.report("BOOKED pnr {departure}") }
+  for period in ["-2h now", "now +4h", "+4h +9h", "-2h +9h"] {
+    expect desk.ask("DUE {period}") == "OK 1\npnr @11:00,@15:00,@20:00 unsent attempts=0 doubts=0"
+  }
+}

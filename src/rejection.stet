@@ -7,5 +7,5 @@ pub type Rejection =
   | busy       // There are too many connections, or this address has sent too many wrong tokens.
   | missing    // There's no such confirmation, submission or receipt.
   | conflict   // The attempt has already been reported with a different number of parts.
-  | full       // The confirmation has too many submissions.
+  | full       // The confirmation has too many submissions or departure times.
   | unrelated  // The receipt couldn't belong to that submission.
