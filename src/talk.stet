@@ -20,6 +20,7 @@ pub const options: listener.Options = listener.Options {
   request_read_timeout: 30s,
   shutdown_timeout: 4s,
   files_per_connection: 0,
+  memory_per_connection: 256 << 10,  // a batch of commands, or a page of a list
 }
 
 pub fn handle_connection(edit connection: listener.Connection, tokens: Tokens) {
