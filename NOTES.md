@@ -7,11 +7,27 @@ SPEC.md is a brief, so these were decided here.
 - **What resolves a doubt?** An operator's decision, or the carrier's receipt sent again with the time of submission. An earlier submission's having a final receipt already doesn't, since a carrier may repeat a receipt with a new time. So a carrier that reuses identifiers within 72 hours, and omits the time of submission, will make many doubts.
 - **What if a carrier reports one submission as both delivered and failed?** It isn't counted as delivered until an operator dismisses the failure.
 - **How long are records kept?** For ever. Removing a submission would make a doubtful receipt look certain, so a later rule for removal has to take its receipts with it.
+- **What if a record of sending never comes, or is rejected?** The server can't know of that submission, so its receipt may go to another that fits. Receipts that give the time of submission make that very unlikely.
 
 ## Rules that must always hold
 1. A confirmation is delivered only when every part of a single attempt is delivered.
 2. A late progress receipt never overturns a final one.
 3. A receipt that could belong to two submissions confirms neither until the doubt is resolved.
-4. The order in which reports arrive doesn't change the outcome, and a report that's repeated counts once.
+4. The order in which accepted reports arrive doesn't change the outcome, and a report that's repeated counts once.
 5. A passenger whose confirmation isn't delivered is on the operators' list.
 6. Nothing that the server has acknowledged is lost.
+
+## Other rules
+- An attempt belongs to one gateway, so `delhi/1` and `mumbai/1` never pool their parts. Its parts may go through different carriers.
+- A part may be submitted again within its attempt, and is delivered if any of its submissions is.
+- An attempt keeps the number of parts that it was first reported with. Another number gets `ERR conflict`.
+- Reports are repeats only if they agree in every field. A `SENT` with a new time is a second submission.
+- Identifiers are compared exactly, so a gateway has to convert a carrier's that switch between hex and decimal.
+- A confirmation that's reported with several departure times shows them all, and is due before each. It may be on more than one page.
+- A period includes `from` and not `until`. `CARRIERS` widens it to whole quarter hours, and counts submissions by when they were sent and final receipts by when they were done.
+- A delivery that's dated before its sending counts as taking no time. Percentages and means are rounded down.
+- A doubtful receipt stays listed until an operator decides it, even once a copy with the time of submission has confirmed its owner.
+- An operator can dismiss any receipt, and assign one only to a submission that it fits. Later reports don't undo a decision, but a later decision replaces it.
+- At most 20 receipts are shown for a submission, or submissions for a receipt, and then the line `more`.
+- Names of carriers, gateways and operators are 1 to 32 of `a-z`, `0-9`, `-` and `_`. Other identifiers are 1 to 64 printable ASCII characters, and times are in the years 2000 to 2999.
+- An attempt has up to 255 parts, and a confirmation up to 1,000 submissions and 100 departure times.

@@ -1,2 +1,66 @@
 # Text message receipt matcher
-A TCP server that matches carriers' delivery receipts to a railway's booking confirmations.
+A TCP server that matches carriers' delivery receipts to a railway's multipart booking confirmations. Gateways report what they sent and the receipts that they got, in any order. Operators ask which confirmations are undelivered as departure approaches, and how each carrier is doing.
+
+## Running it
+    stet build
+    GATEWAY_TOKENS=delhi:4f0c9a7e1b3d5c68 OPERATOR_TOKENS=asha:9d2e6b1a8c4f7035 \
+      tmp/main --listen 127.0.0.1:7000 --data data
+
+Each variable holds `name:token` pairs, with commas between them. Make your own random tokens. Nothing is encrypted, so keep the server on a private network.
+
+A gateway connects, as with `nc 127.0.0.1 7000`, and sends these lines. Each gets `OK`.
+
+    AUTH gateway 4f0c9a7e1b3d5c68
+    RECEIPT jio 7f3a DELIVRD 2027-03-01T10:00:09+05:30 2027-03-01T10:00:00+05:30
+    SENT 4521873690 2027-03-01T18:30:00+05:30 1 1/2 jio 7f3a 2027-03-01T10:00:02+05:30
+    SENT 4521873690 2027-03-01T18:30:00+05:30 1 2/2 jio 7f3b 2027-03-01T10:00:02+05:30
+
+An operator then finds that the second part hasn't arrived:
+
+    AUTH operator 9d2e6b1a8c4f7035
+    OK
+    DUE 2027-03-01T18:00:00+05:30 2027-03-01T19:00:00+05:30
+    OK 1
+    4521873690 2027-03-01T18:30:00+05:30 pending attempts=1 doubts=0
+
+## The protocol
+A request is a line of words, and the first is `AUTH gateway TOKEN` or `AUTH operator TOKEN`. Times are in RFC 3339 with a zone, and replies give them in Indian time. Requests may be sent without waiting, which is much faster, and are answered in order.
+
+| A gateway sends | To say |
+|-|-|
+| `BOOKED confirmation departure` | A confirmation is owed. It's optional, but gets one that's never sent onto the list |
+| `SENT confirmation departure attempt part/parts carrier id sent_at` | A carrier took one part, and called it `id`. This is a *submission*. `attempt` is a label that the gateway chooses |
+| `RECEIPT carrier id stat done_at submitted_at` | A carrier's receipt, with the carrier's own times. `submitted_at` is `-` if it gave none |
+
+`stat` is SMPP's. `DELIVRD` is a delivery, `UNDELIV`, `EXPIRED`, `DELETED` and `REJECTD` are failures, and `ENROUTE`, `ACCEPTD` and `UNKNOWN` are progress.
+
+| An operator sends | For |
+|-|-|
+| `DUE from until` | The undelivered confirmations that depart in that period, soonest first. Each is `unsent`, `pending` or `failed`, and `doubts` counts its submissions that await a decision |
+| `SHOW confirmation` | Its attempts, their submissions, and those submissions' final receipts |
+| `CARRIERS from until` | Each carrier's counts, share delivered and mean time to deliver |
+| `DOUBTFUL carrier` | Final receipts that fit several submissions, newest first, each with its `could_be` lines |
+| `UNMATCHED carrier` | Final receipts that fit none |
+| `ASSIGN receipt submission` | Resolving a doubt. Give the five words after `receipt`, and the four after `could_be` |
+| `DISMISS receipt` | Making a receipt count for nobody |
+
+`from` and `until` may also be `now` or a distance from it, as in `DUE now +6h` or `CARRIERS -24h now`. The answer to a question is `OK n` and then n lines. If a list goes on, a cursor follows the n, and you add it to the same request for the next page.
+
+A write gets `OK` once it's on disk. A rejected one gets `ERR word` (src/rejection.stet explains each), and changes nothing. After `ERR down` or a lost connection, send every unanswered report again, which is always safe. The server closes the connection after `ERR down`, a failed `AUTH`, an unknown command, a line over 1,024 bytes (`ERR long`) or ten idle minutes.
+
+## How receipts are paired
+A receipt could belong to a submission that has the same carrier and identifier, and was sent within 2 minutes of its `submitted_at`. With no `submitted_at`, it could belong to any from the 72 hours before `done_at`. Either way, the sending may be up to 2 minutes after `done_at`, since clocks differ.
+
+A receipt counts only while exactly one submission fits. So a record of sending that comes late can put a delivered confirmation back on the list. NOTES.md has the finer rules and the open questions.
+
+## What's proved
+- A confirmation is delivered exactly when every part of a single attempt is, and has failed exactly when every attempt has a part whose submissions all failed.
+- A progress receipt never changes a final status. Given its receipts, a submission is delivered exactly when one is a delivery and none is a failure, whatever their order and however often they repeat.
+- Given a list of submissions, a receipt is paired exactly when just one fits it. A record of sending that comes later takes back a pairing that it puts in doubt.
+- An undelivered confirmation is put in the index that `DUE` reads, under each of its departure times.
+
+Every change is checked at run time, and isn't saved if it would remove a submission, or remove or alter a receipt.
+
+The rest is only tested. That includes finding the right submissions and receipts in the tables and keeping the stored statuses in step with them, which are compared with a plain model on random reports. It also includes operators' decisions, the lists, the carriers' figures, parsing, sign-in, races, and that acknowledged reports survive crashes and disk faults.
+
+test/load.py runs the built server under load. With `BOOKINGS=1300000`, about a day's worth, it took in 7.8 million reports in five minutes, using 180 MB of memory (under `STET_MEMORY=1G`) and 800 MB of disk.
