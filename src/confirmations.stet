@@ -123,6 +123,7 @@ pub fn Attempt.outcome(self) -> Outcome {
 
   var outcome = Outcome.delivered
   for number in 1..@part_count + 1 {
+    // The attempt counts as delivered for as long as every part so far has arrived.
     invariant (outcome is :delivered) == every earlier in 1..number { has_arrived(self, earlier) }
     invariant outcome is not :failed
       and every earlier in 1..number { not has_failed(self, earlier) }

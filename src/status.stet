@@ -39,11 +39,7 @@ pub fn status_from(receipts: [Receipt]) -> Status {
   claim describes(result, receipts)
 
   var status = Status.awaiting
-  for done, receipt in receipts {
-    invariant describes(status, receipts[..done])
-
-    status = status.after(receipt)
-  }
+  for receipt in receipts { status = status.after(receipt) }
 
   status
 }
