@@ -1,5 +1,6 @@
 // These tests run the real main on a simulated network, disk and clock, which starts on 2027-03-01
 // just after 09:00 UTC.
+import fake_net
 import tasks
 import server/scenarios { close, move_clock, power_loss, set_disk_fault, start, write_bytes }
 
@@ -86,6 +87,28 @@ test "nothing is run without the right token" {
     expect reply.bytes() == "ERR denied\n"
     expect reply.is_closed()
     expect send("operator", "SHOW pnr") == "ERR missing"
+  })
+}
+
+// Sends one line on a new connection. A scene's own clients are local, and so are never limited.
+fn send_from_internet(request: Str) -> Text {
+  fake_net.at("93.184.0.1")
+  :ok(socket) = Net.connect("127.0.0.1", 8090) else panic("the server is listening")
+  expect Net.write(socket, "{request}\n") is :sent
+
+  var reply = List<u8>()
+  expect Net.read(socket, edit reply, 64) is :ok(_)
+  reply.utf8_lossy().trim_end()
+}
+
+test "an address that keeps guessing is told to wait, and a real token still works from there" {
+  with_server(() => {
+    for n in 0..30 {
+      expect send_from_internet("AUTH operator {n}") == "ERR denied"
+    }
+
+    expect send_from_internet("AUTH operator 30") == "ERR busy"
+    expect send_from_internet("AUTH operator asha-0123456789abcdef") == "OK"
   })
 }
 

@@ -38,3 +38,16 @@ expect from_operator("DUE +2h now") fails :bad
 expect from_operator("DUE now +99999999h") fails :bad
 expect from_operator("DUE now +2") fails :bad
 expect from_operator("DUE now +2h cursor extra") fails :args
+
+test "an identifier or a label that's too long is rejected" {
+  long = "x".repeat(65)
+  words = each("{long} 1/1 jio 7", "1 1/1 jio {long}")
+  expect from_gateway("SENT pnr 2027-03-02T12:00:00Z {words} 2027-03-01T09:00:00Z") fails :bad
+}
+
+test "an attempt in ASSIGN needs both its gateway and its label" {
+  attempt = each("1", "delhi/", "/1")
+  expect from_operator(
+    "ASSIGN jio 7 DELIVRD 2027-03-01T09:00:05Z - pnr {attempt} 1 2027-03-01T09:00:00Z"
+  ) fails :bad
+}

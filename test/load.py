@@ -1,8 +1,10 @@
 #!/usr/bin/env python3
 """Runs the built server on real sockets: a busy spell, the largest confirmation, a carrier that
-gives every message one identifier, and a kill. BOOKINGS sets the size of the busy spell."""
+gives every message one identifier, a kill, and more clients than fit. BOOKINGS sets the size of the
+busy spell."""
 import os
 import random
+import resource
 import socket
 import subprocess
 import threading
@@ -14,13 +16,18 @@ GATEWAYS = 4
 CARRIERS = ["airtel", "bsnl", "jio", "vi"]
 TOKENS = {"gateway": "gateway-0123456789abcdef", "operator": "operator-0123456789abcdef"}
 DAY = 86_400
+MAX_FILES = 256
 
 
 def stamp(seconds):
     return time.strftime("%Y-%m-%dT%H:%M:%SZ", time.gmtime(1_800_000_000 + seconds))
 
 
-def start_server():
+def limit_files():
+    resource.setrlimit(resource.RLIMIT_NOFILE, (MAX_FILES, MAX_FILES))
+
+
+def start_server(prepare=None):
     server = subprocess.Popen(
         [os.environ["PROGRAM"], "--listen", f"127.0.0.1:{PORT}", "--data", "data"],
         env={
@@ -29,6 +36,7 @@ def start_server():
             "OPERATOR_TOKENS": f"asha:{TOKENS['operator']}",
         },
         stdout=subprocess.PIPE,
+        preexec_fn=prepare,
     )
     assert server.stdout.readline().startswith(b"listening"), "the server didn't start"
     return server
@@ -123,6 +131,25 @@ def one_identifier():
     assert sum(line.startswith("receipt") for line in operator.ask("DOUBTFUL broken")) == count
 
 
+def too_many_clients():
+    """The server has too few files for everyone, and goes on serving those who are signed in."""
+    gateway, admitted = Client("gateway"), []
+    for _ in range(MAX_FILES):
+        client = socket.create_connection(("127.0.0.1", PORT), timeout=120)
+        client.sendall(f"AUTH operator {TOKENS['operator']}\n".encode())
+        reply = client.makefile().readline()
+        if reply != "OK\n":
+            break
+        admitted.append(client)
+    assert reply == "ERR busy\n", f"client {len(admitted)} got {reply!r}"
+    gateway.report([f"BOOKED crowded {stamp(300 * DAY)}"])
+
+
+def stop_server(server):
+    server.terminate()
+    assert server.wait(30) == 0, "the server didn't stop cleanly"
+
+
 def timed(step):
     began = time.monotonic()
     result = step()
@@ -138,7 +165,10 @@ try:
     server = timed(start_server)
     for step in (check_busy_spell, largest_confirmation, one_identifier):
         timed(step)
-    server.terminate()
-    assert server.wait(30) == 0, "the server didn't stop cleanly"
+    stop_server(server)
+
+    server = start_server(limit_files)
+    timed(too_many_clients)
+    stop_server(server)
 finally:
     server.kill()
