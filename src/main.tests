@@ -245,3 +245,37 @@ test "whatever fails, a report is saved whole or not at all, and an acknowledged
     expect send("operator", "CARRIERS -1h +1h").contains("jio sent=2 delivered=0 ")
   })
 }
+
+// The receipt starts out as a's, by an earlier decision, so replacing that changes several rows.
+test "whatever fails, a decision is saved whole or not at all, and an acknowledged one is kept" {
+  with_server(() => {
+    receipt = delivery.trim_prefix("RECEIPT ")
+    expect send("gateway", "{sent("a")}\n{sent("b")}\n{delivery}") == "OK\nOK\nOK"
+    expect send("operator", "ASSIGN {receipt} a delhi/1 1 2027-03-01T09:00:00Z") == "OK"
+    (delivered, pending) = ("delivered attempts=1 doubts=0", "pending attempts=1 doubts=0")
+    (decision, b_afterward, shown_as) = each(
+      (
+        "ASSIGN {receipt} b delhi/1 1 2027-03-01T09:00:00Z",
+        delivered,
+        "assigned b delhi/1 1 2027-03-01T14:30:00+05:30 by=asha",
+      ),
+      ("DISMISS {receipt}", pending, "dismissed by=asha"),
+    )
+    reply = simulate(() => send("operator", decision))
+
+    reconnect()
+    was_saved = summary("a") == pending and summary("b") == b_afterward
+    was_dropped = summary("a") == delivered and summary("b") == pending
+    expect was_saved or (was_dropped and reply != "OK")
+
+    // After the restart, neither a repeat nor another use of the identifier undoes it.
+    expect send("operator", decision) == "OK"
+    power_loss()
+    start([])
+    reconnect()
+    expect send("gateway", "{delivery}\n{sent("c")}") == "OK\nOK"
+    expect summary("a") == pending and summary("b") == b_afterward and summary("c") == pending
+    expect send("operator", "SHOW a").ends_with(shown_as)
+    expect send("operator", "DOUBTFUL jio") == "OK 0"
+  })
+}
