@@ -1,21 +1,29 @@
-// Compares the server's answers with a slow model, which keeps the reports in plain lists and works
-// everything out again for each question. It follows SPEC.md and README.md, and calls none of the
-// server's rules.
+// Compares the server's replies with a slow model, which keeps the reports in plain lists and works
+// everything out again for each question. It follows SPEC.md, README.md and NOTES.md, and calls
+// none of the server's rules.
 import random
-import time
 import ./desk { Desk }
 
-// Times are in minutes. These are few, and close to the limits of 2 minutes and 72 hours.
-const minutes = [0, 2, 3, 5, 60, 4320, 4322, 4323]
+// Times are in minutes. `attempt` is a gateway and its label.
+data Sent { pnr: Int, attempt: (Str, Int), part: Int, parts: Int, carrier: Str, id: Int, at: Int }
 
-// Attempt n has n parts.
-data Sent { pnr: Int, departure: Int, attempt: Int, part: Int, carrier: Str, id: Int, at: Int }
 data Heard { carrier: Str, id: Int, stat: Str, done: Int, submitted: Int? }
 
 // A decision with no owner is a dismissal.
-data Decision { receipt: Heard, owner: Sent? }
+data Decision { receipt: Heard, owner: Sent?, operator: Str }
 
-type Model { sent: List<Sent> = [], heard: List<Heard> = [], decisions: List<Decision> = [] }
+type Model {
+  departures: List<(Int, Int)> = [],  // a time and a PNR
+  sent: List<Sent> = [],
+  heard: List<Heard> = [],
+  decisions: List<Decision> = [],
+}
+
+const carriers: List<Str> = ["bsnl", "jio"]
+const failures: List<Str> = ["UNDELIV", "EXPIRED", "DELETED", "REJECTD"]
+const progress: List<Str> = ["ENROUTE", "ACCEPTD", "UNKNOWN"]
+
+// ## The rules
 
 fn could_be(receipt: Heard, sent: Sent) -> Bool {
   if receipt.carrier != sent.carrier or receipt.id != sent.id { return false }
@@ -27,79 +35,188 @@ fn could_be(receipt: Heard, sent: Sent) -> Bool {
   }
 }
 
+fn Model.candidates(self, receipt: Heard) -> List<Sent> {
+  @sent.filter(it => could_be(receipt, it))
+}
+
 fn Model.owner(self, receipt: Heard) -> Sent? {
   if @decisions.last_where(it => it.receipt == receipt) is some(decision) { return decision.owner }
-  candidates = @sent.filter(it => could_be(receipt, it))
+  candidates = @candidates(receipt)
   if candidates.size == 1 { candidates[0] } else { none }
 }
 
-fn Model.has(self, sent: Sent, stat: Str) -> Bool {
-  @heard.any(it => it.stat == stat and could_be(it, sent) and @owner(it) == sent)
+fn Model.pairing(self, receipt: Heard) -> Text {
+  if @decisions.last_where(it => it.receipt == receipt) is some(decision) {
+    action = decision.owner.map(it => "assigned {it.words()}") else "dismissed"
+    return "{action} by={decision.operator}"
+  }
+
+  match @candidates(receipt).size {
+    0 => "unmatched"
+    1 => "paired"
+    else => "doubtful"
+  }
 }
 
-fn Model.is_delivered(self, sent: Sent) -> Bool {
-  @has(sent, "DELIVRD") and not @has(sent, "UNDELIV")
+fn Model.owned_by(self, sent: Sent) -> List<Heard> {
+  @heard.filter(it => could_be(it, sent) and @owner(it) == sent)
 }
 
-fn Model.has_failed(self, sent: Sent) -> Bool {
-  @has(sent, "UNDELIV") and not @has(sent, "DELIVRD")
+fn Model.status(self, sent: Sent) -> Str {
+  own = @owned_by(sent)
+  match (own.any(it => it.stat == "DELIVRD"), own.any(it => failures.has(it.stat))) {
+    (true, true) => "conflicting"
+    (true, false) => "delivered"
+    (false, true) => "failed"
+    (false, false) => if own.is_empty() { "awaiting" } else { "in_progress" }
+  }
+}
+
+// Each attempt is a list of its submissions.
+fn Model.attempts(self, pnr: Int) -> List<List<Sent>> {
+  own = @sent.filter(it => it.pnr == pnr).sorted_by(it => (it.part, it.carrier, it.id, it.at))
+  Set.of(own.map(it => it.attempt)).keys().sorted().map(id => own.filter(it => it.attempt == id))
+}
+
+fn Model.attempt_outcome(self, attempt: [Sent]) -> Str {
+  parts = List.filled_by(attempt[0].parts, i => attempt.filter(it => it.part == i + 1))
+  if parts.all(tries => tries.any(it => @status(it) == "delivered")) { return "delivered" }
+  is_lost = parts.any(tries => tries.size > 0 and tries.all(it => @status(it) == "failed"))
+  if is_lost { "failed" } else { "pending" }
 }
 
 fn Model.outcome(self, pnr: Int) -> Str {
-  own = @sent.filter(it => it.pnr == pnr)
-  var could_arrive = false
-  for attempt in Set.of(own.map(it => it.attempt)) {
-    parts =
-      List.filled_by(attempt, i => own.filter(it => it.attempt == attempt and it.part == i + 1))
-    if parts.all(tries => tries.any(it => @is_delivered(it))) { return "delivered" }
-    if not parts.any(tries => tries.size > 0 and tries.all(it => @has_failed(it))) {
-      could_arrive = true
+  outcomes = @attempts(pnr).map(it => @attempt_outcome(it))
+  if outcomes.has("delivered") { return "delivered" }
+  if outcomes.has("pending") { return "pending" }
+  if outcomes.is_empty() { "unsent" } else { "failed" }
+}
+
+fn Model.finals(self) -> List<Heard> { @heard.filter(it => not progress.has(it.stat)) }
+
+fn Model.awaits_decision(self, sent: Sent) -> Bool {
+  match @status(sent) {
+    "conflicting" => true
+    "delivered" | "failed" => false
+    else => @finals().any(it => could_be(it, sent) and @pairing(it) == "doubtful")
+  }
+}
+
+// ## The lines of each reply
+
+fn Model.summary(self, pnr: Int) -> Text {
+  times = @departures.filter(it => it.1 == pnr).sorted().map(it => stamp(it.0)).join(",")
+  doubts = @sent.count(it => it.pnr == pnr and @awaits_decision(it))
+  "{pnr} {times} {@outcome(pnr)} attempts={@attempts(pnr).size} doubts={doubts}"
+}
+
+fn Model.due(self, from: Int, until: Int) -> List<Text> {
+  leaving = Set.of(@departures.filter(it => from <= it.0 < until).sorted().map(it => it.1)).keys()
+  leaving.filter(pnr => @outcome(pnr) != "delivered").map(pnr => @summary(pnr))
+}
+
+fn Model.show(self, pnr: Int) -> List<Text> {
+  var lines: List<Text> = [@summary(pnr)]
+  for attempt in @attempts(pnr) {
+    (gateway, label) = attempt[0].attempt
+    lines.push("attempt {gateway}/{label} parts={attempt[0].parts} {@attempt_outcome(attempt)}")
+    for sent in attempt {
+      lines.push("part {sent.part} {sent.carrier} {sent.id} {stamp(sent.at)} {@status(sent)}")
+      fitting = @finals().filter(it => could_be(it, sent)).sorted_by(it => {
+        (it.submitted is none, it.submitted else 0, it.done, it.stat)
+      })
+
+      lines.append(at_most_20(fitting.map(it => "receipt {it.words()} {@pairing(it)}")))
     }
   }
 
-  if could_arrive { "pending" } else { "failed" }
+  lines
 }
 
-// The PNR and outcome on each line of DUE.
-fn Model.due(self) -> List<Text> {
-  by_departure = Set.of(@sent.map(it => (it.departure, it.pnr))).keys().sorted()
-  undelivered = by_departure.filter(((_, pnr)) => @outcome(pnr) != "delivered")
-  undelivered.map(((_, pnr)) => "{pnr} {@outcome(pnr)}")
+fn Model.unpaired(self, carrier: Str, pairing: Str) -> List<Heard> {
+  @finals().filter(it => it.carrier == carrier and @pairing(it) == pairing)
 }
 
-fn Model.count_undecided(self, carrier: Str, is_counted: fn(Int) -> Bool) -> Int {
-  @heard.count(receipt => {
-    receipt.carrier == carrier
-      and receipt.stat != "ENROUTE"
-      and not @decisions.any(it => it.receipt == receipt)
-      and is_counted(@sent.count(it => could_be(receipt, it)))
+fn Model.list(self, carrier: Str, pairing: Str) -> List<Text> {
+  oldest_first = @unpaired(carrier, pairing).sorted_by(it => {
+    (it.done, it.id, it.submitted is not none, it.submitted else 0, it.stat)
+  })
+
+  oldest_first.reversed().flat_map(receipt => {
+    candidates = @candidates(receipt).sorted_by(it => (it.at, it.pnr, it.attempt, it.part))
+    ["receipt {receipt.words()}"] + at_most_20(candidates.map(it => "could_be {it.words()}"))
   })
 }
 
-// Some of the words on a carrier's line of CARRIERS.
-fn Model.figures(self, carrier: Str) -> List<Text> {
-  own = @sent.filter(it => it.carrier == carrier)
-  [
-    "sent={own.size}",
-    "delivered={own.count(it => @is_delivered(it))}",
-    "failed={own.count(it => @has_failed(it))}",
-    "doubtful_receipts={@count_undecided(carrier, n => n > 1)}",
-    "unmatched_receipts={@count_undecided(carrier, n => n == 0)}",
-  ]
+fn Model.seconds_to_deliver(self, sent: Sent) -> Int {
+  deliveries = @owned_by(sent).filter(it => it.stat == "DELIVRD")
+  60 * max((deliveries.map(it => it.done).min() else panic("it was delivered")) - sent.at, 0)
 }
 
-// ## Random reports
+// A carrier's line of CARRIERS, if it has anything to count.
+fn Model.figures(self, carrier: Str, from: Int, until: Int) -> Text? {
+  (first, end) = (from / 15 * 15, (until + 14) / 15 * 15)
+  own = @sent.filter(it => it.carrier == carrier and first <= it.at < end)
+  doubtful = @unpaired(carrier, "doubtful").count(it => first <= it.done < end)
+  unmatched = @unpaired(carrier, "unmatched").count(it => first <= it.done < end)
+  if own.size + doubtful + unmatched == 0 { return none }
+
+  statuses = own.map(it => @status(it))
+  seconds = own.filter(it => @status(it) == "delivered").map(it => @seconds_to_deliver(it))
+  [
+    "{carrier} sent={own.size} delivered={seconds.size}",
+    "failed={statuses.count(it => it == "failed")}",
+    "pending={statuses.count(it => it == "awaiting" or it == "in_progress")}",
+    "conflicting={statuses.count(it => it == "conflicting")}",
+    "delivered_percent={ratio(100 * seconds.size, own.size)}",
+    "mean_seconds={ratio(seconds.sum(), seconds.size)}",
+    "doubtful_receipts={doubtful} unmatched_receipts={unmatched}",
+  ].join(" ")
+}
+
+fn ratio(total: Int, count: Int) -> Text {
+  if count == 0 { "-" } else { "{total / count}" }
+}
+
+fn at_most_20(take lines: List<Text>) -> List<Text> {
+  if lines.size > 20 { lines.first_items(20) + ["more"] } else { lines }
+}
+
+fn reply(take lines: List<Text>) -> Text { (["OK {lines.size}"] + lines).join("\n") }
+
+// Minute 0 is midnight in India on 2027-04-01.
+fn stamp(minute: Int) -> Text {
+  (day, hour) = (1 + minute / 1440, minute / 60 % 24)
+  "2027-04-{day.zero_pad(2)}T{hour.zero_pad(2)}:{(minute % 60).zero_pad(2)}:00+05:30"
+}
+
+fn Sent.words(self) -> Text { "{@pnr} {@attempt.0}/{@attempt.1} {@part} {stamp(@at)}" }
+
+fn Heard.words(self) -> Text {
+  "{@carrier} {@id} {@stat} {stamp(@done)} {@submitted.map(at => stamp(at)) else "-"}"
+}
+
+// ## Random requests
+
+const pnr_count = 4
+
+// These are few, and close to the limits of 2 minutes and 72 hours.
+const minutes = [0, 2, 3, 5, 60, 4320, 4322, 4323]
+const departure_minutes = [8000, 8001, 9000]
+
+// Periods begin and end on those times, and on either side of a quarter hour.
+const period_ends = [0, 1, 14, 15, 60, 61, 4320, 4334, 4335, 8000, 8001, 9000, 9001]
 
 fn pick<T: Copy>(edit rng: random.Rng, choices: [T]) -> T { choices[rng.below(choices.size)] }
 
+// Attempt n has n parts.
 fn random_sent(edit rng: random.Rng) -> Sent {
-  pnr = rng.below(4)
-  attempt = 1 + rng.below(2)
+  label = 1 + rng.below(2)
   Sent {
-    pnr,
-    departure: 9000 - pnr,
-    attempt,
-    part: 1 + rng.below(attempt),
+    pnr: rng.below(pnr_count),
+    attempt: (pick(edit rng, ["delhi", "delhi", "mumbai"]), label),
+    part: 1 + rng.below(label),
+    parts: label,
     carrier: pick(edit rng, ["jio", "jio", "bsnl"]),
     id: rng.below(2),
     at: pick(edit rng, minutes),
@@ -107,86 +224,147 @@ fn random_sent(edit rng: random.Rng) -> Sent {
 }
 
 fn random_receipt(edit rng: random.Rng) -> Heard {
+  other_stats = [pick(edit rng, failures), pick(edit rng, progress)]
   Heard {
     carrier: pick(edit rng, ["jio", "jio", "bsnl"]),
     id: rng.below(2),
-    stat: pick(edit rng, ["DELIVRD", "DELIVRD", "DELIVRD", "UNDELIV", "ENROUTE"]),
+    stat: if rng.below(5) < 3 { "DELIVRD" } else { pick(edit rng, other_stats) },
     done: pick(edit rng, minutes),
     submitted: if rng.below(2) == 0 { none } else { pick(edit rng, minutes) },
   }
 }
 
-fn stamp(minute: Int) -> Text {
-  time.format(Moment.from_seconds(1_800_000_000 + 60 * minute))
+// A line, and the gateway that sends it.
+data Report { gateway: Str, line: Text }
+
+fn Sent.report(self, departure: Int) -> Report {
+  part = "{@attempt.1} {@part}/{@parts} {@carrier} {@id} {stamp(@at)}"
+  Report { gateway: @attempt.0, line: "SENT {@pnr} {stamp(departure)} {part}" }
 }
 
-fn Sent.line(self) -> Text {
-  "SENT {@pnr} {stamp(@departure)} {@attempt} {@part}/{@attempt} {@carrier} {@id} {stamp(@at)}"
+fn Heard.report(self) -> Report { Report { gateway: "delhi", line: "RECEIPT {@words()}" } }
+
+fn booking(pnr: Int, departure: Int) -> Report {
+  Report { gateway: "mumbai", line: "BOOKED {pnr} {stamp(departure)}" }
 }
 
-fn Heard.words(self) -> Text {
-  "{@carrier} {@id} {@stat} {stamp(@done)} {@submitted.map(at => stamp(at)) else "-"}"
+fn Report.send(self, edit desk: Desk) -> Text { desk.request(:gateway(@gateway), @line) }
+
+// ## Steps, which are each taken by both the server and the model
+
+fn book(edit rng: random.Rng, edit desk: Desk, edit model: Model) {
+  (pnr, departure) = (rng.below(pnr_count), pick(edit rng, departure_minutes))
+  expect booking(pnr, departure).send(edit desk) == "OK"
+  model.departures.push_unique((departure, pnr))
 }
 
-fn all_time() -> Text { "{stamp(0)} {stamp(9001)}" }
+fn submit(edit rng: random.Rng, edit desk: Desk, edit model: Model) {
+  var sent = random_sent(edit rng)
+  if rng.below(6) == 0 { sent = rng.choice(model.sent) else sent }
+  if rng.below(10) == 0 { sent.parts += 1 }
+  departure = pick(edit rng, departure_minutes)
+  answer = sent.report(departure).send(edit desk)
+  same_attempt = model.sent.filter(it => it.pnr == sent.pnr and it.attempt == sent.attempt)
+  if same_attempt.any(it => it.parts != sent.parts) {
+    expect answer == "ERR conflict"
+    return
+  }
 
-// ## Tests
+  expect answer == "OK"
+  model.sent.push_unique(sent)
+  model.departures.push_unique((departure, sent.pnr))
+}
+
+// Some receipts are aimed at a submission, or few attempts would ever have all of their parts.
+fn hear(edit rng: random.Rng, edit desk: Desk, edit model: Model) {
+  var receipt = random_receipt(edit rng)
+  if rng.below(3) == 0 and rng.choice(model.sent) is some(sent) {
+    Sent { carrier, id, at, .. } = sent
+    receipt = Heard { carrier, id, stat: receipt.stat, done: at + rng.below(3), submitted: at }
+  }
+
+  expect receipt.report().send(edit desk) == "OK"
+  model.heard.push_unique(receipt)
+}
 
 fn decide(edit rng: random.Rng, edit desk: Desk, edit model: Model) {
   receipt = rng.choice(model.heard) else return
-  candidates = model.sent.filter(it => could_be(receipt, it))
-  owner: Sent? = if rng.below(3) == 0 { none } else { rng.choice(candidates) }
+  operator = pick(edit rng, ["asha", "ravi"])
+  same_id = model.sent.filter(it => it.carrier == receipt.carrier and it.id == receipt.id)
+  candidates = model.candidates(receipt)
+  owner: Sent? = match rng.below(4) {
+    0 => none
+    1 => rng.choice(same_id)
+    else => rng.choice(candidates)
+  }
+
   request = match owner {
-    some(it) => "ASSIGN {receipt.words()} {it.pnr} delhi/{it.attempt} {it.part} {stamp(it.at)}"
+    some(it) => "ASSIGN {receipt.words()} {it.words()}"
     none => "DISMISS {receipt.words()}"
   }
 
-  expect desk.ask(request) == "OK"
-  model.decisions.push(Decision { receipt, owner })
+  answer = desk.request(:operator(operator), request)
+  if owner is some(it) and not could_be(receipt, it) {
+    expect answer == "ERR unrelated"
+    return
+  }
+
+  expect answer == "OK"
+  model.decisions.push(Decision { receipt, owner, operator })
 }
 
-fn expect_agreement(edit desk: Desk, model: Model) {
-  due = desk.pages("DUE {all_time()}")[0].map(line => {
-    words = line.words().list()
-    "{words[0]} {words[2]}"
-  })
+// ## Tests
 
-  expect due == model.due()
+// Desk shortens the times in a reply.
+fn expect_reply(edit desk: Desk, question: Str, take lines: List<Text>) {
+  expect desk.ask(question) == reply(lines).replace(":00+05:30", "")
+}
 
-  for line in desk.pages("CARRIERS {all_time()}")[0] {
-    words = line.words().list()
-    expect model.figures(words[0]).all(figure => words.has(figure))
+fn expect_agreement(edit rng: random.Rng, edit desk: Desk, model: Model) {
+  (one, other) = (pick(edit rng, period_ends), pick(edit rng, period_ends))
+  for (from, until) in [(0, 9001), (min(one, other), max(one, other))] {
+    period = "{stamp(from)} {stamp(until)}"
+    expect_reply(edit desk, "DUE {period}", model.due(from, until))
+    figures = carriers.filter_map(carrier => model.figures(carrier, from, until))
+    expect_reply(edit desk, "CARRIERS {period}", figures)
+  }
+
+  for pnr in 0..pnr_count {
+    if model.departures.any(it => it.1 == pnr) {
+      expect_reply(edit desk, "SHOW {pnr}", model.show(pnr))
+    } else {
+      expect desk.ask("SHOW {pnr}") == "ERR missing"
+    }
+  }
+
+  for carrier in carriers {
+    expect_reply(edit desk, "DOUBTFUL {carrier}", model.list(carrier, "doubtful"))
+    expect_reply(edit desk, "UNMATCHED {carrier}", model.list(carrier, "unmatched"))
   }
 }
 
-test "the server agrees with the model after every step" (seed: u32) {
+test "every reply agrees with the model after every step" (seed: u32) {
   var rng = random.new(seed), desk = Desk(), model = Model {}
-  for _ in 0..40 {
-    match rng.below(8) {
-      0..=2 => {
-        sent = random_sent(edit rng)
-        desk.report(sent.line())
-        model.sent.push_unique(sent)
-      }
-      3..=6 => {
-        receipt = random_receipt(edit rng)
-        desk.report("RECEIPT {receipt.words()}")
-        model.heard.push_unique(receipt)
-      }
-      else => decide(edit rng, edit desk, edit model)
+  for _ in 0..44 {
+    match rng.below(17) {
+      0..=5 => submit(edit rng, edit desk, edit model)
+      6..=13 => hear(edit rng, edit desk, edit model)
+      14 | 15 => decide(edit rng, edit desk, edit model)
+      else => book(edit rng, edit desk, edit model)
     }
 
-    expect_agreement(edit desk, model)
+    expect_agreement(edit rng, edit desk, model)
   }
 }
 
-fn all_answers(reports: [Text]) -> List<Text> {
+fn all_answers(reports: [Report]) -> List<Text> {
   var desk = Desk()
-  for report in reports { desk.report(report) }
+  for report in reports { expect report.send(edit desk) == "OK" }
 
-  var answers: List<Text> = [desk.ask("DUE {all_time()}"), desk.ask("CARRIERS {all_time()}")]
-  for pnr in 0..4 { answers.push(desk.ask("SHOW {pnr}")) }
-  for carrier in ["jio", "bsnl"] {
+  all_time = "{stamp(0)} {stamp(9001)}"
+  var answers: List<Text> = [desk.ask("DUE {all_time}"), desk.ask("CARRIERS {all_time}")]
+  for pnr in 0..pnr_count { answers.push(desk.ask("SHOW {pnr}")) }
+  for carrier in carriers {
     for list in ["DOUBTFUL", "UNMATCHED"] { answers.push(desk.ask("{list} {carrier}")) }
   }
 
@@ -194,10 +372,14 @@ fn all_answers(reports: [Text]) -> List<Text> {
 }
 
 test "reports that are reordered and repeated give the same answers" (seed: u32) {
-  var rng = random.new(seed), reports = List<Text>()
+  var rng = random.new(seed), reports = List<Report>()
+  for _ in 0..2 {
+    reports.push(booking(rng.below(pnr_count), pick(edit rng, departure_minutes)))
+  }
+
   for _ in 0..12 {
-    reports.push(Sent { ..random_sent(edit rng), departure: 8000 + rng.below(3) }.line())
-    for _ in 0..2 { reports.push("RECEIPT {random_receipt(edit rng).words()}") }
+    reports.push(random_sent(edit rng).report(pick(edit rng, departure_minutes)))
+    for _ in 0..2 { reports.push(random_receipt(edit rng).report()) }
   }
 
   var jumbled = reports + reports.filter(_ => rng.below(3) == 0)
