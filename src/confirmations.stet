@@ -81,6 +81,21 @@ fn Confirmation.position_of(self, submission: Submission) -> (Size, Size) {
   (attempt, entry)
 }
 
+// Whether this has everything that had been reported about the earlier version. Lists only grow at
+// their ends, so it compares them by position.
+pub fn Confirmation.keeps_all_of(self, earlier: Confirmation) -> Bool {
+  earlier.departures.all(departure => @departures.has(departure))
+    and @attempts.size >= earlier.attempts.size
+    and every at, attempt in earlier.attempts { @attempts[at].keeps_all_of(attempt) }
+}
+
+fn Attempt.keeps_all_of(self, earlier: Attempt) -> Bool {
+  @id == earlier.id
+    and @part_count == earlier.part_count
+    and @entries.size >= earlier.entries.size
+    and every at, entry in earlier.entries { @entries[at].submission == entry.submission }
+}
+
 // ## The table
 
 pub data Indexes { undelivered: store.Index<Moment> }

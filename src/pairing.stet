@@ -84,6 +84,14 @@ pub fn Pairing.owner(self) -> Submission? {
   }
 }
 
+// Whether a receipt may have this pairing, after it has had the earlier one.
+pub fn Pairing.may_follow(self, earlier: Pairing) -> Bool {
+  match (earlier, self) {
+    (:unmatched | :paired(_), _) | (_, :assigned(_, _) | :dismissed(_)) => true
+    else => self == earlier
+  }
+}
+
 // Returns the pairing once one more submission is known.
 pub fn Pairing.considering(self, receipt: Receipt, submission: Submission) -> Pairing {
   // A record of sending that comes late takes back a pairing that it puts in doubt.

@@ -35,6 +35,24 @@ pub State is saved_state.Stored {
       (_, was, now) => was is none or was?.receipt == now?.receipt,
     )
     tx.guard_rule("a receipt is never altered or forgotten", receipts_are_kept)
+
+    confirmations_are_kept = after.confirmations.all_changes(
+      before.confirmations,
+      (_, was, now) => match (was, now) {
+        (some(earlier), some(later)) => later.keeps_all_of(earlier)
+        else => was is none
+      },
+    )
+    tx.guard_rule("a confirmation keeps its departures and submissions", confirmations_are_kept)
+
+    decisions_are_kept = after.receipts.all_changes(
+      before.receipts,
+      (_, was, now) => match (was, now) {
+        (some(earlier), some(later)) => later.pairing.may_follow(earlier.pairing)
+        else => was is none
+      },
+    )
+    tx.guard_rule("only a decision ends a doubt or replaces a decision", decisions_are_kept)
   }
 }
 

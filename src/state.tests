@@ -1,12 +1,18 @@
 // These tests break each rule in `State.rules` on purpose, which the commands never do.
 import ./fixtures { at, receipt, submission }
+import ./reports { PartNumber }
 
-// Returns whether the rules allow this edit, starting from one submission and its receipt.
-fn is_allowed(make_edit: fn(edit State)) -> Bool {
-  var before = new()
-  before.record_sending(Sending { submission: submission(0s), part_count: 1, departure: at(9h) })
-  before.record_receipt(receipt(:delivered, 1m))
+fn with_one_delivery() -> State {
+  var state = new()
+  state.record_sending(Sending { submission: submission(0s), part_count: 1, departure: at(9h) })
+  state.record_receipt(receipt(:delivered, 1m))
+  state
+}
 
+// Returns whether the rules allow this edit.
+fn is_allowed(make_edit: fn(edit State)) -> Bool { is_allowed_from(with_one_delivery(), make_edit) }
+
+fn is_allowed_from(before: State, make_edit: fn(edit State)) -> Bool {
   var after = copy before, tx = saved_state.fake_tx("", Moment.epoch())
   make_edit(edit after)
   saved_state.run_rules(before, after, edit tx)
@@ -17,4 +23,36 @@ test "what has been reported can't be removed" {
   expect is_allowed(state => state.file(receipt(:delivered, 1m), none, :doubtful))
   expect not is_allowed(state => state.receipts.remove(receipts.key_of(receipt(:delivered, 1m))))
   expect not is_allowed(state => state.submissions.remove(submissions.key_of(submission(0s))))
+}
+
+// Returns whether the rules allow the confirmation to be replaced by one with these contents.
+fn may_become(departures: [Duration], sent: Duration, part_count: PartNumber) -> Bool {
+  var confirmation = Confirmation(at(departures[0]))
+  for departure in departures { confirmation.note_departure(at(departure)) }
+  _ = confirmation.add(Sending { submission: submission(sent), part_count, departure: at(9h) })
+  is_allowed(state => state.confirmations.put("pnr", confirmation))
+}
+
+test "a confirmation can't lose a departure time or a submission, or change its parts" {
+  expect may_become([9h, 10h], sent: 0s, part_count: 1)
+  expect not may_become([10h], sent: 0s, part_count: 1)
+  expect not may_become([9h], sent: 1s, part_count: 1)
+  expect not may_become([9h], sent: 0s, part_count: 2)
+  expect not is_allowed(state => state.confirmations.put("pnr", Confirmation(at(9h))))
+  expect not is_allowed(state => state.confirmations.remove("pnr"))
+}
+
+fn may_refile(earlier: Pairing, later: Pairing) -> Bool {
+  var before = with_one_delivery()
+  before.file(receipt(:delivered, 1m), none, earlier)
+  is_allowed_from(before, state => state.file(receipt(:delivered, 1m), earlier, later))
+}
+
+test "only a decision ends a doubt or replaces a decision" {
+  decisions: List<Pairing> = [:assigned(submission(0s), "asha"), :dismissed("ravi")]
+  earlier = each(Pairing.doubtful, decisions[0], decisions[1])
+  for later in decisions { expect may_refile(earlier, later) }
+  for later in [Pairing.unmatched, :paired(submission(0s)), :doubtful] {
+    expect may_refile(earlier, later) == (later == earlier)
+  }
 }
