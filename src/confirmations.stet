@@ -33,6 +33,7 @@ pub fn Confirmation.new(departure: Time) -> Confirmation {
 pub fn Confirmation.note_departure(edit self, departure: Time) {
   claim if succeeds { @departures.has(departure) }
   claim every earlier in old @departures { @departures.has(earlier) }
+  claim @attempts == old @attempts
 
   if @departures.has(departure) { return }
   if @departures.size >= max_departures { fail Rejection.full }
@@ -41,6 +42,36 @@ pub fn Confirmation.note_departure(edit self, departure: Time) {
 
 // Returns false if the submission was already recorded.
 pub fn Confirmation.add(edit self, sending: Sending) -> Bool {
+  // A new submission starts out with no receipt, and no other status changes.
+  claim if succeeds { result == ((old self).recorded(sending.submission) is none) }
+  claim if succeeds {
+    every each: Submission {
+      @recorded(each)
+        == if result and each == sending.submission {
+          some(Status.awaiting)
+        } else {
+          (old self).recorded(each)
+        }
+    }
+  }
+
+  // The attempt needs as many parts as the gateway said.
+  claim if succeeds {
+    any attempt in @attempts {
+      attempt.id == sending.submission.part.attempt and attempt.part_count == sending.part_count
+    }
+  }
+
+  // It's only refused for another number of parts, or for lack of room.
+  claim if fails {
+    (old @attempts).sum(attempt => attempt.entries.size) >= 1_000 or any attempt in old @attempts {
+      attempt.id == sending.submission.part.attempt and attempt.part_count != sending.part_count
+    }
+  }
+
+  claim @keeps_all_of(old self)
+  claim if (old self).has_no_repeats() { @has_no_repeats() }
+
   submission = sending.submission
   index = @attempts.find_where(attempt => attempt.id == submission.part.attempt)
   if index is some(at) {
@@ -64,11 +95,20 @@ pub fn Confirmation.add(edit self, sending: Sending) -> Bool {
 }
 
 pub fn Confirmation.status_of(self, submission: Submission) -> Status {
+  claim @recorded(submission) == result
+
   (attempt, entry) = @position_of(submission)
   @attempts[attempt].entries[entry].status
 }
 
 pub fn Confirmation.set_status(edit self, submission: Submission, status: Status) {
+  claim every each: Submission {
+    @recorded(each) == if each == submission { some(status) } else { (old self).recorded(each) }
+  }
+
+  claim @keeps_all_of(old self)
+  claim if (old self).has_no_repeats() { @has_no_repeats() }
+
   (attempt, entry) = @position_of(submission)
   @attempts[attempt].entries[entry].status = status
 }
@@ -79,6 +119,25 @@ fn Confirmation.position_of(self, submission: Submission) -> (Size, Size) {
   entry = @attempts[attempt].entries.find_where(it => it.submission == submission)
     else panic("the submission was recorded")
   (attempt, entry)
+}
+
+// A submission's status, or none if it isn't one of this confirmation's.
+pub spec fn Confirmation.recorded(self, submission: Submission) -> Status? {
+  attempt = try @attempts.find_where(it => it.id == submission.part.attempt)
+  entry = try @attempts[attempt].entries.find_where(it => it.submission == submission)
+  @attempts[attempt].entries[entry].status
+}
+
+// This isn't a claim on the type, since that would be tested each time that a row is read.
+pub spec fn Confirmation.has_no_repeats(self) -> Bool {
+  (every i, one in @attempts {
+    every j, other in @attempts { one.id != other.id or i == j }
+  })
+    and every attempt in @attempts {
+      every i, one in attempt.entries {
+        every j, other in attempt.entries { one.submission != other.submission or i == j }
+      }
+    }
 }
 
 // Whether this has everything that had been reported about the earlier version. Lists only grow at
