@@ -1,6 +1,6 @@
 // The table that finds submissions by carrier, identifier and time. Its keys say everything.
 import server/store
-import ./pairing
+import ./pairing { could_belong }
 import ./reports { MessageId, Name, PartId, Receipt, Submission, Time }
 
 pub type Key = (Name, MessageId, Moment, PartId)
@@ -15,12 +15,51 @@ fn from_key(key: Key) -> Submission {
   Submission { carrier: key.0, message_id: key.1, sent_at: key.2, part: key.3 }
 }
 
+pub spec fn is_known(submissions: Table, submission: Submission) -> Bool {
+  submissions.row(key_of(submission)) is not none
+}
+
 // Returns up to `limit` of the submissions that a receipt could belong to, earliest first.
-pub fn candidates(submissions: Table, receipt: Receipt, limit: Int) -> List<Submission> {
+pub fn candidates(submissions: Table, receipt: Receipt, limit: u8) -> List<Submission> {
+  claim every each in result { is_known(submissions, each) and could_belong(receipt, each) }
+  claim every i in 1..result.size { result[i - 1] != result[i] }
+
+  // Only the limit leaves one out.
+  claim if result.size < limit {
+    every each: Submission {
+      if is_known(submissions, each) and could_belong(receipt, each) { result.has(each) }
+    }
+  }
+
   Receipt { carrier, message_id, .. } = receipt
   times = pairing.sending_times(receipt)
+  proof bound_is_by_time(carrier, message_id, times.first)
+  proof bound_is_by_time(carrier, message_id, times.last)
+
+  // The bounds imply `under`, but the proof needs it.
   in_time = submissions.all()
-    .from((carrier, message_id, times.first))
-    .through((carrier, message_id, times.last))
+    .under((carrier, message_id))
+    .from(bound(carrier, message_id, times.first))
+    .through(bound(carrier, message_id, times.last))
   in_time.limit(limit).keys().map(key => from_key(key))
+}
+
+fn bound(carrier: Name, message_id: MessageId, at: Moment) -> store.Prefix<Key> {
+  (carrier, message_id, at)
+}
+
+// The uses of one identifier are in order of time.
+proof fn bound_is_by_time(carrier: Name, message_id: MessageId, at: Moment) {
+  claim every key: Key {
+    if key.0 == carrier and key.1 == message_id {
+      bound(carrier, message_id, at).follows(key) == (key.2 < at)
+        and bound(carrier, message_id, at).covers(key) == (key.2 == at)
+    }
+  } by {
+    key_is_by_time(key, at)
+  }
+}
+
+proof fn key_is_by_time(key: Key, at: Moment) {
+  claim bound(key.0, key.1, at).follows(key) == (key.2 < at)
 }
