@@ -1,7 +1,7 @@
 // The table of receipts, which is kept in an order that puts a submission's receipts together.
 import system
 import server/store
-import ./pairing { Pairing, Span }
+import ./pairing { Pairing, Span, could_belong }
 import ./reports { MessageId, Name, Receipt, Submission, Time }
 
 pub data Filed { receipt: Receipt, pairing: Pairing }
@@ -55,8 +55,12 @@ fn places_for(submission: Submission, filed_by: FiledBy) -> (Place, Place) {
   ((carrier, message_id, filed_by.name, first), (carrier, message_id, filed_by.name, last))
 }
 
+fn bound(place: Place) -> store.Prefix<Key> { place }
+
 // Returns the receipts whose pairing a new submission may change.
 pub fn open_to(receipts: Table, submission: Submission) -> List<Filed> {
+  claim are_stored(receipts, result)
+
   var found = List<Filed>()
   for filed_by in FiledBy.all {
     (first, last) = places_for(submission, filed_by)
@@ -73,10 +77,42 @@ pub fn fitting(
   limit: Int,
   is_wanted: fn(Filed) -> Bool,
 ) -> List<Filed> {
+  claim are_stored(receipts, result)
+  claim every filed in result { could_belong(filed.receipt, submission) and is_wanted(filed) }
+
+  // Only the limit leaves one out.
+  claim if result.size < limit {
+    every key: Key { not is_missing(receipts, key, result, submission, is_wanted) }
+  }
+
   var found = List<Filed>()
-  for filed_by in FiledBy.all {
+  for done, filed_by in FiledBy.all {
+    invariant are_stored(receipts, found)
+    invariant every filed in found { could_belong(filed.receipt, submission) and is_wanted(filed) }
+    invariant every key: Key {
+      if is_missing(receipts, key, found, submission, is_wanted) {
+        done == 0 or (done == 1 and key.2 == "done")
+      }
+    }
+
     (first, last) = places_for(submission, filed_by)
-    for row in receipts.all().from(first).through(last) {
+    proof bound_is_by_time(first)
+    proof bound_is_by_time(last)
+
+    // The bounds imply `under`, but the proof needs it.
+    same_id = receipts.all().under((first.0, first.1, first.2))
+    for row in same_id.from(bound(first)).through(bound(last)) {
+      invariant are_stored(receipts, found)
+      invariant every filed in found {
+        could_belong(filed.receipt, submission) and is_wanted(filed)
+      }
+
+      invariant every key: Key {
+        if is_missing(receipts, key, found, submission, is_wanted) {
+          _rest.rows_left().get(key) is not none or (done == 0 and key.2 == "done")
+        }
+      }
+
       if found.size >= limit { return found }
       filed = row.value()
       if pairing.fits(filed.receipt, submission) and is_wanted(filed) { found.push(filed) }
@@ -87,6 +123,14 @@ pub fn fitting(
 }
 
 pub fn owned_by(receipts: Table, submission: Submission) -> List<Filed> {
+  claim if is_well_filed(receipts) {
+    every receipt: Receipt {
+      result.any(filed => filed.receipt == receipt)
+        == (owner_of(receipts, receipt) == submission and could_belong(receipt, submission))
+    }
+  }
+
+  proof keys_differ()
   fitting(receipts, submission, system.no_limit, filed => filed.pairing.owner() == submission)
 }
 
@@ -99,4 +143,65 @@ pub fn has_doubt(receipts: Table, submission: Submission) -> Bool {
     filed => filed.pairing is :doubtful and filed.receipt.stat.is_final(),
   )
   not doubts.is_empty()
+}
+
+// ## For claims
+
+// A receipt's pairing, or none if it hasn't been reported.
+pub spec fn pairing_of(receipts: Table, receipt: Receipt) -> Pairing? {
+  receipts.row(key_of(receipt))?.pairing
+}
+
+pub spec fn owner_of(receipts: Table, receipt: Receipt) -> Submission? {
+  (try pairing_of(receipts, receipt)).owner()
+}
+
+pub spec fn is_well_filed(receipts: Table) -> Bool {
+  every key: Key {
+    if receipts.row(key) is some(filed) { key_of(filed.receipt) == key }
+  }
+}
+
+pub spec fn are_stored(receipts: Table, found: [Filed]) -> Bool {
+  if is_well_filed(receipts) {
+    every filed in found { pairing_of(receipts, filed.receipt) == filed.pairing }
+  }
+}
+
+// Whether the row at this key should be among those that were found, and isn't.
+spec fn is_missing(
+  receipts: Table,
+  key: Key,
+  found: [Filed],
+  submission: Submission,
+  is_wanted: fn(Filed) -> Bool,
+) -> Bool {
+  receipts.row(key) is some(filed)
+    and key_of(filed.receipt) == key
+    and could_belong(filed.receipt, submission)
+    and is_wanted(filed)
+    and not found.has(filed)
+}
+
+// Receipts that differ in any field are never taken for repeats.
+pub proof fn keys_differ() {
+  claim every one: Receipt {
+    every other: Receipt { key_of(one) != key_of(other) or one == other }
+  }
+}
+
+// The receipts that are filed in one way under one identifier are in order of time.
+proof fn bound_is_by_time(place: Place) {
+  claim every key: Key {
+    if key.0 == place.0 and key.1 == place.1 and key.2 == place.2 {
+      bound(place).follows(key) == (key.3 < place.3)
+        and bound(place).covers(key) == (key.3 == place.3)
+    }
+  } by {
+    key_is_by_time(key, place.3)
+  }
+}
+
+proof fn key_is_by_time(key: Key, at: Moment) {
+  claim bound((key.0, key.1, key.2, at)).follows(key) == (key.3 < at)
 }
