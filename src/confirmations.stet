@@ -173,6 +173,22 @@ pub Indexes is store.Indexes<ConfirmationId, Confirmation> {
 
 pub type Table = store.Table<ConfirmationId, Confirmation, store.OnDisk, Indexes>
 
+// A submission's stored status, or none if it hasn't been reported.
+pub spec fn status_in(confirmations: Table, submission: Submission) -> Status? {
+  (try confirmations.row(submission.part.confirmation)).recorded(submission)
+}
+
+// Each submission is there once, under its own confirmation.
+pub spec fn is_well_filed(confirmations: Table) -> Bool {
+  every id: ConfirmationId {
+    if confirmations.row(id) is some(confirmation) {
+      confirmation.has_no_repeats() and every each: Submission {
+        confirmation.recorded(each) is none or each.part.confirmation == id
+      }
+    }
+  }
+}
+
 // ## Outcomes
 
 pub type Outcome = unsent | pending | delivered | failed

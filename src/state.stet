@@ -1,14 +1,16 @@
-// The stored data, and every way to change it.
+// The stored data, and every way to change it. validity.stet has the terms that the claims use.
+part validity
+
 import server/saved_state
 import server/store
 import ./carriers
-import ./confirmations { Confirmation }
-import ./pairing { Pairing }
-import ./receipts { Filed }
+import ./confirmations { Confirmation, status_in }
+import ./pairing { Pairing, could_belong }
+import ./receipts { Filed, owner_of, pairing_of }
 import ./rejection { Rejection }
-import ./reports { ConfirmationId, Name, Receipt, Sending, Submission, Time }
+import ./reports { ConfirmationId, Meaning, Name, Receipt, Sending, Submission, Time }
 import ./status { Status }
-import ./submissions
+import ./submissions { is_known }
 
 pub type State {
   pub readonly confirmations: confirmations.Table = store.Table(),
@@ -59,6 +61,8 @@ pub State is saved_state.Stored {
 // ## Gateways' reports
 
 pub fn State.record_booking(edit self, id: ConfirmationId, departure: Time) {
+  claim if (old self).is_valid() { @is_valid() }
+
   var confirmation = @confirmations.get(id) else Confirmation(departure)
   confirmation.note_departure(departure)
   @confirmations.put(id, confirmation)
@@ -66,6 +70,9 @@ pub fn State.record_booking(edit self, id: ConfirmationId, departure: Time) {
 
 // If this fails, it has changed nothing.
 pub fn State.record_sending(edit self, sending: Sending) {
+  claim if (old self).is_valid() { @is_valid() }
+  claim if fails { identical(self, old self) }
+
   submission = sending.submission
   id = submission.part.confirmation
   var confirmation = @confirmations.get(id) else Confirmation(sending.departure)
@@ -79,18 +86,51 @@ pub fn State.record_sending(edit self, sending: Sending) {
     tally.count_submission(submission.sent_at, :awaiting, 1)
   })
 
+  @reconsider(submission)
+}
+
+// Pairs receipts again, now that there's one more submission that they could belong to.
+fn State.reconsider(edit self, submission: Submission) {
+  claim if (old self).is_valid() and is_known(old @submissions, submission) { @is_valid() }
+
+  spec was_valid = @is_valid() and is_known(@submissions, submission)
   var losers = Set<Submission>()
   for filed in receipts.open_to(@receipts, submission) {
+    invariant identical(@submissions, old @submissions)
+    invariant if was_valid { @is_well_filed() and owners_fit(@submissions, @receipts) }
+    invariant if was_valid {
+      every each: Receipt {
+        pairing_of(@receipts, each) == pairing_of(old @receipts, each)
+          or (pairing_of(old @receipts, each) is some(was)
+            and pairing_of(@receipts, each) == was.considering(each, submission))
+      }
+    }
+
+    invariant if was_valid {
+      every each: Submission { @has_right_status(each) or losers.has(each) }
+    }
+
     revised = filed.pairing.considering(filed.receipt, submission)
     if revised == filed.pairing { continue }
     @file(filed.receipt, filed.pairing, revised)
     if filed.pairing.owner() is some(loser) { losers.add(loser) }
   }
 
-  for loser in losers { @recount(loser) }
+  spec paired = @receipts
+  for loser in losers {
+    invariant identical(@submissions, old @submissions) and identical(@receipts, paired)
+    invariant if was_valid { @is_well_filed() }
+    invariant if was_valid {
+      every each: Submission { @has_right_status(each) or _rest.has(each) }
+    }
+
+    @recount(loser)
+  }
 }
 
 pub fn State.record_receipt(edit self, receipt: Receipt) {
+  claim if (old self).is_valid() { @is_valid() }
+
   if @receipts.has(receipts.key_of(receipt)) { return }
 
   // Two candidates are enough for a doubt.
@@ -101,16 +141,28 @@ pub fn State.record_receipt(edit self, receipt: Receipt) {
 // A decision replaces any earlier one. If it fails, it has changed nothing.
 
 pub fn State.assign(edit self, receipt: Receipt, submission: Submission, operator: Name) {
+  claim if (old self).is_valid() { @is_valid() }
+  claim if fails { identical(self, old self) }
+
   if not @submissions.has(submissions.key_of(submission)) { fail Rejection.missing }
   if not pairing.fits(receipt, submission) { fail Rejection.unrelated }
   @decide(receipt, :assigned(submission, operator))
 }
 
 pub fn State.dismiss(edit self, receipt: Receipt, operator: Name) {
+  claim if (old self).is_valid() { @is_valid() }
+  claim if fails { identical(self, old self) }
+
   @decide(receipt, :dismissed(operator))
 }
 
 fn State.decide(edit self, receipt: Receipt, decision: Pairing) {
+  claim if (old self).is_valid() and may_own(old @submissions, receipt, decision.owner()) {
+    @is_valid()
+  }
+
+  claim if fails { identical(self, old self) }
+
   filed = @receipts.get(receipts.key_of(receipt)) else fail Rejection.missing
   @file(receipt, filed.pairing, decision)
   if filed.pairing.owner() is some(previous) { @recount(previous) }
@@ -120,6 +172,32 @@ fn State.decide(edit self, receipt: Receipt, decision: Pairing) {
 
 // Stores a receipt, and counts it for its owner. If it had another owner, call `recount` for that.
 fn State.file(edit self, receipt: Receipt, previous: Pairing?, paired_as: Pairing) {
+  claim identical(@submissions, old @submissions)
+  claim if (old self).is_well_filed() { @is_well_filed() }
+  claim every each: Receipt {
+    pairing_of(@receipts, each)
+      == if each == receipt { some(paired_as) } else { pairing_of(old @receipts, each) }
+  }
+
+  claim every each: Submission {
+    was = status_in(old @confirmations, each)
+    status_in(@confirmations, each)
+      == if paired_as.owner() == each and was is some(status) {
+        some(status.after(receipt))
+      } else {
+        was
+      }
+  }
+
+  // Only a submission that loses the receipt may be left with the wrong status.
+  claim every each: Submission {
+    if (old self).has_right_status(each)
+        and (owner_of(old @receipts, receipt) != each or paired_as.owner() == each) {
+      @has_right_status(each)
+    }
+  }
+
+  proof receipts.keys_differ()
   @receipts.put(receipts.key_of(receipt), Filed { receipt, pairing: paired_as })
   carriers.update(edit @tallies, receipt.carrier, receipt.done_at, tally => {
     if previous is some(was) { tally.count_receipt(receipt, was, -1) }
@@ -131,11 +209,29 @@ fn State.file(edit self, receipt: Receipt, previous: Pairing?, paired_as: Pairin
 
 // Works out a submission's status again, after it has lost a receipt.
 fn State.recount(edit self, submission: Submission) {
+  claim identical(@submissions, old @submissions) and identical(@receipts, old @receipts)
+  claim if (old self).is_well_filed() { @is_well_filed() }
+  claim every each: Submission {
+    each == submission or status_in(@confirmations, each) == status_in(old @confirmations, each)
+  }
+
+  claim if (old self).is_well_filed() and owners_fit(@submissions, @receipts) {
+    @has_right_status(submission)
+  }
+
   remaining = receipts.owned_by(@receipts, submission).map(filed => filed.receipt)
   @change_status(submission, _ => status.status_from(remaining))
 }
 
 fn State.change_status(edit self, submission: Submission, revise: fn(Status) -> Status) {
+  claim identical(@submissions, old @submissions) and identical(@receipts, old @receipts)
+  claim if (old self).is_well_filed() { @is_well_filed() }
+  claim status_in(old @confirmations, submission) is some(was)
+    and status_in(@confirmations, submission) == revise(was)
+  claim every each: Submission {
+    each == submission or status_in(@confirmations, each) == status_in(old @confirmations, each)
+  }
+
   id = submission.part.confirmation
   var confirmation = @confirmations.get(id) else panic("a submission has a confirmation")
   previous = confirmation.status_of(submission)

@@ -38,6 +38,12 @@ pub proof fn a_repeat_makes_no_difference(status: Status, receipt: Receipt) {
 pub fn status_from(receipts: [Receipt]) -> Status {
   claim describes(result, receipts)
 
+  // A delivery is dated by its earliest receipt.
+  claim if result is :delivered(at) {
+    receipts.any(it => it.stat is :delivered and it.done_at == at)
+      and receipts.all(it => it.stat is not :delivered or at <= it.done_at)
+  }
+
   var status = Status.awaiting
   for receipt in receipts { status = status.after(receipt) }
 

@@ -1,0 +1,70 @@
+// What's true of the tables between commands. None of this runs: it's the terms for the claims in
+// state.stet, and what follows from them.
+part of state
+
+pub spec fn State.is_valid(self) -> Bool {
+  @is_well_filed()
+    and owners_fit(@submissions, @receipts)
+    and every submission: Submission { @has_right_status(submission) }
+}
+
+// Each row is under its own key, and the two tables that have submissions have the same ones.
+spec fn State.is_well_filed(self) -> Bool {
+  receipts.is_well_filed(@receipts)
+    and confirmations.is_well_filed(@confirmations)
+    and every each: Submission {
+      is_known(@submissions, each) == (status_in(@confirmations, each) is not none)
+    }
+}
+
+// A receipt only ever counts for a reported submission that it could belong to.
+spec fn owners_fit(known: submissions.Table, filed: receipts.Table) -> Bool {
+  every receipt: Receipt { may_own(known, receipt, owner_of(filed, receipt)) }
+}
+
+spec fn may_own(known: submissions.Table, receipt: Receipt, owner: Submission?) -> Bool {
+  if owner is some(submission) {
+    is_known(known, submission) and could_belong(receipt, submission)
+  }
+}
+
+spec fn State.has_right_status(self, submission: Submission) -> Bool {
+  if status_in(@confirmations, submission) is some(stored) {
+    is_right(stored, @receipts, submission)
+  }
+}
+
+// Whether this is what the receipts that count for the submission say.
+spec fn is_right(stored: Status, filed: receipts.Table, submission: Submission) -> Bool {
+  has_progress = has_receipt(filed, submission, :progress)
+  has_delivery = has_receipt(filed, submission, :delivery)
+  has_failure = has_receipt(filed, submission, :failure)
+  match stored {
+    :awaiting => not has_progress and not has_delivery and not has_failure
+    :in_progress => has_progress and not has_delivery and not has_failure
+    :delivered(at) => is_first_delivery(filed, submission, at) and not has_failure
+    :failed => has_failure and not has_delivery
+    :conflicting => has_delivery and has_failure
+  }
+}
+
+spec fn has_receipt(filed: receipts.Table, submission: Submission, meaning: Meaning) -> Bool {
+  any receipt: Receipt {
+    owner_of(filed, receipt) == submission and receipt.stat.meaning == meaning
+  }
+}
+
+spec fn is_first_delivery(filed: receipts.Table, submission: Submission, at: Time) -> Bool {
+  (any receipt: Receipt {
+    delivers(filed, receipt, submission) and receipt.done_at == at
+  })
+    and every receipt: Receipt {
+      if delivers(filed, receipt, submission) { at <= receipt.done_at }
+    }
+}
+
+spec fn delivers(filed: receipts.Table, receipt: Receipt, submission: Submission) -> Bool {
+  owner_of(filed, receipt) == submission and receipt.stat is :delivered
+}
+
+pub proof fn a_new_state_is_valid() { claim State {}.is_valid() }
