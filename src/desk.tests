@@ -1,8 +1,9 @@
 // Helpers that run the protocol's lines on a State, with no server.
+import server/saved_state
 import ./access { Caller }
 import ./commands
 import ./confirmations { Outcome }
-import ./protocol
+import ./protocol { Command }
 import ./queries
 import ./state { State }
 
@@ -17,7 +18,7 @@ pub fn Desk.new() -> Desk { Desk {} }
 pub fn Desk.request(edit self, caller: Caller, line: Str) -> Text {
   reply = {
     match protocol.parse(caller, expand_times(line), noon) {
-      :command(command) => commands.run(edit @state, command)
+      :command(command) => @run(command)
       :query(query) => queries.run(@state, query)
     }
   } catch reason {
@@ -25,6 +26,16 @@ pub fn Desk.request(edit self, caller: Caller, line: Str) -> Text {
   }
 
   reply.replace("2027-03-01T", "@").replace(":00+05:30", "")
+}
+
+// The server would refuse a command that broke one of the store's rules.
+fn Desk.run(edit self, command: Command) -> Text {
+  var tx = saved_state.fake_tx("", noon)
+  before = copy @state
+  reply = commands.run(edit @state, command)
+  saved_state.run_rules(before, @state, edit tx)
+  expect tx.broken_rule is none
+  reply
 }
 
 pub fn Desk.report(edit self, line: Str) { expect @request(:gateway("delhi"), line) == "OK" }

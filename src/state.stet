@@ -55,6 +55,11 @@ pub State is saved_state.Stored {
       },
     )
     tx.guard_rule("only a decision ends a doubt or replaces a decision", decisions_are_kept)
+
+    // This is proved for every change, including any that's added later. It never runs.
+    if not tx.skips_proof {
+      proved require if before.is_valid() { after.is_valid() }
+    }
   }
 }
 
