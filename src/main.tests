@@ -196,6 +196,29 @@ test "when two gateways and a receipt race for one identifier, neither is confir
   })
 }
 
+// The proofs take it on trust that the index on disk finds these receipts.
+test "after a restart, records of sending reach a saved receipt from either end of its times" {
+  with_server(() => {
+    (submitted_at, too_early, first, last, too_late) = each(
+      ("-", "01T08:59:59", "01T09:00:00", "04T09:02:00", "04T09:02:01"),
+      ("2027-03-02T09:00:00Z", "02T08:57:59", "02T08:58:00", "02T09:02:00", "02T09:02:01"),
+    )
+    expect send("gateway", "RECEIPT jio 7 DELIVRD 2027-03-04T09:00:00Z {submitted_at}") == "OK"
+    (one, other) = each((first, last), (last, first))
+    for (id, sent_at, a_afterward) in [
+      ("a", one, "delivered attempts=1 doubts=0"),
+      ("b", too_early, "delivered attempts=1 doubts=0"),
+      ("c", too_late, "delivered attempts=1 doubts=0"),
+      ("d", other, "pending attempts=1 doubts=1"),
+    ] {
+      start([])
+      reconnect()
+      expect send("gateway", sent(id).replace("01T09:00:00", sent_at)) == "OK"
+      expect summary("a") == a_afterward
+    }
+  })
+}
+
 test "when two operators decide one doubt at once, only one confirmation gets the receipt" {
   with_server(() => {
     expect send("gateway", "{sent("a")}\n{sent("b")}\n{delivery}") == "OK\nOK\nOK"

@@ -25,6 +25,8 @@ pub data Indexes {
 
 pub Indexes is store.Indexes<Key, Filed> {
   fn add_keys(edit self, key: Key, filed: Filed) {
+    claim if filed.pairing is :unmatched | :paired(_) { @open.has((key.0, key.1, key.2, key.3)) }
+
     if filed.pairing is :unmatched | :paired(_) { @open.add((key.0, key.1, key.2, key.3)) }
     Receipt { carrier, stat, done_at, .. } = filed.receipt
     if stat.is_final() and filed.pairing is :unmatched | :doubtful {
@@ -165,6 +167,18 @@ pub spec fn is_well_filed(receipts: Table) -> Bool {
 pub spec fn are_stored(receipts: Table, found: [Filed]) -> Bool {
   if is_well_filed(receipts) {
     every filed in found { pairing_of(receipts, filed.receipt) == filed.pairing }
+  }
+}
+
+// The prover doesn't know which rows a disk table's index has. So this is the condition of each
+// claim that needs `open_to` to find everything, and it's only tested.
+pub spec fn index_missed_nothing() -> Bool {
+  every open_to(receipts, submission) returned found {
+    every _, filed in receipts.contents() {
+      if filed.pairing is :unmatched | :paired(_) and could_belong(filed.receipt, submission) {
+        found.has(filed)
+      }
+    }
   }
 }
 

@@ -6,7 +6,7 @@ import server/store
 import ./carriers
 import ./confirmations { Confirmation, status_in }
 import ./pairing { Pairing, could_belong }
-import ./receipts { Filed, owner_of, pairing_of }
+import ./receipts { Filed, index_missed_nothing, owner_of, pairing_of }
 import ./rejection { Rejection }
 import ./reports { ConfirmationId, Meaning, Name, Receipt, Sending, Submission, Time }
 import ./status { Status }
@@ -67,6 +67,7 @@ pub State is saved_state.Stored {
 
 pub fn State.record_booking(edit self, id: ConfirmationId, departure: Time) {
   claim if (old self).is_valid() { @is_valid() }
+  claim identical(@submissions, old @submissions) and identical(@receipts, old @receipts)
 
   var confirmation = @confirmations.get(id) else Confirmation(departure)
   confirmation.note_departure(departure)
@@ -76,6 +77,10 @@ pub fn State.record_booking(edit self, id: ConfirmationId, departure: Time) {
 // If this fails, it has changed nothing.
 pub fn State.record_sending(edit self, sending: Sending) {
   claim if (old self).is_valid() { @is_valid() }
+  claim if (old self).is_valid() and (old self).is_paired_rightly() and index_missed_nothing() {
+    @is_paired_rightly()
+  }
+
   claim if fails { identical(self, old self) }
 
   submission = sending.submission
@@ -97,17 +102,29 @@ pub fn State.record_sending(edit self, sending: Sending) {
 // Pairs receipts again, now that there's one more submission that they could belong to.
 fn State.reconsider(edit self, submission: Submission) {
   claim if (old self).is_valid() and is_known(old @submissions, submission) { @is_valid() }
+  claim identical(@submissions, old @submissions)
+  claim if (old self).is_valid()
+      and is_known(old @submissions, submission)
+      and index_missed_nothing() {
+    every each: Receipt { is_reconsidered(@receipts, old @receipts, each, submission) }
+  }
 
   spec was_valid = @is_valid() and is_known(@submissions, submission)
   var losers = Set<Submission>()
-  for filed in receipts.open_to(@receipts, submission) {
+  open = receipts.open_to(@receipts, submission)
+  for done, filed in open {
+    invariant if was_valid {
+      every earlier in open[..done] {
+        is_reconsidered(@receipts, old @receipts, earlier.receipt, submission)
+      }
+    }
+
     invariant identical(@submissions, old @submissions)
     invariant if was_valid { @is_well_filed() and owners_fit(@submissions, @receipts) }
     invariant if was_valid {
       every each: Receipt {
         pairing_of(@receipts, each) == pairing_of(old @receipts, each)
-          or (pairing_of(old @receipts, each) is some(was)
-            and pairing_of(@receipts, each) == was.considering(each, submission))
+          or is_reconsidered(@receipts, old @receipts, each, submission)
       }
     }
 
@@ -135,6 +152,7 @@ fn State.reconsider(edit self, submission: Submission) {
 
 pub fn State.record_receipt(edit self, receipt: Receipt) {
   claim if (old self).is_valid() { @is_valid() }
+  claim if (old self).is_paired_rightly() { @is_paired_rightly() }
 
   if @receipts.has(receipts.key_of(receipt)) { return }
 
@@ -147,6 +165,7 @@ pub fn State.record_receipt(edit self, receipt: Receipt) {
 
 pub fn State.assign(edit self, receipt: Receipt, submission: Submission, operator: Name) {
   claim if (old self).is_valid() { @is_valid() }
+  claim if (old self).is_paired_rightly() { @is_paired_rightly() }
   claim if fails { identical(self, old self) }
 
   if not @submissions.has(submissions.key_of(submission)) { fail Rejection.missing }
@@ -156,12 +175,15 @@ pub fn State.assign(edit self, receipt: Receipt, submission: Submission, operato
 
 pub fn State.dismiss(edit self, receipt: Receipt, operator: Name) {
   claim if (old self).is_valid() { @is_valid() }
+  claim if (old self).is_paired_rightly() { @is_paired_rightly() }
   claim if fails { identical(self, old self) }
 
   @decide(receipt, :dismissed(operator))
 }
 
 fn State.decide(edit self, receipt: Receipt, decision: Pairing) {
+  claim identical(@submissions, old @submissions)
+  claim if succeeds { @has_refiled(old self, receipt, decision) }
   claim if (old self).is_valid() and may_own(old @submissions, receipt, decision.owner()) {
     @is_valid()
   }
@@ -179,11 +201,7 @@ fn State.decide(edit self, receipt: Receipt, decision: Pairing) {
 fn State.file(edit self, receipt: Receipt, previous: Pairing?, paired_as: Pairing) {
   claim identical(@submissions, old @submissions)
   claim if (old self).is_well_filed() { @is_well_filed() }
-  claim every each: Receipt {
-    pairing_of(@receipts, each)
-      == if each == receipt { some(paired_as) } else { pairing_of(old @receipts, each) }
-  }
-
+  claim @has_refiled(old self, receipt, paired_as)
   claim every each: Submission {
     was = status_in(old @confirmations, each)
     status_in(@confirmations, each)

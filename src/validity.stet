@@ -67,4 +67,46 @@ spec fn delivers(filed: receipts.Table, receipt: Receipt, submission: Submission
   owner_of(filed, receipt) == submission and receipt.stat is :delivered
 }
 
-pub proof fn a_new_state_is_valid() { claim State {}.is_valid() }
+// ## Pairings
+
+// Each receipt that no operator has decided is paired if just one reported submission fits it, and
+// is doubtful if several do.
+pub spec fn State.is_paired_rightly(self) -> Bool {
+  every receipt: Receipt {
+    if pairing_of(@receipts, receipt) is some(paired_as) { suits(paired_as, @submissions, receipt) }
+  }
+}
+
+spec fn suits(paired_as: Pairing, known: submissions.Table, receipt: Receipt) -> Bool {
+  match paired_as {
+    :assigned(_, _) | :dismissed(_) => true
+    :unmatched => every each: Submission { not may_own(known, receipt, each) }
+    :paired(owner) => every each: Submission { may_own(known, receipt, each) == (each == owner) }
+    :doubtful => any one: Submission {
+      any other: Submission {
+        one != other and may_own(known, receipt, one) and may_own(known, receipt, other)
+      }
+    }
+  }
+}
+
+// Whether the receipt now has this pairing, and no other receipt's has changed.
+spec fn State.has_refiled(self, before: State, receipt: Receipt, paired_as: Pairing) -> Bool {
+  pairing_of(@receipts, receipt) == paired_as and every other: Receipt {
+    other == receipt or pairing_of(@receipts, other) == pairing_of(before.receipts, other)
+  }
+}
+
+spec fn is_reconsidered(
+  now: receipts.Table,
+  before: receipts.Table,
+  receipt: Receipt,
+  submission: Submission,
+) -> Bool {
+  match pairing_of(before, receipt) {
+    some(was) => pairing_of(now, receipt) == was.considering(receipt, submission)
+    none => pairing_of(now, receipt) is none
+  }
+}
+
+pub proof fn a_new_state_is_valid() { claim State {}.is_valid() and State {}.is_paired_rightly() }
