@@ -68,13 +68,18 @@ pub State is saved_state.Stored {
 pub fn State.record_booking(edit self, id: ConfirmationId, departure: Time) {
   claim if (old self).is_valid() { @is_valid() }
   claim identical(@submissions, old @submissions) and identical(@receipts, old @receipts)
+  claim if fails { identical(self, old self) }
+  claim if succeeds {
+    @confirmations.row(id) is some(booked) and booked.departures.has(departure)
+  }
+
+  claim if (old @confirmations).row(id) is none { succeeds }
 
   var confirmation = @confirmations.get(id) else Confirmation(departure)
   confirmation.note_departure(departure)
   @confirmations.put(id, confirmation)
 }
 
-// If this fails, it has changed nothing.
 pub fn State.record_sending(edit self, sending: Sending) {
   claim if (old self).is_valid() { @is_valid() }
   claim if (old self).is_valid() and (old self).is_paired_rightly() and index_missed_nothing() {
@@ -82,6 +87,17 @@ pub fn State.record_sending(edit self, sending: Sending) {
   }
 
   claim if fails { identical(self, old self) }
+  claim if (old @confirmations).row(sending.submission.part.confirmation) is none { succeeds }
+
+  // It records this submission and no other, and can only pair a receipt or put one in doubt.
+  claim if (old self).is_valid() and succeeds {
+    every each: Submission {
+      is_known(@submissions, each)
+        == (each == sending.submission or is_known(old @submissions, each))
+    }
+  }
+
+  claim if (old self).is_valid() { has_same_reports_and_decisions(@receipts, old @receipts) }
 
   submission = sending.submission
   id = submission.part.confirmation
@@ -103,6 +119,10 @@ pub fn State.record_sending(edit self, sending: Sending) {
 fn State.reconsider(edit self, submission: Submission) {
   claim if (old self).is_valid() and is_known(old @submissions, submission) { @is_valid() }
   claim identical(@submissions, old @submissions)
+  claim if (old self).is_valid() and is_known(old @submissions, submission) {
+    has_same_reports_and_decisions(@receipts, old @receipts)
+  }
+
   claim if (old self).is_valid()
       and is_known(old @submissions, submission)
       and index_missed_nothing() {
@@ -154,6 +174,24 @@ pub fn State.record_receipt(edit self, receipt: Receipt) {
   claim if (old self).is_valid() { @is_valid() }
   claim if (old self).is_paired_rightly() { @is_paired_rightly() }
 
+  // A repeat changes nothing, and a new receipt is filed undecided.
+  claim identical(@submissions, old @submissions)
+  claim if pairing_of(old @receipts, receipt) is none {
+    pairing_of(@receipts, receipt) is some(paired_as)
+      and not is_decision(paired_as)
+      and @has_refiled(old self, receipt, paired_as)
+  } else {
+    identical(self, old self)
+  }
+
+  // **A late progress receipt never overturns a final one.**
+  claim if receipt.stat is :enroute | :accepted | :unknown {
+    every each: Submission {
+      was = status_in(old @confirmations, each)
+      was is some(:awaiting) or status_in(@confirmations, each) == was
+    }
+  }
+
   if @receipts.has(receipts.key_of(receipt)) { return }
 
   // Two candidates are enough for a doubt.
@@ -166,6 +204,13 @@ pub fn State.record_receipt(edit self, receipt: Receipt) {
 pub fn State.assign(edit self, receipt: Receipt, submission: Submission, operator: Name) {
   claim if (old self).is_valid() { @is_valid() }
   claim if (old self).is_paired_rightly() { @is_paired_rightly() }
+  claim succeeds
+    == (pairing_of(old @receipts, receipt) is not none
+      and may_own(old @submissions, receipt, submission))
+  claim if succeeds {
+    @has_refiled(old self, receipt, :assigned(submission, operator))
+  }
+
   claim if fails { identical(self, old self) }
 
   if not @submissions.has(submissions.key_of(submission)) { fail Rejection.missing }
@@ -176,6 +221,8 @@ pub fn State.assign(edit self, receipt: Receipt, submission: Submission, operato
 pub fn State.dismiss(edit self, receipt: Receipt, operator: Name) {
   claim if (old self).is_valid() { @is_valid() }
   claim if (old self).is_paired_rightly() { @is_paired_rightly() }
+  claim succeeds == (pairing_of(old @receipts, receipt) is not none)
+  claim if succeeds { @has_refiled(old self, receipt, :dismissed(operator)) }
   claim if fails { identical(self, old self) }
 
   @decide(receipt, :dismissed(operator))
@@ -183,6 +230,7 @@ pub fn State.dismiss(edit self, receipt: Receipt, operator: Name) {
 
 fn State.decide(edit self, receipt: Receipt, decision: Pairing) {
   claim identical(@submissions, old @submissions)
+  claim succeeds == (pairing_of(old @receipts, receipt) is not none)
   claim if succeeds { @has_refiled(old self, receipt, decision) }
   claim if (old self).is_valid() and may_own(old @submissions, receipt, decision.owner()) {
     @is_valid()

@@ -97,6 +97,17 @@ spec fn State.has_refiled(self, before: State, receipt: Receipt, paired_as: Pair
   }
 }
 
+spec fn is_decision(paired_as: Pairing?) -> Bool {
+  paired_as is some(:assigned(_, _) | :dismissed(_))
+}
+
+spec fn has_same_reports_and_decisions(one: receipts.Table, other: receipts.Table) -> Bool {
+  every receipt: Receipt {
+    (here, there) = (pairing_of(one, receipt), pairing_of(other, receipt))
+    if here is none or there is none or is_decision(here) or is_decision(there) { here == there }
+  }
+}
+
 spec fn is_reconsidered(
   now: receipts.Table,
   before: receipts.Table,
