@@ -1,5 +1,6 @@
-// The stored data, and every way to change it. validity.stet has the terms that the claims use.
-part validity
+// The stored data, and every way to change it. validity.stet has the terms that the claims use,
+// and promises.stet has what follows from them.
+part promises, validity
 
 import server/saved_state
 import server/store

@@ -1,5 +1,5 @@
-// What's true of the tables between commands. None of this runs: it's the terms for the claims in
-// state.stet, and what follows from them.
+// What's true of the tables between commands. None of this runs: these are the terms for the claims
+// in state.stet.
 part of state
 
 pub spec fn State.is_valid(self) -> Bool {
