@@ -112,6 +112,20 @@ test "an address that keeps guessing is told to wait, and a real token still wor
   })
 }
 
+test "no token reaches the log or the disk, even when it's sent in the wrong place" {
+  with_server(() => {
+    since = scenarios.checkpoint()
+    token = "asha-0123456789abcdef"
+    sign_in("second", "operator", "asha")
+    expect send("gateway", "BOOKED pnr 2027-03-02T12:00:00Z") == "OK"
+    expect send("stranger", "AUTH gateway {token}") == "ERR denied"
+    expect send("operator", "AUTH operator {token}") == "ERR unknown"
+    start([])
+    expect since.places_reached("0123456789abcdef") == []
+    expect scenarios.count_files_containing("0123456789abcdef") == 0
+  })
+}
+
 test "a gateway can't read, and an operator can't report" {
   with_server(() => {
     expect send("gateway", "SHOW pnr") == "ERR denied"

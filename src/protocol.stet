@@ -34,8 +34,19 @@ pub fn parse_sign_in(line: [u8]) -> (Role, Text)? {
   }
 }
 
-// A caller can only make the requests of its role.
 pub fn parse(caller: Caller, line: [u8], now: Moment) -> Request {
+  // A caller can only make the requests of its role, and in its own name.
+  claim if succeeds {
+    match result {
+      :command(:sent(sending)) =>
+        caller is :gateway(name) and sending.submission.part.attempt.gateway == name
+      :command(:booked(_, _) | :receipt(_)) => caller is :gateway(_)
+      :command(:assign(_, _, operator) | :dismiss(_, operator)) =>
+        caller is :operator(name) and operator == name
+      :query(_) => caller is :operator(_)
+    }
+  }
+
   text = line.utf8() else fail Rejection.unknown
   words = text.words().list()
   command = words.first() else fail Rejection.unknown
