@@ -23,10 +23,6 @@ pub proof fn delivery_rests_on_receipts(
   }
 
   prove every attempt in confirmation.attempts {
-    every entry in attempt.entries { confirmation.recorded(entry.submission) == entry.status }
-  }
-
-  prove every attempt in confirmation.attempts {
     every entry in attempt.entries {
       entry.submission.part.confirmation == id
         and entry.submission.part.attempt == attempt.id

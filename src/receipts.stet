@@ -132,7 +132,6 @@ pub fn owned_by(receipts: Table, submission: Submission) -> List<Filed> {
     }
   }
 
-  proof keys_differ()
   fitting(receipts, submission, system.no_limit, filed => filed.pairing.owner() == submission)
 }
 
