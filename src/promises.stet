@@ -57,6 +57,20 @@ pub proof fn delivery_is_never_a_guess(state: State, submission: Submission) {
   }
 }
 
+// A server that confirmed nobody would keep that rule, so this is its other half.
+pub proof fn a_sure_delivery_counts(state: State, receipt: Receipt, submission: Submission) {
+  require state.is_valid(), state.is_paired_rightly(), receipt.stat is :delivered
+  require match pairing_of(state.receipts, receipt) {
+    none | some(:dismissed(_)) => false
+    some(:assigned(chosen, _)) => chosen == submission
+    else => every each: Submission {
+      may_own(state.submissions, receipt, each) == (each == submission)
+    }
+  }
+
+  claim status_in(state.confirmations, submission) is some(:delivered(_) | :conflicting)
+}
+
 // Two servers that have had the same reports and decisions agree on every pairing and status,
 // whatever the order in which those came.
 pub proof fn order_makes_no_difference(one: State, other: State) {
