@@ -54,13 +54,35 @@ A receipt could belong to a submission that has the same carrier and identifier,
 A receipt counts only while exactly one submission fits. So a record of sending that comes late can put a delivered confirmation back on the list. NOTES.md has the finer rules and the open questions.
 
 ## What's proved
-- A confirmation is delivered exactly when every part of a single attempt is, and has failed exactly when every attempt has a part whose submissions all failed.
-- A progress receipt never changes a final status. Given its receipts, a submission is delivered exactly when one is a delivery and none is a failure, whatever their order and however often they repeat.
-- Given a list of submissions, a receipt is paired exactly when just one fits it. A record of sending that comes later takes back a pairing that it puts in doubt.
+These are proved of the stored tables, starting from an empty server. src/promises.stet states the main ones.
+
+- A confirmation is delivered exactly when every part of a single attempt has a submission for which a stored `DELIVRD` receipt counts, and no failure does. It has failed exactly when every attempt has a part whose submissions all failed.
+- After every saved change, each submission's status is what the receipts that count for it say, and a delivery is dated by the earliest. A receipt only counts for a reported submission that it fits.
+- Recording a progress receipt changes no status but `awaiting`, and recording a receipt again changes nothing.
+- When a receipt arrives, it's paired if just one stored submission fits it, and is doubtful if several do.
+- `ASSIGN` is accepted exactly when the receipt is stored and fits a stored submission that it names, and `DISMISS` exactly when the receipt is stored. Neither changes another receipt's pairing, and no gateway's report makes or undoes a decision.
+- A command that's rejected changes nothing.
 - An undelivered confirmation is put in the index that `DUE` reads, under each of its departure times.
+- A line is only parsed into a request of its caller's role, and an attempt or a decision bears the caller's own name.
 
-Every change is checked at run time, and isn't saved if it would remove a submission, or remove or alter a receipt.
+**Three more rest on one thing that's only tested:** that when a record of sending comes, the index of receipts misses no paired or unmatched receipt that it fits. The prover can't see into an index on disk.
 
-The rest is only tested. That includes finding the right submissions and receipts in the tables and keeping the stored statuses in step with them, which are compared with a plain model on random reports. It also includes operators' decisions, the lists, the carriers' figures, parsing, sign-in, races, and that acknowledged reports survive crashes and disk faults.
+- After every command, whichever report came first, a receipt that no operator has decided counts for a submission exactly when no other fits it as well.
+- So a submission is only delivered on a receipt that fits no other, or that an operator gave it. Such a receipt always makes it delivered, or conflicting if it has a failure too.
+- Two servers that hold the same submissions, receipts and decisions agree on every pairing and every submission's status.
+
+The proofs begin at a parsed command and end at the tables and a confirmation's outcome. They take the store's word for its reads and writes, and say nothing about a command that panics, which saves nothing. Rows that are already on disk aren't checked against them.
+
+## What's checked at run time
+A change isn't saved if it would:
+
+- remove a submission, or remove or alter a receipt
+- remove a confirmation, take a departure time or a submission from it, or change an attempt's number of parts
+- end a doubt or undo a decision, other than by a decision
+
+## What's only tested
+- Every reply to `SHOW`, `DUE`, `CARRIERS`, `DOUBTFUL` and `UNMATCHED` is compared with a plain model, after each of a random series of reports and decisions from two gateways and two operators. That covers the carriers' figures, `doubts`, reading `DUE`'s index, and that the order of reports changes no reply. The model runs on tables in memory.
+- Examples cover the meaning of each `stat`, the rest of parsing, pages, limits, sign-in, `ERR busy`, and that tokens stay out of the log and the disk.
+- Simulations of the whole server cover races, the index on disk, and that acknowledged reports and decisions survive crashes and disk faults.
 
 test/load.py runs the built server under load. With `BOOKINGS=1300000`, about a day's worth, it took in 7.8 million reports in five minutes, using 180 MB of memory (under `STET_MEMORY=1G`) and 800 MB of disk.
