@@ -175,11 +175,12 @@ pub fn State.record_receipt(edit self, receipt: Receipt) {
   claim if (old self).is_valid() { @is_valid() }
   claim if (old self).is_paired_rightly() { @is_paired_rightly() }
 
-  // A repeat changes nothing, and a new receipt is filed undecided.
+  // A repeat changes nothing, and a new receipt is paired by the submissions that are stored.
   claim identical(@submissions, old @submissions)
   claim if pairing_of(old @receipts, receipt) is none {
     pairing_of(@receipts, receipt) is some(paired_as)
       and not is_decision(paired_as)
+      and suits(paired_as, @submissions, receipt)
       and @has_refiled(old self, receipt, paired_as)
   } else {
     identical(self, old self)
