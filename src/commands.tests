@@ -173,3 +173,13 @@ test "each of SMPP's words means what it should, and progress overturns none of 
   for late in ["ENROUTE", "ACCEPTD", "UNKNOWN"] { desk.report("RECEIPT jio 7 {late} @10:09 -") }
   expect desk.ask("SHOW pnr") == shown
 }
+
+// The carrier took the message, whatever the server makes of the gateway's report.
+test "a submission that's refused still puts in doubt a receipt that could be its own" {
+  var desk = Desk()
+  desk.report("SENT first @18:00 1 1/1 jio 7 @10:00")
+  desk.report("SENT second @18:00 1 1/2 jio 8 @12:00")
+  expect desk.request(:gateway("delhi"), "SENT second @18:00 1 2/3 jio 7 @12:00") == "ERR conflict"
+  desk.report("RECEIPT {doubted}")
+  expect desk.outcome("first") == :pending
+}
