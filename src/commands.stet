@@ -1,13 +1,27 @@
 // Carries out the requests that write.
+import ./pairing { could_belong }
 import ./protocol { Command }
-import ./receipts { index_missed_nothing }
+import ./receipts { index_missed_nothing, pairing_of }
+import ./reports { Receipt }
 import ./state { State }
+import ./submissions { is_known }
 
 // Returns the reply.
 pub fn run(edit state: State, command: Command) -> Text {
   // **A receipt that could belong to two submissions confirms neither,** whichever came first.
   claim if (old state).is_valid() and (old state).is_paired_rightly() and index_missed_nothing() {
     state.is_paired_rightly()
+  }
+
+  // Once a gateway has reported a submission, whatever the reply, a receipt that could be its own
+  // isn't taken for someone else's.
+  claim if command is :sent(sending) { is_known(state.submissions, sending.submission) }
+  claim if (old state).is_valid() and (old state).is_paired_rightly() and index_missed_nothing() {
+    every receipt: Receipt {
+      if command is :sent(sending) and pairing_of(state.receipts, receipt) is some(:paired(owner)) {
+        owner == sending.submission or not could_belong(receipt, sending.submission)
+      }
+    }
   }
 
   // A command that's rejected has changed nothing.
