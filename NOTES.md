@@ -7,7 +7,7 @@ SPEC.md is a brief, so these were decided here.
 - **What resolves a doubt?** An operator's decision, or the carrier's receipt sent again with the time of submission. An earlier submission's having a final receipt already doesn't, since a carrier may repeat a receipt with a new time. So a carrier that reuses identifiers within 72 hours, and omits the time of submission, will make many doubts.
 - **What if a carrier reports one submission as both delivered and failed?** It isn't counted as delivered until an operator dismisses the failure.
 - **How long are records kept?** For ever. Removing a submission would make a doubtful receipt look certain, so a later rule for removal has to take its receipts with it.
-- **What if a record of sending never comes, or is rejected?** The server can't know of that submission, so its receipt may go to another that fits. Receipts that give the time of submission make that very unlikely.
+- **What if a record of sending never comes, or is malformed?** The server can't know of that submission, so its receipt may go to another that fits. Receipts that give the time of submission make that very unlikely.
 
 ## Rules that must always hold
 1. A confirmation is delivered only when every part of a single attempt is delivered.
@@ -21,6 +21,7 @@ SPEC.md is a brief, so these were decided here.
 - An attempt belongs to one gateway, so `delhi/1` and `mumbai/1` never pool their parts. Its parts may go through different carriers.
 - A part may be submitted again within its attempt, and is delivered if any of its submissions is.
 - An attempt keeps the number of parts that it was first reported with. Another number gets `ERR conflict`.
+- A refused submission shows only in `could_be` lines and decisions, and its receipts confirm nobody. If it's reported again with the right number of parts, it's accepted and they count. Under another label, it's a second submission.
 - Reports are repeats only if they agree in every field. A `SENT` with a new time is a second submission.
 - Identifiers are compared exactly, so a gateway has to convert a carrier's that switch between hex and decimal.
 - A confirmation that's reported with several departure times shows them all, and is due before each. It may be on more than one page.

@@ -46,12 +46,12 @@ A request is a line of words, and the first is `AUTH gateway TOKEN` or `AUTH ope
 
 `from` and `until` may also be `now` or a distance from it, as in `DUE now +6h` or `CARRIERS -24h now`. The answer to a question is `OK n` and then n lines. If a list goes on, a cursor follows the n, and you add it to the same request for the next page.
 
-A write gets `OK` once it's on disk. A rejected one gets `ERR word` (src/rejection.stet explains each), and changes nothing. After `ERR down` or a lost connection, send every unanswered report again, which is always safe. The server closes the connection after `ERR down`, a failed `AUTH`, an unknown command, a line over 1,024 bytes (`ERR long`) or ten idle minutes.
+A write gets `OK` once it's on disk. A rejected one gets `ERR word` (src/rejection.stet explains each), and changes nothing, except that a `SENT` which gets `ERR conflict` or `ERR full` is kept as a *refused* submission. After `ERR down` or a lost connection, send every unanswered report again, which is always safe. The server closes the connection after `ERR down`, a failed `AUTH`, an unknown command, a line over 1,024 bytes (`ERR long`) or ten idle minutes.
 
 ## How receipts are paired
 A receipt could belong to a submission that has the same carrier and identifier, and was sent within 2 minutes of its `submitted_at`. With no `submitted_at`, it could belong to any from the 72 hours before `done_at`. Either way, the sending may be up to 2 minutes after `done_at`, since clocks differ.
 
-A receipt counts only while exactly one submission fits. So a record of sending that comes late can put a delivered confirmation back on the list. NOTES.md has the finer rules and the open questions.
+A receipt counts only while exactly one submission fits. So a record of sending that comes late can put a delivered confirmation back on the list. A refused submission is one of those that may fit, since the carrier has it all the same, but it's no part of its confirmation. NOTES.md has the finer rules and the open questions.
 
 ## What's proved
 These are proved of the stored tables, starting from an empty server. src/promises.stet states the main ones.
@@ -61,15 +61,15 @@ These are proved of the stored tables, starting from an empty server. src/promis
 - Recording a progress receipt changes no status but `awaiting`, and recording a receipt again changes nothing.
 - When a receipt arrives, it's paired if just one stored submission fits it, and is doubtful if several do.
 - `ASSIGN` is accepted exactly when the receipt is stored and fits a stored submission that it names, and `DISMISS` exactly when the receipt is stored. Neither changes another receipt's pairing, and no gateway's report makes or undoes a decision.
-- A command that's rejected changes nothing.
+- A command that's rejected changes nothing, unless it's a `SENT`. A refused submission is stored for receipts to find, and isn't added to its confirmation.
 - An undelivered confirmation is put in the index that `DUE` reads, under each of its departure times.
 - A line is only parsed into a request of its caller's role, and an attempt or a decision bears the caller's own name.
 
 **Three more rest on one thing that's only tested:** that when a record of sending comes, the index of receipts misses no paired or unmatched receipt that it fits. The prover can't see into an index on disk.
 
 - After every command, whichever report came first, a receipt that no operator has decided counts for a submission exactly when no other fits it as well.
-- So a submission is only delivered on a receipt that fits no other, or that an operator gave it. Such a receipt always makes it delivered, or conflicting if it has a failure too.
-- Two servers that hold the same submissions, receipts and decisions agree on every pairing and every submission's status.
+- So a submission is only delivered on a receipt that fits no other, or that an operator gave it. Such a receipt always makes it delivered, or conflicting if it has a failure too, unless it was refused.
+- Two servers that hold the same submissions, refusals, receipts and decisions agree on every pairing and every submission's status.
 
 The proofs begin at a parsed command and end at the tables and a confirmation's outcome. They take the store's word for its reads and writes, and say nothing about a command that panics, which saves nothing. Rows that are already on disk aren't checked against them.
 

@@ -15,7 +15,10 @@ pub fn run(edit state: State, command: Command) -> Text {
 
   // Once a gateway has reported a submission, whatever the reply, a receipt that could be its own
   // isn't taken for someone else's.
-  claim if command is :sent(sending) { is_known(state.submissions, sending.submission) }
+  claim if (old state).is_valid() and command is :sent(sending) {
+    is_known(state.submissions, sending.submission)
+  }
+
   claim if (old state).is_valid() and (old state).is_paired_rightly() and index_missed_nothing() {
     every receipt: Receipt {
       if command is :sent(sending) and pairing_of(state.receipts, receipt) is some(:paired(owner)) {
@@ -24,8 +27,8 @@ pub fn run(edit state: State, command: Command) -> Text {
     }
   }
 
-  // A command that's rejected has changed nothing.
-  claim result == "OK" or identical(state, old state)
+  // A command that's rejected has changed nothing, apart from that.
+  claim result == "OK" or command is :sent(_) or identical(state, old state)
 
   apply(edit state, command) catch reason { return "ERR {reason.name}" }
   "OK"

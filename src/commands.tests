@@ -179,7 +179,24 @@ test "a submission that's refused still puts in doubt a receipt that could be it
   var desk = Desk()
   desk.report("SENT first @18:00 1 1/1 jio 7 @10:00")
   desk.report("SENT second @18:00 1 1/2 jio 8 @12:00")
-  expect desk.request(:gateway("delhi"), "SENT second @18:00 1 2/3 jio 7 @12:00") == "ERR conflict"
-  desk.report("RECEIPT {doubted}")
+  for year in 2100..2199 { desk.report("BOOKED second {year}-01-01T00:00:00Z") }
+  is_receipt_first = each(true, false)
+  if is_receipt_first { desk.report("RECEIPT {doubted}") }
+
+  (words, reply) = each(("@18:00 1 2/3", "ERR conflict"), ("@19:00 1 2/2", "ERR full"))
+  expect desk.request(:gateway("delhi"), "SENT second {words} jio 7 @12:00") == reply
+  if not is_receipt_first { desk.report("RECEIPT {doubted}") }
   expect desk.outcome("first") == :pending
+  expect desk.ask("DOUBTFUL jio").ends_with("could_be second delhi/1 2 @12:00")
+}
+
+test "a refused submission's receipt counts once its report has been corrected" {
+  var desk = Desk()
+  desk.report("SENT pnr @18:00 1 1/2 jio a @10:00")
+  expect desk.request(:gateway("delhi"), "SENT pnr @18:00 1 2/3 jio b @10:00") == "ERR conflict"
+  for id in ["a", "b"] { desk.report("RECEIPT jio {id} DELIVRD @10:01 -") }
+  expect desk.outcome("pnr") == :pending
+  desk.report("SENT pnr @18:00 1 2/2 jio b @10:00")
+  expect desk.outcome("pnr") == :delivered
+  expect desk.ask("CARRIERS @10:00 @11:00").contains("jio sent=2 delivered=2 ")
 }

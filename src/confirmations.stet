@@ -94,10 +94,10 @@ pub fn Confirmation.add(edit self, sending: Sending) -> Bool {
   true
 }
 
-pub fn Confirmation.status_of(self, submission: Submission) -> Status {
+pub fn Confirmation.status_of(self, submission: Submission) -> Status? {
   claim @recorded(submission) == result
 
-  (attempt, entry) = @position_of(submission)
+  (attempt, entry) = try @position_of(submission)
   @attempts[attempt].entries[entry].status
 }
 
@@ -109,15 +109,13 @@ pub fn Confirmation.set_status(edit self, submission: Submission, status: Status
   claim @keeps_all_of(old self)
   claim if (old self).has_no_repeats() { @has_no_repeats() }
 
-  (attempt, entry) = @position_of(submission)
+  (attempt, entry) = @position_of(submission) else panic("the submission was recorded")
   @attempts[attempt].entries[entry].status = status
 }
 
-fn Confirmation.position_of(self, submission: Submission) -> (Size, Size) {
-  attempt = @attempts.find_where(it => it.id == submission.part.attempt)
-    else panic("the submission's attempt was recorded")
-  entry = @attempts[attempt].entries.find_where(it => it.submission == submission)
-    else panic("the submission was recorded")
+fn Confirmation.position_of(self, submission: Submission) -> (Size, Size)? {
+  attempt = try @attempts.find_where(it => it.id == submission.part.attempt)
+  entry = try @attempts[attempt].entries.find_where(it => it.submission == submission)
   (attempt, entry)
 }
 
@@ -173,9 +171,13 @@ pub Indexes is store.Indexes<ConfirmationId, Confirmation> {
 
 pub type Table = store.Table<ConfirmationId, Confirmation, store.OnDisk, Indexes>
 
-// A submission's stored status, or none if it hasn't been reported.
+// A submission's stored status, or none if it hasn't been reported or was refused.
 pub spec fn status_in(confirmations: Table, submission: Submission) -> Status? {
   (try confirmations.row(submission.part.confirmation)).recorded(submission)
+}
+
+pub spec fn is_accepted(confirmations: Table, submission: Submission) -> Bool {
+  status_in(confirmations, submission) is not none
 }
 
 // Each submission is there once, under its own confirmation.

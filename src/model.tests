@@ -15,6 +15,7 @@ data Decision { receipt: Heard, owner: Sent?, operator: Str }
 type Model {
   departures: List<(Int, Int)> = [],  // a time and a PNR
   sent: List<Sent> = [],
+  refused: List<Sent> = [],
   heard: List<Heard> = [],
   decisions: List<Decision> = [],
 }
@@ -35,8 +36,16 @@ fn could_be(receipt: Heard, sent: Sent) -> Bool {
   }
 }
 
+// Reports that differ only in their number of parts are of one submission.
+fn Sent.is_same_as(self, other: Sent) -> Bool { Sent { ..self, parts: other.parts } == other }
+
 fn Model.candidates(self, receipt: Heard) -> List<Sent> {
-  @sent.filter(it => could_be(receipt, it))
+  var found = List<Sent>()
+  for sent in @sent + @refused {
+    if could_be(receipt, sent) and not found.any(it => it.is_same_as(sent)) { found.push(sent) }
+  }
+
+  found
 }
 
 fn Model.owner(self, receipt: Heard) -> Sent? {
@@ -59,7 +68,7 @@ fn Model.pairing(self, receipt: Heard) -> Text {
 }
 
 fn Model.owned_by(self, sent: Sent) -> List<Heard> {
-  @heard.filter(it => could_be(it, sent) and @owner(it) == sent)
+  @heard.filter(it => could_be(it, sent) and @owner(it)?.is_same_as(sent) == true)
 }
 
 fn Model.status(self, sent: Sent) -> Str {
@@ -261,12 +270,17 @@ fn book(edit rng: random.Rng, edit desk: Desk, edit model: Model) {
 fn submit(edit rng: random.Rng, edit desk: Desk, edit model: Model) {
   var sent = random_sent(edit rng)
   if rng.below(6) == 0 { sent = rng.choice(model.sent) else sent }
-  if rng.below(10) == 0 { sent.parts += 1 }
+  if rng.below(6) == 0 and rng.choice(model.refused) is some(refused) {
+    sent = Sent { ..refused, parts: refused.attempt.1 }
+  }
+
+  if rng.below(5) == 0 { sent.parts += 1 }
   departure = pick(edit rng, departure_minutes)
   answer = sent.report(departure).send(edit desk)
   same_attempt = model.sent.filter(it => it.pnr == sent.pnr and it.attempt == sent.attempt)
   if same_attempt.any(it => it.parts != sent.parts) {
     expect answer == "ERR conflict"
+    model.refused.push_unique(sent)
     return
   }
 

@@ -60,6 +60,7 @@ pub proof fn delivery_is_never_a_guess(state: State, submission: Submission) {
 // A server that confirmed nobody would keep that rule, so this is its other half.
 pub proof fn a_sure_delivery_counts(state: State, receipt: Receipt, submission: Submission) {
   require state.is_valid(), state.is_paired_rightly(), receipt.stat is :delivered
+  require is_accepted(state.confirmations, submission)
   require match pairing_of(state.receipts, receipt) {
     none | some(:dismissed(_)) => false
     some(:assigned(chosen, _)) => chosen == submission
@@ -79,6 +80,7 @@ pub proof fn order_makes_no_difference(one: State, other: State) {
     is_known(one.submissions, each) == is_known(other.submissions, each)
   }
 
+  require has_same_accepted(one.confirmations, other.confirmations)
   require has_same_reports_and_decisions(one.receipts, other.receipts)
   claim every each: Receipt {
     pairing_of(one.receipts, each) == pairing_of(other.receipts, each)

@@ -5,7 +5,7 @@ part promises, validity
 import server/saved_state
 import server/store
 import ./carriers
-import ./confirmations { Confirmation, status_in }
+import ./confirmations { Confirmation, is_accepted, status_in }
 import ./pairing { Pairing, could_belong }
 import ./receipts { Filed, index_missed_nothing, owner_of, pairing_of }
 import ./rejection { Rejection }
@@ -87,11 +87,10 @@ pub fn State.record_sending(edit self, sending: Sending) {
     @is_paired_rightly()
   }
 
-  claim if fails { identical(self, old self) }
   claim if (old @confirmations).row(sending.submission.part.confirmation) is none { succeeds }
 
   // It records this submission and no other, and can only pair a receipt or put one in doubt.
-  claim if (old self).is_valid() and succeeds {
+  claim if (old self).is_valid() {
     every each: Submission {
       is_known(@submissions, each)
         == (each == sending.submission or is_known(old @submissions, each))
@@ -100,26 +99,54 @@ pub fn State.record_sending(edit self, sending: Sending) {
 
   claim if (old self).is_valid() { has_same_reports_and_decisions(@receipts, old @receipts) }
 
-  submission = sending.submission
-  id = submission.part.confirmation
-  var confirmation = @confirmations.get(id) else Confirmation(sending.departure)
-  is_new = confirmation.add(sending)
-  confirmation.note_departure(sending.departure)
-  @confirmations.put(id, confirmation)
-  if not is_new { return }
+  // The submission becomes part of its confirmation unless it's refused.
+  claim every each: Submission {
+    is_accepted(@confirmations, each)
+      == (is_accepted(old @confirmations, each) or (succeeds and each == sending.submission))
+  }
 
-  @submissions.insert(submissions.key_of(submission), submissions.Known {})
+  submission = sending.submission
+  key = submissions.key_of(submission)
+  is_new = @add_to_confirmation(sending) catch reason {
+    // The carrier has the message all the same, so a receipt may still be this submission's.
+    if not @submissions.has(key) {
+      @submissions.insert(key, submissions.Known {})
+      @reconsider(submission)
+    }
+
+    fail reason
+  }
+
+  if not is_new { return }
   carriers.update(edit @tallies, submission.carrier, submission.sent_at, tally => {
     tally.count_submission(submission.sent_at, :awaiting, 1)
   })
 
-  @reconsider(submission)
+  if @submissions.has(key) {
+    @recount(submission)  // It was refused before, and may have receipts already.
+  } else {
+    @submissions.insert(key, submissions.Known {})
+    @reconsider(submission)
+  }
+}
+
+// Returns false if the submission was there already.
+fn State.add_to_confirmation(edit self, sending: Sending) -> Bool {
+  claim if fails { identical(self, old self) }
+
+  id = sending.submission.part.confirmation
+  var confirmation = @confirmations.get(id) else Confirmation(sending.departure)
+  is_new = confirmation.add(sending)
+  confirmation.note_departure(sending.departure)
+  @confirmations.put(id, confirmation)
+  is_new
 }
 
 // Pairs receipts again, now that there's one more submission that they could belong to.
 fn State.reconsider(edit self, submission: Submission) {
   claim if (old self).is_valid() and is_known(old @submissions, submission) { @is_valid() }
   claim identical(@submissions, old @submissions)
+  claim has_same_accepted(@confirmations, old @confirmations)
   claim if (old self).is_valid() and is_known(old @submissions, submission) {
     has_same_reports_and_decisions(@receipts, old @receipts)
   }
@@ -141,6 +168,7 @@ fn State.reconsider(edit self, submission: Submission) {
     }
 
     invariant identical(@submissions, old @submissions)
+    invariant has_same_accepted(@confirmations, old @confirmations)
     invariant if was_valid { @is_well_filed() and owners_fit(@submissions, @receipts) }
     invariant if was_valid {
       every each: Receipt {
@@ -162,6 +190,7 @@ fn State.reconsider(edit self, submission: Submission) {
   spec paired = @receipts
   for loser in losers {
     invariant identical(@submissions, old @submissions) and identical(@receipts, paired)
+    invariant has_same_accepted(@confirmations, old @confirmations)
     invariant if was_valid { @is_well_filed() }
     invariant if was_valid {
       every each: Submission { @has_right_status(each) or _rest.has(each) }
@@ -288,6 +317,7 @@ fn State.recount(edit self, submission: Submission) {
     each == submission or status_in(@confirmations, each) == status_in(old @confirmations, each)
   }
 
+  claim has_same_accepted(@confirmations, old @confirmations)
   claim if (old self).is_well_filed() and owners_fit(@submissions, @receipts) {
     @has_right_status(submission)
   }
@@ -299,15 +329,18 @@ fn State.recount(edit self, submission: Submission) {
 fn State.change_status(edit self, submission: Submission, revise: fn(Status) -> Status) {
   claim identical(@submissions, old @submissions) and identical(@receipts, old @receipts)
   claim if (old self).is_well_filed() { @is_well_filed() }
-  claim status_in(old @confirmations, submission) is some(was)
-    and status_in(@confirmations, submission) == revise(was)
+  claim match status_in(old @confirmations, submission) {
+    some(was) => status_in(@confirmations, submission) == revise(was)
+    none => status_in(@confirmations, submission) is none
+  }
+
   claim every each: Submission {
     each == submission or status_in(@confirmations, each) == status_in(old @confirmations, each)
   }
 
   id = submission.part.confirmation
   var confirmation = @confirmations.get(id) else panic("a submission has a confirmation")
-  previous = confirmation.status_of(submission)
+  previous = confirmation.status_of(submission) else return  // A refused submission has none.
   revised = revise(previous)
   if revised == previous { return }
   confirmation.set_status(submission, revised)

@@ -1,4 +1,5 @@
-// The table that finds submissions by carrier, identifier and time. Its keys say everything.
+// The table that finds submissions by carrier, identifier and time. Its keys say everything. It
+// also has those that their confirmations refused, since a receipt could be for one of them.
 import server/store
 import ./pairing { could_belong }
 import ./reports { MessageId, Name, PartId, Receipt, Submission, Time }

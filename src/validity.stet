@@ -8,12 +8,12 @@ pub spec fn State.is_valid(self) -> Bool {
     and every submission: Submission { @has_right_status(submission) }
 }
 
-// Each row is under its own key, and the two tables that have submissions have the same ones.
+// Each row is under its own key, and a receipt can find each submission that a confirmation has.
 spec fn State.is_well_filed(self) -> Bool {
   receipts.is_well_filed(@receipts)
     and confirmations.is_well_filed(@confirmations)
     and every each: Submission {
-      is_known(@submissions, each) == (status_in(@confirmations, each) is not none)
+      is_known(@submissions, each) or not is_accepted(@confirmations, each)
     }
 }
 
@@ -106,6 +106,10 @@ spec fn has_same_reports_and_decisions(one: receipts.Table, other: receipts.Tabl
     (here, there) = (pairing_of(one, receipt), pairing_of(other, receipt))
     if here is none or there is none or is_decision(here) or is_decision(there) { here == there }
   }
+}
+
+spec fn has_same_accepted(one: confirmations.Table, other: confirmations.Table) -> Bool {
+  every each: Submission { is_accepted(one, each) == is_accepted(other, each) }
 }
 
 spec fn is_reconsidered(
