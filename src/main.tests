@@ -316,3 +316,10 @@ test "whatever fails, a decision is saved whole or not at all, and an acknowledg
     expect send("operator", "DOUBTFUL jio") == "OK 0"
   })
 }
+
+test "a carrier's identifier that isn't UTF-8 is rejected, and the lines after it are run" {
+  with_server(() => {
+    lines = concat(["RECEIPT jio 7", [u8(0xe9)], " DELIVRD 2027-03-01T09:00:05Z -\n{sent("a")}\n"])
+    expect write_bytes("gateway", lines, 1s).bytes().utf8_lossy() == "ERR bad\nOK\n"
+  })
+}
