@@ -47,7 +47,7 @@ pub fn parse(caller: Caller, line: [u8], now: Moment) -> Request {
     }
   }
 
-  text = line.utf8() else fail Rejection.unknown
+  text = line.utf8_lossy()  // No word's type allows the character that replaces a stray byte.
   words = text.words().list()
   command = words.first() else fail Rejection.unknown
   match (caller, role_for(command) else fail Rejection.unknown) {
