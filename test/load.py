@@ -131,6 +131,26 @@ def one_identifier():
     assert sum(line.startswith("receipt") for line in operator.ask("DOUBTFUL broken")) == count
 
 
+def seconds_for(action):
+    began = time.monotonic()
+    action()
+    return time.monotonic() - began
+
+
+def due_behind_many_receipts():
+    """A page of DUE is quick, however many receipts share its submissions' identifier."""
+    count, at = 10_000, 210 * DAY
+    gateway, operator = Client("gateway"), Client("operator")
+    gateway.report([f"SENT slow{n} {stamp(at)} 1 1/1 slow 0 {stamp(at)}" for n in range(100)])
+    receipts = [f"RECEIPT slow 0 ENROUTE {stamp(at + n)} -" for n in range(count)]
+    storing = seconds_for(lambda: gateway.report(receipts))
+
+    request = f"DUE {stamp(at)} {stamp(at + 1)}"
+    assert [line.split()[-1] for line in operator.ask(request)] == ["doubts=0"] * 100
+    reading = min(seconds_for(lambda: operator.ask(request)) for _ in range(3))
+    assert reading < storing / 5, f"DUE took {reading:.3f} s, and storing {storing:.3f} s"
+
+
 def too_many_clients():
     """The server has too few files for everyone, and goes on serving those who are signed in."""
     gateway, admitted = Client("gateway"), []
@@ -163,7 +183,7 @@ try:
     server.kill()
     server.wait()
     server = timed(start_server)
-    for step in (check_busy_spell, largest_confirmation, one_identifier):
+    for step in (check_busy_spell, largest_confirmation, one_identifier, due_behind_many_receipts):
         timed(step)
     stop_server(server)
 
