@@ -2,6 +2,7 @@
 """Runs the built server on real sockets: a busy spell, the largest confirmation, a carrier that
 gives every message one identifier, a kill, and more clients than fit. BOOKINGS sets the size of the
 busy spell."""
+import itertools
 import os
 import random
 import resource
@@ -138,17 +139,23 @@ def seconds_for(action):
 
 
 def due_behind_many_receipts():
-    """A page of DUE is quick, however many receipts share its submissions' identifier."""
-    count, at = 10_000, 210 * DAY
+    """A page of DUE is quick, however many receipts share its submissions' identifier. Receipts can
+    be progress or dismissed, and may give the time of submission."""
     gateway, operator = Client("gateway"), Client("operator")
-    gateway.report([f"SENT slow{n} {stamp(at)} 1 1/1 slow 0 {stamp(at)}" for n in range(100)])
-    receipts = [f"RECEIPT slow 0 ENROUTE {stamp(at + n)} -" for n in range(count)]
-    storing = seconds_for(lambda: gateway.report(receipts))
+    kinds = itertools.product(["ENROUTE", "DELIVRD"], [False, True])
+    for kind, (stat, is_dated) in enumerate(kinds):
+        at = 210 * DAY + kind
+        gateway.report([f"SENT s{kind}-{n} {stamp(at)} 1 1/1 slow {kind} {stamp(at)}" for n in range(100)])
+        submitted = stamp(at) if is_dated else "-"
+        receipts = [f"slow {kind} {stat} {stamp(at + n)} {submitted}" for n in range(10_000)]
+        storing = seconds_for(lambda: gateway.report([f"RECEIPT {each}" for each in receipts]))
+        if stat == "DELIVRD":
+            operator.report([f"DISMISS {each}" for each in receipts])
 
-    request = f"DUE {stamp(at)} {stamp(at + 1)}"
-    assert [line.split()[-1] for line in operator.ask(request)] == ["doubts=0"] * 100
-    reading = min(seconds_for(lambda: operator.ask(request)) for _ in range(3))
-    assert reading < storing / 5, f"DUE took {reading:.3f} s, and storing {storing:.3f} s"
+        request = f"DUE {stamp(at)} {stamp(at + 1)}"
+        assert [line.split()[-1] for line in operator.ask(request)] == ["doubts=0"] * 100
+        reading = min(seconds_for(lambda: operator.ask(request)) for _ in range(3))
+        assert reading < storing / 5, f"DUE took {reading:.3f} s, and storing {storing:.3f} s"
 
 
 def too_many_clients():
