@@ -21,6 +21,8 @@ pub data Indexes {
   open: store.Index<Place>,
   // The final receipts that count for nobody yet, by carrier, pairing and the time they were done.
   unpaired: store.Index<(Name, Text, Time)>,
+  // The final receipts that are in doubt, so that a list needn't read an identifier's other ones.
+  doubts: store.Index<Place>,
 }
 
 pub Indexes is store.Indexes<Key, Filed> {
@@ -31,6 +33,7 @@ pub Indexes is store.Indexes<Key, Filed> {
     Receipt { carrier, stat, done_at, .. } = filed.receipt
     if stat.is_final() and filed.pairing is :unmatched | :doubtful {
       @unpaired.add((carrier, filed.pairing.label(), done_at))
+      if filed.pairing is :doubtful { @doubts.add((key.0, key.1, key.2, key.3)) }
     }
   }
 }
@@ -137,13 +140,14 @@ pub fn owned_by(receipts: Table, submission: Submission) -> List<Filed> {
 
 // Whether a final receipt is in doubt between this submission and another.
 pub fn has_doubt(receipts: Table, submission: Submission) -> Bool {
-  doubts = fitting(
-    receipts,
-    submission,
-    1,
-    filed => filed.pairing is :doubtful and filed.receipt.stat.is_final(),
-  )
-  not doubts.is_empty()
+  for filed_by in FiledBy.all {
+    (first, last) = places_for(submission, filed_by)
+    for row in receipts.all_by(it => it.doubts).from(first).through(last) {
+      if pairing.fits(row.value().receipt, submission) { return true }
+    }
+  }
+
+  false
 }
 
 // ## For claims
