@@ -2,6 +2,7 @@
 """Runs the built server on real sockets: a busy spell, the largest confirmation, a carrier that
 gives every message one identifier, a kill, and more clients than fit. BOOKINGS sets the size of the
 busy spell."""
+import concurrent.futures
 import itertools
 import os
 import random
@@ -158,6 +159,25 @@ def due_behind_many_receipts():
         assert reading < storing / 5, f"DUE took {reading:.3f} s, and storing {storing:.3f} s"
 
 
+def check_takes_turns(client, lines):
+    """Sends costly lines all at once, and checks that another gateway isn't kept waiting."""
+    other, waits = Client("gateway"), []
+    with concurrent.futures.ThreadPoolExecutor() as pool:
+        running = pool.submit(seconds_for, lambda: client.report(lines))
+        while not running.done():
+            waits.append(seconds_for(lambda: other.report([f"BOOKED other {stamp(300 * DAY)}"])))
+    whole = running.result()
+    assert max(waits) < whole / 3, f"a report waited {max(waits):.2f} s, out of {whole:.2f} s"
+
+
+def costly_batches():
+    at, gateway = 220 * DAY, Client("gateway")
+    gateway.report([f"RECEIPT late 0 DELIVRD {stamp(at + n)} -" for n in range(30_000)])
+    backlog = [f"SENT late{n} {stamp(at)} 1 1/1 late 0 {stamp(at + n)}" for n in range(200, 120, -1)]
+    gateway.report(backlog[:2])
+    check_takes_turns(gateway, backlog[2:])
+
+
 def too_many_clients():
     """The server has too few files for everyone, and goes on serving those who are signed in."""
     gateway, admitted = Client("gateway"), []
@@ -190,7 +210,13 @@ try:
     server.kill()
     server.wait()
     server = timed(start_server)
-    for step in (check_busy_spell, largest_confirmation, one_identifier, due_behind_many_receipts):
+    for step in (
+        check_busy_spell,
+        largest_confirmation,
+        one_identifier,
+        due_behind_many_receipts,
+        costly_batches,
+    ):
         timed(step)
     stop_server(server)
 
