@@ -10,10 +10,13 @@ import ./commands
 import ./protocol { Command }
 import ./queries
 import ./rejection { Rejection }
-import ./state { database }
+import ./state { State, database }
 
 const max_line_size = 1_024
 const max_batch_size = 256
+
+// Every other writer waits for a change, so a costly batch is saved in several.
+const turn_length = 50ms
 
 pub const options: listener.Options = listener.Options {
   idle_timeout: 10m,
@@ -88,8 +91,23 @@ fn take_waiting_command(edit connection: listener.Connection, caller: Caller) ->
 
 // Returns a reply for each command.
 fn save(batch: [Command]) -> List<Text> {
-  database.change(
-    rules.no_caller(),
-    (state, _) => batch.map(command => commands.run(edit state, command)),
-  )
+  var replies = List<Text>()
+  while replies.size < batch.size {
+    rest = batch[replies.size..]
+    replies.append(database.change(rules.no_caller(), (state, _) => take_turn(edit state, rest)))
+  }
+
+  replies
+}
+
+// Runs the first command, and as many more as there's time for. Returns their replies.
+fn take_turn(edit state: State, batch: [Command]) -> List<Text> {
+  deadline = Clock.monotonic() + turn_length
+  var replies = List<Text>()
+  for command in batch {
+    replies.push(commands.run(edit state, command))
+    if Clock.monotonic() >= deadline { break }
+  }
+
+  replies
 }
