@@ -1,4 +1,5 @@
 // Carries out the requests that write.
+import ./confirmations { has_terms, is_accepted }
 import ./pairing { could_belong }
 import ./protocol { Command }
 import ./receipts { index_missed_nothing, pairing_of }
@@ -27,7 +28,11 @@ pub fn run(edit state: State, command: Command) -> Text {
     }
   }
 
-  // A command that's rejected has changed nothing, apart from that.
+  // OK means that it was recorded, and a receipt is never turned away.
+  claim if result == "OK" { is_recorded(state, command) }
+  claim if command is :receipt(_) { result == "OK" }
+
+  // A command that's rejected has changed nothing, apart from storing a refused submission.
   claim result == "OK" or command is :sent(_) or identical(state, old state)
 
   apply(edit state, command) catch reason { return "ERR {reason.name}" }
@@ -41,5 +46,18 @@ fn apply(edit state: State, command: Command) {
     :receipt(receipt) => state.record_receipt(receipt)
     :assign(receipt, submission, operator) => state.assign(receipt, submission, operator)
     :dismiss(receipt, operator) => state.dismiss(receipt, operator)
+  }
+}
+
+spec fn is_recorded(state: State, command: Command) -> Bool {
+  match command {
+    :booked(id, departure) =>
+      state.confirmations.row(id) is some(booked) and booked.departures.has(departure)
+    :sent(sending) => is_accepted(state.confirmations, sending.submission)
+      and has_terms(state.confirmations, sending)
+    :receipt(receipt) => pairing_of(state.receipts, receipt) is not none
+    :assign(receipt, submission, operator) =>
+      pairing_of(state.receipts, receipt) == some(:assigned(submission, operator))
+    :dismiss(receipt, operator) => pairing_of(state.receipts, receipt) == some(:dismissed(operator))
   }
 }

@@ -180,6 +180,16 @@ pub spec fn is_accepted(confirmations: Table, submission: Submission) -> Bool {
   status_in(confirmations, submission) is not none
 }
 
+// Whether the confirmation has the report's departure time, and its attempt's number of parts.
+pub spec fn has_terms(confirmations: Table, sending: Sending) -> Bool {
+  part = sending.submission.part
+  confirmations.row(part.confirmation) is some(confirmation)
+    and confirmation.departures.has(sending.departure)
+    and any attempt in confirmation.attempts {
+      attempt.id == part.attempt and attempt.part_count == sending.part_count
+    }
+}
+
 // Each submission is there once, under its own confirmation.
 pub spec fn is_well_filed(confirmations: Table) -> Bool {
   every id: ConfirmationId {

@@ -5,7 +5,7 @@ part promises, validity
 import server/saved_state
 import server/store
 import ./carriers
-import ./confirmations { Confirmation, is_accepted, status_in }
+import ./confirmations { Confirmation, has_terms, is_accepted, status_in }
 import ./pairing { Pairing, could_belong }
 import ./receipts { Filed, index_missed_nothing, owner_of, pairing_of }
 import ./rejection { Rejection }
@@ -105,6 +105,8 @@ pub fn State.record_sending(edit self, sending: Sending) {
       == (is_accepted(old @confirmations, each) or (succeeds and each == sending.submission))
   }
 
+  claim if succeeds { has_terms(@confirmations, sending) }
+
   submission = sending.submission
   key = submissions.key_of(submission)
   is_new = @add_to_confirmation(sending) catch reason {
@@ -132,6 +134,7 @@ pub fn State.record_sending(edit self, sending: Sending) {
 
 // Returns false if the submission was there already.
 fn State.add_to_confirmation(edit self, sending: Sending) -> Bool {
+  claim if succeeds { has_terms(@confirmations, sending) }
   claim if fails { identical(self, old self) }
 
   id = sending.submission.part.confirmation
@@ -147,6 +150,7 @@ fn State.reconsider(edit self, submission: Submission) {
   claim if (old self).is_valid() and is_known(old @submissions, submission) { @is_valid() }
   claim identical(@submissions, old @submissions)
   claim has_same_accepted(@confirmations, old @confirmations)
+  claim keeps_terms(@confirmations, old @confirmations)
   claim if (old self).is_valid() and is_known(old @submissions, submission) {
     has_same_reports_and_decisions(@receipts, old @receipts)
   }
@@ -169,6 +173,7 @@ fn State.reconsider(edit self, submission: Submission) {
 
     invariant identical(@submissions, old @submissions)
     invariant has_same_accepted(@confirmations, old @confirmations)
+    invariant keeps_terms(@confirmations, old @confirmations)
     invariant if was_valid { @is_well_filed() and owners_fit(@submissions, @receipts) }
     invariant if was_valid {
       every each: Receipt {
@@ -191,6 +196,7 @@ fn State.reconsider(edit self, submission: Submission) {
   for loser in losers {
     invariant identical(@submissions, old @submissions) and identical(@receipts, paired)
     invariant has_same_accepted(@confirmations, old @confirmations)
+    invariant keeps_terms(@confirmations, old @confirmations)
     invariant if was_valid { @is_well_filed() }
     invariant if was_valid {
       every each: Submission { @has_right_status(each) or _rest.has(each) }
@@ -281,6 +287,7 @@ fn State.file(edit self, receipt: Receipt, previous: Pairing?, paired_as: Pairin
   claim identical(@submissions, old @submissions)
   claim if (old self).is_well_filed() { @is_well_filed() }
   claim @has_refiled(old self, receipt, paired_as)
+  claim keeps_terms(@confirmations, old @confirmations)
   claim every each: Submission {
     was = status_in(old @confirmations, each)
     status_in(@confirmations, each)
@@ -318,6 +325,7 @@ fn State.recount(edit self, submission: Submission) {
   }
 
   claim has_same_accepted(@confirmations, old @confirmations)
+  claim keeps_terms(@confirmations, old @confirmations)
   claim if (old self).is_well_filed() and owners_fit(@submissions, @receipts) {
     @has_right_status(submission)
   }
@@ -329,6 +337,7 @@ fn State.recount(edit self, submission: Submission) {
 fn State.change_status(edit self, submission: Submission, revise: fn(Status) -> Status) {
   claim identical(@submissions, old @submissions) and identical(@receipts, old @receipts)
   claim if (old self).is_well_filed() { @is_well_filed() }
+  claim keeps_terms(@confirmations, old @confirmations)
   claim match status_in(old @confirmations, submission) {
     some(was) => status_in(@confirmations, submission) == revise(was)
     none => status_in(@confirmations, submission) is none

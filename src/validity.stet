@@ -112,6 +112,10 @@ spec fn has_same_accepted(one: confirmations.Table, other: confirmations.Table) 
   every each: Submission { is_accepted(one, each) == is_accepted(other, each) }
 }
 
+spec fn keeps_terms(now: confirmations.Table, before: confirmations.Table) -> Bool {
+  every each: Sending { has_terms(now, each) or not has_terms(before, each) }
+}
+
 spec fn is_reconsidered(
   now: receipts.Table,
   before: receipts.Table,
