@@ -283,6 +283,20 @@ test "whatever fails, a report is saved whole or not at all, and an acknowledged
   })
 }
 
+// The repeat changes nothing, but its OK still has to wait for the first copy to reach the disk.
+test "whatever fails, a report that two connections send at once is kept if either is told OK" {
+  with_server(() => {
+    sign_in("relay", "gateway", "delhi")
+    replies = simulate(() => tasks.map(["gateway", "relay"], name => send(name, sent("a"))))
+
+    power_loss()
+    start([])
+    reconnect()
+    expect summary("a") == "pending attempts=1 doubts=0"
+      or (summary("a") == "ERR missing" and not replies.has("OK"))
+  })
+}
+
 // The receipt starts out as a's, by an earlier decision, so replacing that changes several rows.
 test "whatever fails, a decision is saved whole or not at all, and an acknowledged one is kept" {
   with_server(() => {

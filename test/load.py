@@ -1,8 +1,9 @@
 #!/usr/bin/env python3
 """Runs the built server on real sockets: a busy spell, the largest confirmation, a carrier that
-gives every message one identifier, a kill, and more clients than fit. BOOKINGS sets the size of the
-busy spell."""
+gives every message one identifier, kills, receipts that wait in the store's files, and more clients
+than fit. BOOKINGS sets the size of the busy spell."""
 import concurrent.futures
+import glob
 import itertools
 import os
 import random
@@ -29,11 +30,12 @@ def limit_files():
     resource.setrlimit(resource.RLIMIT_NOFILE, (MAX_FILES, MAX_FILES))
 
 
-def start_server(prepare=None):
+def start_server(prepare=None, data="data", **settings):
     server = subprocess.Popen(
-        [os.environ["PROGRAM"], "--listen", f"127.0.0.1:{PORT}", "--data", "data"],
+        [os.environ["PROGRAM"], "--listen", f"127.0.0.1:{PORT}", "--data", data],
         env={
             **os.environ,
+            **settings,
             "GATEWAY_TOKENS": f"delhi:{TOKENS['gateway']}",
             "OPERATOR_TOKENS": f"asha:{TOKENS['operator']}",
         },
@@ -192,6 +194,29 @@ def costly_batches():
     check_takes_turns(operator, [f"DISMISS {each}" for each in receipts])
 
 
+def receipts_in_files():
+    """The proofs assume that the index of receipts misses none. A scene has too few rows to reach
+    the store's files, so this tries it there, at both ends of the times that a receipt allows."""
+    count, at, day = 20_000, 10 * DAY, f"{stamp(0)} {stamp(1)}"
+    submitted = [stamp(at), "-"]
+    earliest = [at - 120, at - 3 * DAY]
+    rounds = [
+        ([f"RECEIPT jio {n} DELIVRD {stamp(at)} {submitted[n % 2]}" for n in range(count)], 0),
+        ([f"SENT a{n} {stamp(0)} 1 1/1 jio {n} {stamp(earliest[n % 2])}" for n in range(count)], 0),
+        ([f"SENT b{n} {stamp(0)} 1 1/1 jio {n} {stamp(at + 120)}" for n in range(count)], 2 * count),
+    ]
+    for lines, doubted in rounds:
+        server = start_server(data="files", STET_MEMORY="100M")
+        try:
+            Client("gateway").report(lines)
+            due = Client("operator").ask(f"DUE {day}")
+            assert len(due) == doubted and all(line.endswith("doubts=1") for line in due)
+            assert glob.glob("files/store/*.table"), "the rows never reached the store's files"
+        finally:
+            server.kill()
+            server.wait()
+
+
 def too_many_clients():
     """The server has too few files for everyone, and goes on serving those who are signed in."""
     gateway, admitted = Client("gateway"), []
@@ -233,6 +258,8 @@ try:
     ):
         timed(step)
     stop_server(server)
+
+    timed(receipts_in_files)
 
     server = start_server(limit_files)
     timed(too_many_clients)
