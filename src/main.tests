@@ -2,7 +2,7 @@
 // just after 09:00 UTC.
 import fake_net
 import tasks
-import server/scenarios { close, move_clock, power_loss, set_disk_fault, start, write_bytes }
+import server/scenarios { close, move_clock, power_loss, set_disk_fault, start, wait, write_bytes }
 
 with scenarios
 
@@ -260,6 +260,25 @@ test "a report that can't be saved isn't acknowledged" {
   })
 }
 
+// A write whose connection was lost may still be on its way to the disk, and could land between two
+// questions. One that got OK has to be there at once.
+fn let_settle(reply: Str) {
+  if reply != "OK" { wait(30s) }
+}
+
+test "a report whose connection is lost during a slow sync is saved whole" {
+  with_server(() => {
+    expect send("gateway", "{sent("a")}\n{delivery}") == "OK\nOK"
+    set_disk_fault(:slow(2s))
+    expect write_bytes("gateway", "{sent("b")}\n", 100ms).bytes().is_empty()
+    close("gateway")
+    expect summary("a") == "delivered attempts=1 doubts=0" and summary("b") == "ERR missing"
+
+    let_settle("")
+    for id in ["a", "b"] { expect summary(id) == "pending attempts=1 doubts=1" }
+  })
+}
+
 // This runs many times, each with a different fault inside `simulate`: a crash, a power loss, a
 // full disk or a failed sync, at each write and sync in turn.
 test "whatever fails, a report is saved whole or not at all, and an acknowledged one is kept" {
@@ -267,6 +286,7 @@ test "whatever fails, a report is saved whole or not at all, and an acknowledged
     expect send("gateway", "{sent("a")}\n{delivery}") == "OK\nOK"
     reply = simulate(() => send("gateway", sent("b")))
 
+    let_settle(reply)
     reconnect()
     doubted = "pending attempts=1 doubts=1"
     was_saved = summary("a") == doubted and summary("b") == doubted
@@ -314,6 +334,7 @@ test "whatever fails, a decision is saved whole or not at all, and an acknowledg
     )
     reply = simulate(() => send("operator", decision))
 
+    let_settle(reply)
     reconnect()
     was_saved = summary("a") == pending and summary("b") == b_afterward
     was_dropped = summary("a") == delivered and summary("b") == pending
