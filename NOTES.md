@@ -3,9 +3,11 @@
 ## Open questions
 SPEC.md is a brief, so these were decided here.
 
-- **How far apart may a submission and its receipt be?** Clocks may differ by 2 minutes, and a receipt that doesn't give the time of submission may come 72 hours after it. Those should be checked against the carriers' contracts.
+- **How far apart may a submission and its receipt be?** Clocks may differ by 2 minutes, and a receipt that doesn't give the time of submission may come 72 hours after it. Those should be checked against the carriers' contracts. The 72 hours allow nothing for the clocks, so a receipt that's dated 30 seconds past them confirms a later use of its identifier. A longer window is safer, but makes more doubts, and stored receipts would have to be paired again.
 - **What resolves a doubt?** An operator's decision, or the carrier's receipt sent again with the time of submission. An earlier submission's having a final receipt already doesn't, since a carrier may repeat a receipt with a new time. So a carrier that reuses identifiers within 72 hours, and omits the time of submission, will make many doubts.
 - **What if a carrier reports one submission as both delivered and failed?** It isn't counted as delivered until an operator dismisses the failure.
+- **What if a gateway gives one attempt two numbers of parts?** The first stands. So after `1/1` and a refused `2/2`, part 1 alone delivers the confirmation, though in the other order it wouldn't. That's right if the gateway reused a label for a new message, and wrong if the first report was a mistake. The alternative is that such an attempt never counts as delivered.
+- **Does any carrier give every message the same identifier?** That's assumed to be a passing fault. A `SENT` pairs all the receipts that were waiting for it in one change, and other writes wait meanwhile. That takes about 7 s for 250,000, and with 500,000 it can't be saved at all. A backlog that's reported newest first is slow too, at about 80 ms for each `SENT` behind 200,000 receipts. The alternatives are to refuse receipts past some number for one identifier, or to pair them in the background.
 - **How long are records kept?** For ever. Removing a submission would make a doubtful receipt look certain, so a later rule for removal has to take its receipts with it.
 - **What if a record of sending never comes, or is malformed?** The server can't know of that submission, so its receipt may go to another that fits. Receipts that give the time of submission make that very unlikely.
 
@@ -26,9 +28,11 @@ SPEC.md is a brief, so these were decided here.
 - Identifiers are compared exactly, so a gateway has to convert a carrier's that switch between hex and decimal.
 - A confirmation that's reported with several departure times shows them all, and is due before each. It may be on more than one page.
 - A period includes `from` and not `until`. `CARRIERS` widens it to whole quarter hours, and counts submissions by when they were sent and final receipts by when they were done.
-- A delivery that's dated before its sending counts as taking no time. Percentages and means are rounded down.
+- A delivery that's dated before its sending counts as taking no time. Each delivery's time is rounded down to whole seconds, and percentages and means are rounded down too.
 - A doubtful receipt stays listed until an operator decides it, even once a copy with the time of submission has confirmed its owner.
+- A doubtful failure counts for nobody, so it doesn't hold back a submission that has a sure delivery.
 - An operator can dismiss any receipt, and assign one only to a submission that it fits. Later reports don't undo a decision, but a later decision replaces it.
+- A cursor that's damaged, or is from another list, gives the first page.
 - At most 20 receipts are shown for a submission, or submissions for a receipt, and then the line `more`.
 - Names of carriers, gateways and operators are 1 to 32 of `a-z`, `0-9`, `-` and `_`. Other identifiers are 1 to 64 printable ASCII characters, and times are in the years 2000 to 2999.
 - An attempt has up to 255 parts, and a confirmation up to 1,000 submissions and 100 departure times.

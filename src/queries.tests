@@ -128,3 +128,13 @@ test "a rescheduled passenger is due before each time, and appears once on a pag
     expect desk.ask("DUE {period}") == "OK 1\npnr @11:00,@15:00,@20:00 unsent attempts=0 doubts=0"
   }
 }
+
+test "each delivery's time is counted in whole seconds" {
+  var desk = Desk()
+  for second in [1, 2] {
+    desk.report("SENT pnr{second} @18:00 1 1/1 jio {second} 2027-03-01T10:00:00.1+05:30")
+    desk.report("RECEIPT jio {second} DELIVRD 2027-03-01T10:00:0{second}+05:30 -")
+  }
+
+  expect desk.ask("CARRIERS @10:00 @11:00").contains(" mean_seconds=0 ")
+}
