@@ -61,7 +61,7 @@ These are proved of the stored tables, starting from an empty server. src/promis
 - Recording a progress receipt changes no status but `awaiting`, and recording a receipt again changes nothing.
 - When a receipt arrives, it's paired if just one stored submission fits it, and is doubtful if several do.
 - `ASSIGN` is accepted exactly when the receipt is stored and fits a stored submission that it names, and `DISMISS` exactly when the receipt is stored. Neither changes another receipt's pairing, and no gateway's report makes or undoes a decision.
-- A command that gets `OK` has been recorded, and for a `SENT` that includes its departure time and number of parts. A well-formed receipt always gets `OK`.
+- A command that gets `OK` has been recorded, and for a `SENT` that includes its departure time and number of parts. A well-formed receipt is never rejected.
 - A command that's rejected changes nothing, unless it's a `SENT`. A refused submission is stored for receipts to find, and isn't added to its confirmation.
 - An undelivered confirmation is put in the index that `DUE` reads, under each of its departure times.
 - A line is only parsed into a request of its caller's role, and an attempt or a decision bears the caller's own name.

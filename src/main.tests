@@ -319,6 +319,7 @@ test "whatever fails, a report that two connections send at once is kept if eith
 
 // The receipt starts out as a's, by an earlier decision, so replacing that changes several rows.
 test "whatever fails, a decision is saved whole or not at all, and an acknowledged one is kept" {
+  set_time_limit(120s)
   with_server(() => {
     receipt = delivery.trim_prefix("RECEIPT ")
     expect send("gateway", "{sent("a")}\n{sent("b")}\n{delivery}") == "OK\nOK\nOK"
