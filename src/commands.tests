@@ -200,3 +200,43 @@ test "a refused submission's receipt counts once its report has been corrected" 
   expect desk.outcome("pnr") == :delivered
   expect desk.ask("CARRIERS @10:00 @11:00").contains("jio sent=2 delivered=2 ")
 }
+
+// A request's departure time, and the same as Desk gives it in a reply.
+const departure = "@09T18:30:00"
+const departs = "2027-03-09T18:30"
+const due = "DUE @09T00:00:00 @10T00:00:00"
+
+test "a conflict takes back an attempt's delivery, and another attempt can still deliver" {
+  var desk = Desk()
+  desk.report("SENT A {departure} 1 1/1 jio a1 @10:00")
+  desk.report("RECEIPT jio a1 DELIVRD @01T10:00:09 -")
+  expect desk.ask(due) == "OK 0"
+  expect desk.request(:gateway("delhi"), "SENT A @09T20:00:00 1 2/2 jio a2 @10:00")
+    == "ERR conflict"
+  expect desk.ask(due) == "OK 1\nA {departs} failed attempts=1 doubts=0"
+  expect desk.ask("SHOW A")
+    .contains("\nattempt delhi/1 parts=1 disputed\npart 1 jio a1 @10:00 delivered\n")
+  expect desk.ask("CARRIERS @10:00 @10:15").contains("jio sent=1 delivered=1 failed=0 ")
+
+  desk.report("SENT A {departure} 2 1/1 jio a3 @12:00")
+  expect desk.ask(due) == "OK 1\nA {departs} pending attempts=2 doubts=0"
+  desk.report("RECEIPT jio a3 DELIVRD @01T12:00:09 -")
+  expect desk.ask(due) == "OK 0" and desk.outcome("A") == :delivered
+  expect desk.ask("SHOW A").contains("\nattempt delhi/1 parts=1 disputed\n")
+}
+
+test "an attempt stays disputed once its report is corrected and every part is delivered" {
+  var desk = Desk()
+  desk.report("SENT B {departure} 1 2/2 jio b2 @11:00")
+  expect desk.request(:gateway("delhi"), "SENT B {departure} 1 1/1 jio b1 @11:00") == "ERR conflict"
+  expect desk.outcome("B") == :failed
+  expect desk.ask("SHOW B").contains("\nattempt delhi/1 parts=2 disputed\n")
+
+  desk.report("SENT B {departure} 1 1/2 jio b1 @11:00")
+  for id in ["b1", "b2"] { desk.report("RECEIPT jio {id} DELIVRD @01T11:00:09 -") }
+  for part in [1, 2] {
+    expect desk.ask("SHOW B").contains("\npart {part} jio b{part} @11:00 delivered\n")
+  }
+
+  expect desk.ask(due) == "OK 1\nB {departs} failed attempts=1 doubts=0"
+}

@@ -11,6 +11,7 @@ import ./state { State }
 const noon = Moment.from_seconds(1_803_882_600)
 
 // A word such as @10:05 stands for that time in India on 2027-03-01, in requests and in replies.
+// A request can also give a day of that month and the seconds, as in @04T10:05:30.
 pub type Desk { pub state: State = state.new() }
 
 pub fn Desk.new() -> Desk { Desk {} }
@@ -59,6 +60,6 @@ pub fn Desk.outcome(self, id: Str) -> Outcome {
 fn expand_times(line: Str) -> Text { line.words().map(word => expand_time(word)).join(" ") }
 
 fn expand_time(word: Str) -> Text {
-  time_of_day = word.strip_prefix("@") else return word
-  "2027-03-01T{time_of_day}:00+05:30"
+  time = word.strip_prefix("@") else return word
+  if time.has('T') { "2027-03-{time}+05:30" } else { "2027-03-01T{time}:00+05:30" }
 }

@@ -303,6 +303,28 @@ test "whatever fails, a report is saved whole or not at all, and an acknowledged
   })
 }
 
+test "whatever fails, a conflict that was answered keeps its passenger on the list" {
+  set_time_limit(120s)
+  with_server(() => {
+    expect send("gateway", "{sent("a")}\n{delivery}") == "OK\nOK"
+    second_part = "SENT a 2027-03-01T13:00:00Z 1 2/2 jio 8 2027-03-01T09:00:00Z"
+    reply = simulate(() => send("gateway", second_part))
+    if reply != "ERR conflict" {
+      reconnect()
+      expect send("gateway", second_part) == "ERR conflict"
+    }
+
+    power_loss()
+    start([])
+    reconnect()
+    expect send("operator", "DUE 2027-03-01T00:00:00Z 2027-03-02T00:00:00Z")
+      == "OK 1\na 2027-03-01T17:30:00+05:30 failed attempts=1 doubts=0"
+    expect send("operator", "SHOW a").lines()[2..4].join("\n")
+      == "attempt delhi/1 parts=1 disputed\npart 1 jio 7 2027-03-01T14:30:00+05:30 delivered"
+    expect send("operator", "CARRIERS -1h +1h").contains("jio sent=1 delivered=1 failed=0 ")
+  })
+}
+
 // The repeat changes nothing, but its OK still has to wait for the first copy to reach the disk.
 test "whatever fails, a report that two connections send at once is kept if either is told OK" {
   with_server(() => {
