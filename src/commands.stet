@@ -1,5 +1,5 @@
 // Carries out the requests that write.
-import ./confirmations { has_terms, is_accepted }
+import ./confirmations { fails_unless_agreed, has_terms, is_accepted }
 import ./pairing { could_belong }
 import ./protocol { Command }
 import ./receipts { index_missed_nothing, pairing_of }
@@ -26,6 +26,11 @@ pub fn run(edit state: State, command: Command) -> Text {
         owner == sending.submission or not could_belong(receipt, sending.submission)
       }
     }
+  }
+
+  // Whatever the reply, an attempt that lacks the number of parts just reported delivers nobody.
+  claim if (old state).is_valid() and command is :sent(sending) {
+    fails_unless_agreed(state.confirmations, sending)
   }
 
   // OK means that it was recorded, and a receipt is never turned away.

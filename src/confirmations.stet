@@ -190,6 +190,18 @@ pub spec fn has_terms(confirmations: Table, sending: Sending) -> Bool {
     }
 }
 
+// The report's attempt has the number of parts that it gives, or else has failed.
+pub spec fn fails_unless_agreed(confirmations: Table, sending: Sending) -> Bool {
+  part = sending.submission.part
+  if confirmations.row(part.confirmation) is some(confirmation) {
+    every attempt in confirmation.attempts {
+      if attempt.id == part.attempt and attempt.part_count != sending.part_count {
+        is_lost(attempt) and not is_whole(attempt)
+      }
+    }
+  }
+}
+
 // Each submission is there once, under its own confirmation.
 pub spec fn is_well_filed(confirmations: Table) -> Bool {
   every id: ConfirmationId {

@@ -87,7 +87,13 @@ fn Model.attempts(self, pnr: Int) -> List<List<Sent>> {
   Set.of(own.map(it => it.attempt)).keys().sorted().map(id => own.filter(it => it.attempt == id))
 }
 
+// The model's reports are only ever refused with ERR conflict.
+fn Model.is_disputed(self, attempt: [Sent]) -> Bool {
+  @refused.any(it => it.pnr == attempt[0].pnr and it.attempt == attempt[0].attempt)
+}
+
 fn Model.attempt_outcome(self, attempt: [Sent]) -> Str {
+  if @is_disputed(attempt) { return "failed" }
   parts = List.filled_by(attempt[0].parts, i => attempt.filter(it => it.part == i + 1))
   if parts.all(tries => tries.any(it => @status(it) == "delivered")) { return "delivered" }
   is_lost = parts.any(tries => tries.size > 0 and tries.all(it => @status(it) == "failed"))
@@ -128,7 +134,8 @@ fn Model.show(self, pnr: Int) -> List<Text> {
   var lines: List<Text> = [@summary(pnr)]
   for attempt in @attempts(pnr) {
     (gateway, label) = attempt[0].attempt
-    lines.push("attempt {gateway}/{label} parts={attempt[0].parts} {@attempt_outcome(attempt)}")
+    outcome = if @is_disputed(attempt) { "disputed" } else { @attempt_outcome(attempt) }
+    lines.push("attempt {gateway}/{label} parts={attempt[0].parts} {outcome}")
     for sent in attempt {
       lines.push("part {sent.part} {sent.carrier} {sent.id} {stamp(sent.at)} {@status(sent)}")
       fitting = @finals().filter(it => could_be(it, sent)).sorted_by(it => {
