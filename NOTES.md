@@ -6,7 +6,6 @@ SPEC.md is a brief, so these were decided here.
 - **How far apart may a submission and its receipt be?** Clocks may differ by 2 minutes, and a receipt that doesn't give the time of submission may come 72 hours after it. Those should be checked against the carriers' contracts. The 72 hours allow nothing for the clocks, so a receipt that's dated 30 seconds past them confirms a later use of its identifier. A longer window is safer, but makes more doubts, and stored receipts would have to be paired again.
 - **What resolves a doubt?** An operator's decision, or the carrier's receipt sent again with the time of submission. An earlier submission's having a final receipt already doesn't, since a carrier may repeat a receipt with a new time. So a carrier that reuses identifiers within 72 hours, and omits the time of submission, will make many doubts.
 - **What if a carrier reports one submission as both delivered and failed?** It isn't counted as delivered until an operator dismisses the failure.
-- **What if a gateway gives one attempt two numbers of parts?** The first stands. So after `1/1` and a refused `2/2`, part 1 alone delivers the confirmation, though in the other order it wouldn't. That's right if the gateway reused a label for a new message, and wrong if the first report was a mistake. The alternative is that such an attempt never counts as delivered.
 - **Does any carrier give every message the same identifier?** That's assumed to be a passing fault. A `SENT` pairs all the receipts that were waiting for it in one change, and other writes wait meanwhile. That takes about 7 s for 250,000, and with 500,000 it can't be saved at all. A backlog that's reported newest first is slow too, at about 80 ms for each `SENT` behind 200,000 receipts. The alternatives are to refuse receipts past some number for one identifier, or to pair them in the background.
 - **How long are records kept?** For ever. Removing a submission would make a doubtful receipt look certain, so a later rule for removal has to take its receipts with it.
 - **What if a record of sending never comes, or is malformed?** The server can't know of that submission, so its receipt may go to another that fits. Receipts that give the time of submission make that very unlikely.
@@ -18,12 +17,13 @@ SPEC.md is a brief, so these were decided here.
 4. The order in which accepted reports arrive doesn't change the outcome, and a report that's repeated counts once.
 5. A passenger whose confirmation isn't delivered is on the operators' list.
 6. Nothing that the server has acknowledged is lost.
+7. An attempt whose number of parts is disputed never delivers a confirmation, whichever report came first.
 
 ## Other rules
 - An attempt belongs to one gateway, so `delhi/1` and `mumbai/1` never pool their parts. Its parts may go through different carriers.
 - A part may be submitted again within its attempt, and is delivered if any of its submissions is.
-- An attempt keeps the number of parts that it was first reported with. Another number gets `ERR conflict`.
-- A refused submission shows only in `could_be` lines and decisions, and its receipts confirm nobody. If it's reported again with the right number of parts, it's accepted and they count. Under another label, it's a second submission.
+- Only `ERR conflict` disputes an attempt, and it comes before `ERR full`. A dispute changes no submission's status and no carrier's figures, and the refused `SENT` adds no departure time.
+- A refused submission shows only in `could_be` lines and decisions, and its receipts confirm nobody. If it's reported again with the right number of parts, it's accepted and they count for its status, though a disputed attempt stays so. Under another label, it's a second submission.
 - Reports are repeats only if they agree in every field. A `SENT` with a new time is a second submission.
 - Identifiers are compared exactly, so a gateway has to convert a carrier's that switch between hex and decimal.
 - A confirmation that's reported with several departure times shows them all, and is due before each. It may be on more than one page.

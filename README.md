@@ -46,17 +46,24 @@ A request is a line of words, and the first is `AUTH gateway TOKEN` or `AUTH ope
 
 `from` and `until` may also be `now` or a distance from it, as in `DUE now +6h` or `CARRIERS -24h now`. The answer to a question is `OK n` and then n lines. If a list goes on, a cursor follows the n, and you add it to the same request for the next page.
 
-A write gets `OK` once it's on disk. A rejected one gets `ERR word` (src/rejection.stet explains each), and changes nothing, except that a `SENT` which gets `ERR conflict` or `ERR full` is kept as a *refused* submission. After `ERR down` or a lost connection, send every report again that hasn't had `OK` or a rejection, which is always safe. The server closes the connection after `ERR down`, a failed `AUTH`, an unknown command, a line over 1,024 bytes (`ERR long`) or ten idle minutes.
+A write gets `OK` once it's on disk. A rejected one gets `ERR word` (src/rejection.stet explains each), and changes nothing, except that a `SENT` which gets `ERR conflict` or `ERR full` is kept as a *refused* submission, and a conflict disputes its attempt. After `ERR down` or a lost connection, send every report again that hasn't had `OK` or a rejection, which is always safe. The server closes the connection after `ERR down`, a failed `AUTH`, an unknown command, a line over 1,024 bytes (`ERR long`) or ten idle minutes.
+
+## Disputed attempts
+An attempt keeps the number of parts that it was first reported with. A `SENT` with another number gets `ERR conflict`, and the attempt is then *disputed* for good. Its line in `SHOW` ends in `disputed`, and it counts as failed whatever its receipts say. So have the message sent again, as another attempt.
 
 ## How receipts are paired
 A receipt could belong to a submission that has the same carrier and identifier, and was sent within 2 minutes of its `submitted_at`. With no `submitted_at`, it could belong to any from the 72 hours before `done_at`. Either way, the sending may be up to 2 minutes after `done_at`, since clocks differ.
 
 A receipt counts only while exactly one submission fits. So a record of sending that comes late can put a delivered confirmation back on the list. A refused submission is one of those that may fit, since the carrier has it all the same, but it's no part of its confirmation. NOTES.md has the finer rules and the open questions.
 
+## Data from older builds
+It opens as it is, and its past isn't put right. An attempt that had `ERR conflict` isn't disputed unless it gets another. An older build won't open the data once this one has saved an attempt.
+
 ## What's proved
 These are proved of the stored tables, starting from an empty server. src/promises.stet states the main ones.
 
-- A confirmation is delivered exactly when every part of a single attempt has a submission for which a stored `DELIVRD` receipt counts, and no failure does. It has failed exactly when it has been sent, and every attempt has a part whose submissions all failed.
+- A confirmation is delivered exactly when every part of a single undisputed attempt has a submission for which a stored `DELIVRD` receipt counts, and no failure does. It has failed exactly when it has been sent, and every attempt is disputed or has a part whose submissions all failed.
+- A `SENT` that gives a stored attempt another number of parts disputes it. Nothing else does, and no command ends a dispute.
 - After every saved change, each submission's status is what the receipts that count for it say, and a delivery is dated by the earliest. A receipt only counts for a reported submission that it fits.
 - Recording a progress receipt changes no status but `awaiting`, and recording a receipt again changes nothing.
 - When a receipt arrives, it's paired if just one stored submission fits it, and is doubtful if several do.
@@ -78,13 +85,13 @@ The proofs begin at a parsed command and end at the tables and a confirmation's 
 A change isn't saved if it would:
 
 - remove a submission, or remove or alter a receipt
-- remove a confirmation, take a departure time or a submission from it, or change an attempt's number of parts
+- remove a confirmation, take a departure time or a submission from it, change an attempt's number of parts, or end a dispute
 - end a doubt or undo a decision, other than by a decision
 
 ## What's only tested
 - Every reply to `SHOW`, `DUE`, `CARRIERS`, `DOUBTFUL` and `UNMATCHED` is compared with a plain model, after each of a random series of reports and decisions from two gateways and two operators. That covers the carriers' figures, `doubts`, reading `DUE`'s index, and that the order of reports changes no reply. The model runs on tables in memory.
 - Examples cover the meaning of each `stat`, the rest of parsing, pages, limits, sign-in, `ERR busy`, and that tokens stay out of the log and the disk.
-- Simulations of the whole server cover races, restarts, and that acknowledged reports and decisions survive crashes and disk faults.
+- Simulations of the whole server cover races, restarts, and that acknowledged reports, conflicts and decisions survive crashes and disk faults.
 - The built server is tested for finding receipts by the index in the store's files, and for keeping `DUE` and other gateways quick when one identifier has very many receipts.
 
 test/load.py runs the built server under load. With `BOOKINGS=1300000`, about a day's worth, it took in 7.8 million reports in five minutes, using 180 MB of memory (under `STET_MEMORY=1G`) and 800 MB of disk.

@@ -1,9 +1,9 @@
 // Carries out the requests that write.
-import ./confirmations { fails_unless_agreed, has_terms, is_accepted }
+import ./confirmations { disputes, fails_unless_agreed, has_terms, is_accepted, is_disputed }
 import ./pairing { could_belong }
 import ./protocol { Command }
 import ./receipts { index_missed_nothing, pairing_of }
-import ./reports { Receipt }
+import ./reports { PartId, Receipt }
 import ./state { State }
 import ./submissions { is_known }
 
@@ -31,6 +31,13 @@ pub fn run(edit state: State, command: Command) -> Text {
   // Whatever the reply, an attempt that lacks the number of parts just reported delivers nobody.
   claim if (old state).is_valid() and command is :sent(sending) {
     fails_unless_agreed(state.confirmations, sending)
+  }
+
+  // Nothing else disputes an attempt, and nothing ends a dispute.
+  claim every each: PartId {
+    is_disputed(state.confirmations, each)
+      == (is_disputed(old state.confirmations, each)
+        or (command is :sent(sending) and disputes(sending, old state.confirmations, each)))
   }
 
   // OK means that it was recorded, and a receipt is never turned away.

@@ -1,3 +1,4 @@
+import ./confirmations { Outcome }
 import ./desk { Desk }
 
 test "submissions are gathered into attempts, and each gateway has its own" {
@@ -20,9 +21,13 @@ test "submissions are gathered into attempts, and each gateway has its own" {
 test "an attempt can't change its number of parts" {
   var desk = Desk()
   desk.report("SENT pnr @18:00 1 1/3 jio a @10:00")
-  shown = desk.ask("SHOW pnr")
   expect desk.request(:gateway("delhi"), "SENT pnr @17:00 1 1/1 jio b @10:00") == "ERR conflict"
-  expect desk.ask("SHOW pnr") == shown
+  expect desk.ask("SHOW pnr") == """
+    OK 3
+    pnr @18:00 failed attempts=1 doubts=0
+    attempt delhi/1 parts=3 disputed
+    part 1 jio a @10:00 awaiting
+    """
 }
 
 test "a confirmation has room for 1,000 submissions, which can still be repeated" {
@@ -195,10 +200,11 @@ test "a refused submission's receipt counts once its report has been corrected" 
   desk.report("SENT pnr @18:00 1 1/2 jio a @10:00")
   expect desk.request(:gateway("delhi"), "SENT pnr @18:00 1 2/3 jio b @10:00") == "ERR conflict"
   for id in ["a", "b"] { desk.report("RECEIPT jio {id} DELIVRD @10:01 -") }
-  expect desk.outcome("pnr") == :pending
+  expect desk.ask("CARRIERS @10:00 @11:00").contains("jio sent=1 delivered=1 ")
   desk.report("SENT pnr @18:00 1 2/2 jio b @10:00")
-  expect desk.outcome("pnr") == :delivered
+  expect desk.ask("SHOW pnr").contains("\npart 2 jio b @10:00 delivered\n")
   expect desk.ask("CARRIERS @10:00 @11:00").contains("jio sent=2 delivered=2 ")
+  expect desk.outcome("pnr") == :failed
 }
 
 // A request's departure time, and the same as Desk gives it in a reply.
@@ -239,4 +245,18 @@ test "an attempt stays disputed once its report is corrected and every part is d
   }
 
   expect desk.ask(due) == "OK 1\nB {departs} failed attempts=1 doubts=0"
+}
+
+test "only ERR conflict disputes an attempt, and it comes before ERR full" {
+  var desk = Desk()
+  desk.report("SENT pnr @18:00 1 1/1 jio a @10:00")
+  desk.report("RECEIPT jio a DELIVRD @10:01 -")
+  for year in 2100..2199 { desk.report("BOOKED pnr {year}-01-01T00:00:00Z") }
+  (words, reply, outcome) = each(
+    ("@19:00 1 1/1", "ERR full", Outcome.delivered),
+    ("@18:00 1 3/2", "ERR bad", Outcome.delivered),
+    ("@19:00 1 2/2", "ERR conflict", Outcome.failed),
+  )
+  expect desk.request(:gateway("delhi"), "SENT pnr {words} jio b @10:00") == reply
+  expect desk.outcome("pnr") == outcome
 }

@@ -1,7 +1,7 @@
 // One booking's confirmation, and the attempts to send it.
 import server/store
 import ./rejection { Rejection }
-import ./reports { AttemptId, ConfirmationId, PartNumber, Sending, Submission, Time }
+import ./reports { AttemptId, ConfirmationId, PartId, PartNumber, Sending, Submission, Time }
 import ./status { Status }
 
 // Each change rewrites the whole confirmation, so a gateway that retries for ever has to be
@@ -11,7 +11,12 @@ const max_departures = 100
 
 pub data Entry { submission: Submission, status: Status = :awaiting }
 
-pub data Attempt { id: AttemptId, part_count: PartNumber, entries: List<Entry> }
+pub data Attempt {
+  id: AttemptId,
+  part_count: PartNumber,  // as it was first reported
+  entries: List<Entry>,
+  is_disputed: Bool = false,  // Another number of parts has been reported too.
+}
 
 pub type Confirmation {
   pub readonly departures: List<Time>,
@@ -40,7 +45,8 @@ pub fn Confirmation.note_departure(edit self, departure: Time) {
   @departures.push(departure)
 }
 
-// Returns false if the submission was already recorded.
+// Returns false if the submission was already recorded. If it fails with a conflict, it has marked
+// the attempt as disputed.
 pub fn Confirmation.add(edit self, sending: Sending) -> Bool {
   // A new submission starts out with no receipt, and no other status changes.
   claim if succeeds { result == ((old self).recorded(sending.submission) is none) }
@@ -53,6 +59,10 @@ pub fn Confirmation.add(edit self, sending: Sending) -> Bool {
           (old self).recorded(each)
         }
     }
+  }
+
+  claim if fails {
+    every each: Submission { @recorded(each) == (old self).recorded(each) }
   }
 
   // The attempt needs as many parts as the gateway said.
@@ -75,7 +85,11 @@ pub fn Confirmation.add(edit self, sending: Sending) -> Bool {
   submission = sending.submission
   index = @attempts.find_where(attempt => attempt.id == submission.part.attempt)
   if index is some(at) {
-    if @attempts[at].part_count != sending.part_count { fail Rejection.conflict }
+    if @attempts[at].part_count != sending.part_count {
+      @attempts[at].is_disputed = true
+      fail Rejection.conflict
+    }
+
     if @attempts[at].entries.any(entry => entry.submission == submission) { return false }
   }
 
@@ -126,6 +140,10 @@ pub spec fn Confirmation.recorded(self, submission: Submission) -> Status? {
   @attempts[attempt].entries[entry].status
 }
 
+spec fn Confirmation.attempt(self, id: AttemptId) -> Attempt? {
+  @attempts[try @attempts.find_where(it => it.id == id)]
+}
+
 // This isn't a claim on the type, since that would be tested each time that a row is read.
 pub spec fn Confirmation.has_no_repeats(self) -> Bool {
   (every i, one in @attempts {
@@ -149,6 +167,7 @@ pub fn Confirmation.keeps_all_of(self, earlier: Confirmation) -> Bool {
 fn Attempt.keeps_all_of(self, earlier: Attempt) -> Bool {
   @id == earlier.id
     and @part_count == earlier.part_count
+    and (@is_disputed or not earlier.is_disputed)
     and @entries.size >= earlier.entries.size
     and every at, entry in earlier.entries { @entries[at].submission == entry.submission }
 }
@@ -202,6 +221,24 @@ pub spec fn fails_unless_agreed(confirmations: Table, sending: Sending) -> Bool 
   }
 }
 
+// The number of parts that this part's attempt was first reported with, if it has been.
+pub spec fn part_count_in(confirmations: Table, part: PartId) -> PartNumber? {
+  (try confirmations.row(part.confirmation)).attempt(part.attempt)?.part_count
+}
+
+pub spec fn is_disputed(confirmations: Table, part: PartId) -> Bool {
+  confirmations.row(part.confirmation) is some(confirmation)
+    and confirmation.attempt(part.attempt)?.is_disputed == true
+}
+
+// Whether the report gives this part's attempt another number of parts than it has.
+pub spec fn disputes(sending: Sending, confirmations: Table, part: PartId) -> Bool {
+  part.confirmation == sending.submission.part.confirmation
+    and part.attempt == sending.submission.part.attempt
+    and part_count_in(confirmations, part) is some(first)
+    and first != sending.part_count
+}
+
 // Each submission is there once, under its own confirmation.
 pub spec fn is_well_filed(confirmations: Table) -> Bool {
   every id: ConfirmationId {
@@ -219,7 +256,7 @@ pub type Outcome = unsent | pending | delivered | failed
 
 pub fn Confirmation.outcome(self) -> Outcome {
   // **A confirmation is delivered only when every part of a single attempt is delivered,** and then
-  // it always is.
+  // it always is, unless that attempt is disputed.
   claim (result is :delivered) == any attempt in @attempts { is_whole(attempt) }
 
   // Operators aren't told that it has failed while some attempt could still arrive.
@@ -235,6 +272,7 @@ pub fn Attempt.outcome(self) -> Outcome {
   claim (result is :delivered) == is_whole(self)
   claim (result is :failed) == is_lost(self)
 
+  if @is_disputed { return :failed }
   var outcome = Outcome.delivered
   for number in 1..@part_count + 1 {
     // The attempt counts as delivered for as long as every part so far has arrived.
@@ -267,12 +305,14 @@ fn Attempt.outcome_of_part(self, number: Int) -> Outcome {
 
 fn Entry.is_part(self, number: Int) -> Bool { @submission.part.number == number }
 
+// Nobody knows what the whole of a disputed attempt is.
 spec fn is_whole(attempt: Attempt) -> Bool {
-  every number in 1..attempt.part_count + 1 { has_arrived(attempt, number) }
+  not attempt.is_disputed
+    and every number in 1..attempt.part_count + 1 { has_arrived(attempt, number) }
 }
 
 spec fn is_lost(attempt: Attempt) -> Bool {
-  any number in 1..attempt.part_count + 1 { has_failed(attempt, number) }
+  attempt.is_disputed or any number in 1..attempt.part_count + 1 { has_failed(attempt, number) }
 }
 
 spec fn has_arrived(attempt: Attempt, number: Int) -> Bool {

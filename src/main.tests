@@ -183,7 +183,9 @@ test "lines that are sent together are answered in order, and a rejected one spo
     ]
     expect send("gateway", lines.join(each("\n", "\r\n")))
       == "OK\nOK\nERR conflict\nOK\nERR args\nERR denied\nOK"
-    expect summary("a") == "delivered attempts=1 doubts=0"
+    expect summary("a") == "failed attempts=1 doubts=0"
+    expect send("operator", "SHOW a")
+      .contains(" parts=1 disputed\npart 1 jio 7 2027-03-01T14:30:00+05:30 delivered\n")
   })
 }
 

@@ -3,7 +3,8 @@
 part of state
 
 // **A confirmation is delivered only when every part of a single attempt is delivered,** and then
-// it always is. Here a part's delivery is a stored receipt, and not a status.
+// it always is, unless that attempt is disputed. Here a part's delivery is a stored receipt, and
+// not a status.
 pub proof fn delivery_rests_on_receipts(
   state: State,
   id: ConfirmationId,
@@ -11,7 +12,7 @@ pub proof fn delivery_rests_on_receipts(
 ) {
   require state.is_valid(), state.confirmations.row(id) == confirmation
   claim (confirmation.outcome() is :delivered) == any attempt in confirmation.attempts {
-    every number in 1..attempt.part_count + 1 {
+    not attempt.is_disputed and every number in 1..attempt.part_count + 1 {
       any entry in attempt.entries {
         part = entry.submission.part
         part.confirmation == id

@@ -65,9 +65,8 @@ fn show(state: State, id: ConfirmationId) -> List<Text> {
   confirmation = state.confirmations.get(id) else fail Rejection.missing
   var lines: List<Text> = [summary(state, id, confirmation)]
   for attempt in confirmation.attempts.sorted_by(it => it.id) {
-    lines.push(
-      "attempt {format_attempt(attempt.id)} parts={attempt.part_count} {attempt.outcome().name}"
-    )
+    outcome = if attempt.is_disputed { "disputed" } else { attempt.outcome().name }
+    lines.push("attempt {format_attempt(attempt.id)} parts={attempt.part_count} {outcome}")
     for entry in attempt.entries.sorted_by(it => (it.submission.part.number, it.submission)) {
       lines.append(show_entry(state, entry))
     }

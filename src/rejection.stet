@@ -6,6 +6,6 @@ pub type Rejection =
   | denied     // The token is wrong, or the command is for the other role.
   | busy       // There are too many connections, or this address has sent too many wrong tokens.
   | missing    // There's no such confirmation, submission or receipt.
-  | conflict   // The attempt has already been reported with a different number of parts.
+  | conflict   // The attempt was first reported with another number of parts, and is now disputed.
   | full       // The confirmation has too many submissions or departure times.
   | unrelated  // The receipt couldn't belong to that submission.

@@ -5,11 +5,13 @@ part promises, validity
 import server/saved_state
 import server/store
 import ./carriers
-import ./confirmations { Confirmation, has_terms, is_accepted, status_in }
+import ./confirmations {
+  Confirmation, disputes, has_terms, is_accepted, is_disputed, part_count_in, status_in,
+}
 import ./pairing { Pairing, could_belong }
 import ./receipts { Filed, index_missed_nothing, owner_of, pairing_of }
 import ./rejection { Rejection }
-import ./reports { ConfirmationId, Meaning, Name, Receipt, Sending, Submission, Time }
+import ./reports { ConfirmationId, Meaning, Name, PartId, Receipt, Sending, Submission, Time }
 import ./status { Status }
 import ./submissions { is_known }
 
@@ -46,7 +48,7 @@ pub State is saved_state.Stored {
         else => was is none
       },
     )
-    tx.guard_rule("a confirmation keeps its departures and submissions", confirmations_are_kept)
+    tx.guard_rule("a confirmation keeps all that was reported of it", confirmations_are_kept)
 
     decisions_are_kept = after.receipts.all_changes(
       before.receipts,
@@ -106,6 +108,14 @@ pub fn State.record_sending(edit self, sending: Sending) {
   }
 
   claim if succeeds { has_terms(@confirmations, sending) }
+  claim every each: PartId {
+    is_disputed(@confirmations, each)
+      == (is_disputed(old @confirmations, each) or disputes(sending, old @confirmations, each))
+  }
+
+  claim if disputes(sending, @confirmations, sending.submission.part) {
+    is_disputed(@confirmations, sending.submission.part)
+  }
 
   submission = sending.submission
   key = submissions.key_of(submission)
@@ -135,11 +145,30 @@ pub fn State.record_sending(edit self, sending: Sending) {
 // Returns false if the submission was there already.
 fn State.add_to_confirmation(edit self, sending: Sending) -> Bool {
   claim if succeeds { has_terms(@confirmations, sending) }
-  claim if fails { identical(self, old self) }
+  claim every each: PartId {
+    is_disputed(@confirmations, each)
+      == (is_disputed(old @confirmations, each) or disputes(sending, old @confirmations, each))
+  }
+
+  claim if disputes(sending, @confirmations, sending.submission.part) {
+    is_disputed(@confirmations, sending.submission.part)
+  }
+
+  // A refusal can only dispute an attempt.
+  claim if fails {
+    identical(self, State { ..old self, confirmations: @confirmations })
+      and every each: Submission {
+        status_in(@confirmations, each) == status_in(old @confirmations, each)
+      }
+  }
 
   id = sending.submission.part.confirmation
   var confirmation = @confirmations.get(id) else Confirmation(sending.departure)
-  is_new = confirmation.add(sending)
+  is_new = confirmation.add(sending) catch :conflict {
+    @confirmations.put(id, confirmation)  // Its attempt is now disputed.
+    fail Rejection.conflict
+  }
+
   confirmation.note_departure(sending.departure)
   @confirmations.put(id, confirmation)
   is_new

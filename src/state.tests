@@ -42,6 +42,14 @@ test "a confirmation can't lose a departure time or a submission, or change its 
   expect not is_allowed(state => state.confirmations.remove("pnr"))
 }
 
+test "a dispute can't be undone" {
+  undisputed = with_one_delivery().confirmations.get("pnr") else panic("it was sent")
+  var before = with_one_delivery()
+  second_part = Sending { submission: submission(0s, number: 2), part_count: 2, departure: at(9h) }
+  expect before.record_sending(second_part) fails :conflict
+  expect not is_allowed_from(before, state => state.confirmations.put("pnr", undisputed))
+}
+
 fn may_refile(earlier: Pairing, later: Pairing) -> Bool {
   var before = with_one_delivery()
   before.file(receipt(:delivered, 1m), none, earlier)

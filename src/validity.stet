@@ -113,7 +113,9 @@ spec fn has_same_accepted(one: confirmations.Table, other: confirmations.Table) 
 }
 
 spec fn keeps_terms(now: confirmations.Table, before: confirmations.Table) -> Bool {
-  every each: Sending { has_terms(now, each) or not has_terms(before, each) }
+  (every each: Sending { has_terms(now, each) or not has_terms(before, each) })
+    and (every each: PartId { part_count_in(now, each) == part_count_in(before, each) })
+    and every each: PartId { is_disputed(now, each) == is_disputed(before, each) }
 }
 
 spec fn is_reconsidered(
