@@ -260,3 +260,28 @@ test "only ERR conflict disputes an attempt, and it comes before ERR full" {
   expect desk.request(:gateway("delhi"), "SENT pnr {words} jio b @10:00") == reply
   expect desk.outcome("pnr") == outcome
 }
+
+test "a receipt that's dated just past 72 hours doesn't confirm a later use of its identifier" {
+  var desk = Desk()
+  desk.report("SENT C {departure} 1 1/1 jio c @10:00")
+  desk.report("SENT E {departure} 1 1/1 jio c @04T09:00:00")
+  desk.report("RECEIPT jio c DELIVRD @04T10:00:30 -")
+  doubt = "{departs} pending attempts=1 doubts=1"
+  expect desk.ask(due) == "OK 2\nC {doubt}\nE {doubt}"
+
+  expect desk.ask("ASSIGN jio c DELIVRD @04T10:00:30 - C delhi/1 1 @10:00") == "OK"
+  expect desk.outcome("C") == :delivered
+  expect desk.ask(due) == "OK 1\nE {departs} pending attempts=1 doubts=0"
+}
+
+test "a carrier's last receipt counts up to 2 minutes past the 72 hours" {
+  var desk = Desk()
+  desk.report("RECEIPT jio f EXPIRED @04T10:02:00 -")
+  desk.report("SENT F {departure} 1 1/1 jio f @10:00")
+  expect desk.outcome("F") == :failed
+
+  desk.report("SENT G {departure} 1 1/1 jio g @10:00")
+  desk.report("RECEIPT jio g EXPIRED @04T10:02:01 -")
+  expect desk.outcome("G") == :pending
+  expect desk.ask("UNMATCHED jio") == "OK 1\nreceipt jio g EXPIRED 2027-03-04T10:02:01+05:30 -"
+}
