@@ -35,6 +35,18 @@ pub fn fits(receipt: Receipt, submission: Submission) -> Bool {
     and sending_times(receipt).has(submission.sent_at)
 }
 
+// A receipt that doesn't fit its own submission may confirm someone else. So this starts from what
+// really happens: the carrier takes the message, and is done with it within 72 hours. Each time
+// that it gives may be up to 2 minutes off by the gateway's clock.
+pub proof fn a_true_receipt_fits(receipt: Receipt, submission: Submission, took: Duration) {
+  require receipt.carrier == submission.carrier, receipt.message_id == submission.message_id
+  require 0s <= took <= 72h, is_about(receipt.done_at, submission.sent_at + took)
+  require if receipt.submitted_at is some(at) { is_about(at, submission.sent_at) }
+  claim fits(receipt, submission)
+}
+
+spec fn is_about(reported: Moment, actual: Moment) -> Bool { -2m <= reported - actual <= 2m }
+
 // When the receipt's submission may have been sent.
 pub fn sending_times(receipt: Receipt) -> Span {
   match receipt.submitted_at {
