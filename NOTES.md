@@ -3,7 +3,6 @@
 ## Open questions
 SPEC.md is a brief, so these were decided here.
 
-- **How far apart may a submission and its receipt be?** Clocks may differ by 2 minutes, and a receipt that doesn't give the time of submission may come 72 hours after it. Those should be checked against the carriers' contracts. The 72 hours allow nothing for the clocks, so a receipt that's dated 30 seconds past them confirms a later use of its identifier. A longer window is safer, but makes more doubts, and stored receipts would have to be paired again.
 - **What resolves a doubt?** An operator's decision, or the carrier's receipt sent again with the time of submission. An earlier submission's having a final receipt already doesn't, since a carrier may repeat a receipt with a new time. So a carrier that reuses identifiers within 72 hours, and omits the time of submission, will make many doubts.
 - **What if a carrier reports one submission as both delivered and failed?** It isn't counted as delivered until an operator dismisses the failure.
 - **Does any carrier give every message the same identifier?** That's assumed to be a passing fault. A `SENT` pairs all the receipts that were waiting for it in one change, and other writes wait meanwhile. That takes about 7 s for 250,000, and with 500,000 it can't be saved at all. A backlog that's reported newest first is slow too, at about 80 ms for each `SENT` behind 200,000 receipts. The alternatives are to refuse receipts past some number for one identifier, or to pair them in the background.

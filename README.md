@@ -52,12 +52,12 @@ A write gets `OK` once it's on disk. A rejected one gets `ERR word` (src/rejecti
 An attempt keeps the number of parts that it was first reported with. A `SENT` with another number gets `ERR conflict`, and the attempt is then *disputed* for good. Its line in `SHOW` ends in `disputed`, and it counts as failed whatever its receipts say. So have the message sent again, as another attempt.
 
 ## How receipts are paired
-A receipt could belong to a submission that has the same carrier and identifier, and was sent within 2 minutes of its `submitted_at`. With no `submitted_at`, it could belong to any from the 72 hours before `done_at`. Either way, the sending may be up to 2 minutes after `done_at`, since clocks differ.
+A receipt could belong to a submission that has the same carrier and identifier, and was sent within 2 minutes of its `submitted_at`. With no `submitted_at`, it could belong to any from the 72 hours and 2 minutes before `done_at`. Either way, the sending may be up to 2 minutes after `done_at`. Those limits are inclusive, and the 2 minutes are because clocks differ.
 
 A receipt counts only while exactly one submission fits. So a record of sending that comes late can put a delivered confirmation back on the list. A refused submission is one of those that may fit, since the carrier has it all the same, but it's no part of its confirmation. NOTES.md has the finer rules and the open questions.
 
 ## Data from older builds
-It opens as it is, and its past isn't put right. An attempt that had `ERR conflict` isn't disputed unless it gets another. An older build won't open the data once this one has saved an attempt.
+It opens as it is, and its past isn't put right. An attempt that had `ERR conflict` isn't disputed unless it gets another. A stored receipt that's dated in the 2 minutes past 72 hours isn't paired again with the submissions that were stored. So it may still count for a later use of its identifier, even one that's reported after the upgrade, until an operator decides it. An older build won't open the data once this one has saved an attempt.
 
 ## What's proved
 These are proved of the stored tables, starting from an empty server. src/promises.stet states the main ones.
@@ -66,6 +66,7 @@ These are proved of the stored tables, starting from an empty server. src/promis
 - A `SENT` that gives a stored attempt another number of parts disputes it. Nothing else does, and no command ends a dispute.
 - After every saved change, each submission's status is what the receipts that count for it say, and a delivery is dated by the earliest. A receipt only counts for a reported submission that it fits.
 - Recording a progress receipt changes no status but `awaiting`, and recording a receipt again changes nothing.
+- A receipt fits its own submission, if the carrier was done within 72 hours and its times are within 2 minutes of the gateway's clock.
 - When a receipt arrives, it's paired if just one stored submission fits it, and is doubtful if several do.
 - `ASSIGN` is accepted exactly when the receipt is stored and fits a stored submission that it names, and `DISMISS` exactly when the receipt is stored. Neither changes another receipt's pairing, and no gateway's report makes or undoes a decision.
 - A command that gets `OK` has been recorded, and for a `SENT` that includes its departure time and number of parts. A well-formed receipt is never rejected.

@@ -216,7 +216,7 @@ test "when two gateways and a receipt race for one identifier, neither is confir
 test "after a restart, records of sending reach a saved receipt from either end of its times" {
   with_server(() => {
     (submitted_at, too_early, first, last, too_late) = each(
-      ("-", "01T08:59:59", "01T09:00:00", "04T09:02:00", "04T09:02:01"),
+      ("-", "01T08:57:59", "01T08:58:00", "04T09:02:00", "04T09:02:01"),
       ("2027-03-02T09:00:00Z", "02T08:57:59", "02T08:58:00", "02T09:02:00", "02T09:02:01"),
     )
     expect send("gateway", "RECEIPT jio 7 DELIVRD 2027-03-04T09:00:00Z {submitted_at}") == "OK"

@@ -32,7 +32,7 @@ fn could_be(receipt: Heard, sent: Sent) -> Bool {
   if receipt.submitted is some(at) {
     (at - sent.at).abs() <= 2
   } else {
-    receipt.done <= sent.at + 72 * 60
+    receipt.done <= sent.at + 72 * 60 + 2
   }
 }
 

@@ -6,8 +6,8 @@ import ./reports { Name, Receipt, Submission }
 // How far a carrier's clock may be from a gateway's. SMPP also rounds times down to the minute.
 const clock_tolerance = 2m
 
-// How long a carrier may go on trying to deliver a message.
-const longest_delivery = 72h
+// How long after the sending a receipt may be dated. A carrier gives up after 72 hours.
+const longest_delivery = 72h + clock_tolerance
 
 // Both ends are included.
 pub data Span { first: Moment, last: Moment }
@@ -18,7 +18,7 @@ pub fn Span.has(self, at: Moment) -> Bool { @first <= at <= @last }
 pub spec fn could_belong(receipt: Receipt, submission: Submission) -> Bool {
   is_in_time = match receipt.submitted_at {
     some(submitted_at) => -2m <= submitted_at - submission.sent_at <= 2m
-    none => receipt.done_at - submission.sent_at <= 72h
+    none => receipt.done_at - submission.sent_at <= 72h + 2m
   }
 
   receipt.carrier == submission.carrier

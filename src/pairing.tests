@@ -1,8 +1,8 @@
 import ./fixtures { receipt, submission }
 
-test "a receipt fits from 2 minutes before the sending to 72 hours after" {
-  expect fits(receipt(:delivered, each(-2m, 0s, 72h)), submission(0s))
-  expect not fits(receipt(:delivered, each(-2m - 1ms, 72h + 1ms)), submission(0s))
+test "a receipt fits from 2 minutes before the sending to 72 hours and 2 minutes after" {
+  expect fits(receipt(:delivered, each(-2m, 0s, 72h, 72h + 2m)), submission(0s))
+  expect not fits(receipt(:delivered, each(-2m - 1ms, 72h + 2m + 1ms)), submission(0s))
 }
 
 test "a receipt that gives the time of submission fits within 2 minutes of it, however late it is" {

@@ -199,7 +199,7 @@ def receipts_in_files():
     the store's files, so this tries it there, at both ends of the times that a receipt allows."""
     count, at, day = 20_000, 10 * DAY, f"{stamp(0)} {stamp(1)}"
     submitted = [stamp(at), "-"]
-    earliest = [at - 120, at - 3 * DAY]
+    earliest = [at - 120, at - 3 * DAY - 120]
     rounds = [
         ([f"RECEIPT jio {n} DELIVRD {stamp(at)} {submitted[n % 2]}" for n in range(count)], 0),
         ([f"SENT a{n} {stamp(0)} 1 1/1 jio {n} {stamp(earliest[n % 2])}" for n in range(count)], 0),
