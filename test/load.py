@@ -9,66 +9,18 @@ import os
 import random
 import resource
 import socket
-import subprocess
 import threading
-import time
 
-PORT = int(os.environ["PORT"])
+from harness import DAY, PORT, TOKENS, Client, seconds_for, stamp, start_server, stop_server, timed
+
 BOOKINGS = int(os.environ.get("BOOKINGS", 10_000))
 GATEWAYS = 4
 CARRIERS = ["airtel", "bsnl", "jio", "vi"]
-TOKENS = {"gateway": "gateway-0123456789abcdef", "operator": "operator-0123456789abcdef"}
-DAY = 86_400
 MAX_FILES = 256
-
-
-def stamp(seconds):
-    return time.strftime("%Y-%m-%dT%H:%M:%SZ", time.gmtime(1_800_000_000 + seconds))
 
 
 def limit_files():
     resource.setrlimit(resource.RLIMIT_NOFILE, (MAX_FILES, MAX_FILES))
-
-
-def start_server(prepare=None, data="data", **settings):
-    server = subprocess.Popen(
-        [os.environ["PROGRAM"], "--listen", f"127.0.0.1:{PORT}", "--data", data],
-        env={
-            **os.environ,
-            **settings,
-            "GATEWAY_TOKENS": f"delhi:{TOKENS['gateway']}",
-            "OPERATOR_TOKENS": f"asha:{TOKENS['operator']}",
-        },
-        stdout=subprocess.PIPE,
-        preexec_fn=prepare,
-    )
-    assert server.stdout.readline().startswith(b"listening"), "the server didn't start"
-    return server
-
-
-class Client:
-    def __init__(self, role):
-        self.socket = socket.create_connection(("127.0.0.1", PORT), timeout=120)
-        self.replies = self.socket.makefile()
-        self.report([f"AUTH {role} {TOKENS[role]}"])
-
-    def report(self, lines):
-        for first in range(0, len(lines), 500):
-            batch = lines[first : first + 500]
-            self.socket.sendall("".join(f"{line}\n" for line in batch).encode())
-            for line in batch:
-                reply = self.replies.readline()
-                assert reply == "OK\n", f"{line} gave {reply!r}"
-
-    def ask(self, request):
-        """Returns the lines of every page."""
-        lines, cursor = [], [""]
-        while cursor:
-            self.socket.sendall(f"{request} {cursor[0]}\n".encode())
-            status, count, *cursor = self.replies.readline().split()
-            assert status == "OK", f"{request} gave {status} {count}"
-            lines += [self.replies.readline().rstrip() for _ in range(int(count))]
-        return lines
 
 
 def booking_reports(number):
@@ -133,12 +85,6 @@ def one_identifier():
     due = operator.ask(f"DUE {stamp(at)} {stamp(at + 1)}")
     assert len(due) == count and all(line.endswith("doubts=1") for line in due)
     assert sum(line.startswith("receipt") for line in operator.ask("DOUBTFUL broken")) == count
-
-
-def seconds_for(action):
-    began = time.monotonic()
-    action()
-    return time.monotonic() - began
 
 
 def due_behind_many_receipts():
@@ -229,18 +175,6 @@ def too_many_clients():
         admitted.append(client)
     assert reply == "ERR busy\n", f"client {len(admitted)} got {reply!r}"
     gateway.report([f"BOOKED crowded {stamp(300 * DAY)}"])
-
-
-def stop_server(server):
-    server.terminate()
-    assert server.wait(30) == 0, "the server didn't stop cleanly"
-
-
-def timed(step):
-    began = time.monotonic()
-    result = step()
-    print(f"{step.__name__}: {time.monotonic() - began:.1f} s", flush=True)
-    return result
 
 
 server = start_server()

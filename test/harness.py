@@ -1,0 +1,72 @@
+"""Starts the built server and talks to it, for the scripts in this folder."""
+import os
+import socket
+import subprocess
+import time
+
+PORT = int(os.environ["PORT"])
+TOKENS = {"gateway": "gateway-0123456789abcdef", "operator": "operator-0123456789abcdef"}
+DAY = 86_400
+
+
+def stamp(seconds):
+    return time.strftime("%Y-%m-%dT%H:%M:%SZ", time.gmtime(1_800_000_000 + seconds))
+
+
+def start_server(prepare=None, data="data", **settings):
+    server = subprocess.Popen(
+        [os.environ["PROGRAM"], "--listen", f"127.0.0.1:{PORT}", "--data", data],
+        env={
+            **os.environ,
+            **settings,
+            "GATEWAY_TOKENS": f"delhi:{TOKENS['gateway']}",
+            "OPERATOR_TOKENS": f"asha:{TOKENS['operator']}",
+        },
+        stdout=subprocess.PIPE,
+        preexec_fn=prepare,
+    )
+    assert server.stdout.readline().startswith(b"listening"), "the server didn't start"
+    return server
+
+
+class Client:
+    def __init__(self, role):
+        self.socket = socket.create_connection(("127.0.0.1", PORT), timeout=120)
+        self.replies = self.socket.makefile()
+        self.report([f"AUTH {role} {TOKENS[role]}"])
+
+    def report(self, lines):
+        for first in range(0, len(lines), 500):
+            batch = lines[first : first + 500]
+            self.socket.sendall("".join(f"{line}\n" for line in batch).encode())
+            for line in batch:
+                reply = self.replies.readline()
+                assert reply == "OK\n", f"{line} gave {reply!r}"
+
+    def ask(self, request):
+        """Returns the lines of every page."""
+        lines, cursor = [], [""]
+        while cursor:
+            self.socket.sendall(f"{request} {cursor[0]}\n".encode())
+            status, count, *cursor = self.replies.readline().split()
+            assert status == "OK", f"{request} gave {status} {count}"
+            lines += [self.replies.readline().rstrip() for _ in range(int(count))]
+        return lines
+
+
+def seconds_for(action):
+    began = time.monotonic()
+    action()
+    return time.monotonic() - began
+
+
+def stop_server(server):
+    server.terminate()
+    assert server.wait(30) == 0, "the server didn't stop cleanly"
+
+
+def timed(step):
+    began = time.monotonic()
+    result = step()
+    print(f"{step.__name__}: {time.monotonic() - began:.1f} s", flush=True)
+    return result
