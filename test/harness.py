@@ -35,13 +35,18 @@ class Client:
         self.replies = self.socket.makefile()
         self.report([f"AUTH {role} {TOKENS[role]}"])
 
-    def report(self, lines):
+    def send(self, lines):
+        """Returns each line's reply."""
+        replies = []
         for first in range(0, len(lines), 500):
             batch = lines[first : first + 500]
             self.socket.sendall("".join(f"{line}\n" for line in batch).encode())
-            for line in batch:
-                reply = self.replies.readline()
-                assert reply == "OK\n", f"{line} gave {reply!r}"
+            replies += [self.replies.readline().removesuffix("\n") for _ in batch]
+        return replies
+
+    def report(self, lines):
+        for line, reply in zip(lines, self.send(lines)):
+            assert reply == "OK", f"{line} gave {reply!r}"
 
     def ask(self, request):
         """Returns the lines of every page."""
