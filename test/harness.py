@@ -10,7 +10,9 @@ DAY = 86_400
 
 
 def stamp(seconds):
-    return time.strftime("%Y-%m-%dT%H:%M:%SZ", time.gmtime(1_800_000_000 + seconds))
+    whole, ms = divmod(round(seconds * 1000), 1000)
+    fraction = f".{ms:03}" if ms else ""
+    return time.strftime(f"%Y-%m-%dT%H:%M:%S{fraction}Z", time.gmtime(1_800_000_000 + whole))
 
 
 def start_server(prepare=None, data="data", **settings):
