@@ -5,7 +5,7 @@ SPEC.md is a brief, so these were decided here.
 
 - **What resolves a doubt?** An operator's decision, or the carrier's receipt sent again with the time of submission. An earlier submission's having a final receipt already doesn't, since a carrier may repeat a receipt with a new time. So a carrier that reuses identifiers within 72 hours, and omits the time of submission, will make many doubts.
 - **What if a carrier reports one submission as both delivered and failed?** It isn't counted as delivered until an operator dismisses the failure.
-- **Does any carrier give every message the same identifier?** That's assumed to be a passing fault. A `SENT` pairs all the receipts that were waiting for it in one change, and other writes wait meanwhile. That takes about 7 s for 250,000, and with 500,000 it can't be saved at all. A backlog that's reported newest first is slow too, at about 80 ms for each `SENT` behind 200,000 receipts. The alternatives are to refuse receipts past some number for one identifier, or to pair them in the background.
+- **Which time makes 1,000 receipts "a day"?** It's taken to be `submitted_at` if a receipt gives one, and otherwise `done_at`. So 10,000 receipts that give one identifier and one time of submission are a flood, even if they were done over months. They all fit one `SENT`, so accepting any number of them would break rule 8.
 - **How long are records kept?** For ever. Removing a submission would make a doubtful receipt look certain, so a later rule for removal has to take its receipts with it.
 - **What if a record of sending never comes, or is malformed?** The server can't know of that submission, so its receipt may go to another that fits. Receipts that give the time of submission make that very unlikely.
 
@@ -17,6 +17,7 @@ SPEC.md is a brief, so these were decided here.
 5. A passenger whose confirmation isn't delivered is on the operators' list.
 6. Nothing that the server has acknowledged is lost.
 7. An attempt whose number of parts is disputed never delivers a confirmation, whichever report came first.
+8. However many receipts were accepted, a record of sending can still be saved.
 
 ## Other rules
 - An attempt belongs to one gateway, so `delhi/1` and `mumbai/1` never pool their parts. Its parts may go through different carriers.
@@ -34,4 +35,5 @@ SPEC.md is a brief, so these were decided here.
 - A cursor that's damaged, or is from another list, gives the first page.
 - At most 20 receipts are shown for a submission, or submissions for a receipt, and then the line `more`.
 - Names of carriers, gateways and operators are 1 to 32 of `a-z`, `0-9`, `-` and `_`. Other identifiers are 1 to 64 printable ASCII characters, and times are in the years 2000 to 2999.
+- Every stored receipt counts toward the limit on floods, including progress and dismissed ones.
 - An attempt has up to 255 parts, and a confirmation up to 1,000 submissions and 100 departure times.

@@ -56,8 +56,16 @@ A receipt could belong to a submission that has the same carrier and identifier,
 
 A receipt counts only while exactly one submission fits. So a record of sending that comes late can put a delivered confirmation back on the list. A refused submission is one of those that may fit, since the carrier has it all the same, but it's no part of its confirmation. NOTES.md has the finer rules and the open questions.
 
+## Floods of receipts
+A new receipt gets `ERR full` if its carrier's identifier already has **10,000** receipts of the same kind close to it:
+
+- With no `submitted_at`, that's those whose `done_at` is within 72 hours and 4 minutes of its own.
+- With a `submitted_at`, it's those whose `submitted_at` is within 4 minutes of its own.
+
+So a `SENT` has at most 20,000 receipts to pair, and an identifier with 1,000 receipts a day never meets the limit. A repeat of a stored receipt always gets `OK`. A refused receipt isn't kept and counts for nobody, even if it's a failure, so take up such a flood with the carrier.
+
 ## Data from older builds
-It opens as it is, and its past isn't put right. An attempt that had `ERR conflict` isn't disputed unless it gets another. A stored receipt that's dated in the 2 minutes past 72 hours isn't paired again with the submissions that were stored. So it may still count for a later use of its identifier, even one that's reported after the upgrade, until an operator decides it. An older build won't open the data once this one has saved an attempt.
+It opens as it is, and its past isn't put right. An attempt that had `ERR conflict` isn't disputed unless it gets another. A stored receipt that's dated in the 2 minutes past 72 hours isn't paired again with the submissions that were stored. So it may still count for a later use of its identifier, even one that's reported after the upgrade, until an operator decides it. A flood that's already stored stays, and can still slow or stop a `SENT` that it fits. An older build won't open the data once this one has saved an attempt.
 
 ## What's proved
 These are proved of the stored tables, starting from an empty server. src/promises.stet states the main ones.
@@ -67,9 +75,9 @@ These are proved of the stored tables, starting from an empty server. src/promis
 - After every saved change, each submission's status is what the receipts that count for it say, and a delivery is dated by the earliest. A receipt only counts for a reported submission that it fits.
 - Recording a progress receipt changes no status but `awaiting`, and recording a receipt again changes nothing.
 - A receipt fits its own submission, if the carrier was done within 72 hours and its times are within 2 minutes of the gateway's clock.
-- When a receipt arrives, it's paired if just one stored submission fits it, and is doubtful if several do.
+- When a new receipt is accepted, it's paired if just one stored submission fits it, and is doubtful if several do.
 - `ASSIGN` is accepted exactly when the receipt is stored and fits a stored submission that it names, and `DISMISS` exactly when the receipt is stored. Neither changes another receipt's pairing, and no gateway's report makes or undoes a decision.
-- A command that gets `OK` has been recorded, and for a `SENT` that includes its departure time and number of parts. A well-formed receipt is never rejected.
+- A command that gets `OK` has been recorded, and for a `SENT` that includes its departure time and number of parts. A well-formed receipt is rejected exactly when it's new and meets the limit on floods.
 - A command that's rejected changes nothing, unless it's a `SENT`. A refused submission is stored for receipts to find, and isn't added to its confirmation.
 - An undelivered confirmation is put in the index that `DUE` reads, under each of its departure times.
 - A line is only parsed into a request of its caller's role, and an attempt or a decision bears the caller's own name.

@@ -2,7 +2,7 @@
 import ./confirmations { disputes, fails_unless_agreed, has_terms, is_accepted, is_disputed }
 import ./pairing { could_belong }
 import ./protocol { Command }
-import ./receipts { index_missed_nothing, pairing_of }
+import ./receipts { index_missed_nothing, is_in_flood, pairing_of }
 import ./reports { PartId, Receipt }
 import ./state { State }
 import ./submissions { is_known }
@@ -40,9 +40,12 @@ pub fn run(edit state: State, command: Command) -> Text {
         or (command is :sent(sending) and disputes(sending, old state.confirmations, each)))
   }
 
-  // OK means that it was recorded, and a receipt is never turned away.
+  // OK means that it was recorded, and only a new receipt in a flood is turned away.
   claim if result == "OK" { is_recorded(state, command) }
-  claim if command is :receipt(_) { result == "OK" }
+  claim if command is :receipt(receipt) {
+    is_new = pairing_of(old state.receipts, receipt) is none
+    (result != "OK") == (is_new and is_in_flood(old state.receipts, receipt))
+  }
 
   // A command that's rejected has changed nothing, apart from storing a refused submission.
   claim result == "OK" or command is :sent(_) or identical(state, old state)

@@ -81,6 +81,22 @@ pub fn done_times(submission: Submission) -> Span {
   Span { first: submission.sent_at - clock_tolerance, last: submission.sent_at + longest_delivery }
 }
 
+// How far from this receipt another of its kind can be, if one submission fits both. That's by
+// their times of submission if they give them, and otherwise by the times that they were done.
+pub fn reach(receipt: Receipt) -> Duration {
+  claim every submission: Submission {
+    span = if receipt.submitted_at is none {
+      done_times(submission)
+    } else {
+      submitted_times(submission)
+    }
+
+    span.last - span.first == result
+  }
+
+  clock_tolerance + if receipt.submitted_at is none { longest_delivery } else { clock_tolerance }
+}
+
 pub type Pairing =
   | unmatched  // No submission fits it yet.
   | paired(Submission)

@@ -4,6 +4,10 @@ import server/store
 import ./pairing { Pairing, Span, could_belong }
 import ./reports { MessageId, Name, Receipt, Submission, Time }
 
+// A record of sending pairs all of its receipts in one change, so they have to be limited. With
+// 1,000 a day, an identifier has at most 8,000 within a receipt's reach.
+const max_nearby = 10_000
+
 pub data Filed { receipt: Receipt, pairing: Pairing }
 
 // A receipt is filed under its time of submission if it gives one, and else the time it was done.
@@ -61,6 +65,34 @@ fn places_for(submission: Submission, filed_by: FiledBy) -> (Place, Place) {
 }
 
 fn bound(place: Place) -> store.Prefix<Key> { place }
+
+// Whether there's no room for this receipt. So long as such receipts are refused, a submission
+// fits at most `max_nearby` that give the time of submission, and as many that don't.
+pub fn is_flooded(receipts: Table, receipt: Receipt) -> Bool {
+  claim result == is_in_flood(receipts, receipt)
+
+  count_nearby(receipts, receipt) >= max_nearby
+}
+
+fn count_nearby(receipts: Table, receipt: Receipt) -> Size {
+  claim result == min(keys_near(receipts, receipt).size, 1 << 50)
+
+  (carrier, message_id, filed_by, at, _, _) = key_of(receipt)
+  reach = pairing.reach(receipt)
+  first: Place = (carrier, message_id, filed_by, at - reach)
+  last: Place = (carrier, message_id, filed_by, at + reach)
+  proof bound_is_by_time(first)
+  proof bound_is_by_time(last)
+
+  // The bounds imply `under`, but the proof needs it.
+  same_id = receipts.all().under((carrier, message_id, filed_by))
+  nearby = same_id.from(bound(first)).through(bound(last))
+
+  // Two lists of the same keys are the same size.
+  proof pigeonhole(nearby.plan.rows.keys(), key => key, keys_near(receipts, receipt))
+  proof pigeonhole(keys_near(receipts, receipt), key => key, nearby.plan.rows.keys())
+  nearby.count()
+}
 
 // Returns the receipts whose pairing a new submission may change.
 pub fn open_to(receipts: Table, submission: Submission) -> List<Filed> {
@@ -159,6 +191,18 @@ pub spec fn pairing_of(receipts: Table, receipt: Receipt) -> Pairing? {
 
 pub spec fn owner_of(receipts: Table, receipt: Receipt) -> Submission? {
   (try pairing_of(receipts, receipt)).owner()
+}
+
+pub spec fn is_in_flood(receipts: Table, receipt: Receipt) -> Bool {
+  keys_near(receipts, receipt).size >= 10_000
+}
+
+spec fn keys_near(receipts: Table, receipt: Receipt) -> [Key] {
+  own = key_of(receipt)
+  reach = if receipt.submitted_at is none { 72h + 4m } else { 4m }
+  receipts.contents().keys().filter(key => {
+    key.0 == own.0 and key.1 == own.1 and key.2 == own.2 and own.3 - reach <= key.3 <= own.3 + reach
+  })
 }
 
 pub spec fn is_well_filed(receipts: Table) -> Bool {

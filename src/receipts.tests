@@ -1,3 +1,4 @@
+import random
 import ./fixtures { receipt, submission }
 import ./reports { Stat }
 
@@ -19,4 +20,23 @@ test "the index misses no undecided receipt that a submission fits" {
 
   found = open_to(table, submission(0s)).map(filed => filed.receipt)
   expect heard.all(it => found.has(it) or not pairing.fits(it, submission(0s)))
+}
+
+// This has a limit of 3, so that a few receipts meet it.
+test "in any order, the limit keeps down the receipts that one submission fits" (seed: u32) {
+  var rng = random.new(seed), table: Table = store.Table()
+  offsets = [-4m, -2m, 0s, 1s, 2m, 4m, 36h, 72h, 72h + 2m, 72h + 4m, 144h, 1000h]
+  for _ in 0..60 {
+    (done, submitted) = (offsets[rng.below(offsets.size)], offsets[rng.below(offsets.size)])
+    heard = receipt(Stat.all[rng.below(8)], done, if rng.below(2) == 0 { submitted } else { none })
+    if count_nearby(table, heard) < 3 {
+      table.put(key_of(heard), Filed { receipt: heard, pairing: :unmatched })
+    }
+  }
+
+  for sent in offsets {
+    found = fitting(table, submission(sent), 100, _ => true)
+    expect found.count(it => it.receipt.submitted_at is none) <= 3
+    expect found.count(it => it.receipt.submitted_at is not none) <= 3
+  }
 }

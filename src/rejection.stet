@@ -7,5 +7,5 @@ pub type Rejection =
   | busy       // There are too many connections, or this address has sent too many wrong tokens.
   | missing    // There's no such confirmation, submission or receipt.
   | conflict   // The attempt was first reported with another number of parts, and is now disputed.
-  | full       // The confirmation has too many submissions or departure times.
+  | full       // There are too many submissions, departure times or receipts (see README.md).
   | unrelated  // The receipt couldn't belong to that submission.

@@ -9,7 +9,7 @@ import ./confirmations {
   Confirmation, disputes, has_terms, is_accepted, is_disputed, part_count_in, status_in,
 }
 import ./pairing { Pairing, could_belong }
-import ./receipts { Filed, index_missed_nothing, owner_of, pairing_of }
+import ./receipts { Filed, index_missed_nothing, is_in_flood, owner_of, pairing_of }
 import ./rejection { Rejection }
 import ./reports { ConfirmationId, Meaning, Name, PartId, Receipt, Sending, Submission, Time }
 import ./status { Status }
@@ -241,7 +241,7 @@ pub fn State.record_receipt(edit self, receipt: Receipt) {
 
   // A repeat changes nothing, and a new receipt is paired by the submissions that are stored.
   claim identical(@submissions, old @submissions)
-  claim if pairing_of(old @receipts, receipt) is none {
+  claim if succeeds and pairing_of(old @receipts, receipt) is none {
     pairing_of(@receipts, receipt) is some(paired_as)
       and not is_decision(paired_as)
       and suits(paired_as, @submissions, receipt)
@@ -249,6 +249,9 @@ pub fn State.record_receipt(edit self, receipt: Receipt) {
   } else {
     identical(self, old self)
   }
+
+  claim fails
+    == (pairing_of(old @receipts, receipt) is none and is_in_flood(old @receipts, receipt))
 
   // **A late progress receipt never overturns a final one.**
   claim if receipt.stat is :enroute | :accepted | :unknown {
@@ -259,6 +262,7 @@ pub fn State.record_receipt(edit self, receipt: Receipt) {
   }
 
   if @receipts.has(receipts.key_of(receipt)) { return }
+  if receipts.is_flooded(@receipts, receipt) { fail Rejection.full }
 
   // Two candidates are enough for a doubt.
   @file(receipt, none, pairing.pair(receipt, submissions.candidates(@submissions, receipt, 2)))

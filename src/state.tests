@@ -64,3 +64,34 @@ test "only a decision ends a doubt or replaces a decision" {
     expect may_refile(earlier, later) == (later == earlier)
   }
 }
+
+test "a new receipt is refused once 10,000 of its kind are within reach, and changes nothing" {
+  set_time_limit(120s)
+  (is_dated, reach) = each((false, 72h + 4m), (true, 4m))
+  var state = new()
+  for n in 0..10_000 { state.record_receipt(filed_at(1ms * n, is_dated)) }
+
+  // These just reach both the first and the last.
+  for offset in [9_999ms - reach, reach] {
+    refused = filed_at(offset, is_dated)
+    expect state.record_receipt(refused) fails :full
+    expect state.receipts.size() == 10_000
+  }
+
+  another = filed_at(10s, is_dated)
+  for accepted in [
+    filed_at(0s, is_dated),  // a repeat
+    filed_at(9_998ms - reach, is_dated),
+    filed_at(reach + 1ms, is_dated),
+    filed_at(10s, not is_dated),
+    Receipt { ..another, message_id: "70" },
+    Receipt { ..another, carrier: "vi" },
+  ] {
+    state.record_receipt(accepted)
+    expect state.receipts.has(receipts.key_of(accepted))
+  }
+}
+
+fn filed_at(offset: Duration, is_dated: Bool) -> Receipt {
+  if is_dated { receipt(:delivered, 1h, offset) } else { receipt(:delivered, offset) }
+}

@@ -121,13 +121,13 @@ def check_takes_turns(client, lines):
 def costly_batches():
     """Each of these commands takes a receipt from a submission, whose others are then read again."""
     at, gateway, operator = 220 * DAY, Client("gateway"), Client("operator")
-    gateway.report([f"RECEIPT late 0 DELIVRD {stamp(at + n)} -" for n in range(40_000)])
-    numbers = range(200, 120, -1)
+    gateway.report([f"RECEIPT late 0 DELIVRD {stamp(at + n)} -" for n in range(10_000)])
+    numbers = range(440, 120, -1)
     backlog = [f"SENT late{n} {stamp(at)} 1 1/1 late 0 {stamp(at + n)}" for n in numbers]
     gateway.report(backlog[:2])
     check_takes_turns(gateway, backlog[2:])
 
-    receipt = f"late 0 DELIVRD {stamp(at + 200)} -"
+    receipt = f"late 0 DELIVRD {stamp(at + 440)} -"
     assigns = [f"ASSIGN {receipt} late{n} delhi/1 1 {stamp(at + n)}" for n in numbers]
     check_takes_turns(operator, assigns)
 
@@ -135,8 +135,8 @@ def costly_batches():
     due = {line.split()[0] for line in operator.ask(f"DUE {stamp(at)} {stamp(at + 1)}")}
     assert due == {f"late{n}" for n in numbers[:-1]}
 
-    receipts = [f"late 0 DELIVRD {stamp(at + 300 + n)} -" for n in range(80)]
-    operator.report([f"ASSIGN {each} late200 delhi/1 1 {stamp(at + 200)}" for each in receipts])
+    receipts = [f"late 0 DELIVRD {stamp(at + 500 + n)} -" for n in range(320)]
+    operator.report([f"ASSIGN {each} late440 delhi/1 1 {stamp(at + 440)}" for each in receipts])
     check_takes_turns(operator, [f"DISMISS {each}" for each in receipts])
 
 
