@@ -102,5 +102,6 @@ A change isn't saved if it would:
 - Examples cover the meaning of each `stat`, the rest of parsing, pages, limits, sign-in, `ERR busy`, and that tokens stay out of the log and the disk.
 - Simulations of the whole server cover races, restarts, and that acknowledged reports, conflicts and decisions survive crashes and disk faults.
 - The built server is tested for finding receipts by the index in the store's files, and for keeping `DUE` and other gateways quick when one identifier has very many receipts.
+- That the limit on floods is tight enough, and loose enough, is tested too. test/floods.py times records of sending behind floods of several shapes, with the largest confirmation, and sends 1,000 receipts a day. The slowest `SENT` took about 0.6 s.
 
 test/load.py runs the built server under load. With `BOOKINGS=1300000`, about a day's worth, it took in 7.8 million reports in five minutes, using 180 MB of memory (under `STET_MEMORY=1G`) and 800 MB of disk.

@@ -176,22 +176,20 @@ fn State.add_to_confirmation(edit self, sending: Sending) -> Bool {
 
 // Pairs receipts again, now that there's one more submission that they could belong to.
 fn State.reconsider(edit self, submission: Submission) {
-  claim if (old self).is_valid() and is_known(old @submissions, submission) { @is_valid() }
+  claim if (old self).has_just_added(submission) { @is_valid() }
   claim identical(@submissions, old @submissions)
   claim has_same_accepted(@confirmations, old @confirmations)
   claim keeps_terms(@confirmations, old @confirmations)
-  claim if (old self).is_valid() and is_known(old @submissions, submission) {
+  claim if (old self).has_just_added(submission) {
     has_same_reports_and_decisions(@receipts, old @receipts)
   }
 
-  claim if (old self).is_valid()
-      and is_known(old @submissions, submission)
-      and index_missed_nothing() {
+  claim if (old self).has_just_added(submission) and index_missed_nothing() {
     every each: Receipt { is_reconsidered(@receipts, old @receipts, each, submission) }
   }
 
-  spec was_valid = @is_valid() and is_known(@submissions, submission)
-  var losers = Set<Submission>()
+  spec was_valid = @has_just_added(submission)
+  var losers = Set<Submission>(), gained = List<Receipt>()
   open = receipts.open_to(@receipts, submission)
   for done, filed in open {
     invariant if was_valid {
@@ -201,8 +199,7 @@ fn State.reconsider(edit self, submission: Submission) {
     }
 
     invariant identical(@submissions, old @submissions)
-    invariant has_same_accepted(@confirmations, old @confirmations)
-    invariant keeps_terms(@confirmations, old @confirmations)
+    invariant identical(@confirmations, old @confirmations)
     invariant if was_valid { @is_well_filed() and owners_fit(@submissions, @receipts) }
     invariant if was_valid {
       every each: Receipt {
@@ -212,14 +209,23 @@ fn State.reconsider(edit self, submission: Submission) {
     }
 
     invariant if was_valid {
-      every each: Submission { @has_right_status(each) or losers.has(each) }
+      every each: Submission {
+        @has_right_status(each) or losers.has(each) or each == submission
+      }
     }
+
+    invariant if was_valid { owns_just(@receipts, submission, gained) }
 
     revised = filed.pairing.considering(filed.receipt, submission)
     if revised == filed.pairing { continue }
-    @file(filed.receipt, filed.pairing, revised)
+    @put_receipt(filed.receipt, filed.pairing, revised)
     if filed.pairing.owner() is some(loser) { losers.add(loser) }
+    if revised.owner() == submission { gained.push(filed.receipt) }
   }
+
+  // Statuses come last, since a large confirmation is too costly to rewrite for each receipt.
+  if not gained.is_empty() { @recount_from(submission, gained) }
+  prove if was_valid { @has_right_status(submission) }
 
   spec paired = @receipts
   for loser in losers {
@@ -339,14 +345,22 @@ fn State.file(edit self, receipt: Receipt, previous: Pairing?, paired_as: Pairin
     }
   }
 
+  @put_receipt(receipt, previous, paired_as)
+  if paired_as.owner() is some(owner) { @change_status(owner, it => it.after(receipt)) }
+}
+
+// Stores a receipt, and leaves every status as it was.
+fn State.put_receipt(edit self, receipt: Receipt, previous: Pairing?, paired_as: Pairing) {
+  claim identical(@submissions, old @submissions) and identical(@confirmations, old @confirmations)
+  claim if (old self).is_well_filed() { @is_well_filed() }
+  claim @has_refiled(old self, receipt, paired_as)
+
   proof receipts.keys_differ()
   @receipts.put(receipts.key_of(receipt), Filed { receipt, pairing: paired_as })
   carriers.update(edit @tallies, receipt.carrier, receipt.done_at, tally => {
     if previous is some(was) { tally.count_receipt(receipt, was, -1) }
     tally.count_receipt(receipt, paired_as, 1)
   })
-
-  if paired_as.owner() is some(owner) { @change_status(owner, it => it.after(receipt)) }
 }
 
 // Works out a submission's status again, after it has lost a receipt.
@@ -363,8 +377,21 @@ fn State.recount(edit self, submission: Submission) {
     @has_right_status(submission)
   }
 
-  remaining = receipts.owned_by(@receipts, submission).map(filed => filed.receipt)
-  @change_status(submission, _ => status.status_from(remaining))
+  @recount_from(submission, receipts.owned_by(@receipts, submission).map(filed => filed.receipt))
+}
+
+fn State.recount_from(edit self, submission: Submission, owned: [Receipt]) {
+  claim identical(@submissions, old @submissions) and identical(@receipts, old @receipts)
+  claim if (old self).is_well_filed() { @is_well_filed() }
+  claim every each: Submission {
+    each == submission or status_in(@confirmations, each) == status_in(old @confirmations, each)
+  }
+
+  claim has_same_accepted(@confirmations, old @confirmations)
+  claim keeps_terms(@confirmations, old @confirmations)
+  claim if owns_just(@receipts, submission, owned) { @has_right_status(submission) }
+
+  @change_status(submission, _ => status.status_from(owned))
 }
 
 fn State.change_status(edit self, submission: Submission, revise: fn(Status) -> Status) {

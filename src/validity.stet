@@ -90,6 +90,17 @@ spec fn suits(paired_as: Pairing, known: submissions.Table, receipt: Receipt) ->
   }
 }
 
+// The submission is stored, and no receipt counts for it yet.
+spec fn State.has_just_added(self, submission: Submission) -> Bool {
+  @is_valid() and is_known(@submissions, submission) and owns_just(@receipts, submission, [])
+}
+
+spec fn owns_just(filed: receipts.Table, submission: Submission, owned: [Receipt]) -> Bool {
+  every receipt: Receipt {
+    owned.has(receipt) == (owner_of(filed, receipt) == submission)
+  }
+}
+
 // Whether the receipt now has this pairing, and no other receipt's has changed.
 spec fn State.has_refiled(self, before: State, receipt: Receipt, paired_as: Pairing) -> Bool {
   pairing_of(@receipts, receipt) == paired_as and every other: Receipt {
