@@ -54,7 +54,7 @@ An attempt keeps the number of parts that it was first reported with. A `SENT` w
 ## How receipts are paired
 A receipt could belong to a submission that has the same carrier and identifier, and was sent within 2 minutes of its `submitted_at`. With no `submitted_at`, it could belong to any from the 72 hours and 2 minutes before `done_at`. Either way, the sending may be up to 2 minutes after `done_at`. Those limits are inclusive, and the 2 minutes are because clocks differ.
 
-A receipt counts only while exactly one submission fits. So a record of sending that comes late can put a delivered confirmation back on the list. A refused submission is one of those that may fit, since the carrier has it all the same, but it's no part of its confirmation. NOTES.md has the finer rules and the open questions.
+A receipt counts only while exactly one submission fits. So a record of sending that comes late can put a delivered confirmation back on the list. A refused submission is one of those that may fit, since the carrier has it all the same, but it's no part of its confirmation. NOTES.md has the finer rules.
 
 ## Floods of receipts
 A new receipt gets `ERR full` if its carrier's identifier already has **10,000** receipts of the same kind close to it:
@@ -62,10 +62,14 @@ A new receipt gets `ERR full` if its carrier's identifier already has **10,000**
 - With no `submitted_at`, that's those whose `done_at` is within 72 hours and 4 minutes of its own.
 - With a `submitted_at`, it's those whose `submitted_at` is within 4 minutes of its own.
 
-So a `SENT` has at most 20,000 receipts to pair, and an identifier with 1,000 receipts a day never meets the limit. A repeat of a stored receipt always gets `OK`. A refused receipt isn't kept and counts for nobody, even if it's a failure, so take up such a flood with the carrier.
+So a `SENT` has at most 20,000 receipts to pair, and an identifier with 1,000 receipts a day never meets the limit. Pairing that many takes memory, so don't set `STET_MEMORY` below 256M. A repeat of a stored receipt always gets `OK`. A refused receipt isn't kept and counts for nobody, even if it's a failure, so take up such a flood with the carrier.
 
 ## Data from older builds
-It opens as it is, and its past isn't put right. An attempt that had `ERR conflict` isn't disputed unless it gets another. A stored receipt that's dated in the 2 minutes past 72 hours isn't paired again with the submissions that were stored. So it may still count for a later use of its identifier, even one that's reported after the upgrade, until an operator decides it. A flood that's already stored stays, and can still slow or stop a `SENT` that it fits. An older build won't open the data once this one has saved an attempt.
+It opens, but its past conflicts, pairings and floods aren't put right. An older build may refuse the data afterward, so take a backup first.
+
+- An attempt that had `ERR conflict` isn't disputed unless it gets another.
+- A stored receipt that's dated in the 2 minutes past 72 hours isn't paired again with the submissions that were stored. So it may still count for a later use of its identifier, even one that's reported after the upgrade, until an operator decides it.
+- A flood that's already stored stays, and can still slow or stop a `SENT` that it fits.
 
 ## What's proved
 These are proved of the stored tables, starting from an empty server. src/promises.stet states the main ones.
