@@ -1,13 +1,7 @@
 # Notes
 
 ## Open questions
-SPEC.md is a brief, so these were decided here.
-
-- **What resolves a doubt?** An operator's decision, or the carrier's receipt sent again with the time of submission. An earlier submission's having a final receipt already doesn't, since a carrier may repeat a receipt with a new time. So a carrier that reuses identifiers within 72 hours, and omits the time of submission, will make many doubts.
-- **What if a carrier reports one submission as both delivered and failed?** It isn't counted as delivered until an operator dismisses the failure.
 - **Which time makes 1,000 receipts "a day"?** It's taken to be `submitted_at` if a receipt gives one, and otherwise `done_at`. So 10,000 receipts that give one identifier and one time of submission are a flood, even if they were done over months. They all fit one `SENT`, so accepting any number of them would break rule 8.
-- **How long are records kept?** For ever. Removing a submission would make a doubtful receipt look certain, so a later rule for removal has to take its receipts with it.
-- **What if a record of sending never comes, or is malformed?** The server can't know of that submission, so its receipt may go to another that fits. Receipts that give the time of submission make that very unlikely.
 
 ## Rules that must always hold
 1. A confirmation is delivered only when every part of a single attempt is delivered.
@@ -29,6 +23,10 @@ SPEC.md is a brief, so these were decided here.
 - A confirmation that's reported with several departure times shows them all, and is due before each. It may be on more than one page.
 - A period includes `from` and not `until`. `CARRIERS` widens it to whole quarter hours, and counts submissions by when they were sent and final receipts by when they were done.
 - A delivery that's dated before its sending counts as taking no time. Each delivery's time is rounded down to whole seconds, and percentages and means are rounded down too.
+- A doubt is resolved by an operator's decision, or by the carrier's receipt sent again with the time of submission. An earlier submission's having a final receipt already doesn't resolve it, since a carrier may repeat a receipt with a new time.
+- A submission that's reported as both delivered and failed isn't counted as delivered until an operator dismisses the failure.
+- If a record of sending never comes, or is malformed, the server doesn't know of that submission, so its receipt may go to another that fits.
+- Records are kept for ever. Removing a submission would make a doubtful receipt look certain.
 - A doubtful receipt stays listed until an operator decides it, even once a copy with the time of submission has confirmed its owner.
 - A doubtful failure counts for nobody, so it doesn't hold back a submission that has a sure delivery.
 - An operator can dismiss any receipt, and assign one only to a submission that it fits. Later reports don't undo a decision, but a later decision replaces it.
