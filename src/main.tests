@@ -212,6 +212,20 @@ test "when two gateways and a receipt race for one identifier, neither is confir
   })
 }
 
+test "when two numbers of parts race for one attempt, it's disputed whichever wins" {
+  with_server(() => {
+    for name in ["second", "relay"] { sign_in(name, "gateway", "delhi") }
+    reports: List<(Str, Text)> = [
+      ("gateway", sent("a")),
+      ("second", sent("a").replace("1/1 jio 7", "2/2 jio 8")),
+      ("relay", delivery),
+    ]
+    replies = simulate(only: [], () => tasks.map(reports, ((name, line)) => send(name, line)))
+    expect replies == ["OK", "ERR conflict", "OK"] or replies == ["ERR conflict", "OK", "OK"]
+    expect summary("a") == "failed attempts=1 doubts=0"
+  })
+}
+
 // The proofs take it on trust that the index on disk finds these receipts.
 test "after a restart, records of sending reach a saved receipt from either end of its times" {
   with_server(() => {
