@@ -1,24 +1,27 @@
 # Notes
 
 ## Open questions
-- **Which time makes 1,000 receipts "a day"?** It's taken to be `submitted_at` if a receipt gives one, and otherwise `done_at`. So 10,000 receipts that give one identifier and one time of submission are a flood, even if they were done over months. They all fit one `SENT`, so accepting any number of them would break rule 8.
+None.
 
 ## Rules that must always hold
 1. A confirmation is delivered only when every part of a single attempt is delivered.
 2. A late progress receipt never overturns a final one.
-3. A receipt that could belong to two submissions confirms neither until the doubt is resolved.
-4. The order in which accepted reports arrive doesn't change the outcome, and a report that's repeated counts once.
+3. A receipt that could belong to two submissions, each by its own deadline, confirms neither until the doubt is resolved.
+4. The order in which accepted reports arrive doesn't change the outcome, whatever validities they give, and a report that's repeated counts once.
 5. A passenger whose confirmation isn't delivered is on the operators' list.
 6. Nothing that the server has acknowledged is lost.
 7. An attempt whose number of parts is disputed never delivers a confirmation, whichever report came first.
 8. However many receipts were accepted, a record of sending can still be saved.
+9. Nobody waits for ever: once all of its deadlines have passed, an undelivered confirmation is on `RESEND`. A delivered one never is.
 
 ## Other rules
 - An attempt belongs to one gateway, so `delhi/1` and `mumbai/1` never pool their parts. Its parts may go through different carriers.
 - A part may be submitted again within its attempt, and is delivered if any of its submissions is.
 - Only `ERR conflict` disputes an attempt, and it comes before `ERR full`. A dispute changes no submission's status and no carrier's figures, and the refused `SENT` adds no departure time.
 - A refused submission shows only in `could_be` lines and decisions, and its receipts confirm nobody. If it's reported again with the right number of parts, it's accepted and they count for its status, though a disputed attempt stays so. Under another label, it's a second submission.
-- Reports are repeats only if they agree in every field. A `SENT` with a new time is a second submission.
+- Reports are repeats only if they agree in every field. A `SENT` with a new time is a second submission, but one with a new validity isn't: the longest validity stands, even if the `SENT` that gave it was refused.
+- A submission's deadline is its `sent_at`, plus its validity, plus 2 minutes. A receipt with no `submitted_at` only fits it up to then. A passed deadline changes no status, outcome or figure.
+- `RESEND` lists the confirmations on `DUE` that have no live attempt. Refused submissions keep no attempt live, and add no carrier to `avoid`.
 - Identifiers are compared exactly, so a gateway has to convert a carrier's that switch between hex and decimal.
 - A confirmation that's reported with several departure times shows them all, and is due before each. It may be on more than one page.
 - A period includes `from` and not `until`. `CARRIERS` widens it to whole quarter hours, and counts submissions by when they were sent and final receipts by when they were done.
@@ -30,8 +33,9 @@
 - A doubtful receipt stays listed until an operator decides it, even once a copy with the time of submission has confirmed its owner.
 - A doubtful failure counts for nobody, so it doesn't hold back a submission that has a sure delivery.
 - An operator can dismiss any receipt, and assign one only to a submission that it fits. Later reports don't undo a decision, but a later decision replaces it.
-- A cursor that's damaged, or is from another list, gives the first page.
+- A cursor that's damaged, or is from another list, gives the first page. `DUE` and `RESEND` are different lists.
 - At most 20 receipts are shown for a submission, or submissions for a receipt, and then the line `more`.
 - Names of carriers, gateways and operators are 1 to 32 of `a-z`, `0-9`, `-` and `_`. Other identifiers are 1 to 64 printable ASCII characters, and times are in the years 2000 to 2999.
-- Every stored receipt counts toward the limit on floods, including progress and dismissed ones.
+- Every stored receipt counts toward the limit on floods, including progress and dismissed ones, and whatever the validities of its submissions.
+- The limit on floods goes by `submitted_at` if a receipt gives one, and otherwise by `done_at`. So 10,000 receipts that give one identifier and one time of submission are a flood, even if they were done over months.
 - An attempt has up to 255 parts, and a confirmation up to 1,000 submissions and 100 departure times.
