@@ -285,3 +285,46 @@ test "a carrier's last receipt counts up to 2 minutes past the 72 hours" {
   expect desk.outcome("G") == :pending
   expect desk.ask("UNMATCHED jio") == "OK 1\nreceipt jio g EXPIRED 2027-03-04T10:02:01+05:30 -"
 }
+
+// ## Validity
+
+test "the longest validity stands, and SHOW gives the deadline if that's under 72 hours" {
+  var desk = Desk()
+  for (validity, ending) in [
+    ("1m", " deadline=@10:03"),
+    ("6h", " deadline=@16:02"),
+    ("30m", " deadline=@16:02"),
+    ("4319m", " deadline=2027-03-04T10:01"),
+    (each("", "72h", "4320m"), ""),
+    ("6h", ""),
+  ] {
+    desk.report("SENT pnr @18:00 1 1/1 jio 7 @10:00 {validity}")
+    expect desk.ask("SHOW pnr").lines()[3..] == ["part 1 jio 7 @10:00 awaiting{ending}"]
+  }
+
+  expect desk.ask("CARRIERS @10:00 @11:00").contains("jio sent=1 ")
+}
+
+test "a refused report's validity counts, whether it comes before the accepted one or after" {
+  var desk = Desk()
+  desk.report("SENT pnr @18:00 1 1/2 jio a @10:00")
+  for year in 2100..2199 { desk.report("BOOKED pnr {year}-01-01T00:00:00Z") }
+  accepted = "SENT pnr @18:00 1 2/2 jio b @10:00 1h"
+  if each(true, false) { desk.report(accepted) }
+  (words, reply) = each(("@18:00 1 2/3", "ERR conflict"), ("@19:00 1 2/2", "ERR full"))
+  expect desk.request(:gateway("delhi"), "SENT pnr {words} jio b @10:00 2h") == reply
+  desk.report(accepted)
+  expect desk.ask("SHOW pnr").ends_with("part 2 jio b @10:00 awaiting deadline=@12:02")
+}
+
+test "a report with a malformed validity isn't kept" {
+  var desk = Desk()
+  expect desk.request(:gateway("delhi"), "SENT M @18:00 1 1/1 jio m @10:00 73h") == "ERR bad"
+  expect desk.ask("SHOW M") == "ERR missing"
+}
+
+test "a deadline may be after the last time that can be reported" {
+  var desk = Desk()
+  desk.report("SENT pnr @18:00 1 1/1 jio 7 2999-12-31T23:59:00Z 48h")
+  expect desk.ask("SHOW pnr").ends_with(" deadline=3000-01-03T05:31")
+}

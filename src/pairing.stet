@@ -1,13 +1,18 @@
 // Decides which submission a receipt belongs to.
 must not panic
 
-import ./reports { Name, Receipt, Submission }
+import ./reports { Name, Receipt, Submission, Validity }
 
 // How far a carrier's clock may be from a gateway's. SMPP also rounds times down to the minute.
 const clock_tolerance = 2m
 
 // How long after the sending a receipt may be dated. A carrier gives up after 72 hours.
 const longest_delivery = 72h + clock_tolerance
+
+// The carrier has given up by then, even by a clock that's ahead.
+pub fn deadline(submission: Submission, validity: Validity) -> Moment {
+  submission.sent_at + 1m * validity + clock_tolerance
+}
 
 // Both ends are included.
 pub data Span { first: Moment, last: Moment }

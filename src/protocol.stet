@@ -4,7 +4,7 @@ import ./access { Caller, Role }
 import ./rejection { Rejection }
 import ./reports {
   AttemptId, AttemptLabel, ConfirmationId, MessageId, Name, PartId, PartNumber, Receipt, Sending,
-  Stat, Submission, Time,
+  Stat, Submission, Time, Validity, longest_validity,
 }
 
 pub type Request = command(Command) | query(Query)
@@ -66,7 +66,8 @@ table role_for(command: Str) -> Role? {
 fn parse_report(gateway: Name, words: [Str]) -> Command {
   match words {
     ["BOOKED", id, departure] => :booked(parse_confirmation(id), parse_time(departure))
-    ["SENT", id, departure, label, position, carrier, message_id, sent_at] => {
+    ["SENT", id, departure, label, position, carrier, message_id, sent_at, ..] => {
+      validity = parse_validity(words[8..])
       (number, part_count) = parse_position(position)
       attempt = AttemptId { gateway, label: parse_label(label) }
       submission = Submission {
@@ -77,7 +78,7 @@ fn parse_report(gateway: Name, words: [Str]) -> Command {
       }
 
       if submission.part.number > part_count { fail Rejection.bad }
-      :sent(Sending { submission, part_count, departure: parse_time(departure) })
+      :sent(Sending { submission, part_count, departure: parse_time(departure), validity })
     }
     ["RECEIPT", ..] => :receipt(parse_receipt(words[1..]))
     else => fail Rejection.args
@@ -126,6 +127,19 @@ fn parse_receipt(words: [Str]) -> Receipt {
     done_at: parse_time(done_at),
     submitted_at: if submitted_at == "-" { none } else { parse_time(submitted_at) },
   }
+}
+
+// Parses a SENT's optional last word, such as "90m" or "6h".
+fn parse_validity(words: [Str]) -> Validity {
+  if words.is_empty() { return longest_validity }
+  [word] = words else fail Rejection.args
+  (digits, unit) = match word.strip_suffix("h") {
+    some(hours) => (hours, 60)
+    none => (word.strip_suffix("m") else fail Rejection.bad, 1)
+  }
+
+  count = digits.parse_digits(10) else fail Rejection.bad
+  Validity.of(count.checked_mul(unit) else fail Rejection.bad) else fail Rejection.bad
 }
 
 // The first page of a list has no cursor.

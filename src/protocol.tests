@@ -61,3 +61,25 @@ test "a byte that isn't ASCII makes any argument malformed" (stray: u8) {
     expect parse(:gateway("delhi"), damaged, now) fails :bad
   }
 }
+
+fn validity_from(words: Str) -> Validity {
+  request = from_gateway("SENT M 2027-03-11T08:00:00Z 1 1/1 jio m 2027-03-01T10:00:00Z {words}")
+  :command(:sent(sending)) = request else panic("it's a SENT")
+  sending.validity
+}
+
+test "a validity is digits and then m or h, from 1 minute to 72 hours" {
+  for minutes in 1..=4320 { expect validity_from("{minutes}m") == minutes }
+  for hours in 1..=72 { expect validity_from("{hours}h") == 60 * hours }
+  expect validity_from("") == 4320
+  expect validity_from("{"0".repeat(30)}6h") == 360
+  expect validity_from("6h 6h") fails :args
+
+  for word in ["0m", "0h", "73h", "4321m", "90s", "1h30m", "6", "-", "h", "m", "6H", "6mh", "1d"] {
+    expect validity_from(word) fails :bad
+  }
+
+  for number in ["+6", "-6", "1.5", "1_0", "9223372036854775807", "99999999999999999999"] {
+    for unit in ["m", "h"] { expect validity_from("{number}{unit}") fails :bad }
+  }
+}

@@ -8,7 +8,7 @@ import ./pairing { Pairing }
 import ./protocol { Period, Query }
 import ./receipts
 import ./rejection { Rejection }
-import ./reports { AttemptId, ConfirmationId, Name, Receipt, Submission, Time }
+import ./reports { AttemptId, ConfirmationId, Name, Receipt, Submission, longest_validity }
 import ./state { State }
 import ./submissions
 
@@ -77,6 +77,7 @@ fn show(state: State, id: ConfirmationId) -> List<Text> {
 
 fn show_entry(state: State, entry: Entry) -> List<Text> {
   Submission { carrier, message_id, sent_at, part } = entry.submission
+  validity = submissions.validity_of(state.submissions, entry.submission)
   finals = receipts.fitting(
     state.receipts,
     entry.submission,
@@ -84,8 +85,13 @@ fn show_entry(state: State, entry: Entry) -> List<Text> {
     it => it.receipt.stat.is_final(),
   )
   details = finals.map(it => "receipt {format_receipt(it.receipt)} {format_pairing(it.pairing)}")
-  ["part {part.number} {carrier} {message_id} {format_time(sent_at)} {entry.status.label()}"]
-    + shortened(details)
+  var line =
+    "part {part.number} {carrier} {message_id} {format_time(sent_at)} {entry.status.label()}"
+  if validity < longest_validity {
+    line.add(" deadline={format_time(pairing.deadline(entry.submission, validity))}")
+  }
+
+  [line] + shortened(details)
 }
 
 fn performance(state: State, period: Period) -> List<Text> {
@@ -152,6 +158,6 @@ fn format_candidate(submission: Submission) -> Text {
 
 fn format_attempt(id: AttemptId) -> Text { "{id.gateway}/{id.label}" }
 
-fn format_time(at: Time) -> Text {
+fn format_time(at: Moment) -> Text {
   time.Timestamp.of(at).format_with_offset(india_offset_minutes)
 }

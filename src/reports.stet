@@ -18,6 +18,12 @@ pub type Name = Text where is_name(it)
 // The years 2000 to 2999. Anything else is a clock that was never set.
 pub type Time = Moment where 946_684_800 <= it.seconds() < 32_503_680_000
 
+// How long the carrier was told to keep trying, in minutes.
+pub type Validity = Int where 1 <= it <= longest_validity
+
+// A carrier gives up after 72 hours, unless it's told to sooner.
+pub const longest_validity = 72 * 60
+
 // Each gateway chooses its own labels, so two gateways' first attempts are different attempts.
 pub data AttemptId { gateway: Name, label: AttemptLabel }
 
@@ -33,8 +39,12 @@ pub data Submission { carrier: Name, message_id: MessageId, sent_at: Time, part:
 pub Submission is Ordered
 
 // A gateway's record of sending.
-pub data Sending { submission: Submission, part_count: PartNumber, departure: Time }
-  where submission.part.number <= part_count
+pub data Sending {
+  submission: Submission,
+  part_count: PartNumber,
+  departure: Time,
+  validity: Validity = longest_validity,
+} where submission.part.number <= part_count
 
 pub type Meaning = progress | delivery | failure
 

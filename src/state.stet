@@ -11,9 +11,11 @@ import ./confirmations {
 import ./pairing { Pairing, could_belong }
 import ./receipts { Filed, index_missed_nothing, is_in_flood, owner_of, pairing_of }
 import ./rejection { Rejection }
-import ./reports { ConfirmationId, Meaning, Name, PartId, Receipt, Sending, Submission, Time }
+import ./reports {
+  ConfirmationId, Meaning, Name, PartId, Receipt, Sending, Submission, Time, Validity,
+}
 import ./status { Status }
-import ./submissions { is_known }
+import ./submissions { Known, is_known }
 
 pub type State {
   pub readonly confirmations: confirmations.Table = store.Table(),
@@ -32,8 +34,14 @@ pub State is saved_state.Stored {
   // This runs after every change, and nothing is saved if a rule is broken.
   fn rules(before: State, after: State, edit tx: saved_state.Tx) {
     // Without its rival, a submission would be the sure owner of a doubtful receipt.
-    submissions_are_kept = after.submissions.all_old_rows(before.submissions, _ => false)
-    tx.guard_rule("a submission is never forgotten", submissions_are_kept)
+    submissions_are_kept = after.submissions.all_changes(
+      before.submissions,
+      (_, was, now) => match (was, now) {
+        (some(earlier), some(later)) => later.validity >= earlier.validity
+        else => was is none
+      },
+    )
+    tx.guard_rule("a submission is never forgotten, or its validity cut", submissions_are_kept)
 
     receipts_are_kept = after.receipts.all_changes(
       before.receipts,
@@ -118,28 +126,30 @@ pub fn State.record_sending(edit self, sending: Sending) {
   }
 
   submission = sending.submission
-  key = submissions.key_of(submission)
+  known = @submissions.get(submissions.key_of(submission))
   is_new = @add_to_confirmation(sending) catch reason {
     // The carrier has the message all the same, so a receipt may still be this submission's.
-    if not @submissions.has(key) {
-      @submissions.insert(key, submissions.Known {})
-      @reconsider(submission)
-    }
-
+    @note_submission(submission, sending.validity, known)
     fail reason
   }
 
-  if not is_new { return }
-  carriers.update(edit @tallies, submission.carrier, submission.sent_at, tally => {
-    tally.count_submission(submission.sent_at, :awaiting, 1)
-  })
+  if is_new {
+    carriers.update(edit @tallies, submission.carrier, submission.sent_at, tally => {
+      tally.count_submission(submission.sent_at, :awaiting, 1)
+    })
 
-  if @submissions.has(key) {
-    @recount(submission)  // It was refused before, and may have receipts already.
-  } else {
-    @submissions.insert(key, submissions.Known {})
-    @reconsider(submission)
+    // If it was refused before, it may have receipts already.
+    if known is not none { @recount(submission) }
   }
+
+  @note_submission(submission, sending.validity, known)
+}
+
+// Stores a submission for receipts to find, unless it's `known` with as long a validity already.
+fn State.note_submission(edit self, submission: Submission, validity: Validity, known: Known?) {
+  if known is some(earlier) and earlier.validity >= validity { return }
+  @submissions.put(submissions.key_of(submission), Known { validity })
+  if known is none { @reconsider(submission) }
 }
 
 // Returns false if the submission was there already.

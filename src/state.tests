@@ -95,3 +95,11 @@ test "a new receipt is refused once 10,000 of its kind are within reach, and cha
 fn filed_at(offset: Duration, is_dated: Bool) -> Receipt {
   if is_dated { receipt(:delivered, 1h, offset) } else { receipt(:delivered, offset) }
 }
+
+test "a validity can't be cut" {
+  key = submissions.key_of(submission(0s))
+  var before = with_one_delivery()
+  before.submissions.put(key, Known { validity: 60 })
+  expect is_allowed_from(before, state => state.submissions.put(key, Known { validity: 61 }))
+  expect not is_allowed_from(before, state => state.submissions.put(key, Known { validity: 59 }))
+}

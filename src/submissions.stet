@@ -1,11 +1,14 @@
-// The table that finds submissions by carrier, identifier and time. Its keys say everything. It
+// The table that finds submissions by carrier, identifier and time, and keeps their validities. It
 // also has those that their confirmations refused, since a receipt could be for one of them.
 import server/store
 import ./pairing { could_belong }
-import ./reports { MessageId, Name, PartId, Receipt, Submission, Time }
+import ./reports { MessageId, Name, PartId, Receipt, Submission, Time, Validity, longest_validity }
 
 pub type Key = (Name, MessageId, Moment, PartId)
-pub data Known {}
+
+// The validity is the longest that has been reported.
+pub data Known { validity: Validity = longest_validity }
+
 pub type Table = store.Table<Key, Known, store.OnDisk>
 
 pub fn key_of(submission: Submission) -> Key {
@@ -18,6 +21,17 @@ fn from_key(key: Key) -> Submission {
 
 pub spec fn is_known(submissions: Table, submission: Submission) -> Bool {
   submissions.row(key_of(submission)) is not none
+}
+
+// A submission's validity, or none if it hasn't been reported.
+pub spec fn validity_in(submissions: Table, submission: Submission) -> Validity? {
+  submissions.row(key_of(submission))?.validity
+}
+
+pub fn validity_of(submissions: Table, submission: Submission) -> Validity {
+  claim validity_in(submissions, submission) == result
+
+  (submissions.get(key_of(submission)) else panic("the submission was reported")).validity
 }
 
 // Returns up to `limit` of the submissions that a receipt could belong to, earliest first.
