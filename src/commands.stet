@@ -4,7 +4,7 @@ import ./pairing { could_belong }
 import ./protocol { Command }
 import ./receipts { index_missed_nothing, is_in_flood, pairing_of }
 import ./reports { PartId, Receipt }
-import ./state { State }
+import ./state { State, has_noted }
 import ./submissions { is_known }
 
 // Returns the reply.
@@ -23,9 +23,17 @@ pub fn run(edit state: State, command: Command) -> Text {
   claim if (old state).is_valid() and (old state).is_paired_rightly() and index_missed_nothing() {
     every receipt: Receipt {
       if command is :sent(sending) and pairing_of(state.receipts, receipt) is some(:paired(owner)) {
-        owner == sending.submission or not could_belong(receipt, sending.submission)
+        owner == sending.submission
+          or not could_belong(receipt, sending.submission, sending.validity)
       }
     }
+  }
+
+  // Whatever the reply, the longest validity stands. No other command changes one.
+  claim match command {
+    :sent(sending) =>
+      has_noted(state.submissions, old state.submissions, sending.submission, sending.validity)
+    else => identical(state.submissions, old state.submissions)
   }
 
   // Whatever the reply, an attempt that lacks the number of parts just reported delivers nobody.

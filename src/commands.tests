@@ -328,3 +328,64 @@ test "a deadline may be after the last time that can be reported" {
   desk.report("SENT pnr @18:00 1 1/1 jio 7 2999-12-31T23:59:00Z 48h")
   expect desk.ask("SHOW pnr").ends_with(" deadline=3000-01-03T05:31")
 }
+
+const b_delivery = "bsnl 7b DELIVRD @02T19:00:08 -"
+
+test "a receipt that's past one use's deadline goes to the next use, in any order" {
+  reports: List<Text> = [
+    "SENT A {departure} 1 1/1 bsnl 7b @10:00 6h",
+    "SENT B {departure} 1 1/1 bsnl 7b @02T19:00:00 6h",
+    "RECEIPT {b_delivery}",
+  ]
+  var desk = Desk()
+  (first, step) = (each(0..3), each(1, 2))
+  for n in 0..3 { desk.report(reports[(first + n * step) % 3]) }
+
+  expect desk.outcome("B") == :delivered and desk.ask("DOUBTFUL bsnl") == "OK 0"
+  expect desk.ask(due) == "OK 1\nA {departs} pending attempts=1 doubts=0"
+  expect desk.ask("SHOW A").ends_with("\npart 1 bsnl 7b @10:00 awaiting deadline=@16:02")
+  expect desk.ask("ASSIGN {b_delivery} A delhi/1 1 @10:00") == "ERR unrelated"
+
+  desk.report("RECEIPT bsnl 7b DELIVRD @01T16:02:01 -")
+  expect desk.ask("UNMATCHED bsnl") == "OK 1\nreceipt bsnl 7b DELIVRD @16:02:01+05:30 -"
+  expect desk.outcome("A") == :pending
+  desk.report("RECEIPT bsnl 7b DELIVRD @16:02 -")
+  expect desk.outcome("A") == :delivered and desk.ask(due) == "OK 0"
+}
+
+test "a longer validity adds to the receipts that a submission has" {
+  var desk = Desk()
+  desk.report("SENT pnr @18:00 1 1/1 jio 7 @10:00 1h")
+  desk.report("RECEIPT jio 7 UNDELIV @10:01 -")
+  desk.report("RECEIPT jio 7 DELIVRD @12:00 -")
+  expect desk.outcome("pnr") == :failed
+  desk.report("SENT pnr @18:00 1 1/1 jio 7 @10:00 2h")
+  expect desk.ask("SHOW pnr").contains(" @10:00 conflicting deadline=@12:02\n")
+}
+
+test "a longer validity undoes no decision" {
+  var desk = Desk()
+  desk.report("SENT first @18:00 1 1/1 jio 7 @10:00 1h")
+  desk.report("SENT second @18:00 1 1/1 jio 7 @12:00 1h")
+  desk.report("RECEIPT {doubted}")
+  (decision, outcome) = each(
+    ("ASSIGN {doubted} second delhi/1 1 @12:00", Outcome.delivered),
+    ("DISMISS {doubted}", Outcome.pending),
+  )
+  expect desk.ask(decision) == "OK"
+  desk.report("SENT first @18:00 1 1/1 jio 7 @10:00 6h")
+  expect desk.outcome("first") == :pending and desk.outcome("second") == outcome
+}
+
+test "a refused submission's longer validity puts another's delivery in doubt" {
+  var desk = Desk()
+  desk.report("SENT C {departure} 1 1/2 vi c1 @11:00 1h")
+  refused = "SENT C {departure} 1 2/3 vi c2 @11:00"
+  expect desk.request(:gateway("delhi"), "{refused} 1h") == "ERR conflict"
+  desk.report("SENT E {departure} 1 1/1 vi c2 @13:00 1h")
+  desk.report("RECEIPT vi c2 DELIVRD @01T13:00:05 -")
+  expect desk.outcome("E") == :delivered
+
+  expect desk.request(:gateway("delhi"), "{refused} 2h") == "ERR conflict"
+  expect desk.ask(due).ends_with("\nE {departs} pending attempts=1 doubts=1")
+}

@@ -397,3 +397,67 @@ test "a carrier's identifier that isn't UTF-8 is rejected, and the lines after i
     expect write_bytes("gateway", lines, 1s).bytes().utf8_lossy() == "ERR bad\nOK\n"
   })
 }
+
+// A time in India in March 2027, such as 01T10:00:00.
+fn march(time: Str) -> Text { "2027-03-{time}+05:30" }
+
+test "a longer validity pairs one receipt and puts another in doubt, and a restart keeps that" {
+  with_server(() => {
+    departure = march("09T18:30:00")
+    a = "SENT A {departure} 1 1/1 bsnl 7b {march("01T10:00:00")}"
+    b = "SENT B {departure} 1 1/1 bsnl 7b {march("02T19:00:00")}"
+    expect send("gateway", "{a} 6h\n{b} 6h") == "OK\nOK"
+    for done in ["02T19:00:08", "01T16:02:01", "01T16:02:00"] {
+      expect send("gateway", "RECEIPT bsnl 7b DELIVRD {march(done)} -") == "OK"
+    }
+
+    before = bsnl_answers()
+    expect send("gateway", "{a} 30m") == "OK" and bsnl_answers() == before
+
+    expect send("gateway", "{a} 48h") == "OK"
+    after = bsnl_answers()
+    [unmatched, doubtful, due, shown, figures] = after[..] else panic("there are five")
+    expect unmatched == "OK 0"
+    expect doubtful == """
+      OK 3
+      receipt bsnl 7b DELIVRD {march("02T19:00:08")} -
+      could_be A delhi/1 1 {march("01T10:00:00")}
+      could_be B delhi/1 1 {march("02T19:00:00")}
+      """
+    expect due == "OK 1\nB {departure} pending attempts=1 doubts=1"
+    expect shown.lines()[3].ends_with(" delivered deadline={march("03T10:02:00")}")
+    expect figures.contains("bsnl sent=2 delivered=1 ")
+
+    start([])
+    reconnect()
+    expect bsnl_answers() == after
+    expect send("gateway", "{a} 6h") == "OK" and bsnl_answers() == after
+    expect send("gateway", a) == "OK"
+    expect send("operator", "SHOW A").lines()[3].ends_with(" delivered")
+  })
+}
+
+fn bsnl_answers() -> List<Text> {
+  questions: List<Text> = [
+    "UNMATCHED bsnl",
+    "DOUBTFUL bsnl",
+    "DUE {march("09T00:00:00")} {march("10T00:00:00")}",
+    "SHOW A",
+    "CARRIERS {march("01T00:00:00")} {march("03T00:00:00")}",
+  ]
+  questions.map(question => send("operator", question))
+}
+
+test "when two validities and a receipt race, the longer stands" {
+  with_server(() => {
+    for name in ["second", "relay"] { sign_in(name, "gateway", "delhi") }
+    reports: List<(Str, Text)> = [
+      ("gateway", "{sent("a")} 1h"),
+      ("second", "{sent("a")} 6h"),
+      ("relay", delivery.replace("T09:", "T12:")),
+    ]
+    replies = simulate(only: [], () => tasks.map(reports, ((name, line)) => send(name, line)))
+    expect replies == ["OK", "OK", "OK"]
+    expect send("operator", "SHOW a").contains(" delivered deadline={march("01T20:32:00")}\n")
+  })
+}

@@ -7,6 +7,9 @@ import ./desk { Desk }
 // Times are in minutes. `attempt` is a gateway and its label.
 data Sent { pnr: Int, attempt: (Str, Int), part: Int, parts: Int, carrier: Str, id: Int, at: Int }
 
+// The validity that one report gave a submission.
+data Told { sent: Sent, minutes: Int }
+
 data Heard { carrier: Str, id: Int, stat: Str, done: Int, submitted: Int? }
 
 // A decision with no owner is a dismissal.
@@ -16,6 +19,7 @@ type Model {
   departures: List<(Int, Int)> = [],  // a time and a PNR
   sent: List<Sent> = [],
   refused: List<Sent> = [],
+  told: List<Told> = [],
   heard: List<Heard> = [],
   decisions: List<Decision> = [],
 }
@@ -26,13 +30,20 @@ const progress: List<Str> = ["ENROUTE", "ACCEPTD", "UNKNOWN"]
 
 // ## The rules
 
-fn could_be(receipt: Heard, sent: Sent) -> Bool {
+fn Model.validity(self, sent: Sent) -> Int {
+  given = @told.filter(it => it.sent.is_same_as(sent)).map(it => it.minutes)
+  given.max() else panic("it was reported")
+}
+
+fn Model.deadline(self, sent: Sent) -> Int { sent.at + @validity(sent) + 2 }
+
+fn Model.could_be(self, receipt: Heard, sent: Sent) -> Bool {
   if receipt.carrier != sent.carrier or receipt.id != sent.id { return false }
   if receipt.done < sent.at - 2 { return false }
   if receipt.submitted is some(at) {
     (at - sent.at).abs() <= 2
   } else {
-    receipt.done <= sent.at + 72 * 60 + 2
+    receipt.done <= @deadline(sent)
   }
 }
 
@@ -42,7 +53,7 @@ fn Sent.is_same_as(self, other: Sent) -> Bool { Sent { ..self, parts: other.part
 fn Model.candidates(self, receipt: Heard) -> List<Sent> {
   var found = List<Sent>()
   for sent in @sent + @refused {
-    if could_be(receipt, sent) and not found.any(it => it.is_same_as(sent)) { found.push(sent) }
+    if @could_be(receipt, sent) and not found.any(it => it.is_same_as(sent)) { found.push(sent) }
   }
 
   found
@@ -68,7 +79,7 @@ fn Model.pairing(self, receipt: Heard) -> Text {
 }
 
 fn Model.owned_by(self, sent: Sent) -> List<Heard> {
-  @heard.filter(it => could_be(it, sent) and @owner(it)?.is_same_as(sent) == true)
+  @heard.filter(it => @could_be(it, sent) and @owner(it)?.is_same_as(sent) == true)
 }
 
 fn Model.status(self, sent: Sent) -> Str {
@@ -113,7 +124,7 @@ fn Model.awaits_decision(self, sent: Sent) -> Bool {
   match @status(sent) {
     "conflicting" => true
     "delivered" | "failed" => false
-    else => @finals().any(it => could_be(it, sent) and @pairing(it) == "doubtful")
+    else => @finals().any(it => @could_be(it, sent) and @pairing(it) == "doubtful")
   }
 }
 
@@ -137,8 +148,10 @@ fn Model.show(self, pnr: Int) -> List<Text> {
     outcome = if @is_disputed(attempt) { "disputed" } else { @attempt_outcome(attempt) }
     lines.push("attempt {gateway}/{label} parts={attempt[0].parts} {outcome}")
     for sent in attempt {
-      lines.push("part {sent.part} {sent.carrier} {sent.id} {stamp(sent.at)} {@status(sent)}")
-      fitting = @finals().filter(it => could_be(it, sent)).sorted_by(it => {
+      part = "part {sent.part} {sent.carrier} {sent.id} {stamp(sent.at)} {@status(sent)}"
+      is_short = @validity(sent) < 72 * 60
+      lines.push(if is_short { "{part} deadline={stamp(@deadline(sent))}" } else { part })
+      fitting = @finals().filter(it => @could_be(it, sent)).sorted_by(it => {
         (it.submitted is none, it.submitted else 0, it.done, it.stat)
       })
 
@@ -218,6 +231,18 @@ const pnr_count = 4
 
 // These are few, and close to the limits of 2 minutes and 72 hours.
 const minutes = [0, 2, 3, 5, 60, 4320, 4322, 4323]
+
+// Each is a word and its minutes. Many of their deadlines fall on those times, or just before.
+const validities: List<(Str, Int)> = [
+  ("", 4320),
+  ("", 4320),
+  ("72h", 4320),
+  ("4319m", 4319),
+  ("1h", 60),
+  ("55m", 55),
+  ("1m", 1),
+]
+
 const departure_minutes = [8000, 8001, 9000]
 
 // Periods begin and end on those times, and on either side of a quarter hour.
@@ -253,9 +278,9 @@ fn random_receipt(edit rng: random.Rng) -> Heard {
 // A line, and the gateway that sends it.
 data Report { gateway: Str, line: Text }
 
-fn Sent.report(self, departure: Int) -> Report {
+fn Sent.report(self, departure: Int, validity: Str) -> Report {
   part = "{@attempt.1} {@part}/{@parts} {@carrier} {@id} {stamp(@at)}"
-  Report { gateway: @attempt.0, line: "SENT {@pnr} {stamp(departure)} {part}" }
+  Report { gateway: @attempt.0, line: "SENT {@pnr} {stamp(departure)} {part} {validity}" }
 }
 
 fn Heard.report(self) -> Report { Report { gateway: "delhi", line: "RECEIPT {@words()}" } }
@@ -276,14 +301,16 @@ fn book(edit rng: random.Rng, edit desk: Desk, edit model: Model) {
 
 fn submit(edit rng: random.Rng, edit desk: Desk, edit model: Model) {
   var sent = random_sent(edit rng)
-  if rng.below(6) == 0 { sent = rng.choice(model.sent) else sent }
+  if rng.below(4) == 0 { sent = rng.choice(model.sent) else sent }
   if rng.below(6) == 0 and rng.choice(model.refused) is some(refused) {
     sent = Sent { ..refused, parts: refused.attempt.1 }
   }
 
   if rng.below(5) == 0 { sent.parts += 1 }
   departure = pick(edit rng, departure_minutes)
-  answer = sent.report(departure).send(edit desk)
+  (validity, length) = pick(edit rng, validities)
+  answer = sent.report(departure, validity).send(edit desk)
+  model.told.push(Told { sent, minutes: length })
   same_attempt = model.sent.filter(it => it.pnr == sent.pnr and it.attempt == sent.attempt)
   if same_attempt.any(it => it.parts != sent.parts) {
     expect answer == "ERR conflict"
@@ -325,7 +352,7 @@ fn decide(edit rng: random.Rng, edit desk: Desk, edit model: Model) {
   }
 
   answer = desk.request(:operator(operator), request)
-  if owner is some(it) and not could_be(receipt, it) {
+  if owner is some(it) and not model.could_be(receipt, it) {
     expect answer == "ERR unrelated"
     return
   }
@@ -399,7 +426,11 @@ test "reports that are reordered and repeated give the same answers" (seed: u32)
   }
 
   for _ in 0..12 {
-    reports.push(random_sent(edit rng).report(pick(edit rng, departure_minutes)))
+    (sent, departure) = (random_sent(edit rng), pick(edit rng, departure_minutes))
+    for _ in 0..=rng.below(3) {
+      reports.push(sent.report(departure, pick(edit rng, validities).0))
+    }
+
     for _ in 0..2 { reports.push(random_receipt(edit rng).report()) }
   }
 

@@ -1,13 +1,13 @@
 // Decides which submission a receipt belongs to.
 must not panic
 
-import ./reports { Name, Receipt, Submission, Validity }
+import ./reports { Name, Receipt, Submission, Validity, longest_validity }
 
 // How far a carrier's clock may be from a gateway's. SMPP also rounds times down to the minute.
 const clock_tolerance = 2m
 
-// How long after the sending a receipt may be dated. A carrier gives up after 72 hours.
-const longest_delivery = 72h + clock_tolerance
+// How long after the sending a receipt may be dated, with the longest validity.
+const longest_delivery = 1m * longest_validity + clock_tolerance
 
 // The carrier has given up by then, even by a clock that's ahead.
 pub fn deadline(submission: Submission, validity: Validity) -> Moment {
@@ -20,10 +20,10 @@ pub data Span { first: Moment, last: Moment }
 pub fn Span.has(self, at: Moment) -> Bool { @first <= at <= @last }
 
 // The rule in plain form, for the claims.
-pub spec fn could_belong(receipt: Receipt, submission: Submission) -> Bool {
+pub spec fn could_belong(receipt: Receipt, submission: Submission, validity: Validity) -> Bool {
   is_in_time = match receipt.submitted_at {
     some(submitted_at) => -2m <= submitted_at - submission.sent_at <= 2m
-    none => receipt.done_at - submission.sent_at <= 72h + 2m
+    none => receipt.done_at - submission.sent_at <= 1m * validity + 2m
   }
 
   receipt.carrier == submission.carrier
@@ -32,27 +32,33 @@ pub spec fn could_belong(receipt: Receipt, submission: Submission) -> Bool {
     and is_in_time
 }
 
-pub fn fits(receipt: Receipt, submission: Submission) -> Bool {
-  claim result == could_belong(receipt, submission)
+pub fn fits(receipt: Receipt, submission: Submission, validity: Validity) -> Bool {
+  claim result == could_belong(receipt, submission, validity)
 
   receipt.carrier == submission.carrier
     and receipt.message_id == submission.message_id
     and sending_times(receipt).has(submission.sent_at)
+    and (receipt.submitted_at is not none or receipt.done_at <= deadline(submission, validity))
 }
 
 // A receipt that doesn't fit its own submission may confirm someone else. So this starts from what
-// really happens: the carrier takes the message, and is done with it within 72 hours. Each time
-// that it gives may be up to 2 minutes off by the gateway's clock.
-pub proof fn a_true_receipt_fits(receipt: Receipt, submission: Submission, took: Duration) {
+// really happens: the carrier takes the message, and is done with it within its validity. Each
+// time that it gives may be up to 2 minutes off by the gateway's clock.
+pub proof fn a_true_receipt_fits(
+  receipt: Receipt,
+  submission: Submission,
+  validity: Validity,
+  took: Duration,
+) {
   require receipt.carrier == submission.carrier, receipt.message_id == submission.message_id
-  require 0s <= took <= 72h, is_about(receipt.done_at, submission.sent_at + took)
+  require 0s <= took <= 1m * validity, is_about(receipt.done_at, submission.sent_at + took)
   require if receipt.submitted_at is some(at) { is_about(at, submission.sent_at) }
-  claim fits(receipt, submission)
+  claim fits(receipt, submission, validity)
 }
 
 spec fn is_about(reported: Moment, actual: Moment) -> Bool { -2m <= reported - actual <= 2m }
 
-// When the receipt's submission may have been sent.
+// When the receipt's submission may have been sent, whatever its validity.
 pub fn sending_times(receipt: Receipt) -> Span {
   match receipt.submitted_at {
     some(at) => Span {
@@ -69,21 +75,23 @@ pub fn sending_times(receipt: Receipt) -> Span {
 // Where to look for a submission's receipts, among those that give the time of submission.
 pub fn submitted_times(submission: Submission) -> Span {
   claim every receipt: Receipt {
-    if could_belong(receipt, submission) and receipt.submitted_at is some(at) { result.has(at) }
+    if could_belong(receipt, submission, longest_validity) and receipt.submitted_at is some(at) {
+      result.has(at)
+    }
   }
 
   Span { first: submission.sent_at - clock_tolerance, last: submission.sent_at + clock_tolerance }
 }
 
 // Where to look among those that don't.
-pub fn done_times(submission: Submission) -> Span {
+pub fn done_times(submission: Submission, validity: Validity) -> Span {
   claim every receipt: Receipt {
-    if could_belong(receipt, submission) and receipt.submitted_at is none {
+    if could_belong(receipt, submission, validity) and receipt.submitted_at is none {
       result.has(receipt.done_at)
     }
   }
 
-  Span { first: submission.sent_at - clock_tolerance, last: submission.sent_at + longest_delivery }
+  Span { first: submission.sent_at - clock_tolerance, last: deadline(submission, validity) }
 }
 
 // How far from this receipt another of its kind can be, if one submission fits both. That's by
@@ -91,7 +99,7 @@ pub fn done_times(submission: Submission) -> Span {
 pub fn reach(receipt: Receipt) -> Duration {
   claim every submission: Submission {
     span = if receipt.submitted_at is none {
-      done_times(submission)
+      done_times(submission, longest_validity)
     } else {
       submitted_times(submission)
     }
@@ -100,6 +108,13 @@ pub fn reach(receipt: Receipt) -> Duration {
   }
 
   clock_tolerance + if receipt.submitted_at is none { longest_delivery } else { clock_tolerance }
+}
+
+// A submission that's considered for a receipt.
+pub data Candidate { submission: Submission, validity: Validity }
+
+pub spec fn Candidate.could_own(self, receipt: Receipt) -> Bool {
+  could_belong(receipt, @submission, @validity)
 }
 
 pub type Pairing =
@@ -125,17 +140,20 @@ pub fn Pairing.may_follow(self, earlier: Pairing) -> Bool {
   }
 }
 
-// Returns the pairing once one more submission is known.
-pub fn Pairing.considering(self, receipt: Receipt, submission: Submission) -> Pairing {
+// Returns the pairing once one more submission is known, or has a longer validity.
+pub fn Pairing.considering(self, receipt: Receipt, candidate: Candidate) -> Pairing {
   // A record of sending that comes late takes back a pairing that it puts in doubt.
-  claim if self is :paired(other) and other != submission and could_belong(receipt, submission) {
+  claim if self is :paired(other)
+      and other != candidate.submission
+      and candidate.could_own(receipt) {
     result.owner() is none
   }
 
   // No report resolves a doubt, or undoes an operator's decision.
   claim if self is :doubtful | :assigned(_, _) | :dismissed(_) { result == self }
 
-  if not fits(receipt, submission) { return self }
+  Candidate { submission, validity } = candidate
+  if not fits(receipt, submission, validity) { return self }
   match self {
     :unmatched => :paired(submission)
     :paired(other) if other != submission => :doubtful
@@ -143,21 +161,21 @@ pub fn Pairing.considering(self, receipt: Receipt, submission: Submission) -> Pa
   }
 }
 
-pub fn pair(receipt: Receipt, submissions: [Submission]) -> Pairing {
+pub fn pair(receipt: Receipt, candidates: [Candidate]) -> Pairing {
   // **A receipt that could belong to two submissions confirms neither.**
   claim if result.owner() is some(owner) {
-    every other in submissions {
-      if could_belong(receipt, other) { other == owner }
+    every other in candidates {
+      if other.could_own(receipt) { other.submission == owner }
     }
   }
 
-  claim describes(result, receipt, submissions)
+  claim describes(result, receipt, candidates)
 
   var pairing = Pairing.unmatched
-  for done, submission in submissions {
-    invariant describes(pairing, receipt, submissions[..done])
+  for done, candidate in candidates {
+    invariant describes(pairing, receipt, candidates[..done])
 
-    pairing = pairing.considering(receipt, submission)
+    pairing = pairing.considering(receipt, candidate)
   }
 
   pairing
@@ -167,26 +185,25 @@ pub fn pair(receipt: Receipt, submissions: [Submission]) -> Pairing {
 pub proof fn a_late_record_is_as_good(
   pairing: Pairing,
   receipt: Receipt,
-  known: [Submission],
-  late: Submission,
+  known: [Candidate],
+  late: Candidate,
 ) {
   require describes(pairing, receipt, known)
   claim describes(pairing.considering(receipt, late), receipt, known + [late])
 }
 
 // Whether this is the right pairing for a receipt that no operator has decided.
-pub spec fn describes(pairing: Pairing, receipt: Receipt, submissions: [Submission]) -> Bool {
+pub spec fn describes(pairing: Pairing, receipt: Receipt, candidates: [Candidate]) -> Bool {
   match pairing {
     :assigned(_, _) | :dismissed(_) => false
-    :unmatched => every each in submissions { not could_belong(receipt, each) }
-    :paired(owner) => submissions.has(owner)
-      and could_belong(receipt, owner)
-      and every each in submissions {
-        if could_belong(receipt, each) { each == owner }
+    :unmatched => every each in candidates { not each.could_own(receipt) }
+    :paired(owner) => (any each in candidates { each.could_own(receipt) })
+      and every each in candidates {
+        if each.could_own(receipt) { each.submission == owner }
       }
-    :doubtful => any one in submissions {
-      any other in submissions {
-        one != other and could_belong(receipt, one) and could_belong(receipt, other)
+    :doubtful => any one in candidates {
+      any other in candidates {
+        one.submission != other.submission and one.could_own(receipt) and other.could_own(receipt)
       }
     }
   }

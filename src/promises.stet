@@ -38,20 +38,19 @@ spec fn was_received(state: State, submission: Submission) -> Bool {
     and not has_receipt(state.receipts, submission, :failure)
 }
 
-// **A receipt that could belong to two submissions confirms neither until the doubt is resolved.**
-// So nobody is taken off the list on the strength of a receipt that may be someone else's.
+// **A receipt that could belong to two submissions, each by its own deadline, confirms neither
+// until the doubt is resolved.** So nobody is taken off the list on the strength of a receipt that
+// may be someone else's.
 pub proof fn delivery_is_never_a_guess(state: State, submission: Submission) {
   require state.is_valid(), state.is_paired_rightly()
   require status_in(state.confirmations, submission) is some(:delivered(_))
   claim any receipt: Receipt {
     receipt.stat is :delivered
-      and could_belong(receipt, submission)
+      and could_own(state.submissions, submission, receipt)
       and match pairing_of(state.receipts, receipt) {
         some(:assigned(chosen, _)) => chosen == submission
         some(:paired(_)) => every other: Submission {
-          if is_known(state.submissions, other) and could_belong(receipt, other) {
-            other == submission
-          }
+          if could_own(state.submissions, other, receipt) { other == submission }
         }
         else => false
       }
@@ -78,7 +77,7 @@ pub proof fn a_sure_delivery_counts(state: State, receipt: Receipt, submission: 
 pub proof fn order_makes_no_difference(one: State, other: State) {
   require one.is_valid(), one.is_paired_rightly(), other.is_valid(), other.is_paired_rightly()
   require every each: Submission {
-    is_known(one.submissions, each) == is_known(other.submissions, each)
+    validity_in(one.submissions, each) == validity_in(other.submissions, each)
   }
 
   require has_same_accepted(one.confirmations, other.confirmations)

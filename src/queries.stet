@@ -57,7 +57,10 @@ fn needs_decision(state: State, entry: Entry) -> Bool {
   match entry.status {
     :delivered(_) | :failed => false
     :conflicting => true
-    :awaiting | :in_progress => receipts.has_doubt(state.receipts, entry.submission)
+    :awaiting | :in_progress => {
+      validity = submissions.validity_of(state.submissions, entry.submission)
+      receipts.has_doubt(state.receipts, entry.submission, validity)
+    }
   }
 }
 
@@ -81,6 +84,7 @@ fn show_entry(state: State, entry: Entry) -> List<Text> {
   finals = receipts.fitting(
     state.receipts,
     entry.submission,
+    validity,
     max_details + 1,
     it => it.receipt.stat.is_final(),
   )
@@ -110,7 +114,7 @@ fn unpaired(state: State, carrier: Name, paired_as: Pairing, cursor: Str) -> Pag
 
 fn show_candidates(state: State, receipt: Receipt) -> List<Text> {
   candidates = submissions.candidates(state.submissions, receipt, max_details + 1)
-  details = candidates.map(it => "could_be {format_candidate(it)}")
+  details = candidates.map(it => "could_be {format_candidate(it.submission)}")
   ["receipt {format_receipt(receipt)}"] + shortened(details)
 }
 

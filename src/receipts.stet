@@ -2,7 +2,7 @@
 import system
 import server/store
 import ./pairing { Pairing, Span, could_belong }
-import ./reports { MessageId, Name, Receipt, Submission, Time }
+import ./reports { MessageId, Name, Receipt, Submission, Time, Validity }
 
 // A record of sending pairs all of its receipts in one change, so they have to be limited. With
 // 1,000 a day, an identifier has at most 8,000 within a receipt's reach.
@@ -54,11 +54,11 @@ pub fn key_of(receipt: Receipt) -> Key {
 }
 
 // The first and last places where a receipt of this submission could be.
-fn places_for(submission: Submission, filed_by: FiledBy) -> (Place, Place) {
+fn places_for(submission: Submission, validity: Validity, filed_by: FiledBy) -> (Place, Place) {
   Submission { carrier, message_id, .. } = submission
   Span { first, last } = match filed_by {
     :submitted => pairing.submitted_times(submission)
-    :done => pairing.done_times(submission)
+    :done => pairing.done_times(submission, validity)
   }
 
   ((carrier, message_id, filed_by.name, first), (carrier, message_id, filed_by.name, last))
@@ -94,13 +94,13 @@ fn count_nearby(receipts: Table, receipt: Receipt) -> Size {
   nearby.count()
 }
 
-// Returns the receipts whose pairing a new submission may change.
-pub fn open_to(receipts: Table, submission: Submission) -> List<Filed> {
+// Returns the receipts whose pairing a new submission, or a longer validity, may change.
+pub fn open_to(receipts: Table, submission: Submission, validity: Validity) -> List<Filed> {
   claim are_stored(receipts, result)
 
   var found = List<Filed>()
   for filed_by in FiledBy.all {
-    (first, last) = places_for(submission, filed_by)
+    (first, last) = places_for(submission, validity, filed_by)
     found.append(receipts.all_by(it => it.open).from(first).through(last).values())
   }
 
@@ -111,28 +111,36 @@ pub fn open_to(receipts: Table, submission: Submission) -> List<Filed> {
 pub fn fitting(
   receipts: Table,
   submission: Submission,
+  validity: Validity,
   limit: Int,
   is_wanted: fn(Filed) -> Bool,
 ) -> List<Filed> {
   claim are_stored(receipts, result)
-  claim every filed in result { could_belong(filed.receipt, submission) and is_wanted(filed) }
+  claim every filed in result {
+    could_belong(filed.receipt, submission, validity) and is_wanted(filed)
+  }
 
   // Only the limit leaves one out.
   claim if result.size < limit {
-    every key: Key { not is_missing(receipts, key, result, submission, is_wanted) }
+    every key: Key {
+      not is_missing(receipts, key, result, submission, validity, is_wanted)
+    }
   }
 
   var found = List<Filed>()
   for done, filed_by in FiledBy.all {
     invariant are_stored(receipts, found)
-    invariant every filed in found { could_belong(filed.receipt, submission) and is_wanted(filed) }
+    invariant every filed in found {
+      could_belong(filed.receipt, submission, validity) and is_wanted(filed)
+    }
+
     invariant every key: Key {
-      if is_missing(receipts, key, found, submission, is_wanted) {
+      if is_missing(receipts, key, found, submission, validity, is_wanted) {
         done == 0 or (done == 1 and key.2 == "done")
       }
     }
 
-    (first, last) = places_for(submission, filed_by)
+    (first, last) = places_for(submission, validity, filed_by)
     proof bound_is_by_time(first)
     proof bound_is_by_time(last)
 
@@ -141,41 +149,50 @@ pub fn fitting(
     for row in same_id.from(bound(first)).through(bound(last)) {
       invariant are_stored(receipts, found)
       invariant every filed in found {
-        could_belong(filed.receipt, submission) and is_wanted(filed)
+        could_belong(filed.receipt, submission, validity) and is_wanted(filed)
       }
 
       invariant every key: Key {
-        if is_missing(receipts, key, found, submission, is_wanted) {
+        if is_missing(receipts, key, found, submission, validity, is_wanted) {
           _rest.rows_left().get(key) is not none or (done == 0 and key.2 == "done")
         }
       }
 
       if found.size >= limit { return found }
       filed = row.value()
-      if pairing.fits(filed.receipt, submission) and is_wanted(filed) { found.push(filed) }
+      if pairing.fits(filed.receipt, submission, validity) and is_wanted(filed) {
+        found.push(filed)
+      }
     }
   }
 
   found
 }
 
-pub fn owned_by(receipts: Table, submission: Submission) -> List<Filed> {
+pub fn owned_by(receipts: Table, submission: Submission, validity: Validity) -> List<Filed> {
   claim if is_well_filed(receipts) {
     every receipt: Receipt {
       result.any(filed => filed.receipt == receipt)
-        == (owner_of(receipts, receipt) == submission and could_belong(receipt, submission))
+        == (owner_of(receipts, receipt) == submission
+          and could_belong(receipt, submission, validity))
     }
   }
 
-  fitting(receipts, submission, system.no_limit, filed => filed.pairing.owner() == submission)
+  fitting(
+    receipts,
+    submission,
+    validity,
+    system.no_limit,
+    filed => filed.pairing.owner() == submission,
+  )
 }
 
 // Whether a final receipt is in doubt between this submission and another.
-pub fn has_doubt(receipts: Table, submission: Submission) -> Bool {
+pub fn has_doubt(receipts: Table, submission: Submission, validity: Validity) -> Bool {
   for filed_by in FiledBy.all {
-    (first, last) = places_for(submission, filed_by)
+    (first, last) = places_for(submission, validity, filed_by)
     for row in receipts.all_by(it => it.doubts).from(first).through(last) {
-      if pairing.fits(row.value().receipt, submission) { return true }
+      if pairing.fits(row.value().receipt, submission, validity) { return true }
     }
   }
 
@@ -220,9 +237,10 @@ pub spec fn are_stored(receipts: Table, found: [Filed]) -> Bool {
 // The prover doesn't know which rows a disk table's index has. So this is the condition of each
 // claim that needs `open_to` to find everything, and it's only tested.
 pub spec fn index_missed_nothing() -> Bool {
-  every open_to(receipts, submission) returned found {
+  every open_to(receipts, submission, validity) returned found {
     every _, filed in receipts.contents() {
-      if filed.pairing is :unmatched | :paired(_) and could_belong(filed.receipt, submission) {
+      if filed.pairing is :unmatched | :paired(_)
+          and could_belong(filed.receipt, submission, validity) {
         found.has(filed)
       }
     }
@@ -235,11 +253,12 @@ spec fn is_missing(
   key: Key,
   found: [Filed],
   submission: Submission,
+  validity: Validity,
   is_wanted: fn(Filed) -> Bool,
 ) -> Bool {
   receipts.row(key) is some(filed)
     and key_of(filed.receipt) == key
-    and could_belong(filed.receipt, submission)
+    and could_belong(filed.receipt, submission, validity)
     and is_wanted(filed)
     and not found.has(filed)
 }

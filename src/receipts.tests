@@ -1,11 +1,13 @@
 import random
 import ./fixtures { receipt, submission }
-import ./reports { Stat }
+import ./reports { Stat, longest_validity }
 
 // This is `index_missed_nothing`, which the proofs take as given.
 test "the index misses no undecided receipt that a submission fits" {
   paired_as = each(Pairing.unmatched, :paired(submission(1h)))
-  offsets = [-2m - 1ms, -2m, 0s, 2m, 2m + 1ms, 72h, 72h + 1ms, 72h + 2m, 72h + 2m + 1ms]
+  validity = each(1, 360, longest_validity)
+  end = 1m * validity
+  offsets = [-2m - 1ms, -2m, 0s, 2m, 2m + 1ms, end, end + 1ms, end + 2m, end + 2m + 1ms]
   var table: Table = store.Table(), heard = List<Receipt>()
   for stat in Stat.all {
     for done in offsets {
@@ -18,8 +20,8 @@ test "the index misses no undecided receipt that a submission fits" {
     table.put(key_of(it), Filed { receipt: it, pairing: paired_as })
   }
 
-  found = open_to(table, submission(0s)).map(filed => filed.receipt)
-  expect heard.all(it => found.has(it) or not pairing.fits(it, submission(0s)))
+  found = open_to(table, submission(0s), validity).map(filed => filed.receipt)
+  expect heard.all(it => found.has(it) or not pairing.fits(it, submission(0s), validity))
 }
 
 // This has a limit of 3, so that a few receipts meet it.
@@ -35,7 +37,7 @@ test "in any order, the limit keeps down the receipts that one submission fits" 
   }
 
   for sent in offsets {
-    found = fitting(table, submission(sent), 100, _ => true)
+    found = fitting(table, submission(sent), longest_validity, 100, _ => true)
     expect found.count(it => it.receipt.submitted_at is none) <= 3
     expect found.count(it => it.receipt.submitted_at is not none) <= 3
   }

@@ -8,14 +8,14 @@ import ./carriers
 import ./confirmations {
   Confirmation, disputes, has_terms, is_accepted, is_disputed, part_count_in, status_in,
 }
-import ./pairing { Pairing, could_belong }
+import ./pairing { Candidate, Pairing }
 import ./receipts { Filed, index_missed_nothing, is_in_flood, owner_of, pairing_of }
 import ./rejection { Rejection }
 import ./reports {
   ConfirmationId, Meaning, Name, PartId, Receipt, Sending, Submission, Time, Validity,
 }
 import ./status { Status }
-import ./submissions { Known, is_known }
+import ./submissions { Known, could_own, is_known, validity_in }
 
 pub type State {
   pub readonly confirmations: confirmations.Table = store.Table(),
@@ -109,6 +109,9 @@ pub fn State.record_sending(edit self, sending: Sending) {
 
   claim if (old self).is_valid() { has_same_reports_and_decisions(@receipts, old @receipts) }
 
+  // The longest validity stands, even if the report is refused.
+  claim has_noted(@submissions, old @submissions, sending.submission, sending.validity)
+
   // The submission becomes part of its confirmation unless it's refused.
   claim every each: Submission {
     is_accepted(@confirmations, each)
@@ -149,7 +152,7 @@ pub fn State.record_sending(edit self, sending: Sending) {
 fn State.note_submission(edit self, submission: Submission, validity: Validity, known: Known?) {
   if known is some(earlier) and earlier.validity >= validity { return }
   @submissions.put(submissions.key_of(submission), Known { validity })
-  if known is none { @reconsider(submission) }
+  @reconsider(Candidate { submission, validity }, is_new: known is none)
 }
 
 // Returns false if the submission was there already.
@@ -184,27 +187,29 @@ fn State.add_to_confirmation(edit self, sending: Sending) -> Bool {
   is_new
 }
 
-// Pairs receipts again, now that there's one more submission that they could belong to.
-fn State.reconsider(edit self, submission: Submission) {
-  claim if (old self).has_just_added(submission) { @is_valid() }
+// Pairs receipts again, now that there's one more submission that they could belong to, or
+// one with a later deadline.
+fn State.reconsider(edit self, candidate: Candidate, is_new: Bool) {
+  claim if (old self).has_just_stored(candidate, is_new) { @is_valid() }
   claim identical(@submissions, old @submissions)
   claim has_same_accepted(@confirmations, old @confirmations)
   claim keeps_terms(@confirmations, old @confirmations)
-  claim if (old self).has_just_added(submission) {
+  claim if (old self).has_just_stored(candidate, is_new) {
     has_same_reports_and_decisions(@receipts, old @receipts)
   }
 
-  claim if (old self).has_just_added(submission) and index_missed_nothing() {
-    every each: Receipt { is_reconsidered(@receipts, old @receipts, each, submission) }
+  claim if (old self).has_just_stored(candidate, is_new) and index_missed_nothing() {
+    every each: Receipt { is_reconsidered(@receipts, old @receipts, each, candidate) }
   }
 
-  spec was_valid = @has_just_added(submission)
+  spec was_valid = @has_just_stored(candidate, is_new)
+  Candidate { submission, validity } = candidate
   var losers = Set<Submission>(), gained = List<Receipt>()
-  open = receipts.open_to(@receipts, submission)
+  open = receipts.open_to(@receipts, submission, validity)
   for done, filed in open {
     invariant if was_valid {
       every earlier in open[..done] {
-        is_reconsidered(@receipts, old @receipts, earlier.receipt, submission)
+        is_reconsidered(@receipts, old @receipts, earlier.receipt, candidate)
       }
     }
 
@@ -214,7 +219,7 @@ fn State.reconsider(edit self, submission: Submission) {
     invariant if was_valid {
       every each: Receipt {
         pairing_of(@receipts, each) == pairing_of(old @receipts, each)
-          or is_reconsidered(@receipts, old @receipts, each, submission)
+          or is_reconsidered(@receipts, old @receipts, each, candidate)
       }
     }
 
@@ -224,9 +229,9 @@ fn State.reconsider(edit self, submission: Submission) {
       }
     }
 
-    invariant if was_valid { owns_just(@receipts, submission, gained) }
+    invariant if was_valid and is_new { owns_just(@receipts, submission, gained) }
 
-    revised = filed.pairing.considering(filed.receipt, submission)
+    revised = filed.pairing.considering(filed.receipt, candidate)
     if revised == filed.pairing { continue }
     @put_receipt(filed.receipt, filed.pairing, revised)
     if filed.pairing.owner() is some(loser) { losers.add(loser) }
@@ -234,7 +239,11 @@ fn State.reconsider(edit self, submission: Submission) {
   }
 
   // Statuses come last, since a large confirmation is too costly to rewrite for each receipt.
-  if not gained.is_empty() { @recount_from(submission, gained) }
+  if not gained.is_empty() {
+    // One that isn't new may have had receipts before these.
+    if is_new { @recount_from(submission, gained) } else { @recount(submission) }
+  }
+
   prove if was_valid { @has_right_status(submission) }
 
   spec paired = @receipts
@@ -299,8 +308,8 @@ pub fn State.assign(edit self, receipt: Receipt, submission: Submission, operato
 
   claim if fails { identical(self, old self) }
 
-  if not @submissions.has(submissions.key_of(submission)) { fail Rejection.missing }
-  if not pairing.fits(receipt, submission) { fail Rejection.unrelated }
+  known = @submissions.get(submissions.key_of(submission)) else fail Rejection.missing
+  if not pairing.fits(receipt, submission, known.validity) { fail Rejection.unrelated }
   @decide(receipt, :assigned(submission, operator))
 }
 
@@ -373,7 +382,7 @@ fn State.put_receipt(edit self, receipt: Receipt, previous: Pairing?, paired_as:
   })
 }
 
-// Works out a submission's status again, after it has lost a receipt.
+// Works out a submission's status again, from all of its receipts.
 fn State.recount(edit self, submission: Submission) {
   claim identical(@submissions, old @submissions) and identical(@receipts, old @receipts)
   claim if (old self).is_well_filed() { @is_well_filed() }
@@ -387,7 +396,9 @@ fn State.recount(edit self, submission: Submission) {
     @has_right_status(submission)
   }
 
-  @recount_from(submission, receipts.owned_by(@receipts, submission).map(filed => filed.receipt))
+  owned =
+    receipts.owned_by(@receipts, submission, submissions.validity_of(@submissions, submission))
+  @recount_from(submission, owned.map(filed => filed.receipt))
 }
 
 fn State.recount_from(edit self, submission: Submission, owned: [Receipt]) {

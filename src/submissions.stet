@@ -1,7 +1,7 @@
 // The table that finds submissions by carrier, identifier and time, and keeps their validities. It
 // also has those that their confirmations refused, since a receipt could be for one of them.
 import server/store
-import ./pairing { could_belong }
+import ./pairing { Candidate, could_belong }
 import ./reports { MessageId, Name, PartId, Receipt, Submission, Time, Validity, longest_validity }
 
 pub type Key = (Name, MessageId, Moment, PartId)
@@ -34,15 +34,24 @@ pub fn validity_of(submissions: Table, submission: Submission) -> Validity {
   (submissions.get(key_of(submission)) else panic("the submission was reported")).validity
 }
 
+// Whether the submission has been reported, and the receipt fits it by the validity that stands.
+pub spec fn could_own(submissions: Table, submission: Submission, receipt: Receipt) -> Bool {
+  validity_in(submissions, submission) is some(validity)
+    and could_belong(receipt, submission, validity)
+}
+
 // Returns up to `limit` of the submissions that a receipt could belong to, earliest first.
-pub fn candidates(submissions: Table, receipt: Receipt, limit: u8) -> List<Submission> {
-  claim every each in result { is_known(submissions, each) and could_belong(receipt, each) }
-  claim every i in 1..result.size { result[i - 1] != result[i] }
+pub fn candidates(submissions: Table, receipt: Receipt, limit: u8) -> List<Candidate> {
+  claim every each in result {
+    validity_in(submissions, each.submission) == each.validity and each.could_own(receipt)
+  }
+
+  claim every i in 1..result.size { result[i - 1].submission != result[i].submission }
 
   // Only the limit leaves one out.
   claim if result.size < limit {
     every each: Submission {
-      if is_known(submissions, each) and could_belong(receipt, each) { result.has(each) }
+      if could_own(submissions, each, receipt) { result.any(it => it.submission == each) }
     }
   }
 
@@ -56,7 +65,17 @@ pub fn candidates(submissions: Table, receipt: Receipt, limit: u8) -> List<Submi
     .under((carrier, message_id))
     .from(bound(carrier, message_id, times.first))
     .through(bound(carrier, message_id, times.last))
-  in_time.limit(limit).keys().map(key => from_key(key))
+  var found = List<Candidate>()
+  for row in in_time {
+    (submission, validity) = (from_key(row.key()), row.value().validity)
+    if pairing.fits(receipt, submission, validity) {
+      found.push(Candidate { submission, validity })
+    }
+
+    if found.size >= limit { break }
+  }
+
+  found
 }
 
 fn bound(carrier: Name, message_id: MessageId, at: Moment) -> store.Prefix<Key> {

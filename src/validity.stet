@@ -23,9 +23,7 @@ spec fn owners_fit(known: submissions.Table, filed: receipts.Table) -> Bool {
 }
 
 spec fn may_own(known: submissions.Table, receipt: Receipt, owner: Submission?) -> Bool {
-  if owner is some(submission) {
-    is_known(known, submission) and could_belong(receipt, submission)
-  }
+  if owner is some(submission) { could_own(known, submission, receipt) }
 }
 
 spec fn State.has_right_status(self, submission: Submission) -> Bool {
@@ -90,9 +88,24 @@ spec fn suits(paired_as: Pairing, known: submissions.Table, receipt: Receipt) ->
   }
 }
 
-// The submission is stored, and no receipt counts for it yet.
-spec fn State.has_just_added(self, submission: Submission) -> Bool {
-  @is_valid() and is_known(@submissions, submission) and owns_just(@receipts, submission, [])
+// The submission is stored with this validity, and if it's new, no receipt counts for it yet.
+spec fn State.has_just_stored(self, candidate: Candidate, is_new: Bool) -> Bool {
+  @is_valid()
+    and validity_in(@submissions, candidate.submission) == candidate.validity
+    and if is_new { owns_just(@receipts, candidate.submission, []) }
+}
+
+// The submission has the longer of this validity and any that it had, and no other has changed.
+pub spec fn has_noted(
+  now: submissions.Table,
+  before: submissions.Table,
+  submission: Submission,
+  validity: Validity,
+) -> Bool {
+  validity_in(now, submission) == max(validity, validity_in(before, submission) else validity)
+    and every each: Submission {
+      each == submission or validity_in(now, each) == validity_in(before, each)
+    }
 }
 
 spec fn owns_just(filed: receipts.Table, submission: Submission, owned: [Receipt]) -> Bool {
@@ -133,10 +146,10 @@ spec fn is_reconsidered(
   now: receipts.Table,
   before: receipts.Table,
   receipt: Receipt,
-  submission: Submission,
+  candidate: Candidate,
 ) -> Bool {
   match pairing_of(before, receipt) {
-    some(was) => pairing_of(now, receipt) == was.considering(receipt, submission)
+    some(was) => pairing_of(now, receipt) == was.considering(receipt, candidate)
     none => pairing_of(now, receipt) is none
   }
 }
