@@ -5,12 +5,12 @@ import ./protocol { Command }
 import ./receipts { index_missed_nothing, is_in_flood, pairing_of }
 import ./reports { PartId, Receipt }
 import ./state { State, has_noted }
-import ./submissions { is_known }
+import ./submissions { index_missed_no_submission, is_known }
 
 // Returns the reply.
 pub fn run(edit state: State, command: Command) -> Text {
   // **A receipt that could belong to two submissions confirms neither,** whichever came first.
-  claim if (old state).is_valid() and (old state).is_paired_rightly() and index_missed_nothing() {
+  claim if (old state).is_valid() and (old state).is_paired_rightly() and indexes_missed_nothing() {
     state.is_paired_rightly()
   }
 
@@ -20,7 +20,7 @@ pub fn run(edit state: State, command: Command) -> Text {
     is_known(state.submissions, sending.submission)
   }
 
-  claim if (old state).is_valid() and (old state).is_paired_rightly() and index_missed_nothing() {
+  claim if (old state).is_valid() and (old state).is_paired_rightly() and indexes_missed_nothing() {
     every receipt: Receipt {
       if command is :sent(sending) and pairing_of(state.receipts, receipt) is some(:paired(owner)) {
         owner == sending.submission
@@ -71,6 +71,8 @@ fn apply(edit state: State, command: Command) {
     :dismiss(receipt, operator) => state.dismiss(receipt, operator)
   }
 }
+
+spec fn indexes_missed_nothing() -> Bool { index_missed_nothing() and index_missed_no_submission() }
 
 spec fn is_recorded(state: State, command: Command) -> Bool {
   match command {

@@ -15,7 +15,7 @@ import ./reports {
   ConfirmationId, Meaning, Name, PartId, Receipt, Sending, Submission, Time, Validity,
 }
 import ./status { Status }
-import ./submissions { Known, could_own, is_known, validity_in }
+import ./submissions { Known, could_own, finds_all, is_known, validity_in }
 
 pub type State {
   pub readonly confirmations: confirmations.Table = store.Table(),
@@ -262,14 +262,16 @@ fn State.reconsider(edit self, candidate: Candidate, is_new: Bool) {
 
 pub fn State.record_receipt(edit self, receipt: Receipt) {
   claim if (old self).is_valid() { @is_valid() }
-  claim if (old self).is_paired_rightly() { @is_paired_rightly() }
+  claim if (old self).is_paired_rightly() and finds_all(@submissions, receipt) {
+    @is_paired_rightly()
+  }
 
   // A repeat changes nothing, and a new receipt is paired by the submissions that are stored.
   claim identical(@submissions, old @submissions)
   claim if succeeds and pairing_of(old @receipts, receipt) is none {
     pairing_of(@receipts, receipt) is some(paired_as)
       and not is_decision(paired_as)
-      and suits(paired_as, @submissions, receipt)
+      and (if finds_all(@submissions, receipt) { suits(paired_as, @submissions, receipt) })
       and @has_refiled(old self, receipt, paired_as)
   } else {
     identical(self, old self)

@@ -9,7 +9,22 @@ pub type Key = (Name, MessageId, Moment, PartId)
 // The validity is the longest that has been reported.
 pub data Known { validity: Validity = longest_validity }
 
-pub type Table = store.Table<Key, Known, store.OnDisk>
+pub data Indexes {
+  // Of an identifier's submissions with one validity, those that a receipt fits are all together.
+  by_validity: store.Index<(Name, MessageId, Int, Moment)>,
+}
+
+pub Indexes is store.Indexes<Key, Known> {
+  fn add_keys(edit self, key: Key, known: Known) {
+    @by_validity.add((key.0, key.1, known.validity, key.2))
+  }
+}
+
+pub type Table = store.Table<Key, Known, store.OnDisk, Indexes>
+
+// How many submissions that are past their deadlines a receipt steps over, before it uses the
+// index.
+const max_expired = 1_000
 
 pub fn key_of(submission: Submission) -> Key {
   (submission.carrier, submission.message_id, submission.sent_at, submission.part)
@@ -42,18 +57,8 @@ pub spec fn could_own(submissions: Table, submission: Submission, receipt: Recei
 
 // Returns up to `limit` of the submissions that a receipt could belong to, earliest first.
 pub fn candidates(submissions: Table, receipt: Receipt, limit: u8) -> List<Candidate> {
-  claim every each in result {
-    validity_in(submissions, each.submission) == each.validity and each.could_own(receipt)
-  }
-
-  claim every i in 1..result.size { result[i - 1].submission != result[i].submission }
-
-  // Only the limit leaves one out.
-  claim if result.size < limit {
-    every each: Submission {
-      if could_own(submissions, each, receipt) { result.any(it => it.submission == each) }
-    }
-  }
+  claim are_candidates(result, submissions, receipt)
+  claim if finds_all(submissions, receipt) { is_complete(result, submissions, receipt, limit) }
 
   Receipt { carrier, message_id, .. } = receipt
   times = pairing.sending_times(receipt)
@@ -65,21 +70,91 @@ pub fn candidates(submissions: Table, receipt: Receipt, limit: u8) -> List<Candi
     .under((carrier, message_id))
     .from(bound(carrier, message_id, times.first))
     .through(bound(carrier, message_id, times.last))
-  var found = List<Candidate>()
+  var found = List<Candidate>(), expired = 0
   for row in in_time {
-    (submission, validity) = (from_key(row.key()), row.value().validity)
-    if pairing.fits(receipt, submission, validity) {
-      found.push(Candidate { submission, validity })
+    if found.size >= limit { return found }
+    candidate = Candidate { submission: from_key(row.key()), validity: row.value().validity }
+    if pairing.fits(receipt, candidate.submission, candidate.validity) {
+      found.push(candidate)
+    } else {
+      expired += 1
+      if expired > max_expired { return indexed_candidates(submissions, receipt, limit) }
     }
-
-    if found.size >= limit { break }
   }
 
   found
 }
 
+// The same, for a receipt with no time of submission. Its cost goes by how many different
+// validities the identifier has had, and not by how many submissions.
+fn indexed_candidates(submissions: Table, receipt: Receipt, limit: u8) -> List<Candidate> {
+  claim are_candidates(result, submissions, receipt)
+
+  Receipt { carrier, message_id, .. } = receipt
+  var found = List<Candidate>(), validity: Validity = 1
+  loop {
+    earliest = (carrier, message_id, Int(validity), pairing.earliest_sending(receipt, validity))
+    rest = submissions.all_by(it => it.by_validity).under((carrier, message_id)).from(earliest)
+
+    // The first row that doesn't fit may show that some validities aren't in use.
+    var next: Validity? = none
+    for row in rest.limit(limit) {
+      candidate = Candidate { submission: from_key(row.key()), validity: row.value().validity }
+      if candidate.validity > validity {
+        next = candidate.validity
+        break
+      }
+
+      next = Validity.of(validity + 1)
+      if not pairing.fits(receipt, candidate.submission, candidate.validity) { break }
+      found.push(candidate)
+    }
+
+    validity = next else break
+  }
+
+  found.sort_by(it => it.submission)
+  found.truncate(limit)
+  found
+}
+
 fn bound(carrier: Name, message_id: MessageId, at: Moment) -> store.Prefix<Key> {
   (carrier, message_id, at)
+}
+
+// Each is a different submission that the receipt fits, with the validity that stands.
+spec fn are_candidates(found: [Candidate], submissions: Table, receipt: Receipt) -> Bool {
+  (every each in found {
+    validity_in(submissions, each.submission) == each.validity and each.could_own(receipt)
+  }) and every i in 1..found.size { found[i - 1].submission != found[i].submission }
+}
+
+// Only the limit leaves one out.
+spec fn is_complete(found: [Candidate], submissions: Table, receipt: Receipt, limit: u8) -> Bool {
+  if found.size < limit {
+    every each: Submission {
+      if could_own(submissions, each, receipt) { found.any(it => it.submission == each) }
+    }
+  }
+}
+
+// The index is only relied on to get past submissions whose deadlines have passed.
+pub spec fn finds_all(submissions: Table, receipt: Receipt) -> Bool {
+  has_short_validity = any each: Submission {
+    each.carrier == receipt.carrier
+      and each.message_id == receipt.message_id
+      and validity_in(submissions, each) is some(validity)
+      and validity < longest_validity
+  }
+
+  receipt.submitted_at is not none or not has_short_validity or index_missed_no_submission()
+}
+
+// The prover doesn't know which rows a disk table's index has, so this is only tested.
+pub spec fn index_missed_no_submission() -> Bool {
+  every indexed_candidates(submissions, receipt, limit) returned found {
+    is_complete(found, submissions, receipt, limit)
+  }
 }
 
 // The uses of one identifier are in order of time.

@@ -1,0 +1,39 @@
+import random
+import ./fixtures { receipt, submission }
+
+fn store_one(edit table: Table, submission: Submission, validity: Validity) {
+  table.put(key_of(submission), Known { validity })
+}
+
+// This is `index_missed_no_submission`, which the proofs take as given.
+test "the index finds the earliest submissions that a receipt fits" (seed: u32) {
+  var rng = random.new(seed), table: Table = store.Table()
+  validities = [1, 2, 3, 60, 61, 4319, longest_validity]
+  for n in 0..rng.below(60) {
+    // It's sent at an end of the times that some validity allows, or just outside.
+    ends = [-1m * validities[rng.below(validities.size)] - 2m, 2m]
+    var sent = submission(ends[rng.below(2)] + 1ms * (rng.below(3) - 1), "{n % 9}")
+    if rng.below(8) == 0 { sent.message_id = "70" }
+    if rng.below(8) == 0 { sent.carrier = "vi" }
+    store_one(edit table, sent, validities[rng.below(validities.size)])
+  }
+
+  heard = receipt(:delivered, 0s)
+  stored = table.all().map(row => {
+    Candidate { submission: from_key(row.key()), validity: row.value().validity }
+  })
+
+  fitting = stored.filter(it => pairing.fits(heard, it.submission, it.validity))
+  for limit in [u8(1), 2, 21, 100] {
+    expect indexed_candidates(table, heard, limit) == fitting.first_items(limit)
+    expect candidates(table, heard, limit) == fitting.first_items(limit)
+  }
+}
+
+test "submissions that are past their deadlines hide no other, however many there are" {
+  var table: Table = store.Table()
+  for n in 0..max_expired + each(0, 1) { store_one(edit table, submission(1ms * n), 1 + n % 500) }
+  valid = [submission(-1h), submission(9h), submission(10h)]
+  for it in valid { store_one(edit table, it, 12 * 60) }
+  expect candidates(table, receipt(:delivered, 10h), 21).map(it => it.submission) == valid
+}
