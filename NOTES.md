@@ -20,6 +20,7 @@ None.
 - Only `ERR conflict` disputes an attempt, and it comes before `ERR full`. A dispute changes no submission's status and no carrier's figures, and the refused `SENT` adds no departure time.
 - A refused submission shows only in `could_be` lines and decisions, and its receipts confirm nobody. If it's reported again with the right number of parts, it's accepted and they count for its status, though a disputed attempt stays so. Under another label, it's a second submission.
 - Reports are repeats only if they agree in every field. A `SENT` with a new time is a second submission, but one with a new validity isn't: the longest validity stands, even if the `SENT` that gave it was refused.
+- A `SENT` that takes receipts from confirmations with over 20,000 submissions between them is saved in steps, each with a longer validity. Until it gets its reply, `SHOW` may give it an earlier deadline.
 - A submission's deadline is its `sent_at`, plus its validity, plus 2 minutes. A receipt with no `submitted_at` only fits it up to then. A passed deadline changes no status, outcome or figure.
 - `RESEND` lists the confirmations on `DUE` that have no live attempt. Refused submissions keep no attempt live, and add no carrier to `avoid`.
 - Identifiers are compared exactly, so a gateway has to convert a carrier's that switch between hex and decimal.

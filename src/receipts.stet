@@ -11,7 +11,7 @@ const max_nearby = 10_000
 pub data Filed { receipt: Receipt, pairing: Pairing }
 
 // A receipt is filed under its time of submission if it gives one, and else the time it was done.
-type FiledBy = submitted | done
+pub type FiledBy = submitted | done
 
 // The carrier, the identifier, the name of a FiledBy, and that time.
 type Place = (Name, MessageId, Text, Moment)
@@ -98,13 +98,20 @@ fn count_nearby(receipts: Table, receipt: Receipt) -> Size {
 pub fn open_to(receipts: Table, submission: Submission, validity: Validity) -> List<Filed> {
   claim are_stored(receipts, result)
 
-  var found = List<Filed>()
-  for filed_by in FiledBy.all {
-    (first, last) = places_for(submission, validity, filed_by)
-    found.append(receipts.all_by(it => it.open).from(first).through(last).values())
-  }
+  FiledBy.all.flat_map(filed_by => open_filed_by(receipts, submission, validity, filed_by))
+}
 
-  found
+// Those of them that are filed in one way, earliest first.
+pub fn open_filed_by(
+  receipts: Table,
+  submission: Submission,
+  validity: Validity,
+  filed_by: FiledBy,
+) -> List<Filed> {
+  claim are_stored(receipts, result)
+
+  (first, last) = places_for(submission, validity, filed_by)
+  receipts.all_by(it => it.open).from(first).through(last).values()
 }
 
 // Returns up to `limit` of the wanted receipts that could belong to the submission.

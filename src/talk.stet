@@ -11,6 +11,7 @@ import ./protocol { Command }
 import ./queries
 import ./rejection { Rejection }
 import ./state { State, database }
+import ./steps
 
 const max_line_size = 1_024
 const max_batch_size = 256
@@ -100,11 +101,18 @@ fn save(batch: [Command]) -> List<Text> {
   replies
 }
 
-// Runs the first command, and as many more as there's time for. Returns their replies.
+// Runs the first command, and as many more as there's time for. Returns their replies. A step
+// toward a costly SENT has no reply and ends the turn, so the next turn begins with that SENT
+// again.
 fn take_turn(edit state: State, batch: [Command]) -> List<Text> {
   deadline = Clock.monotonic() + turn_length
   var replies = List<Text>()
   for command in batch {
+    if command is :sent(sending) and steps.first_step(state, sending) is some(step) {
+      _ = commands.run(edit state, :sent(step))
+      break
+    }
+
     replies.push(commands.run(edit state, command))
     if Clock.monotonic() >= deadline { break }
   }

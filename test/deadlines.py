@@ -25,17 +25,20 @@ def receipts_behind_expired_submissions():
 
 
 def longer_validity_behind_many_owners():
-    """One report takes a receipt from as many submissions as can each have one of their own."""
+    """One report takes a receipt from as many submissions as can each have one of their own. Their
+    confirmations are large enough for it to be saved in steps."""
     gateway, operator = Client("gateway"), Client("operator")
     times = range(0, 3 * DAY, 151)
     gateway.report([f"SENT own{at} {stamp(0)} 1 1/1 bsnl 0 {stamp(at)} 1m" for at in times])
+    for n in range(14):
+        gateway.report([f"SENT own{at} {stamp(0)} 1 1/1 bsnl {at}-{n} {stamp(at)}" for at in times])
     gateway.report([f"RECEIPT bsnl 0 DELIVRD {stamp(at + 30)} -" for at in times])
     due = f"DUE {stamp(0)} {stamp(1)}"
     assert operator.ask(due) == []
 
     rival = f"SENT rival {DEPARTURE} 1 1/1 bsnl 0 {stamp(0)}"
     gateway.report([f"{rival} 1m"])
-    seconds = seconds_for(lambda: gateway.report([rival]))
+    seconds = seconds_for(lambda: gateway.report([rival, f"{rival} 6h"]))
     assert seconds < 2, f"the SENT took {seconds:.1f} s"
     assert [line.split()[-1] for line in operator.ask(due)] == ["doubts=1"] * len(times)
 

@@ -1,0 +1,40 @@
+// A long validity can take receipts from some 1,700 submissions with short ones, and each of those
+// has its confirmation rewritten. If they're large, that's too much for one change. Since the
+// longest validity stands, the same report can be saved with shorter ones first, and it ends up the
+// same.
+import ./receipts
+import ./reports { Sending, Submission }
+import ./state { State }
+import ./submissions
+
+// The size, in submissions, of the confirmations that one step should rewrite.
+const step_size = 20_000
+
+// Returns the report with a shorter validity, or none if it can be saved as it is.
+pub fn first_step(state: State, sending: Sending, size: Int = step_size) -> Sending? {
+  // It's the same report, and it lengthens the stored validity, so the steps come to an end.
+  claim if result is some(step) {
+    step == Sending { ..sending, validity: step.validity }
+      and (submissions.validity_in(state.submissions, sending.submission) else 0) < step.validity
+      and step.validity < sending.validity
+  }
+
+  Sending { submission, validity, .. } = sending
+  stored: Int = state.submissions.get(submissions.key_of(submission))?.validity else 0
+  if stored >= validity { return none }
+
+  var losers = Set<Submission>(), rewritten = 0
+  for filed in receipts.open_filed_by(state.receipts, submission, validity, :done) {
+    :paired(owner) = filed.pairing else continue
+    if owner == submission or not losers.add(owner) { continue }
+    confirmation = state.confirmations.get(owner.part.confirmation) else panic("it was reported")
+    rewritten += confirmation.attempts.sum(attempt => attempt.entries.size)
+    if rewritten > size {
+      // The step reaches as far as this receipt.
+      shorter = max((filed.receipt.done_at - submission.sent_at).seconds() / 60, stored + 1)
+      return if shorter < validity { Sending { ..sending, validity: shorter } } else { none }
+    }
+  }
+
+  none
+}
