@@ -93,7 +93,7 @@ pub fn Confirmation.add(edit self, sending: Sending) -> Bool {
     if @attempts[at].entries.any(entry => entry.submission == submission) { return false }
   }
 
-  if @attempts.sum(attempt => attempt.entries.size) >= max_submissions { fail Rejection.full }
+  if @submission_count() >= max_submissions { fail Rejection.full }
   entry = Entry { submission }
   if index is some(at) {
     @attempts[at].entries.push(entry)
@@ -107,6 +107,8 @@ pub fn Confirmation.add(edit self, sending: Sending) -> Bool {
 
   true
 }
+
+pub fn Confirmation.submission_count(self) -> Int { @attempts.sum(attempt => attempt.entries.size) }
 
 pub fn Confirmation.status_of(self, submission: Submission) -> Status? {
   claim @recorded(submission) == result
@@ -303,7 +305,7 @@ fn Attempt.outcome_of_part(self, number: Int) -> Outcome {
   }
 }
 
-fn Entry.is_part(self, number: Int) -> Bool { @submission.part.number == number }
+pub fn Entry.is_part(self, number: Int) -> Bool { @submission.part.number == number }
 
 // Nobody knows what the whole of a disputed attempt is.
 spec fn is_whole(attempt: Attempt) -> Bool {

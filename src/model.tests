@@ -128,6 +128,27 @@ fn Model.awaits_decision(self, sent: Sent) -> Bool {
   }
 }
 
+fn Model.is_spent(self, sent: Sent, at: Int) -> Bool {
+  match @status(sent) {
+    "failed" | "conflicting" => true
+    "awaiting" | "in_progress" => at > @deadline(sent)
+    else => false
+  }
+}
+
+fn Model.is_live(self, attempt: [Sent], at: Int) -> Bool {
+  parts = List.filled_by(attempt[0].parts, i => attempt.filter(it => it.part == i + 1))
+  has_lost_part = parts.any(tries => {
+    if tries.is_empty() {
+      attempt.all(it => at > @deadline(it))
+    } else {
+      tries.all(it => @is_spent(it, at))
+    }
+  })
+
+  not @is_disputed(attempt) and not has_lost_part
+}
+
 // ## The lines of each reply
 
 fn Model.summary(self, pnr: Int) -> Text {
@@ -139,6 +160,20 @@ fn Model.summary(self, pnr: Int) -> Text {
 fn Model.due(self, from: Int, until: Int) -> List<Text> {
   leaving = Set.of(@departures.filter(it => from <= it.0 < until).sorted().map(it => it.1)).keys()
   leaving.filter(pnr => @outcome(pnr) != "delivered").map(pnr => @summary(pnr))
+}
+
+fn Model.resend(self, from: Int, until: Int, at: Int) -> List<Text> {
+  var lines = List<Text>()
+  for line in @due(from, until) {
+    pnr = line.cut(' ').0.to_int() else panic("a line begins with its PNR")
+    if @attempts(pnr).any(it => @is_live(it, at)) { continue }
+    avoid = carriers.filter(
+      name => @sent.any(it => it.pnr == pnr and it.carrier == name and @is_spent(it, at))
+    )
+    lines.push(if avoid.is_empty() { "{line} avoid=-" } else { "{line} avoid={avoid.join(",")}" })
+  }
+
+  lines
 }
 
 fn Model.show(self, pnr: Int) -> List<Text> {
@@ -373,6 +408,8 @@ fn expect_agreement(edit rng: random.Rng, edit desk: Desk, model: Model) {
   for (from, until) in [(0, 9001), (min(one, other), max(one, other))] {
     period = "{stamp(from)} {stamp(until)}"
     expect_reply(edit desk, "DUE {period}", model.due(from, until))
+    at = (rng.choice(model.sent).map(it => model.deadline(it)) else 0) + rng.below(2)
+    expect_reply(edit desk, "RESEND {period} {stamp(at)}", model.resend(from, until, at))
     figures = carriers.filter_map(carrier => model.figures(carrier, from, until))
     expect_reply(edit desk, "CARRIERS {period}", figures)
   }
@@ -411,6 +448,7 @@ fn all_answers(reports: [Report]) -> List<Text> {
 
   all_time = "{stamp(0)} {stamp(9001)}"
   var answers: List<Text> = [desk.ask("DUE {all_time}"), desk.ask("CARRIERS {all_time}")]
+  for at in minutes { answers.push(desk.ask("RESEND {all_time} {stamp(at)}")) }
   for pnr in 0..pnr_count { answers.push(desk.ask("SHOW {pnr}")) }
   for carrier in carriers {
     for list in ["DOUBTFUL", "UNMATCHED"] { answers.push(desk.ask("{list} {carrier}")) }

@@ -22,6 +22,7 @@ pub data Period { from: Time, until: Time }
 pub type Query =
   | show(confirmation: ConfirmationId)
   | due(period: Period, cursor: Text)
+  | resend(period: Period, at: Time, cursor: Text)
   | carriers(period: Period)
   | doubtful(carrier: Name, cursor: Text)
   | unmatched(carrier: Name, cursor: Text)
@@ -59,7 +60,8 @@ pub fn parse(caller: Caller, line: [u8], now: Moment) -> Request {
 
 table role_for(command: Str) -> Role? {
   "BOOKED" or "SENT" or "RECEIPT" => :gateway
-  "SHOW" or "DUE" or "CARRIERS" or "DOUBTFUL" or "UNMATCHED" or "ASSIGN" or "DISMISS" => :operator
+  "SHOW" or "DUE" or "RESEND" or "CARRIERS" or "DOUBTFUL" or "UNMATCHED" => :operator
+  "ASSIGN" or "DISMISS"           => :operator
   else                            => none
 }
 
@@ -111,6 +113,11 @@ fn parse_query(words: [Str], now: Moment) -> Query {
   match words {
     ["SHOW", id] => :show(parse_confirmation(id))
     ["DUE", from, until, ..] => :due(parse_period(from, until, now), parse_cursor(words[3..]))
+    ["RESEND", from, until, at, ..] => :resend(
+      parse_period(from, until, now),
+      parse_relative_time(at, now),
+      parse_cursor(words[4..]),
+    )
     ["CARRIERS", from, until] => :carriers(parse_period(from, until, now))
     ["DOUBTFUL", carrier, ..] => :doubtful(parse_name(carrier), parse_cursor(words[2..]))
     ["UNMATCHED", carrier, ..] => :unmatched(parse_name(carrier), parse_cursor(words[2..]))

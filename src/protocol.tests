@@ -83,3 +83,11 @@ test "a validity is digits and then m or h, from 1 minute to 72 hours" {
     for unit in ["m", "h"] { expect validity_from("{number}{unit}") fails :bad }
   }
 }
+
+expect from_operator("RESEND now +6h -90m")
+  == :query(:resend(Period { from: now, until: now + 6h }, now - 90m, ""))
+
+expect from_operator("RESEND now +6h") fails :args
+expect from_operator("RESEND now +6h now cursor extra") fails :args
+expect from_operator("RESEND now +6h soon") fails :bad
+expect from_gateway("RESEND now +6h now") fails :denied

@@ -8,12 +8,19 @@ import ./pairing { Pairing }
 import ./protocol { Period, Query }
 import ./receipts
 import ./rejection { Rejection }
-import ./reports { AttemptId, ConfirmationId, Name, Receipt, Submission, longest_validity }
+import ./reports { AttemptId, ConfirmationId, Name, Receipt, Submission, Time, longest_validity }
+import ./resend
 import ./state { State }
 import ./submissions
 
 const india_offset_minutes = 330
 const page_size = 100
+
+// A page of RESEND ends once it has read this many confirmations and submissions.
+const max_resend_reads = 10_000
+
+// RESEND reads DUE's index, so this tells their cursors apart.
+const resend_mark = "r."
 
 // The most receipts that are shown for a submission, or submissions for a receipt.
 const max_details = 20
@@ -22,6 +29,7 @@ pub fn run(state: State, query: Query) -> Text {
   page = match query {
     :show(id) => Page { items: show(state, id) }
     :due(period, cursor) => due(state, period, cursor)
+    :resend(period, at, cursor) => to_resend(state, period, at, cursor, max_resend_reads)
     :carriers(period) => Page { items: performance(state, period) }
     :doubtful(carrier, cursor) => unpaired(state, carrier, :doubtful, cursor)
     :unmatched(carrier, cursor) => unpaired(state, carrier, :unmatched, cursor)
@@ -43,6 +51,28 @@ fn due(state: State, period: Period, cursor: Str) -> Page<Text> {
 
   // The index has a rescheduled confirmation once for each of its times.
   Page { items: Set.of(page.items).keys(), next: page.next }
+}
+
+// Lists those of them that have no live attempt. It reads one confirmation at a time, so that it
+// can stop when it has read enough, however few it has found.
+fn to_resend(state: State, period: Period, at: Time, cursor: Str, max_reads: Int) -> Page<Text> {
+  var lines = Set<Text>(), position: Text = cursor.strip_prefix(resend_mark) else "", reads = 0
+  while lines.size < page_size and reads < max_reads {
+    undelivered =
+      state.confirmations.all_by(it => it.undelivered).from(period.from).before(period.until)
+    one = undelivered.page(position, 1, (id, confirmation) => (id, confirmation))
+    for (id, confirmation) in one.items {
+      reads += 1 + confirmation.submission_count()
+      if not resend.is_needed(state.submissions, confirmation, at) { continue }
+      avoid = resend.carriers_to_avoid(state.submissions, confirmation, at)
+      carrier_list = if avoid.is_empty() { "-" } else { avoid.join(",") }
+      lines.add("{summary(state, id, confirmation)} avoid={carrier_list}")
+    }
+
+    position = one.next else return Page { items: lines.keys() }
+  }
+
+  Page { items: lines.keys(), next: "{resend_mark}{position}" }
 }
 
 fn summary(state: State, id: ConfirmationId, confirmation: Confirmation) -> Text {

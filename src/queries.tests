@@ -138,3 +138,37 @@ test "each delivery's time is counted in whole seconds" {
 
   expect desk.ask("CARRIERS @10:00 @11:00").contains(" mean_seconds=0 ")
 }
+
+test "RESEND fills its pages past the confirmations that are live" {
+  var desk = Desk()
+  for n in 1000..1500 {
+    desk.report("SENT {n} @13:00 1 1/1 jio {n} @10:00 {1 + n % 2}h")
+  }
+
+  pages = desk.pages("RESEND now +2h now")
+  expect pages.map(page => page.size) == [100, 100, 50]
+  expect pages.flat_map(page => page)
+    == List.filled_by(250, n => "{1000 + 2 * n} @13:00 pending attempts=1 doubts=0 avoid=jio")
+}
+
+test "a page of RESEND that has read enough ends early, and the next goes on from there" {
+  var desk = Desk()
+  for n in 0..3 { desk.report("SENT {n} @13:00 1 1/1 jio {n} @10:00") }
+  desk.report("BOOKED last @13:30")
+  noon: Time = Moment.from_seconds(1_803_882_600)
+  period = Period { from: noon, until: noon + 2h }
+  first = to_resend(desk.state, period, noon, "", max_reads: 4)
+  second =
+    to_resend(desk.state, period, noon, first.next else panic("there's no cursor"), max_reads: 4)
+  expect first.items == [] and second.next is none
+  expect second.items == ["last 2027-03-01T13:30:00+05:30 unsent attempts=0 doubts=0 avoid=-"]
+}
+
+test "a cursor from DUE gives RESEND's first page, and the other way round" {
+  var desk = Desk()
+  for n in 0..101 { desk.report("BOOKED pnr{n} @13:00") }
+  (one, other) = each(("DUE now +2h", "RESEND now +2h now"), ("RESEND now +2h now", "DUE now +2h"))
+  ["OK", "100", cursor] =
+    desk.ask(one).lines()[0].words().list()[..] else panic("there's no cursor")
+  for stray in [cursor, "r.", "r.x"] { expect desk.ask("{other} {stray}") == desk.ask(other) }
+}

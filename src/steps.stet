@@ -28,7 +28,7 @@ pub fn first_step(state: State, sending: Sending, size: Int = step_size) -> Send
     :paired(owner) = filed.pairing else continue
     if owner == submission or not losers.add(owner) { continue }
     confirmation = state.confirmations.get(owner.part.confirmation) else panic("it was reported")
-    rewritten += confirmation.attempts.sum(attempt => attempt.entries.size)
+    rewritten += confirmation.submission_count()
     if rewritten > size {
       // The step reaches as far as this receipt.
       shorter = max((filed.receipt.done_at - submission.sent_at).seconds() / 60, stored + 1)

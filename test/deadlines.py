@@ -3,6 +3,41 @@
 from harness import DAY, Client, seconds_for, stamp, start_server, stop_server, timed
 
 DEPARTURE = stamp(9 * DAY)
+HOUR = 3600
+
+
+def resend(operator, request):
+    """Returns the lines of every page, and checks that each page came within 2 seconds."""
+    lines = operator.ask(f"RESEND {request}")
+    print(f"the slowest page took {operator.slowest_page:.2f} s", flush=True)
+    assert operator.slowest_page < 2
+    return lines
+
+
+def resend_among_live_confirmations():
+    gateway, operator, names = Client("gateway"), Client("operator"), [f"P{n}" for n in range(1, 200_001)]
+    gateway.report([f"SENT {name} {stamp(11 * DAY)} 1 1/1 jio {name.lower()} {stamp(0)} 6h" for name in names])
+    gateway.report([f"BOOKED Z {stamp(11 * DAY + HOUR)}"])
+    period = f"{stamp(11 * DAY)} {stamp(12 * DAY)}"
+    unsent = "Z 2027-01-26T14:30:00+05:30 unsent attempts=0 doubts=0 avoid=-"
+    assert resend(operator, f"{period} {stamp(2 * HOUR)}") == [unsent]
+
+    overdue = [f"{name} 2027-01-26T13:30:00+05:30 pending attempts=1 doubts=0 avoid=jio" for name in sorted(names)]
+    assert resend(operator, f"{period} {stamp(6 * HOUR + 121)}") == overdue + [unsent]
+
+
+def resend_among_largest_confirmations():
+    """Each has 100 departure times, so it's read 100 times. One has a part that was never sent."""
+    gateway, operator = Client("gateway"), Client("operator")
+    for first, parts in [(20, 255), (22, 254)]:
+        name = f"{first:p>64}"
+        for n in range(1000):
+            part = f"{name} {stamp(first * DAY + n % 100)} {'l' * 64} {n % parts + 1}/255"
+            gateway.report([f"SENT {part} {'c' * 32} {n:064} {stamp(0)} 1h"])
+
+        period = f"{stamp(first * DAY)} {stamp((first + 1) * DAY)}"
+        assert resend(operator, f"{period} {stamp(HOUR)}") == []
+        assert {line.split()[0] for line in resend(operator, f"{period} {stamp(DAY)}")} == {name}
 
 
 def receipts_behind_expired_submissions():
@@ -45,7 +80,12 @@ def longer_validity_behind_many_owners():
 
 server = start_server()
 try:
-    for step in (receipts_behind_expired_submissions, longer_validity_behind_many_owners):
+    for step in (
+        resend_among_live_confirmations,
+        resend_among_largest_confirmations,
+        receipts_behind_expired_submissions,
+        longer_validity_behind_many_owners,
+    ):
         timed(step)
     stop_server(server)
 finally:

@@ -51,13 +51,15 @@ class Client:
             assert reply == "OK", f"{line} gave {reply!r}"
 
     def ask(self, request):
-        """Returns the lines of every page."""
-        lines, cursor = [], [""]
+        """Returns the lines of every page, and notes how many seconds the slowest took."""
+        lines, cursor, self.slowest_page = [], [""], 0
         while cursor:
+            began = time.monotonic()
             self.socket.sendall(f"{request} {cursor[0]}\n".encode())
             status, count, *cursor = self.replies.readline().split()
             assert status == "OK", f"{request} gave {status} {count}"
             lines += [self.replies.readline().rstrip() for _ in range(int(count))]
+            self.slowest_page = max(self.slowest_page, time.monotonic() - began)
         return lines
 
 
