@@ -9,6 +9,8 @@ import ./submissions { index_missed_no_submission, is_known }
 
 // Returns the reply.
 pub fn run(edit state: State, command: Command) -> Text {
+  claim if (old state).is_valid() { state.is_valid() }
+
   // **A receipt that could belong to two submissions confirms neither,** whichever came first.
   claim if (old state).is_valid() and (old state).is_paired_rightly() and indexes_missed_nothing() {
     state.is_paired_rightly()

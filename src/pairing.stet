@@ -122,6 +122,8 @@ pub fn reach(receipt: Receipt) -> Duration {
 // A submission that's considered for a receipt.
 pub data Candidate { submission: Submission, validity: Validity }
 
+pub Candidate is Ordered
+
 pub spec fn Candidate.could_own(self, receipt: Receipt) -> Bool {
   could_belong(receipt, @submission, @validity)
 }

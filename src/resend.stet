@@ -24,6 +24,11 @@ fn is_live(known: submissions.Table, attempt: Attempt, at: Time) -> Bool {
   if attempt.is_disputed { return false }
   var has_unsent_part = false
   for number in 1..attempt.part_count + 1 {
+    invariant has_unsent_part == any earlier in 1..number { not is_sent(attempt, earlier) }
+    invariant every earlier in 1..number {
+      if is_sent(attempt, earlier) { not is_lost(known, attempt, earlier, at) }
+    }
+
     if not attempt.entries.any(it => it.is_part(number)) {
       has_unsent_part = true
     } else if attempt.entries.all(it => not it.is_part(number) or is_spent(known, it, at)) {
@@ -42,15 +47,25 @@ pub fn carriers_to_avoid(
 ) -> List<Name> {
   claim every carrier: Name {
     result.has(carrier) == any attempt in confirmation.attempts {
-      any entry in attempt.entries {
-        entry.submission.carrier == carrier and has_run_out(known, entry, at)
-      }
+      has_spent_with(known, attempt.entries, carrier, at)
     }
   }
 
   var carriers = Set<Name>()
-  for attempt in confirmation.attempts {
-    for entry in attempt.entries {
+  for done, attempt in confirmation.attempts {
+    invariant every carrier: Name {
+      carriers.has(carrier) == any earlier in confirmation.attempts[..done] {
+        has_spent_with(known, earlier.entries, carrier, at)
+      }
+    }
+
+    spec before = carriers
+    for seen, entry in attempt.entries {
+      invariant every carrier: Name {
+        carriers.has(carrier)
+          == (before.has(carrier) or has_spent_with(known, attempt.entries[..seen], carrier, at))
+      }
+
       if is_spent(known, entry, at) { carriers.add(entry.submission.carrier) }
     }
   }
@@ -82,7 +97,7 @@ spec fn is_given_up(known: submissions.Table, attempt: Attempt, at: Time) -> Boo
 }
 
 spec fn is_lost(known: submissions.Table, attempt: Attempt, number: Int, at: Time) -> Bool {
-  if any entry in attempt.entries { entry.submission.part.number == number } {
+  if is_sent(attempt, number) {
     every entry in attempt.entries {
       if entry.submission.part.number == number { has_run_out(known, entry, at) }
     }
@@ -91,9 +106,24 @@ spec fn is_lost(known: submissions.Table, attempt: Attempt, number: Int, at: Tim
   }
 }
 
+spec fn is_sent(attempt: Attempt, number: Int) -> Bool {
+  any entry in attempt.entries { entry.submission.part.number == number }
+}
+
 spec fn has_run_out(known: submissions.Table, entry: Entry, at: Time) -> Bool {
   entry.status is :failed | :conflicting
     or (entry.status is :awaiting | :in_progress and has_passed(known, entry.submission, at))
+}
+
+spec fn has_spent_with(
+  known: submissions.Table,
+  entries: [Entry],
+  carrier: Name,
+  at: Time,
+) -> Bool {
+  any entry in entries {
+    entry.submission.carrier == carrier and has_run_out(known, entry, at)
+  }
 }
 
 spec fn has_passed(known: submissions.Table, submission: Submission, at: Time) -> Bool {

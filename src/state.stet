@@ -136,6 +136,8 @@ pub fn State.record_sending(edit self, sending: Sending) {
     fail reason
   }
 
+  spec was_valid = (old self).is_valid()
+  prove if was_valid { confirmations.is_well_filed(@confirmations) }
   if is_new {
     carriers.update(edit @tallies, submission.carrier, submission.sent_at, tally => {
       tally.count_submission(submission.sent_at, :awaiting, 1)
@@ -145,18 +147,67 @@ pub fn State.record_sending(edit self, sending: Sending) {
     if known is not none { @recount(submission) }
   }
 
+  prove identical(@submissions, old @submissions) and identical(@receipts, old @receipts)
+  prove if was_valid { @has_right_status(submission) }
+  prove if was_valid { @is_valid_but_for(submission) }
+  prove if (old self).is_paired_rightly() { @is_paired_rightly() }
   @note_submission(submission, sending.validity, known)
 }
 
 // Stores a submission for receipts to find, unless it's `known` with as long a validity already.
 fn State.note_submission(edit self, submission: Submission, validity: Validity, known: Known?) {
+  proved require known == @submissions.row(submissions.key_of(submission))
+  claim has_noted(@submissions, old @submissions, submission, validity)
+  claim has_same_accepted(@confirmations, old @confirmations)
+  claim keeps_terms(@confirmations, old @confirmations)
+  claim if (old self).is_valid_but_for(submission) {
+    @is_valid() and has_same_reports_and_decisions(@receipts, old @receipts)
+  }
+
+  claim if (old self).is_valid_but_for(submission)
+      and (old self).is_paired_rightly()
+      and index_missed_nothing() {
+    @is_paired_rightly()
+  }
+
   if known is some(earlier) and earlier.validity >= validity { return }
+  spec before = self
   @submissions.put(submissions.key_of(submission), Known { validity })
+  prove has_noted(@submissions, before.submissions, submission, validity)
+  prove every receipt: Receipt {
+    every each: Submission {
+      could_own(@submissions, each, receipt)
+        == (could_own(before.submissions, each, receipt)
+          or (each == submission and pairing.could_belong(receipt, submission, validity)))
+    }
+  }
+
+  prove if before.is_valid_but_for(submission) {
+    @has_just_stored(Candidate { submission, validity }, known is none)
+  }
+
   @reconsider(Candidate { submission, validity }, is_new: known is none)
 }
 
 // Returns false if the submission was there already.
 fn State.add_to_confirmation(edit self, sending: Sending) -> Bool {
+  claim identical(@submissions, old @submissions) and identical(@receipts, old @receipts)
+  claim if confirmations.is_well_filed(old @confirmations) {
+    confirmations.is_well_filed(@confirmations)
+  }
+
+  // A new submission starts out with no receipt, and no other status changes.
+  claim if succeeds {
+    result == not is_accepted(old @confirmations, sending.submission) and every each: Submission {
+      status_in(@confirmations, each)
+        == if result and each == sending.submission {
+          some(Status.awaiting)
+        } else {
+          status_in(old @confirmations, each)
+        }
+    }
+  }
+
   claim if succeeds { has_terms(@confirmations, sending) }
   claim every each: PartId {
     is_disputed(@confirmations, each)
@@ -187,8 +238,8 @@ fn State.add_to_confirmation(edit self, sending: Sending) -> Bool {
   is_new
 }
 
-// Pairs receipts again, now that there's one more submission that they could belong to, or
-// one with a later deadline.
+// Pairs receipts again, now that there's one more submission that they could belong to, or one
+// with a later deadline.
 fn State.reconsider(edit self, candidate: Candidate, is_new: Bool) {
   claim if (old self).has_just_stored(candidate, is_new) { @is_valid() }
   claim identical(@submissions, old @submissions)
@@ -229,6 +280,7 @@ fn State.reconsider(edit self, candidate: Candidate, is_new: Bool) {
       }
     }
 
+    invariant if was_valid and gained.is_empty() { @has_right_status(submission) }
     invariant if was_valid and is_new { owns_just(@receipts, submission, gained) }
 
     revised = filed.pairing.considering(filed.receipt, candidate)

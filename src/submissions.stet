@@ -72,11 +72,21 @@ pub fn candidates(submissions: Table, receipt: Receipt, limit: u8) -> List<Candi
     .through(bound(carrier, message_id, times.last))
   var found = List<Candidate>(), expired = 0
   for row in in_time {
+    invariant are_candidates(found, submissions, receipt)
+    invariant every each in found { _rest.rows_left().get(key_of(each.submission)) is none }
+    invariant every each: Submission {
+      if could_own(submissions, each, receipt) {
+        found.any(it => it.submission == each) or _rest.rows_left().get(key_of(each)) is not none
+      }
+    }
+
     if found.size >= limit { return found }
     candidate = Candidate { submission: from_key(row.key()), validity: row.value().validity }
     if pairing.fits(receipt, candidate.submission, candidate.validity) {
       found.push(candidate)
     } else {
+      prove receipt.submitted_at is none and candidate.validity < longest_validity
+      prove validity_in(submissions, candidate.submission) == candidate.validity
       expired += 1
       if expired > max_expired { return indexed_candidates(submissions, receipt, limit) }
     }
@@ -93,12 +103,16 @@ fn indexed_candidates(submissions: Table, receipt: Receipt, limit: u8) -> List<C
   Receipt { carrier, message_id, .. } = receipt
   var found = List<Candidate>(), validity: Validity = 1
   loop {
+    invariant all_fit(found, submissions, receipt)
+
     earliest = (carrier, message_id, Int(validity), pairing.earliest_sending(receipt, validity))
     rest = submissions.all_by(it => it.by_validity).under((carrier, message_id)).from(earliest)
 
     // The first row that doesn't fit may show that some validities aren't in use.
     var next: Validity? = none
     for row in rest.limit(limit) {
+      invariant all_fit(found, submissions, receipt)
+
       candidate = Candidate { submission: from_key(row.key()), validity: row.value().validity }
       if candidate.validity > validity {
         next = candidate.validity
@@ -113,7 +127,8 @@ fn indexed_candidates(submissions: Table, receipt: Receipt, limit: u8) -> List<C
     validity = next else break
   }
 
-  found.sort_by(it => it.submission)
+  found.sort()
+  found.dedup()  // The index has no repeats, but the proof can't see that.
   found.truncate(limit)
   found
 }
@@ -124,9 +139,14 @@ fn bound(carrier: Name, message_id: MessageId, at: Moment) -> store.Prefix<Key> 
 
 // Each is a different submission that the receipt fits, with the validity that stands.
 spec fn are_candidates(found: [Candidate], submissions: Table, receipt: Receipt) -> Bool {
-  (every each in found {
+  all_fit(found, submissions, receipt)
+    and every i in 1..found.size { found[i - 1].submission != found[i].submission }
+}
+
+spec fn all_fit(found: [Candidate], submissions: Table, receipt: Receipt) -> Bool {
+  every each in found {
     validity_in(submissions, each.submission) == each.validity and each.could_own(receipt)
-  }) and every i in 1..found.size { found[i - 1].submission != found[i].submission }
+  }
 }
 
 // Only the limit leaves one out.

@@ -105,9 +105,13 @@ fn save(batch: [Command]) -> List<Text> {
 // toward a costly SENT has no reply and ends the turn, so the next turn begins with that SENT
 // again.
 fn take_turn(edit state: State, batch: [Command]) -> List<Text> {
+  claim if (old state).is_valid() { state.is_valid() }
+
   deadline = Clock.monotonic() + turn_length
   var replies = List<Text>()
   for command in batch {
+    invariant if (old state).is_valid() { state.is_valid() }
+
     if command is :sent(sending) and steps.first_step(state, sending) is some(step) {
       _ = commands.run(edit state, :sent(step))
       break

@@ -88,6 +88,17 @@ spec fn suits(paired_as: Pairing, known: submissions.Table, receipt: Receipt) ->
   }
 }
 
+// All that may be wrong is that receipts can't find this submission yet.
+spec fn State.is_valid_but_for(self, submission: Submission) -> Bool {
+  receipts.is_well_filed(@receipts)
+    and confirmations.is_well_filed(@confirmations)
+    and owners_fit(@submissions, @receipts)
+    and (every each: Submission { @has_right_status(each) })
+    and every each: Submission {
+      each == submission or is_known(@submissions, each) or not is_accepted(@confirmations, each)
+    }
+}
+
 // The submission is stored with this validity, and if it's new, no receipt counts for it yet.
 spec fn State.has_just_stored(self, candidate: Candidate, is_new: Bool) -> Bool {
   @is_valid()
