@@ -29,7 +29,7 @@ A request is a line of words, and the first is `AUTH gateway TOKEN` or `AUTH ope
 | A gateway sends | To say |
 |-|-|
 | `BOOKED confirmation departure` | A confirmation is owed. It's optional, but gets one that's never sent onto the list |
-| `SENT confirmation departure attempt part/parts carrier id sent_at` | A carrier took one part, and called it `id`. This is a *submission*. `attempt` is a label that the gateway chooses |
+| `SENT confirmation departure attempt part/parts carrier id sent_at [validity]` | A carrier took one part, and called it `id`. This is a *submission*. `attempt` is a label that the gateway chooses, and `validity` is how long the carrier was told to keep trying |
 | `RECEIPT carrier id stat done_at submitted_at` | A carrier's receipt, with the carrier's own times. `submitted_at` is `-` if it gave none |
 
 `stat` is SMPP's. `DELIVRD` is a delivery, `UNDELIV`, `EXPIRED`, `DELETED` and `REJECTD` are failures, and `ENROUTE`, `ACCEPTD` and `UNKNOWN` are progress.
@@ -37,6 +37,7 @@ A request is a line of words, and the first is `AUTH gateway TOKEN` or `AUTH ope
 | An operator sends | For |
 |-|-|
 | `DUE from until` | The undelivered confirmations that depart in that period, soonest first. Each is `unsent`, `pending` or `failed`, and `doubts` counts its submissions that await a decision |
+| `RESEND from until at` | Those of them that are no longer worth waiting for at the time `at`, each with the carriers to `avoid` |
 | `SHOW confirmation` | Its attempts, their submissions, and those submissions' final receipts |
 | `CARRIERS from until` | Each carrier's counts, share delivered and mean time to deliver |
 | `DOUBTFUL carrier` | Final receipts that fit several submissions, newest first, each with its `could_be` lines |
@@ -44,15 +45,32 @@ A request is a line of words, and the first is `AUTH gateway TOKEN` or `AUTH ope
 | `ASSIGN receipt submission` | Resolving a doubt. Give the five words after `receipt`, and the four after `could_be` |
 | `DISMISS receipt` | Making a receipt count for nobody |
 
-`from` and `until` may also be `now` or a distance from it, as in `DUE now +6h` or `CARRIERS -24h now`. The answer to a question is `OK n` and then n lines. If a list goes on, a cursor follows the n, and you add it to the same request for the next page.
+`from`, `until` and `at` may also be `now` or a distance from it, as in `DUE now +6h` or `CARRIERS -24h now`. The answer to a question is `OK n` and then n lines. If a list goes on, a cursor follows the n, and you add it to the same request for the next page.
 
-A write gets `OK` once it's on disk. A rejected one gets `ERR word` (src/rejection.stet explains each), and changes nothing, except that a `SENT` which gets `ERR conflict` or `ERR full` is kept as a *refused* submission, and a conflict disputes its attempt. After `ERR down` or a lost connection, send every report again that hasn't had `OK` or a rejection, which is always safe. The server closes the connection after `ERR down`, a failed `AUTH`, an unknown command, a line over 1,024 bytes (`ERR long`) or ten idle minutes.
+A write gets `OK` once it's on disk. A rejected one gets `ERR word` (src/rejection.stet explains each), and changes nothing, except that a `SENT` which gets `ERR conflict` or `ERR full` is kept as a *refused* submission, with its validity, and a conflict disputes its attempt. After `ERR down` or a lost connection, send every report again that hasn't had `OK` or a rejection, which is always safe. The server closes the connection after `ERR down`, a failed `AUTH`, an unknown command, a line over 1,024 bytes (`ERR long`) or ten idle minutes.
 
 ## Disputed attempts
 An attempt keeps the number of parts that it was first reported with. A `SENT` with another number gets `ERR conflict`, and the attempt is then *disputed* for good. Its line in `SHOW` ends in `disputed`, and it counts as failed whatever its receipts say. So have the message sent again, as another attempt.
 
+## Validity and deadlines
+A validity is digits and then `m` or `h`, from `1m` to `72h`, and is 72 hours if a `SENT` gives none. A submission's *deadline* is its `sent_at`, plus its validity, plus 2 minutes. If the validity is under 72 hours, the `part` line in `SHOW` ends in `deadline=TIME`.
+
+**A validity is only safe if the carrier keeps to it.** A late receipt with no `submitted_at` may go to a later use of its identifier, and take the wrong passenger off the list.
+
+If a submission is reported with several validities, the longest stands, even if that report was refused. So a longer one may pair an unmatched receipt, or put a paired one in doubt. A passed deadline isn't a failure, and a receipt that's dated in time counts whenever it arrives.
+
+## What to send again
+`RESEND` gives the lines of `DUE` whose confirmation has no *live* attempt at the time `at`, including the `unsent` ones. `at` is only compared with deadlines, so every stored report counts, whatever its date.
+
+- A submission is *spent* if it's `failed` or `conflicting`, or if it's `awaiting` or `in_progress` and `at` is after its deadline. Doubtful receipts make no difference.
+- A part is *lost* if all of its submissions are spent. A part with none is lost once `at` is after every deadline in its attempt.
+- An attempt is live unless it's disputed or has a lost part.
+- Each line ends in `avoid=` and the carriers of the confirmation's spent submissions, as in `avoid=airtel,vi`, or `avoid=-` if there are none.
+
+Refused submissions play no part in that. A page may be short or empty though the list goes on, so keep asking until there's no cursor.
+
 ## How receipts are paired
-A receipt could belong to a submission that has the same carrier and identifier, and was sent within 2 minutes of its `submitted_at`. With no `submitted_at`, it could belong to any from the 72 hours and 2 minutes before `done_at`. Either way, the sending may be up to 2 minutes after `done_at`. Those limits are inclusive, and the 2 minutes are because clocks differ.
+A receipt could belong to a submission that has the same carrier and identifier, and was sent within 2 minutes of its `submitted_at`. With no `submitted_at`, it could belong to any whose deadline is at or after `done_at`. Either way, the sending may be up to 2 minutes after `done_at`. Those limits are inclusive, and the 2 minutes are because clocks differ.
 
 A receipt counts only while exactly one submission fits. So a record of sending that comes late can put a delivered confirmation back on the list. A refused submission is one of those that may fit, since the carrier has it all the same, but it's no part of its confirmation. NOTES.md has the finer rules.
 
@@ -65,7 +83,7 @@ A new receipt gets `ERR full` if its carrier's identifier already has **10,000**
 So a `SENT` has at most 20,000 receipts to pair, and an identifier with 1,000 receipts a day never meets the limit. Pairing that many takes memory, so don't set `STET_MEMORY` below 256M. A repeat of a stored receipt always gets `OK`. A refused receipt isn't kept and counts for nobody, even if it's a failure, so take up such a flood with the carrier.
 
 ## Data from older builds
-It opens, but its past conflicts, pairings and floods aren't put right. An older build may refuse the data afterward, so take a backup first.
+It opens, but its past conflicts, pairings and floods aren't put right. An older build may refuse the data afterward, so take a backup first. Its submissions have a validity of 72 hours. The first start builds an index of them, and requests wait meanwhile, for up to 30 s for each million.
 
 - An attempt that had `ERR conflict` isn't disputed unless it gets another.
 - A stored receipt that's dated in the 2 minutes past 72 hours isn't paired again with the submissions that were stored. So it may still count for a later use of its identifier, even one that's reported after the upgrade, until an operator decides it.
@@ -78,34 +96,38 @@ These are proved of the stored tables, starting from an empty server. src/promis
 - A `SENT` that gives a stored attempt another number of parts disputes it. Nothing else does, and no command ends a dispute.
 - After every saved change, each submission's status is what the receipts that count for it say, and a delivery is dated by the earliest. A receipt only counts for a reported submission that it fits.
 - Recording a progress receipt changes no status but `awaiting`, and recording a receipt again changes nothing.
-- A receipt fits its own submission, if the carrier was done within 72 hours and its times are within 2 minutes of the gateway's clock.
-- When a new receipt is accepted, it's paired if just one stored submission fits it, and is doubtful if several do.
+- A submission has the longest validity that any `SENT` has given it, accepted or refused, and no other command changes that.
+- A receipt fits its own submission, if the carrier was done within its validity and its times are within 2 minutes of the gateway's clock.
+- When a new receipt is accepted, it's paired if just one stored submission fits it, and is doubtful if several do. If it has no `submitted_at` and its identifier has had a validity under 72 hours, that rests on the index of submissions (below).
 - `ASSIGN` is accepted exactly when the receipt is stored and fits a stored submission that it names, and `DISMISS` exactly when the receipt is stored. Neither changes another receipt's pairing, and no gateway's report makes or undoes a decision.
 - A command that gets `OK` has been recorded, and for a `SENT` that includes its departure time and number of parts. A well-formed receipt is rejected exactly when it's new and meets the limit on floods.
 - A command that's rejected changes nothing, unless it's a `SENT`. A refused submission is stored for receipts to find, and isn't added to its confirmation.
 - An undelivered confirmation is put in the index that `DUE` reads, under each of its departure times.
+- The test that `RESEND` applies to a confirmation passes exactly when it has no live attempt. So an undelivered one passes once all of its deadlines have gone by, and a delivered one never does. The carriers to avoid are exactly those of its spent submissions. Reading the list, and the order of the carriers, are only tested.
 - A line is only parsed into a request of its caller's role, and an attempt or a decision bears the caller's own name.
 
-**Three more rest on one thing that's only tested:** that when a record of sending comes, the index of receipts misses no paired or unmatched receipt that it fits. The prover can't see into an index on disk.
+**Three more rest on two things that are only tested.** One is that when a record of sending comes, the index of receipts misses no paired or unmatched receipt that it fits. The other is that the index of submissions misses none that a receipt fits. That index is only used when over 1,000 uses of an identifier are past their deadlines. The prover can't see into an index on disk.
 
 - After every command, whichever report came first, a receipt that no operator has decided counts for a submission exactly when no other fits it as well.
 - So a submission is only delivered on a receipt that fits no other, or that an operator gave it. Such a receipt always makes it delivered, or conflicting if it has a failure too, unless it was refused.
-- Two servers that hold the same submissions, refusals, receipts and decisions agree on every pairing and every submission's status.
+- Two servers that hold the same submissions, validities, refusals, receipts and decisions agree on every pairing and every submission's status.
 
 The proofs begin at a parsed command and end at the tables and a confirmation's outcome. They take the store's word for its reads and writes, and say nothing about a command that panics, which saves nothing. Rows that are already on disk aren't checked against them.
 
 ## What's checked at run time
 A change isn't saved if it would:
 
-- remove a submission, or remove or alter a receipt
+- remove a submission or shorten its validity, or remove or alter a receipt
 - remove a confirmation, take a departure time or a submission from it, change an attempt's number of parts, or end a dispute
 - end a doubt or undo a decision, other than by a decision
 
 ## What's only tested
-- Every reply to `SHOW`, `DUE`, `CARRIERS`, `DOUBTFUL` and `UNMATCHED` is compared with a plain model, after each of a random series of reports and decisions from two gateways and two operators. That covers the carriers' figures, `doubts`, reading `DUE`'s index, and that the order of reports changes no reply. The model runs on tables in memory.
-- Examples cover the meaning of each `stat`, the rest of parsing, pages, limits, sign-in, `ERR busy`, and that tokens stay out of the log and the disk.
+- Every reply to `SHOW`, `DUE`, `RESEND`, `CARRIERS`, `DOUBTFUL` and `UNMATCHED` is compared with a plain model, after each of a random series of reports and decisions from two gateways and two operators. That covers the carriers' figures, `doubts`, reading `DUE`'s index, and that the order of reports changes no reply. The model runs on tables in memory.
+- Examples cover the meaning of each `stat`, reading a validity, the rest of parsing, pages, limits, sign-in, `ERR busy`, and that tokens stay out of the log and the disk.
 - Simulations of the whole server cover races, restarts, and that acknowledged reports, conflicts and decisions survive crashes and disk faults.
 - The built server is tested for finding receipts by the index in the store's files, and for keeping `DUE` and other gateways quick when one identifier has very many receipts.
 - That the limit on floods is tight enough, and loose enough, is tested too. test/floods.py times records of sending behind floods of several shapes, with the largest confirmation, and sends 1,000 receipts a day. The slowest `SENT` took about 0.6 s.
+- test/deadlines.py times `RESEND` among 200,000 live confirmations, where the slowest page took about 0.2 s. It also times receipts behind 60,000 submissions that are past their deadlines.
+- A `SENT` that takes receipts from very large confirmations is saved in steps, and it's tested that it ends up the same. slow/large_owners.py tries that with 300 of the largest.
 
 test/load.py runs the built server under load. With `BOOKINGS=1300000`, about a day's worth, it took in 7.8 million reports in five minutes, using 180 MB of memory (under `STET_MEMORY=1G`) and 800 MB of disk.
