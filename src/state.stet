@@ -428,7 +428,7 @@ fn State.put_receipt(edit self, receipt: Receipt, previous: Pairing?, paired_as:
   claim if (old self).is_well_filed() { @is_well_filed() }
   claim @has_refiled(old self, receipt, paired_as)
 
-  proof receipts.keys_differ()
+  proof receipts.keys_differ()  // So no other receipt's row is replaced.
   @receipts.put(receipts.key_of(receipt), Filed { receipt, pairing: paired_as })
   carriers.update(edit @tallies, receipt.carrier, receipt.done_at, tally => {
     if previous is some(was) { tally.count_receipt(receipt, was, -1) }

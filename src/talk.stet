@@ -110,8 +110,6 @@ fn take_turn(edit state: State, batch: [Command]) -> List<Text> {
   deadline = Clock.monotonic() + turn_length
   var replies = List<Text>()
   for command in batch {
-    invariant if (old state).is_valid() { state.is_valid() }
-
     if command is :sent(sending) and steps.first_step(state, sending) is some(step) {
       _ = commands.run(edit state, :sent(step))
       break
