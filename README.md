@@ -103,7 +103,7 @@ These are proved of the stored tables, starting from an empty server. src/promis
 - A command that gets `OK` has been recorded, and for a `SENT` that includes its departure time and number of parts. A well-formed receipt is rejected exactly when it's new and meets the limit on floods.
 - A command that's rejected changes nothing, unless it's a `SENT`. A refused submission is stored for receipts to find, and isn't added to its confirmation.
 - An undelivered confirmation is put in the index that `DUE` reads, under each of its departure times.
-- The test that `RESEND` applies to a confirmation passes exactly when it has no live attempt. So an undelivered one passes once all of its deadlines have gone by, and a delivered one never does. The carriers to avoid are exactly those of its spent submissions. Reading the list, and the order of the carriers, are only tested.
+- `RESEND` picks a confirmation that it has read exactly when that has no live attempt. So it picks an undelivered one once all of its deadlines have passed, and never a delivered one. The carriers to avoid are exactly those of its spent submissions. Reading the list, writing its lines and sorting the carriers are only tested.
 - A line is only parsed into a request of its caller's role, and an attempt or a decision bears the caller's own name.
 
 **Three more rest on two things that are only tested.** One is that when a record of sending comes, the index of receipts misses no paired or unmatched receipt that it fits. The other is that the index of submissions misses none that a receipt fits. That index is only used when over 1,000 uses of an identifier are past their deadlines. The prover can't see into an index on disk.
@@ -130,4 +130,4 @@ A change isn't saved if it would:
 - test/deadlines.py times `RESEND` among 200,000 live confirmations, where the slowest page took about 0.2 s. It also times receipts behind 60,000 submissions that are past their deadlines.
 - A `SENT` that takes receipts from very large confirmations is saved in steps, and it's tested that it ends up the same. slow/large_owners.py tries that with 300 of the largest.
 
-test/load.py runs the built server under load. With `BOOKINGS=1300000`, about a day's worth, it took in 7.8 million reports in five minutes, using 180 MB of memory (under `STET_MEMORY=1G`) and 800 MB of disk.
+test/load.py runs the built server under load. With `BOOKINGS=1300000`, about a day's worth, it took in 7.8 million reports in about ten minutes, using 200 MB of memory (under `STET_MEMORY=1G`) and 1 GB of disk.
