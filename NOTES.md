@@ -1,7 +1,8 @@
 # Notes
 
 ## Open questions
-None.
+- **What if a train is moved back to a time that it had before?** After `MOVED P D E` and `MOVED P E D`, both times are out of date. The ticket would list the passenger for neither, which breaks rules 5 and 9, and rule 11 stops the last report from deciding. So while *every* time of a confirmation is out of date, it's listed for all of them, and its lines give them all. `SHOW` still has a `moved` line for each.
+- **And if that confirmation has a third time, which was never moved?** Then the rules don't clash, so it's listed for that time alone, as the ticket says, though the train may leave at `D`. Telling which move is the latest would take something more in `MOVED`, such as when it was decided.
 
 ## Rules that must always hold
 1. A confirmation is delivered only when every part of a single attempt is delivered.
@@ -13,6 +14,8 @@ None.
 7. An attempt whose number of parts is disputed never delivers a confirmation, whichever report came first.
 8. However many receipts were accepted, a record of sending can still be saved.
 9. Nobody waits for ever: once all of its deadlines have passed, an undelivered confirmation is on `RESEND`. A delivered one never is.
+10. A move changes no submission's status, no doubt and no carrier's figures, and a delivered confirmation stays delivered.
+11. The order of accepted reports doesn't change the times that a confirmation is listed for, and a repeated `MOVED` counts once.
 
 ## Other rules
 - An attempt belongs to one gateway, so `delhi/1` and `mumbai/1` never pool their parts. Its parts may go through different carriers.
@@ -24,7 +27,8 @@ None.
 - A submission's deadline is its `sent_at`, plus its validity, plus 2 minutes. A receipt with no `submitted_at` only fits it up to then. A passed deadline changes no status, outcome or figure.
 - `RESEND` lists the confirmations on `DUE` that have no live attempt. Refused submissions keep no attempt live, and add no carrier to `avoid`.
 - Identifiers are compared exactly, so a gateway has to convert a carrier's that switch between hex and decimal.
-- A confirmation that's reported with several departure times shows them all, and is due before each. It may be on more than one page.
+- A confirmation shows each of its departure times that isn't out of date, and is due before each. It may be on more than one page.
+- A `MOVED` from any gateway puts its `old` time out of date for good, for that confirmation alone, even if the time hasn't been reported yet. A later `BOOKED`, `SENT` or `MOVED` that gives the time doesn't bring it back.
 - A period includes `from` and not `until`. `CARRIERS` widens it to whole quarter hours, and counts submissions by when they were sent and final receipts by when they were done.
 - A delivery that's dated before its sending counts as taking no time. Each delivery's time is rounded down to whole seconds, and percentages and means are rounded down too.
 - A doubt is resolved by an operator's decision, or by the carrier's receipt sent again with the time of submission. An earlier submission's having a final receipt already doesn't resolve it, since a carrier may repeat a receipt with a new time.
@@ -39,4 +43,4 @@ None.
 - Names of carriers, gateways and operators are 1 to 32 of `a-z`, `0-9`, `-` and `_`. Other identifiers are 1 to 64 printable ASCII characters, and times are in the years 2000 to 2999.
 - Every stored receipt counts toward the limit on floods, including progress and dismissed ones, and whatever the validities of its submissions.
 - The limit on floods goes by `submitted_at` if a receipt gives one, and otherwise by `done_at`. So 10,000 receipts that give one identifier and one time of submission are a flood, even if they were done over months.
-- An attempt has up to 255 parts, and a confirmation up to 1,000 submissions and 100 departure times.
+- An attempt has up to 255 parts, and a confirmation up to 1,000 submissions and 100 departure times, including those that are out of date.
