@@ -67,6 +67,7 @@ pub fn run(edit state: State, command: Command) -> Text {
 fn apply(edit state: State, command: Command) {
   match command {
     :booked(id, departure) => state.record_booking(id, departure)
+    :moved(move) => state.record_move(move)
     :sent(sending) => state.record_sending(sending)
     :receipt(receipt) => state.record_receipt(receipt)
     :assign(receipt, submission, operator) => state.assign(receipt, submission, operator)
@@ -80,6 +81,9 @@ spec fn is_recorded(state: State, command: Command) -> Bool {
   match command {
     :booked(id, departure) =>
       state.confirmations.row(id) is some(booked) and booked.departures.has(departure)
+    :moved(move) => state.confirmations.row(move.confirmation) is some(moved)
+      and moved.departures.has(move.to)
+      and moved.out_of_date.has(move.from)
     :sent(sending) => is_accepted(state.confirmations, sending.submission)
       and has_terms(state.confirmations, sending)
     :receipt(receipt) => pairing_of(state.receipts, receipt) is not none

@@ -329,6 +329,14 @@ test "a deadline may be after the last time that can be reported" {
   expect desk.ask("SHOW pnr").ends_with(" deadline=3000-01-03T05:31")
 }
 
+// Each choice is another order of three reports.
+fn desk_after_any_order(reports: [Text]) -> Desk {
+  var desk = Desk()
+  (first, step) = (each(0..3), each(1, 2))
+  for n in 0..3 { desk.report(reports[(first + n * step) % 3]) }
+  desk
+}
+
 const b_delivery = "bsnl 7b DELIVRD @02T19:00:08 -"
 
 test "a receipt that's past one use's deadline goes to the next use, in any order" {
@@ -337,10 +345,7 @@ test "a receipt that's past one use's deadline goes to the next use, in any orde
     "SENT B {departure} 1 1/1 bsnl 7b @02T19:00:00 6h",
     "RECEIPT {b_delivery}",
   ]
-  var desk = Desk()
-  (first, step) = (each(0..3), each(1, 2))
-  for n in 0..3 { desk.report(reports[(first + n * step) % 3]) }
-
+  var desk = desk_after_any_order(reports)
   expect desk.outcome("B") == :delivered and desk.ask("DOUBTFUL bsnl") == "OK 0"
   expect desk.ask(due) == "OK 1\nA {departs} pending attempts=1 doubts=0"
   expect desk.ask("SHOW A").ends_with("\npart 1 bsnl 7b @10:00 awaiting deadline=@16:02")
@@ -388,4 +393,142 @@ test "a refused submission's longer validity puts another's delivery in doubt" {
 
   expect desk.request(:gateway("delhi"), "{refused} 2h") == "ERR conflict"
   expect desk.ask(due).ends_with("\nE {departs} pending attempts=1 doubts=1")
+}
+
+// ## Moves
+
+// These are later than `departure`, on the next day.
+const dawn = "@10T06:30:00"
+const at_dawn = "2027-03-10T06:30"
+const morning = "@10T09:00:00"
+const at_morning = "2027-03-10T09:00"
+const due_next_day = "DUE @10T00:00:00 @11T00:00:00"
+
+fn desk_with_move() -> Desk {
+  reports: List<Text> = ["SENT P1 {departure} 1 1/1 jio a @10:00 1h", "MOVED P1 {departure} {dawn}"]
+  var desk = Desk()
+  first = each(0, 1)
+  for at in [first, 1 - first] { desk.report(reports[at]) }
+  desk
+}
+
+test "a passenger is listed for the new time and not the old, whichever report comes first" {
+  var desk = desk_with_move()
+  line = "P1 {at_dawn} pending attempts=1 doubts=0"
+  expect desk.ask(due) == "OK 0" and desk.ask(due_next_day) == "OK 1\n{line}"
+  expect desk.ask("RESEND @09T00:00:00 @10T00:00:00 @01T11:02:01") == "OK 0"
+  expect desk.ask("RESEND @10T00:00:00 @11T00:00:00 @01T11:02:01") == "OK 1\n{line} avoid=jio"
+  expect desk.ask("SHOW P1") == """
+    OK 4
+    {line}
+    moved {departs}
+    attempt delhi/1 parts=1 pending
+    part 1 jio a @10:00 awaiting deadline=@11:02
+    """
+}
+
+test "later reports of the old time count without bringing it back, and a move keeps a delivery" {
+  var desk = desk_with_move()
+  expect desk.request(:gateway("mumbai"), "MOVED P1 {departure} {dawn}") == "OK"
+  desk.report("BOOKED P1 {departure}")
+  desk.report("SENT P1 {departure} 2 1/1 vi b @11:05")
+  line = "P1 {at_dawn} pending attempts=2 doubts=0"
+  expect desk.ask(due) == "OK 0" and desk.ask(due_next_day) == "OK 1\n{line}"
+  expect desk.ask("SHOW P1").starts_with("OK 6\n{line}\nmoved {departs}\nattempt ")
+
+  desk.report("RECEIPT vi b DELIVRD @01T11:05:09 -")
+  figures = desk.ask("CARRIERS @00:00 @02T00:00:00")
+  desk.report("MOVED P1 {dawn} {morning}")
+  expect desk.ask(due) == "OK 0" and desk.ask(due_next_day) == "OK 0"
+  expect desk.ask("SHOW P1").lines()[1..4].join("\n")
+    == "P1 {at_morning} delivered attempts=2 doubts=0\nmoved {departs}\nmoved {at_dawn}"
+  expect desk.ask("CARRIERS @00:00 @02T00:00:00") == figures
+}
+
+test "a train that's moved twice is listed for its last time, in any order" {
+  var desk = desk_after_any_order([
+    "BOOKED P2 {departure}",
+    "MOVED P2 {departure} {dawn}",
+    "MOVED P2 {dawn} {morning}",
+  ])
+  line = "P2 {at_morning} unsent attempts=0 doubts=0"
+  expect desk.ask(due) == "OK 0" and desk.ask(due_next_day) == "OK 1\n{line}"
+  expect desk.ask("DUE {dawn} {morning}") == "OK 0"
+  expect desk.ask("SHOW P2") == "OK 3\n{line}\nmoved {departs}\nmoved {at_dawn}"
+}
+
+test "a move may create a confirmation, go earlier or use another zone, and other times stay" {
+  var desk = Desk()
+  desk.report("MOVED P2 {dawn} {morning}")
+  desk.report("MOVED P3 {dawn} {departure}")
+  line = "P3 {departs} unsent attempts=0 doubts=0"
+  expect desk.ask(due) == "OK 1\n{line}" and desk.ask("SHOW P3") == "OK 2\n{line}\nmoved {at_dawn}"
+
+  for time in [departure, morning] { desk.report("BOOKED P4 {time}") }
+  desk.report("MOVED P4 2027-03-09T13:00:00Z {dawn}")
+  expect desk.ask(due) == "OK 1\n{line}"
+  expect desk.ask(due_next_day) == """
+    OK 2
+    P4 {at_dawn},{at_morning} unsent attempts=0 doubts=0
+    P2 {at_morning} unsent attempts=0 doubts=0
+    """
+}
+
+test "a move needs two different times and a gateway" {
+  var desk = Desk()
+  for time in [departure, "2027-03-09T13:00:00Z", "soon"] {
+    expect desk.request(:gateway("delhi"), "MOVED P5 {departure} {time}") == "ERR bad"
+  }
+
+  for times in ["{departure}", "{departure} {dawn} {morning}"] {
+    expect desk.request(:gateway("delhi"), "MOVED P5 {times}") == "ERR args"
+  }
+
+  expect desk.ask("MOVED P5 {departure} {dawn}") == "ERR denied"
+  expect desk.ask("SHOW P5") == "ERR missing"
+}
+
+test "times that are out of date count toward the 100, and a move that passes it changes nothing" {
+  var desk = Desk()
+  for n in 0..99 {
+    desk.report("BOOKED P6 @12T0{n / 60}:{(n % 60).zero_pad(2)}:00")
+  }
+
+  shown = desk.ask("SHOW P6")
+  expect desk.request(:gateway("delhi"), "MOVED P6 @13T00:00:00 @14T00:00:00") == "ERR full"
+  expect desk.ask("SHOW P6") == shown
+
+  desk.report("MOVED P6 @12T00:00:00 @14T00:00:00")
+  for line in [
+    "BOOKED P6 @15T00:00:00",
+    "MOVED P6 @12T00:02:00 @15T00:00:00",
+    "MOVED P6 @15T00:00:00 @14T00:00:00",
+  ] {
+    expect desk.request(:gateway("delhi"), line) == "ERR full"
+  }
+
+  for _ in 0..2 { desk.report("MOVED P6 @12T00:01:00 @14T00:00:00") }
+  desk.report("BOOKED P6 @12T00:00:00")
+  lines = desk.pages("SHOW P6")[0]
+  expect lines[0].split(',').count() == 98
+  expect lines[1..] == ["moved 2027-03-12T00:00", "moved 2027-03-12T00:01"]
+}
+
+test "a passenger whose train is moved back is listed for both times, until there's a third" {
+  var desk = desk_after_any_order([
+    "BOOKED P {departure}",
+    "MOVED P {departure} {dawn}",
+    "MOVED P {dawn} {departure}",
+  ])
+  line = "P {departs},{at_dawn} unsent attempts=0 doubts=0"
+  for period in ["@09T00:00:00 @10T00:00:00", "@10T00:00:00 @11T00:00:00"] {
+    expect desk.ask("DUE {period}") == "OK 1\n{line}"
+    expect desk.ask("RESEND {period} now") == "OK 1\n{line} avoid=-"
+  }
+
+  expect desk.ask("SHOW P") == "OK 3\n{line}\nmoved {departs}\nmoved {at_dawn}"
+
+  desk.report("MOVED P {departure} {morning}")
+  expect desk.ask(due) == "OK 0" and desk.ask("DUE {dawn} {morning}") == "OK 0"
+  expect desk.ask(due_next_day) == "OK 1\nP {at_morning} unsent attempts=0 doubts=0"
 }

@@ -19,8 +19,9 @@ pub data Attempt {
 }
 
 pub type Confirmation {
-  pub readonly departures: List<Time>,
+  pub readonly departures: List<Time>,  // every time that has been reported
   pub readonly attempts: List<Attempt> = [],
+  pub readonly out_of_date: List<Time> = [],  // the departures that its train was moved from
 }
   // A part is never filed under another attempt.
   claim every attempt in @attempts {
@@ -34,7 +35,7 @@ pub fn Confirmation.new(departure: Time) -> Confirmation {
 }
 
 // Reports disagree when a train is rescheduled, and their order doesn't say which is right. So
-// every time is kept, and the passenger is listed before each.
+// every time is kept, and only a move puts one out of date.
 pub fn Confirmation.note_departure(edit self, departure: Time) {
   claim if succeeds { @departures.has(departure) }
   claim every earlier in old @departures { @departures.has(earlier) }
@@ -43,6 +44,19 @@ pub fn Confirmation.note_departure(edit self, departure: Time) {
   if @departures.has(departure) { return }
   if @departures.size >= max_departures { fail Rejection.full }
   @departures.push(departure)
+}
+
+// The time needn't have been reported yet, and counts toward the limit either way.
+pub fn Confirmation.note_out_of_date(edit self, departure: Time) {
+  @note_departure(departure)
+  @out_of_date.push_unique(departure)
+}
+
+// The times that the passenger is listed for. A train that's moved back to a time that it had
+// before may have none that isn't out of date. Nothing then says which is right, so they all count.
+pub fn Confirmation.listed_times(self) -> List<Time> {
+  current = @departures.filter(departure => not @out_of_date.has(departure))
+  if current.is_empty() { @departures } else { current }
 }
 
 // Returns false if the submission was already recorded. If it fails with a conflict, it has marked
@@ -162,6 +176,7 @@ pub spec fn Confirmation.has_no_repeats(self) -> Bool {
 // their ends, so it compares them by position.
 pub fn Confirmation.keeps_all_of(self, earlier: Confirmation) -> Bool {
   earlier.departures.all(departure => @departures.has(departure))
+    and earlier.out_of_date.all(departure => @out_of_date.has(departure))
     and @attempts.size >= earlier.attempts.size
     and every at, attempt in earlier.attempts { @attempts[at].keeps_all_of(attempt) }
 }
@@ -182,11 +197,11 @@ pub Indexes is store.Indexes<ConfirmationId, Confirmation> {
   fn add_keys(edit self, _id: ConfirmationId, confirmation: Confirmation) {
     // **A passenger whose confirmation isn't delivered is on the operators' list.**
     claim if not any attempt in confirmation.attempts { is_whole(attempt) } {
-      every departure in confirmation.departures { @undelivered.has(departure) }
+      every departure in confirmation.listed_times() { @undelivered.has(departure) }
     }
 
     if confirmation.outcome() is :delivered { return }
-    for departure in confirmation.departures { @undelivered.add(departure) }
+    for departure in confirmation.listed_times() { @undelivered.add(departure) }
   }
 }
 

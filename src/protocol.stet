@@ -3,14 +3,15 @@ import time
 import ./access { Caller, Role }
 import ./rejection { Rejection }
 import ./reports {
-  AttemptId, AttemptLabel, ConfirmationId, MessageId, Name, PartId, PartNumber, Receipt, Sending,
-  Stat, Submission, Time, Validity, longest_validity,
+  AttemptId, AttemptLabel, ConfirmationId, MessageId, Move, Name, PartId, PartNumber, Receipt,
+  Sending, Stat, Submission, Time, Validity, longest_validity,
 }
 
 pub type Request = command(Command) | query(Query)
 
 pub type Command =
   | booked(confirmation: ConfirmationId, departure: Time)
+  | moved(Move)
   | sent(Sending)
   | receipt(Receipt)
   | assign(receipt: Receipt, submission: Submission, operator: Name)
@@ -41,7 +42,7 @@ pub fn parse(caller: Caller, line: [u8], now: Moment) -> Request {
     match result {
       :command(:sent(sending)) =>
         caller is :gateway(name) and sending.submission.part.attempt.gateway == name
-      :command(:booked(_, _) | :receipt(_)) => caller is :gateway(_)
+      :command(:booked(_, _) | :moved(_) | :receipt(_)) => caller is :gateway(_)
       :command(:assign(_, _, operator) | :dismiss(_, operator)) =>
         caller is :operator(name) and operator == name
       :query(_) => caller is :operator(_)
@@ -59,15 +60,20 @@ pub fn parse(caller: Caller, line: [u8], now: Moment) -> Request {
 }
 
 table role_for(command: Str) -> Role? {
-  "BOOKED" or "SENT" or "RECEIPT" => :gateway
+  "BOOKED" or "MOVED" or "SENT" or "RECEIPT" => :gateway
   "SHOW" or "DUE" or "RESEND" or "CARRIERS" or "DOUBTFUL" or "UNMATCHED" => :operator
-  "ASSIGN" or "DISMISS"           => :operator
-  else                            => none
+  "ASSIGN" or "DISMISS"                      => :operator
+  else                                       => none
 }
 
 fn parse_report(gateway: Name, words: [Str]) -> Command {
   match words {
     ["BOOKED", id, departure] => :booked(parse_confirmation(id), parse_time(departure))
+    ["MOVED", id, old_time, new_time] => {
+      (from, to) = (parse_time(old_time), parse_time(new_time))
+      if from == to { fail Rejection.bad }
+      :moved(Move { confirmation: parse_confirmation(id), from, to })
+    }
     ["SENT", id, departure, label, position, carrier, message_id, sent_at, ..] => {
       validity = parse_validity(words[8..])
       (number, part_count) = parse_position(position)

@@ -54,7 +54,12 @@ test "an attempt in ASSIGN needs both its gateway and its label" {
 
 test "a byte that isn't ASCII makes any argument malformed" (stray: u8) {
   at = "2027-03-01T09:00:00Z"
-  line = each("BOOKED pnr {at}", "SENT pnr {at} 1 1/1 jio 7 {at}", "RECEIPT jio 7 DELIVRD {at} -")
+  line = each(
+    "BOOKED pnr {at}",
+    "MOVED pnr {at} 2027-03-02T09:00:00Z",
+    "SENT pnr {at} 1 1/1 jio 7 {at}",
+    "RECEIPT jio 7 DELIVRD {at} -",
+  )
   for space in 0..line.size {
     if line[space] != ' ' { continue }
     damaged = concat([line.bytes[..space + 1], [stray | 0x80], line.bytes[space + 1..]])

@@ -49,7 +49,7 @@ fn due(state: State, period: Period, cursor: Str) -> Page<Text> {
     (id, confirmation) => summary(state, id, confirmation),
   )
 
-  // The index has a rescheduled confirmation once for each of its times.
+  // The index has a rescheduled confirmation once for each time that it's listed for.
   Page { items: Set.of(page.items).keys(), next: page.next }
 }
 
@@ -76,8 +76,8 @@ fn to_resend(state: State, period: Period, at: Time, cursor: Str, max_reads: Int
 }
 
 fn summary(state: State, id: ConfirmationId, confirmation: Confirmation) -> Text {
-  Confirmation { departures, attempts } = confirmation
-  times = departures.sorted().map(at => format_time(at)).join(",")
+  attempts = confirmation.attempts
+  times = confirmation.listed_times().sorted().map(at => format_time(at)).join(",")
   doubts = attempts.sum(attempt => attempt.entries.count(entry => needs_decision(state, entry)))
   "{id} {times} {confirmation.outcome().name} attempts={attempts.size} doubts={doubts}"
 }
@@ -97,6 +97,10 @@ fn needs_decision(state: State, entry: Entry) -> Bool {
 fn show(state: State, id: ConfirmationId) -> List<Text> {
   confirmation = state.confirmations.get(id) else fail Rejection.missing
   var lines: List<Text> = [summary(state, id, confirmation)]
+  for departure in confirmation.out_of_date.sorted() {
+    lines.push("moved {format_time(departure)}")
+  }
+
   for attempt in confirmation.attempts.sorted_by(it => it.id) {
     outcome = if attempt.is_disputed { "disputed" } else { attempt.outcome().name }
     lines.push("attempt {format_attempt(attempt.id)} parts={attempt.part_count} {outcome}")

@@ -46,6 +46,9 @@ pub data Sending {
   validity: Validity = longest_validity,
 } where submission.part.number <= part_count
 
+// A gateway's word that a confirmation's train has been rescheduled, to an earlier or a later time.
+pub data Move { confirmation: ConfirmationId, from: Time, to: Time } where from != to
+
 pub type Meaning = progress | delivery | failure
 
 // The `stat` of an SMPP receipt.

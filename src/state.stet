@@ -12,7 +12,7 @@ import ./pairing { Candidate, Pairing }
 import ./receipts { Filed, index_missed_nothing, is_in_flood, owner_of, pairing_of }
 import ./rejection { Rejection }
 import ./reports {
-  ConfirmationId, Meaning, Name, PartId, Receipt, Sending, Submission, Time, Validity,
+  ConfirmationId, Meaning, Move, Name, PartId, Receipt, Sending, Submission, Time, Validity,
 }
 import ./status { Status }
 import ./submissions { Known, could_own, finds_all, is_known, validity_in }
@@ -89,6 +89,13 @@ pub fn State.record_booking(edit self, id: ConfirmationId, departure: Time) {
   var confirmation = @confirmations.get(id) else Confirmation(departure)
   confirmation.note_departure(departure)
   @confirmations.put(id, confirmation)
+}
+
+pub fn State.record_move(edit self, move: Move) {
+  var confirmation = @confirmations.get(move.confirmation) else Confirmation(move.to)
+  confirmation.note_departure(move.to)
+  confirmation.note_out_of_date(move.from)
+  @confirmations.put(move.confirmation, confirmation)
 }
 
 pub fn State.record_sending(edit self, sending: Sending) {

@@ -50,6 +50,15 @@ test "a dispute can't be undone" {
   expect not is_allowed_from(before, state => state.confirmations.put("pnr", undisputed))
 }
 
+test "a time that's out of date can't be brought back" {
+  var unmoved = with_one_delivery().confirmations.get("pnr") else panic("it was sent")
+  unmoved.note_departure(at(10h))
+  var before = with_one_delivery()
+  expect is_allowed_from(before, state => state.confirmations.put("pnr", unmoved))
+  before.record_move(Move { confirmation: "pnr", from: at(9h), to: at(10h) })
+  expect not is_allowed_from(before, state => state.confirmations.put("pnr", unmoved))
+}
+
 fn may_refile(earlier: Pairing, later: Pairing) -> Bool {
   var before = with_one_delivery()
   before.file(receipt(:delivered, 1m), none, earlier)
