@@ -461,3 +461,62 @@ test "when two validities and a receipt race, the longer stands" {
     expect send("operator", "SHOW a").contains(" delivered deadline={march("01T20:32:00")}\n")
   })
 }
+
+// The reply to DUE for one day of March 2027, in India.
+fn due_on(day: Int) -> Text {
+  (from, until) = ("{day.zero_pad(2)}T00:00:00", "{(day + 1).zero_pad(2)}T00:00:00")
+  send("operator", "DUE {march(from)} {march(until)}")
+}
+
+test "a move outlasts a repeat, later reports of the old time and a restart" {
+  with_server(() => {
+    (was, now) = (march("09T18:30:00"), march("10T06:30:00"))
+    sign_in("mumbai", "gateway", "mumbai")
+    expect send("gateway", "SENT P1 {was} 1 1/1 jio a {march("01T10:00:00")} 1h") == "OK"
+    for name in ["gateway", "mumbai"] { expect send(name, "MOVED P1 {was} {now}") == "OK" }
+    expect send("gateway", "BOOKED P1 {was}\nSENT P1 {was} 2 1/1 vi b {march("01T11:05:00")}")
+      == "OK\nOK"
+
+    start([])
+    reconnect()
+    line = "P1 {now} pending attempts=2 doubts=0"
+    expect due_on(9) == "OK 0" and due_on(10) == "OK 1\n{line}"
+    expect send("operator", "SHOW P1").starts_with("OK 6\n{line}\nmoved {was}\nattempt ")
+  })
+}
+
+test "when two gateways' moves and a booking race, the same times are listed whichever wins" {
+  with_server(() => {
+    (d, e, f) = (march("09T18:30:00"), march("10T06:30:00"), march("10T09:00:00"))
+    sign_in("mumbai", "gateway", "mumbai")
+    sign_in("relay", "gateway", "delhi")
+    is_moved_back = each(false, true)
+    reports: List<(Str, Text)> = [
+      ("gateway", "MOVED P {d} {e}"),
+      ("mumbai", "MOVED P {e} {if is_moved_back { d } else { f }}"),
+      ("relay", "BOOKED P {d}"),
+    ]
+    replies = simulate(only: [], () => tasks.map(reports, ((name, line)) => send(name, line)))
+    expect replies == ["OK", "OK", "OK"]
+
+    times = if is_moved_back { "{d},{e}" } else { f }
+    listed = "OK 1\nP {times} unsent attempts=0 doubts=0"
+    expect due_on(10) == listed and due_on(9) == if is_moved_back { listed } else { "OK 0" }
+  })
+}
+
+test "whatever fails, a move is saved whole or not at all, and an acknowledged one is kept" {
+  with_server(() => {
+    (was, now) = (march("09T18:30:00"), march("10T06:30:00"))
+    expect send("gateway", "BOOKED P {was}") == "OK"
+    reply = simulate(() => send("gateway", "MOVED P {was} {now}"))
+
+    power_loss()
+    start([])
+    reconnect()
+    days = [due_on(9), due_on(10)]
+    was_saved = days == ["OK 0", "OK 1\nP {now} unsent attempts=0 doubts=0"]
+    was_dropped = days == ["OK 1\nP {was} unsent attempts=0 doubts=0", "OK 0"]
+    expect was_saved or (was_dropped and reply != "OK")
+  })
+}

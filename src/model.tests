@@ -17,6 +17,7 @@ data Decision { receipt: Heard, owner: Sent?, operator: Str }
 
 type Model {
   departures: List<(Int, Int)> = [],  // a time and a PNR
+  moved_from: List<(Int, Int)> = [],  // the same, for the old time of each MOVED
   sent: List<Sent> = [],
   refused: List<Sent> = [],
   told: List<Told> = [],
@@ -149,16 +150,24 @@ fn Model.is_live(self, attempt: [Sent], at: Int) -> Bool {
   not @is_disputed(attempt) and not has_lost_part
 }
 
+// The times and PNRs that aren't out of date. Nobody is left off the list, so a PNR with no such
+// time has all of its others.
+fn Model.listings(self) -> List<(Int, Int)> {
+  current = @departures.filter(it => not @moved_from.has(it))
+  stranded = @moved_from.filter(it => not current.any(other => other.1 == it.1))
+  (current + stranded).sorted()
+}
+
 // ## The lines of each reply
 
 fn Model.summary(self, pnr: Int) -> Text {
-  times = @departures.filter(it => it.1 == pnr).sorted().map(it => stamp(it.0)).join(",")
+  times = @listings().filter(it => it.1 == pnr).map(it => stamp(it.0)).join(",")
   doubts = @sent.count(it => it.pnr == pnr and @awaits_decision(it))
   "{pnr} {times} {@outcome(pnr)} attempts={@attempts(pnr).size} doubts={doubts}"
 }
 
 fn Model.due(self, from: Int, until: Int) -> List<Text> {
-  leaving = Set.of(@departures.filter(it => from <= it.0 < until).sorted().map(it => it.1)).keys()
+  leaving = Set.of(@listings().filter(it => from <= it.0 < until).map(it => it.1)).keys()
   leaving.filter(pnr => @outcome(pnr) != "delivered").map(pnr => @summary(pnr))
 }
 
@@ -178,6 +187,10 @@ fn Model.resend(self, from: Int, until: Int, at: Int) -> List<Text> {
 
 fn Model.show(self, pnr: Int) -> List<Text> {
   var lines: List<Text> = [@summary(pnr)]
+  for (time, _) in @moved_from.filter(it => it.1 == pnr).sorted() {
+    lines.push("moved {stamp(time)}")
+  }
+
   for attempt in @attempts(pnr) {
     (gateway, label) = attempt[0].attempt
     outcome = if @is_disputed(attempt) { "disputed" } else { @attempt_outcome(attempt) }
@@ -324,6 +337,10 @@ fn booking(pnr: Int, departure: Int) -> Report {
   Report { gateway: "mumbai", line: "BOOKED {pnr} {stamp(departure)}" }
 }
 
+fn moving(gateway: Str, pnr: Int, from: Int, to: Int) -> Report {
+  Report { gateway, line: "MOVED {pnr} {stamp(from)} {stamp(to)}" }
+}
+
 fn Report.send(self, edit desk: Desk) -> Text { desk.request(:gateway(@gateway), @line) }
 
 // ## Steps, which are each taken by both the server and the model
@@ -332,6 +349,20 @@ fn book(edit rng: random.Rng, edit desk: Desk, edit model: Model) {
   (pnr, departure) = (rng.below(pnr_count), pick(edit rng, departure_minutes))
   expect booking(pnr, departure).send(edit desk) == "OK"
   model.departures.push_unique((departure, pnr))
+}
+
+fn reschedule(edit rng: random.Rng, edit desk: Desk, edit model: Model) {
+  (gateway, pnr) = (pick(edit rng, ["delhi", "mumbai"]), rng.below(pnr_count))
+  (from, to) = (pick(edit rng, departure_minutes), pick(edit rng, departure_minutes))
+  answer = moving(gateway, pnr, from, to).send(edit desk)
+  if from == to {
+    expect answer == "ERR bad"
+    return
+  }
+
+  expect answer == "OK"
+  model.departures.push_unique((to, pnr))
+  model.moved_from.push_unique((from, pnr))
 }
 
 fn submit(edit rng: random.Rng, edit desk: Desk, edit model: Model) {
@@ -430,11 +461,12 @@ fn expect_agreement(edit rng: random.Rng, edit desk: Desk, model: Model) {
 
 test "every reply agrees with the model after every step" (seed: u32) {
   var rng = random.new(seed), desk = Desk(), model = Model {}
-  for _ in 0..44 {
-    match rng.below(17) {
+  for _ in 0..54 {
+    match rng.below(21) {
       0..=5 => submit(edit rng, edit desk, edit model)
       6..=13 => hear(edit rng, edit desk, edit model)
       14 | 15 => decide(edit rng, edit desk, edit model)
+      16..=19 => reschedule(edit rng, edit desk, edit model)
       else => book(edit rng, edit desk, edit model)
     }
 
@@ -448,6 +480,7 @@ fn all_answers(reports: [Report]) -> List<Text> {
 
   all_time = "{stamp(0)} {stamp(9001)}"
   var answers: List<Text> = [desk.ask("DUE {all_time}"), desk.ask("CARRIERS {all_time}")]
+  for at in departure_minutes { answers.push(desk.ask("DUE {stamp(at)} {stamp(at + 1)}")) }
   for at in minutes { answers.push(desk.ask("RESEND {all_time} {stamp(at)}")) }
   for pnr in 0..pnr_count { answers.push(desk.ask("SHOW {pnr}")) }
   for carrier in carriers {
@@ -461,6 +494,13 @@ test "reports that are reordered and repeated give the same answers" (seed: u32)
   var rng = random.new(seed), reports = List<Report>()
   for _ in 0..2 {
     reports.push(booking(rng.below(pnr_count), pick(edit rng, departure_minutes)))
+  }
+
+  for _ in 0..rng.below(12) {
+    (from, to) = (pick(edit rng, departure_minutes), pick(edit rng, departure_minutes))
+    if from != to {
+      reports.push(moving("delhi", rng.below(pnr_count), from, to))
+    }
   }
 
   for _ in 0..12 {
