@@ -1,9 +1,11 @@
 // Carries out the requests that write.
-import ./confirmations { disputes, fails_unless_agreed, has_terms, is_accepted, is_disputed }
+import ./confirmations {
+  disputes, fails_unless_agreed, has_terms, has_time, is_accepted, is_disputed, is_out_of_date,
+}
 import ./pairing { could_belong }
 import ./protocol { Command }
 import ./receipts { index_missed_nothing, is_in_flood, pairing_of }
-import ./reports { PartId, Receipt }
+import ./reports { ConfirmationId, PartId, Receipt, Time }
 import ./state { State, has_noted }
 import ./submissions { index_missed_no_submission, is_known }
 
@@ -50,6 +52,27 @@ pub fn run(edit state: State, command: Command) -> Text {
         or (command is :sent(sending) and disputes(sending, old state.confirmations, each)))
   }
 
+  // **Neither the order of accepted reports nor a repeat changes a confirmation's times.** It has
+  // just those that they've given, and one is out of date just if a move was from it.
+  claim every id: ConfirmationId {
+    every time: Time {
+      has_time(state.confirmations, id, time)
+        == (has_time(old state.confirmations, id, time)
+          or (result == "OK" and gives(command, id, time)))
+    }
+  }
+
+  claim every id: ConfirmationId {
+    every time: Time {
+      is_out_of_date(state.confirmations, id, time)
+        == (is_out_of_date(old state.confirmations, id, time)
+          or (result == "OK"
+            and command is :moved(move)
+            and move.confirmation == id
+            and move.from == time))
+    }
+  }
+
   // OK means that it was recorded, and only a new receipt in a flood is turned away.
   claim if result == "OK" { is_recorded(state, command) }
   claim if command is :receipt(receipt) {
@@ -76,6 +99,15 @@ fn apply(edit state: State, command: Command) {
 }
 
 spec fn indexes_missed_nothing() -> Bool { index_missed_nothing() and index_missed_no_submission() }
+
+spec fn gives(command: Command, id: ConfirmationId, time: Time) -> Bool {
+  match command {
+    :booked(booked, departure) => booked == id and departure == time
+    :moved(move) => move.confirmation == id and (move.from == time or move.to == time)
+    :sent(sending) => sending.submission.part.confirmation == id and sending.departure == time
+    :receipt(_) | :assign(_, _, _) | :dismiss(_, _) => false
+  }
+}
 
 spec fn is_recorded(state: State, command: Command) -> Bool {
   match command {

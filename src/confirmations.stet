@@ -23,6 +23,9 @@ pub type Confirmation {
   pub readonly attempts: List<Attempt> = [],
   pub readonly out_of_date: List<Time> = [],  // the departures that its train was moved from
 }
+  // There's always a time to list the passenger for.
+  claim not @departures.is_empty()
+
   // A part is never filed under another attempt.
   claim every attempt in @attempts {
     every entry in attempt.entries { entry.submission.part.attempt == attempt.id }
@@ -37,9 +40,12 @@ pub fn Confirmation.new(departure: Time) -> Confirmation {
 // Reports disagree when a train is rescheduled, and their order doesn't say which is right. So
 // every time is kept, and only a move puts one out of date.
 pub fn Confirmation.note_departure(edit self, departure: Time) {
-  claim if succeeds { @departures.has(departure) }
-  claim every earlier in old @departures { @departures.has(earlier) }
-  claim @attempts == old @attempts
+  claim every each: Time {
+    @departures.has(each) == ((old @departures).has(each) or (succeeds and each == departure))
+  }
+
+  claim fails == ((old @departures).size >= 100 and not (old @departures).has(departure))
+  claim @attempts == old @attempts and @out_of_date == old @out_of_date
 
   if @departures.has(departure) { return }
   if @departures.size >= max_departures { fail Rejection.full }
@@ -55,8 +61,16 @@ pub fn Confirmation.note_out_of_date(edit self, departure: Time) {
 // The times that the passenger is listed for. A train that's moved back to a time that it had
 // before may have none that isn't out of date. Nothing then says which is right, so they all count.
 pub fn Confirmation.listed_times(self) -> List<Time> {
+  claim every each: Time { result.has(each) == @is_listed_for(each) }
+  claim not result.is_empty()
+
   current = @departures.filter(departure => not @out_of_date.has(departure))
   if current.is_empty() { @departures } else { current }
+}
+
+spec fn Confirmation.is_listed_for(self, time: Time) -> Bool {
+  @departures.has(time)
+    and (not @out_of_date.has(time) or every other in @departures { @out_of_date.has(other) })
 }
 
 // Returns false if the submission was already recorded. If it fails with a conflict, it has marked
@@ -94,6 +108,7 @@ pub fn Confirmation.add(edit self, sending: Sending) -> Bool {
   }
 
   claim @keeps_all_of(old self)
+  claim @departures == old @departures and @out_of_date == old @out_of_date
   claim if (old self).has_no_repeats() { @has_no_repeats() }
 
   submission = sending.submission
@@ -137,6 +152,7 @@ pub fn Confirmation.set_status(edit self, submission: Submission, status: Status
   }
 
   claim @keeps_all_of(old self)
+  claim @departures == old @departures and @out_of_date == old @out_of_date
   claim if (old self).has_no_repeats() { @has_no_repeats() }
 
   (attempt, entry) = @position_of(submission) else panic("the submission was recorded")
@@ -195,13 +211,29 @@ pub data Indexes { undelivered: store.Index<Moment> }
 
 pub Indexes is store.Indexes<ConfirmationId, Confirmation> {
   fn add_keys(edit self, _id: ConfirmationId, confirmation: Confirmation) {
-    // **A passenger whose confirmation isn't delivered is on the operators' list.**
+    // **A passenger whose confirmation isn't delivered is on the operators' list,** however its
+    // train has been moved.
     claim if not any attempt in confirmation.attempts { is_whole(attempt) } {
-      every departure in confirmation.listed_times() { @undelivered.has(departure) }
+      any departure in confirmation.departures { @undelivered.has(departure) }
+    }
+
+    // It's there for just the times that it's listed for.
+    claim every each: Time {
+      @undelivered.has(each)
+        == ((old @undelivered).has(each)
+          or (confirmation.is_listed_for(each)
+            and not any attempt in confirmation.attempts { is_whole(attempt) }))
     }
 
     if confirmation.outcome() is :delivered { return }
-    for departure in confirmation.listed_times() { @undelivered.add(departure) }
+    times = confirmation.listed_times()
+    for done, time in times {
+      invariant every each: Time {
+        @undelivered.has(each) == ((old @undelivered).has(each) or times[..done].has(each))
+      }
+
+      @undelivered.add(time)
+    }
   }
 }
 
@@ -214,6 +246,14 @@ pub spec fn status_in(confirmations: Table, submission: Submission) -> Status? {
 
 pub spec fn is_accepted(confirmations: Table, submission: Submission) -> Bool {
   status_in(confirmations, submission) is not none
+}
+
+pub spec fn has_time(confirmations: Table, id: ConfirmationId, time: Time) -> Bool {
+  confirmations.row(id) is some(confirmation) and confirmation.departures.has(time)
+}
+
+pub spec fn is_out_of_date(confirmations: Table, id: ConfirmationId, time: Time) -> Bool {
+  confirmations.row(id) is some(confirmation) and confirmation.out_of_date.has(time)
 }
 
 // Whether the confirmation has the report's departure time, and its attempt's number of parts.

@@ -6,7 +6,8 @@ import server/saved_state
 import server/store
 import ./carriers
 import ./confirmations {
-  Confirmation, disputes, has_terms, is_accepted, is_disputed, part_count_in, status_in,
+  Confirmation, disputes, has_terms, has_time, is_accepted, is_disputed, is_out_of_date,
+  part_count_in, status_in,
 }
 import ./pairing { Candidate, Pairing }
 import ./receipts { Filed, index_missed_nothing, is_in_flood, owner_of, pairing_of }
@@ -92,6 +93,22 @@ pub fn State.record_booking(edit self, id: ConfirmationId, departure: Time) {
 }
 
 pub fn State.record_move(edit self, move: Move) {
+  claim if (old self).is_valid() { @is_valid() }
+  claim if fails { identical(self, old self) }
+
+  // **A move changes no status, doubt or figure,** and no attempt, so it undoes no delivery.
+  claim identical(self, State { ..old self, confirmations: @confirmations })
+  claim every id: ConfirmationId {
+    (@confirmations.row(id)?.attempts else []) == ((old @confirmations).row(id)?.attempts else [])
+  }
+
+  // It's only refused if its new times would make more than 100.
+  claim fails
+    == ((old @confirmations).row(move.confirmation) is some(earlier) and {
+      added = [move.from, move.to].count(time => not earlier.departures.has(time))
+      added > 0 and earlier.departures.size + added > 100
+    })
+
   var confirmation = @confirmations.get(move.confirmation) else Confirmation(move.to)
   confirmation.note_departure(move.to)
   confirmation.note_out_of_date(move.from)
@@ -126,6 +143,7 @@ pub fn State.record_sending(edit self, sending: Sending) {
   }
 
   claim if succeeds { has_terms(@confirmations, sending) }
+  claim has_noted_departure(@confirmations, old @confirmations, sending, succeeds)
   claim every each: PartId {
     is_disputed(@confirmations, each)
       == (is_disputed(old @confirmations, each) or disputes(sending, old @confirmations, each))
@@ -216,6 +234,7 @@ fn State.add_to_confirmation(edit self, sending: Sending) -> Bool {
   }
 
   claim if succeeds { has_terms(@confirmations, sending) }
+  claim has_noted_departure(@confirmations, old @confirmations, sending, succeeds)
   claim every each: PartId {
     is_disputed(@confirmations, each)
       == (is_disputed(old @confirmations, each) or disputes(sending, old @confirmations, each))

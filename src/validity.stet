@@ -151,6 +151,33 @@ spec fn keeps_terms(now: confirmations.Table, before: confirmations.Table) -> Bo
   (every each: Sending { has_terms(now, each) or not has_terms(before, each) })
     and (every each: PartId { part_count_in(now, each) == part_count_in(before, each) })
     and every each: PartId { is_disputed(now, each) == is_disputed(before, each) }
+    and has_same_times(now, before)
+}
+
+spec fn has_same_times(one: confirmations.Table, other: confirmations.Table) -> Bool {
+  every id: ConfirmationId {
+    every time: Time {
+      has_time(one, id, time) == has_time(other, id, time)
+        and is_out_of_date(one, id, time) == is_out_of_date(other, id, time)
+    }
+  }
+}
+
+// The report's confirmation has gained its departure time if it was accepted, and no other time has
+// changed.
+spec fn has_noted_departure(
+  now: confirmations.Table,
+  before: confirmations.Table,
+  sending: Sending,
+  was_accepted: Bool,
+) -> Bool {
+  every id: ConfirmationId {
+    every time: Time {
+      is_given = id == sending.submission.part.confirmation and time == sending.departure
+      has_time(now, id, time) == (has_time(before, id, time) or (was_accepted and is_given))
+        and is_out_of_date(now, id, time) == is_out_of_date(before, id, time)
+    }
+  }
 }
 
 spec fn is_reconsidered(
