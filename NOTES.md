@@ -29,6 +29,7 @@
 - Identifiers are compared exactly, so a gateway has to convert a carrier's that switch between hex and decimal.
 - A confirmation shows each of its departure times that isn't out of date, and is due before each. It may be on more than one page.
 - A `MOVED` from any gateway puts its `old` time out of date for good, for that confirmation alone, even if the time hasn't been reported yet. A later `BOOKED`, `SENT` or `MOVED` that gives the time doesn't bring it back.
+- A confirmation that's moved to an earlier time while a list is being read may miss its remaining pages. It's there when the list is read again.
 - A period includes `from` and not `until`. `CARRIERS` widens it to whole quarter hours, and counts submissions by when they were sent and final receipts by when they were done.
 - A delivery that's dated before its sending counts as taking no time. Each delivery's time is rounded down to whole seconds, and percentages and means are rounded down too.
 - A doubt is resolved by an operator's decision, or by the carrier's receipt sent again with the time of submission. An earlier submission's having a final receipt already doesn't resolve it, since a carrier may repeat a receipt with a new time.

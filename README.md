@@ -29,6 +29,7 @@ A request is a line of words, and the first is `AUTH gateway TOKEN` or `AUTH ope
 | A gateway sends | To say |
 |-|-|
 | `BOOKED confirmation departure` | A confirmation is owed. It's optional, but gets one that's never sent onto the list |
+| `MOVED confirmation old new` | Its train has been rescheduled, from the departure time `old` to `new` |
 | `SENT confirmation departure attempt part/parts carrier id sent_at [validity]` | A carrier took one part, and called it `id`. This is a *submission*. `attempt` is a label that the gateway chooses, and `validity` is how long the carrier was told to keep trying |
 | `RECEIPT carrier id stat done_at submitted_at` | A carrier's receipt, with the carrier's own times. `submitted_at` is `-` if it gave none |
 
@@ -38,7 +39,7 @@ A request is a line of words, and the first is `AUTH gateway TOKEN` or `AUTH ope
 |-|-|
 | `DUE from until` | The undelivered confirmations that depart in that period, soonest first. Each is `unsent`, `pending` or `failed`, and `doubts` counts its submissions that await a decision |
 | `RESEND from until at` | Those of them that are no longer worth waiting for at the time `at`, each with the carriers to `avoid` |
-| `SHOW confirmation` | Its attempts, their submissions, and those submissions' final receipts |
+| `SHOW confirmation` | Its times that are out of date, its attempts, their submissions, and those submissions' final receipts |
 | `CARRIERS from until` | Each carrier's counts, share delivered and mean time to deliver |
 | `DOUBTFUL carrier` | Final receipts that fit several submissions, newest first, each with its `could_be` lines |
 | `UNMATCHED carrier` | Final receipts that fit none |
@@ -48,6 +49,15 @@ A request is a line of words, and the first is `AUTH gateway TOKEN` or `AUTH ope
 `from`, `until` and `at` may also be `now` or a distance from it, as in `DUE now +6h` or `CARRIERS -24h now`. The answer to a question is `OK n` and then n lines. If a list goes on, a cursor follows the n, and you add it to the same request for the next page.
 
 A write gets `OK` once it's on disk. A rejected one gets `ERR word` (src/rejection.stet explains each), and changes nothing, except that a `SENT` which gets `ERR conflict` or `ERR full` is kept as a *refused* submission, with its validity, and a conflict disputes its attempt. After `ERR down` or a lost connection, send every report again that hasn't had `OK` or a rejection, which is always safe. The server closes the connection after `ERR down`, a failed `AUTH`, an unknown command, a line over 1,024 bytes (`ERR long`) or ten idle minutes.
+
+## Rescheduled trains
+Any gateway may send `MOVED`, and `new` may be earlier or later. The confirmation gains `new`, as it would by `BOOKED`, and `old` is then *out of date*. `DUE` and `RESEND` no longer list the confirmation for `old`, and it's left out of the times in their lines and in the first line of `SHOW`. Other times stay. After that first line, `SHOW` has a line `moved TIME` for each time that's out of date, earliest first.
+
+- Reports may come in any order. `old` needn't have been reported yet, and a later report that gives it counts in every other way, but doesn't bring it back.
+- Times are compared as instants, whatever their zones. If `old` and `new` are the same, the reply is `ERR bad`.
+- Times that are out of date count toward a confirmation's limit of 100. A `MOVED` that would pass it gets `ERR full`.
+
+**Moving a train back doesn't undo a move.** After `MOVED P D E` and `MOVED P E D`, both times are out of date. So that nobody drops off the list, a confirmation whose times are *all* out of date is listed for all of them, and its lines give them all. If it has any other time, it's listed only for that, so check that no stale time is left unmoved.
 
 ## Disputed attempts
 An attempt keeps the number of parts that it was first reported with. A `SENT` with another number gets `ERR conflict`, and the attempt is then *disputed* for good. Its line in `SHOW` ends in `disputed`, and it counts as failed whatever its receipts say. So have the message sent again, as another attempt.
@@ -83,7 +93,7 @@ A new receipt gets `ERR full` if its carrier's identifier already has **10,000**
 So a `SENT` has at most 20,000 receipts to pair, and an identifier with 1,000 receipts a day never meets the limit. Pairing that many takes memory, so don't set `STET_MEMORY` below 256M. A repeat of a stored receipt always gets `OK`. A refused receipt isn't kept and counts for nobody, even if it's a failure, so take up such a flood with the carrier.
 
 ## Data from older builds
-It opens, but its past conflicts, pairings and floods aren't put right. An older build may refuse the data afterward, so take a backup first. Its submissions have a validity of 72 hours. The first start builds an index of them, and requests wait meanwhile, for up to 30 s for each million.
+It opens, but its past conflicts, pairings and floods aren't put right. An older build may refuse the data afterward, so take a backup first. None of its departure times is out of date, and its submissions from before there were validities have one of 72 hours. The first start rebuilds indexes, and requests wait meanwhile, for up to 30 s for each million entries.
 
 - An attempt that had `ERR conflict` isn't disputed unless it gets another.
 - A stored receipt that's dated in the 2 minutes past 72 hours isn't paired again with the submissions that were stored. So it may still count for a later use of its identifier, even one that's reported after the upgrade, until an operator decides it.
@@ -102,7 +112,9 @@ These are proved of the stored tables, starting from an empty server. src/promis
 - `ASSIGN` is accepted exactly when the receipt is stored and fits a stored submission that it names, and `DISMISS` exactly when the receipt is stored. Neither changes another receipt's pairing, and no gateway's report makes or undoes a decision.
 - A command that gets `OK` has been recorded, and for a `SENT` that includes its departure time and number of parts. A well-formed receipt is rejected exactly when it's new and meets the limit on floods.
 - A command that's rejected changes nothing, unless it's a `SENT`. A refused submission is stored for receipts to find, and isn't added to its confirmation.
-- An undelivered confirmation is put in the index that `DUE` reads, under each of its departure times.
+- A confirmation has exactly the departure times that accepted reports gave it, and one is out of date exactly when an accepted `MOVED` was from it. So neither their order nor a repeat makes a difference.
+- A `MOVED` changes no attempt, submission, receipt or carrier's figure. A well-formed one is rejected exactly when it would pass the limit of 100 times.
+- An undelivered confirmation is put in the index that `DUE` reads, always under at least one time. Those are exactly its times that aren't out of date, or all of its times if they all are. Reading the index, and writing the times and the `moved` lines, are only tested.
 - `RESEND` picks a confirmation that it has read exactly when that has no live attempt. So it picks an undelivered one once all of its deadlines have passed, and never a delivered one. The carriers to avoid are exactly those of its spent submissions. Reading the list, writing its lines and sorting the carriers are only tested.
 - A line is only parsed into a request of its caller's role, and an attempt or a decision bears the caller's own name.
 
@@ -118,16 +130,17 @@ The proofs begin at a parsed command and end at the tables and a confirmation's 
 A change isn't saved if it would:
 
 - remove a submission or shorten its validity, or remove or alter a receipt
-- remove a confirmation, take a departure time or a submission from it, change an attempt's number of parts, or end a dispute
+- remove a confirmation, take a departure time or a submission from it, unmark a time that's out of date, change an attempt's number of parts, or end a dispute
 - end a doubt or undo a decision, other than by a decision
 
 ## What's only tested
 - Every reply to `SHOW`, `DUE`, `RESEND`, `CARRIERS`, `DOUBTFUL` and `UNMATCHED` is compared with a plain model, after each of a random series of reports and decisions from two gateways and two operators. That covers the carriers' figures, `doubts`, reading `DUE`'s index, and that the order of reports changes no reply. The model runs on tables in memory.
 - Examples cover the meaning of each `stat`, reading a validity, the rest of parsing, pages, limits, sign-in, `ERR busy`, and that tokens stay out of the log and the disk.
-- Simulations of the whole server cover races, restarts, and that acknowledged reports, conflicts and decisions survive crashes and disk faults.
+- Simulations of the whole server cover races, restarts, and that acknowledged reports, moves, conflicts and decisions survive crashes and disk faults.
 - The built server is tested for finding receipts by the index in the store's files, and for keeping `DUE` and other gateways quick when one identifier has very many receipts.
 - That the limit on floods is tight enough, and loose enough, is tested too. test/floods.py times records of sending behind floods of several shapes, with the largest confirmation, and sends 1,000 receipts a day. The slowest `SENT` took about 0.6 s.
 - test/deadlines.py times `RESEND` among 200,000 live confirmations, where the slowest page took about 0.2 s. It also times receipts behind 60,000 submissions that are past their deadlines.
+- test/moves.py moves 40,000 confirmations in the built server, with kills between the steps, and moves the largest confirmation through 100 times.
 - A `SENT` that takes receipts from very large confirmations is saved in steps, and it's tested that it ends up the same. slow/large_owners.py tries that with 300 of the largest.
 
 test/load.py runs the built server under load. With `BOOKINGS=1300000`, about a day's worth, it took in 7.8 million reports in about ten minutes, using 200 MB of memory (under `STET_MEMORY=1G`) and 1 GB of disk.
