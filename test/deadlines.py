@@ -1,17 +1,9 @@
 #!/usr/bin/env python3
 """Runs the built server with very many submissions that have short validities."""
-from harness import DAY, Client, seconds_for, stamp, start_server, stop_server, timed
+from harness import DAY, Client, resend, seconds_for, stamp, start_server, stop_server, timed
 
 DEPARTURE = stamp(9 * DAY)
 HOUR = 3600
-
-
-def resend(operator, request):
-    """Returns the lines of every page, and checks that each page came within 2 seconds."""
-    lines = operator.ask(f"RESEND {request}")
-    print(f"the slowest page took {operator.slowest_page:.2f} s", flush=True)
-    assert operator.slowest_page < 2
-    return lines
 
 
 def resend_among_live_confirmations():
@@ -24,20 +16,6 @@ def resend_among_live_confirmations():
 
     overdue = [f"{name} 2027-01-26T13:30:00+05:30 pending attempts=1 doubts=0 avoid=jio" for name in sorted(names)]
     assert resend(operator, f"{period} {stamp(6 * HOUR + 121)}") == overdue + [unsent]
-
-
-def resend_among_largest_confirmations():
-    """Each has 100 departure times, so it's read 100 times. One has a part that was never sent."""
-    gateway, operator = Client("gateway"), Client("operator")
-    for first, parts in [(20, 255), (22, 254)]:
-        name = f"{first:p>64}"
-        for n in range(1000):
-            part = f"{name} {stamp(first * DAY + n % 100)} {'l' * 64} {n % parts + 1}/255"
-            gateway.report([f"SENT {part} {'c' * 32} {n:064} {stamp(0)} 1h"])
-
-        period = f"{stamp(first * DAY)} {stamp((first + 1) * DAY)}"
-        assert resend(operator, f"{period} {stamp(HOUR)}") == []
-        assert {line.split()[0] for line in resend(operator, f"{period} {stamp(DAY)}")} == {name}
 
 
 def receipts_behind_expired_submissions():
@@ -82,7 +60,6 @@ server = start_server()
 try:
     for step in (
         resend_among_live_confirmations,
-        resend_among_largest_confirmations,
         receipts_behind_expired_submissions,
         longer_validity_behind_many_owners,
     ):

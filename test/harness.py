@@ -63,6 +63,14 @@ class Client:
         return lines
 
 
+def resend(operator, request):
+    """Returns the lines of every page, and checks that each page came within 2 seconds."""
+    lines = operator.ask(f"RESEND {request}")
+    print(f"the slowest page took {operator.slowest_page:.2f} s", flush=True)
+    assert operator.slowest_page < 2
+    return lines
+
+
 def seconds_for(action):
     began = time.monotonic()
     action()
