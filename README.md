@@ -100,31 +100,44 @@ It opens, but its past conflicts, pairings and floods aren't put right. An older
 - A flood that's already stored stays, and can still slow or stop a `SENT` that it fits.
 
 ## What's proved
-These are proved of the stored tables, starting from an empty server. src/promises.stet states the main ones.
+The proofs are about what a command stores, and the outcome that's worked out from that. src/promises.stet states the main ones.
 
-- A confirmation is delivered exactly when every part of a single undisputed attempt has a submission for which a stored `DELIVRD` receipt counts, and no failure does. It has failed exactly when it has been sent, and every attempt is disputed or has a part whose submissions all failed.
+**Outcomes**
+- A submission's status is always what the receipts that count for it say, and a delivery is dated by the earliest.
+- A confirmation is delivered exactly when every part of a single undisputed attempt is delivered. That takes a submission for which a `DELIVRD` receipt counts, and no failure does.
+- A confirmation has failed exactly when it has been sent, and every attempt is disputed or has a part whose submissions all failed.
+- A progress receipt changes no status but `awaiting`, and a repeated receipt changes nothing.
 - A `SENT` that gives a stored attempt another number of parts disputes it. Nothing else does, and no command ends a dispute.
-- After every saved change, each submission's status is what the receipts that count for it say, and a delivery is dated by the earliest. A receipt only counts for a reported submission that it fits.
-- Recording a progress receipt changes no status but `awaiting`, and recording a receipt again changes nothing.
-- A submission has the longest validity that any `SENT` has given it, accepted or refused, and no other command changes that.
-- A receipt fits its own submission, if the carrier was done within its validity and its times are within 2 minutes of the gateway's clock.
-- When a new receipt is accepted, it's paired if just one stored submission fits it, and is doubtful if several do. If it has no `submitted_at` and its identifier has had a validity under 72 hours, that rests on the index of submissions (below).
-- `ASSIGN` is accepted exactly when the receipt is stored and fits a stored submission that it names, and `DISMISS` exactly when the receipt is stored. Neither changes another receipt's pairing, and no gateway's report makes or undoes a decision.
-- A command that gets `OK` has been recorded, and for a `SENT` that includes its departure time and number of parts. A well-formed receipt is rejected exactly when it's new and meets the limit on floods.
+
+**Receipts**
+- A receipt only counts for a reported submission that it fits.
+- A receipt fits its own submission, if the carrier was done within the validity and its clock is within 2 minutes of the gateway's.
+- A submission has the longest validity that any `SENT` has given it, accepted or refused.
+- `ASSIGN` is accepted exactly when the receipt and the submission are both stored, and they fit. `DISMISS` is accepted exactly when the receipt is stored. Neither changes another receipt's pairing, and no gateway's report makes or undoes a decision.
+
+**Requests**
+- A command that's accepted has been recorded. For a `SENT`, that includes its departure time and number of parts.
 - A command that's rejected changes nothing, unless it's a `SENT`. A refused submission is stored for receipts to find, and isn't added to its confirmation.
-- A confirmation has exactly the departure times that accepted reports gave it, and one is out of date exactly when an accepted `MOVED` was from it. So neither their order nor a repeat makes a difference.
-- A `MOVED` changes no attempt, submission, receipt or carrier's figure. A well-formed one is rejected exactly when it would pass the limit of 100 times.
-- An undelivered confirmation is put in the index that `DUE` reads, always under at least one time. Those are exactly its times that aren't out of date, or all of its times if they all are. Reading the index, and writing the times and the `moved` lines, are only tested.
-- `RESEND` picks a confirmation that it has read exactly when that has no live attempt. So it picks an undelivered one once all of its deadlines have passed, and never a delivered one. The carriers to avoid are exactly those of its spent submissions. Reading the list, writing its lines and sorting the carriers are only tested.
-- A line is only parsed into a request of its caller's role, and an attempt or a decision bears the caller's own name.
+- A well-formed receipt is rejected exactly when it's new and meets the limit on floods, and a well-formed `MOVED` exactly when it would pass the limit of 100 times. That a `SENT` or `BOOKED` is never wrongly rejected is only partly proved.
+- A caller can only make the requests of its role, and an attempt or a decision bears the caller's own name.
 
-**Three more rest on two things that are only tested.** One is that when a record of sending comes, the index of receipts misses no paired or unmatched receipt that it fits. The other is that the index of submissions misses none that a receipt fits. That index is only used when over 1,000 uses of an identifier are past their deadlines. The prover can't see into an index on disk.
+**Departure times and lists**
+- A confirmation has exactly the departure times that accepted reports gave it, and a time is out of date exactly when an accepted `MOVED` gave it as `old`. So neither their order nor a repeat makes a difference.
+- A `MOVED` changes no attempt, submission, receipt or carrier's figure.
+- An undelivered confirmation is always filed for `DUE` under at least one time: each that isn't out of date, or all of them if they all are. If a train was moved back, its real time may not be among those (see "Rescheduled trains").
+- The rule that `RESEND` goes by picks exactly the confirmations with no live attempt. So it picks an undelivered one once all of its deadlines have passed, and never a delivered one. The carriers to avoid are exactly those of its spent submissions.
 
-- After every command, whichever report came first, a receipt that no operator has decided counts for a submission exactly when no other fits it as well.
-- So a submission is only delivered on a receipt that fits no other, or that an operator gave it. Such a receipt always makes it delivered, or conflicting if it has a failure too, unless it was refused.
+**Doubts.** These are proved provided that two searches miss nothing, which is only tested. One finds the waiting or paired receipts that a `SENT` fits. The other finds the submissions that a receipt fits, when over 1,000 uses of its identifier are past their deadlines.
+- Whichever report came first, a receipt that no operator has decided counts for a submission exactly when it fits that one and no other. If it fits several, it's doubtful.
+- So a submission is only delivered on a receipt that fits no other, or that an operator gave it.
+- An accepted submission with such a `DELIVRD` receipt is always delivered, or conflicting if it has a failure too, unless an operator has dismissed the receipt.
 - Two servers that hold the same submissions, validities, refusals, receipts and decisions agree on every pairing and every submission's status.
 
-The proofs begin at a parsed command and end at the tables and a confirmation's outcome. They take the store's word for its reads and writes, and say nothing about a command that panics, which saves nothing. Rows that are already on disk aren't checked against them.
+**Where the proofs stop**
+- They don't show that a command finishes. One that panics or runs out of memory saves nothing, so it's only tested that a `SENT` gets through behind a flood. REVIEWS.md has a case where it doesn't.
+- They don't cover what an operator sees. Finding the confirmations for `DUE` and `RESEND`, paging, and writing each reply are only tested.
+- Signing in, reading a request's words, and giving each command its own reply once it's on disk are only tested too.
+- They start from an empty server, and trust the store's reads and writes. So they don't cover data from older builds.
 
 ## What's checked at run time
 A change isn't saved if it would:
