@@ -41,3 +41,45 @@ A passenger is `delivered`, though the message may not have come:
 - A second server on one folder (exit 3), a folder behind a link, and each data file cut in half (exit 4, or the same list).
 - Data from three older builds, which gave the same answers and took a `MOVED`.
 - The largest `SHOW` from 20 operators at once, and lists of 101 of the largest confirmations, in about 2 s each. The slowest answer took 14 s: `SHOW` for 1,000 submissions that share one identifier with 20,000 progress receipts.
+
+## 2027-01-07, of 1afcfc2
+A second review of the same code, which looked where the first didn't. It found one more bug, of speed, and no wrong answer or lost report. The bug above is still open. `D` and `T` are as above.
+
+### Bug: when a busy identifier has many different validities, `DOUBTFUL` takes minutes, and may end in `ERR down`
+A gateway would give such validities if it had each message kept until its train leaves. Start a fresh server, with no memory limit. This is a week of one identifier at just under 1,000 uses a day, which README.md allows. Each line gets `OK`:
+
+    SENT Pn D 1 1/1 vi 0 T+87n Vm        for n from 0 to 6,950, in seconds, where V is 7n mod 1,440, plus 1
+    RECEIPT vi 0 DELIVRD T+87n+5 -       for the same n
+
+Then read every page of `DOUBTFUL vi`.
+
+- **The right answer** is the list, in a few seconds. With `720m` on every `SENT`, the receipts take 3 s and the list takes 4 s, for the same 6,951 doubtful receipts.
+- **The program** takes 66 s for the receipts and 90 s for the list, at up to 2 s a page.
+- **It's worse if a carrier gives all of its messages one identifier.** Put the sendings 3 s apart, for n from 0 to 201,599, with V as 7n mod 4,320, plus 1, and send just the last 100 receipts. The one page of `DOUBTFUL vi` then takes 29 to 36 s. Three operators who asked together waited 96 s.
+- **The page may not come at all,** though the disk is sound. With that input, and another gateway sending 100 reports a second, 4 of 12 requests got `ERR down` after 23 to 31 s, and the connection was closed. They were the first to be made once that gateway had begun, and later ones succeeded. The log says `saved rows weren't read in time`.
+- Other gateways' reports weren't held up. In two similar runs, none waited over 0.2 s.
+
+### For the owner to decide
+Each was tried, and README.md or NOTES.md allows it. The numbers go on from the list above.
+
+A passenger is `delivered`, though the message may not have come:
+
+10. **A PNR that's used again is delivered from the start.** Records are kept for ever, so a booking a year later joins the old confirmation. Its only attempt got `UNDELIV`, and it still wasn't on `DUE`. If the railway reuses PNRs, gateways must add something to them, such as the date of booking. README.md doesn't say so, and its example looks like a bare PNR.
+11. **Rounding uses up the 2 minutes for clocks.** Take a carrier whose clock is 90 s slow, and which rounds down to the minute, as SMPP does. A message that's sent at `T`+80 s gets a receipt dated `T`-60 s. With no `submitted_at`, that delivered the passenger who had the identifier the day before. README.md says that a receipt fits its own submission if the clock is within 2 minutes, but with rounding only 1 minute is safe.
+12. **A wrong `ASSIGN` stands when the carrier shows that it's wrong.** An operator gives a doubtful receipt to A, and the carrier then sends it again with B's time of submission. Both are `delivered` by one delivery, and no list shows it.
+
+An operator is misled, or can't find what to decide:
+
+13. **`could_be` gives the earliest 20,** which are the least likely. With an identifier that's used hourly, it left out the submission that was sent 5 s before the receipt. `SHOW` has it, but only for someone who knows the confirmation.
+14. **A failure can hide behind `more`.** After 20 `DELIVRD` receipts and then an `EXPIRED`, the submission is `conflicting` with `doubts=1`. No reply gives the failure, so the operator can't `DISMISS` it.
+15. **A receipt with a `submitted_at` may be dated any time later.** One `DELIVRD` dated 2072 counted, and took the carrier's `mean_seconds` over 10,000 deliveries from 5 to 142,020.
+16. **One submission that two gateways both report is its own rival,** as could happen when one takes over from the other. A delivered confirmation goes back to `pending doubts=2`, even on a receipt with a `submitted_at`.
+
+### What was tried, and held
+- Two and a half days of ordinary traffic in 256M: 20 million reports, with scattered PNRs, reused identifiers and late receipts. None was refused, and no page that was sampled took over 0.2 s. After a kill, `DUE` had exactly the 66,656 undelivered passengers, and the figures added up.
+- Cursors swapped among ten lists, cut or altered at each character, and kept over a restart, with the longest names.
+- Words from `DOUBTFUL` given back to `ASSIGN`, with fractions of a second, a leap second, the first and last years, and a `/` in the label.
+- Clients that close their sending side early, trickle split lines, stall within a line, stay idle for ten minutes, or have a blank or overlong line among thousands.
+- An upgrade that was stopped or killed at seven points in its start, and going back to two older builds, which exit with 2 and leave the data as it was.
+- A flipped bit in each data file, and each file removed (exit 4, an `ERR`, or the same lists).
+- Writes that fail and then work again, and the data folder replaced while in use. Both give `ERR down`, and after the failed writes every acknowledged report was there.
