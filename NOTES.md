@@ -1,8 +1,7 @@
 # Notes
 
 ## Open questions
-- **What if a train is moved back to a time that it had before?** After `MOVED P D E` and `MOVED P E D`, both times are out of date. The ticket would list the passenger for neither, which breaks rules 5 and 9, and rule 11 stops the last report from deciding. So while *every* time of a confirmation is out of date, it's listed for all of them, and its lines give them all. `SHOW` still has a `moved` line for each.
-- **And if that confirmation has a third time, which was never moved?** Then the rules don't clash, so it's listed for that time alone, as the ticket says, though the train may leave at `D`. Telling which move is the latest would take something more in `MOVED`, such as when it was decided.
+None.
 
 ## Rules that must always hold
 1. A confirmation is delivered only when every part of a single attempt is delivered.
@@ -28,6 +27,8 @@
 - `RESEND` lists the confirmations on `DUE` that have no live attempt. Refused submissions keep no attempt live, and add no carrier to `avoid`.
 - Identifiers are compared exactly, so a gateway has to convert a carrier's that switch between hex and decimal.
 - A confirmation shows each of its departure times that isn't out of date, and is due before each. It may be on more than one page.
+- A confirmation whose times are all out of date, as after `MOVED P D E` and `MOVED P E D`, is listed for all of them, and its lines give them all. `SHOW` still has a `moved` line for each.
+- One with any other time is listed only for those that aren't out of date, even if its train was moved back to one that is.
 - A `MOVED` from any gateway puts its `old` time out of date for good, for that confirmation alone, even if the time hasn't been reported yet. A later `BOOKED`, `SENT` or `MOVED` that gives the time doesn't bring it back.
 - A confirmation that's moved to an earlier time while a list is being read may miss its remaining pages. It's there when the list is read again.
 - A period includes `from` and not `until`. `CARRIERS` widens it to whole quarter hours, and counts submissions by when they were sent and final receipts by when they were done.

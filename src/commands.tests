@@ -532,3 +532,16 @@ test "a passenger whose train is moved back is listed for both times, until ther
   expect desk.ask(due) == "OK 0" and desk.ask("DUE {dawn} {morning}") == "OK 0"
   expect desk.ask(due_next_day) == "OK 1\nP {at_morning} unsent attempts=0 doubts=0"
 }
+
+test "two moves alone list a passenger for both times, and a later booking for its time only" {
+  var desk = Desk()
+  desk.report("MOVED P {departure} {dawn}")
+  desk.report("MOVED P {dawn} {departure}")
+  for day in ["DUE @09T00:00:00 @10T00:00:00", due_next_day] {
+    expect desk.ask(day) == "OK 1\nP {departs},{at_dawn} unsent attempts=0 doubts=0"
+  }
+
+  desk.report("BOOKED P @10T08:30:00")
+  expect desk.ask("DUE @09T00:00:00 @10T00:00:00") == "OK 0"
+  expect desk.ask(due_next_day) == "OK 1\nP 2027-03-10T08:30 unsent attempts=0 doubts=0"
+}
