@@ -3,19 +3,8 @@
 sending have to get through, and an identifier that's only busy mustn't be taken for a flood."""
 import itertools
 import random
-import time
 
-from harness import DAY, Client, seconds_for, stamp, start_server, stop_server, timed
-
-TEN_AM = 10 * 3600
-
-
-def march(seconds):
-    """A time in India, counted from the start of 2027-03-01."""
-    return time.strftime("%Y-%m-%dT%H:%M:%S+05:30", time.gmtime(1_803_859_200 + seconds))
-
-
-DEPARTURE = march(8 * DAY + 18 * 3600 + 1800)
+from harness import DAY, DEPARTURE, TEN_AM, Client, march, seconds_for, stamp, start_server, stop_server, timed
 
 
 def flood(gateway, receipts):
