@@ -1,0 +1,78 @@
+#!/usr/bin/env python3
+"""Sends the costliest records of sending that the limits allow, to one server in the least memory
+that README.md allows. Every name is as long as it can be. Storing what they put in doubt takes
+minutes, so run this by hand, in an empty folder:
+
+    PORT=7000 PROGRAM=PROJECT/tmp/main PYTHONPATH=PROJECT/test PROJECT/slow/heaviest_sendings.py"""
+import concurrent.futures
+
+from harness import DAY, LEAST_MEMORY, Client, seconds_for, stamp, start_server, stop_server, timed
+
+CARRIER, LABEL = "c" * 32, "l" * 64
+TIMES = [stamp(9 * DAY + n) for n in range(100)]
+
+
+def long(word):
+    return f"{word:_>64}"
+
+
+def sent(name, message_id, at, validity=""):
+    return f"SENT {long(name)} {TIMES[0]} {LABEL} 1/1 {CARRIER} {long(message_id)} {stamp(at)} {validity}"
+
+
+def receipt(message_id, stat, done, submitted=None):
+    submitted_at = "-" if submitted is None else stamp(submitted)
+    return f"RECEIPT {CARRIER} {long(message_id)} {stat} {stamp(done)} {submitted_at}"
+
+
+def store_owner(gateway, message_id, at, times=1, submissions=1):
+    """Stores a confirmation that's delivered by a receipt with no time of submission."""
+    name = f"{message_id}-{at}"
+    lines = [f"BOOKED {long(name)} {time}" for time in TIMES[:times]]
+    lines += [sent(name, f"{name}-{n}", 0) for n in range(submissions - 1)]
+    gateway.report(lines + [sent(name, message_id, at, "1m"), receipt(message_id, "DELIVRD", at + 29)])
+    return name
+
+
+def send_rival(message_id, owners):
+    seconds = seconds_for(lambda: Client("gateway").report([sent(f"{message_id}-rival", message_id, 0)]))
+    print(f"a SENT behind {len(owners)} owners took {seconds:.1f} s", flush=True)
+    operator = Client("operator")
+    for name in owners:
+        assert operator.ask(f"SHOW {long(name)}")[0].endswith(" pending attempts=1 doubts=1"), name
+
+
+def owners_with_floods_of_their_own():
+    """An owner's status is worked out again from all of its receipts. These 7 million also leave the
+    store's caches full for the next step."""
+    gateway, owners = Client("gateway"), []
+    for at in range(300, 701 * 300, 300):
+        owners.append(store_owner(gateway, "own", at))
+        gateway.report([receipt("own", "ENROUTE", at + n / 1000, at) for n in range(10_000)])
+    send_rival("own", owners)
+
+
+def store_flood_and_owners(message_id, count, times, submissions):
+    """The first owner has the rest of the 20,000 receipts, which no shorter validity leaves out. Those
+    that give the time of submission each change the carrier's figures for another quarter hour."""
+    gateway = Client("gateway")
+    owners = [store_owner(gateway, message_id, 152 * k, times, submissions) for k in range(count)]
+    gateway.report([receipt(message_id, "DELIVRD", n / 1000) for n in range(10_000 - count)])
+    gateway.report([receipt(message_id, "DELIVRD", n * 900, 0) for n in range(10_000)])
+    return owners
+
+
+def floods_and_owners_at_once():
+    shapes = [(1, 100, 1000), (25, 100, 1000), (1700, 100, 11), (1700, 100, 1), (1700, 1, 1), (200, 100, 100)]
+    owners = {f"id{n}": store_flood_and_owners(f"id{n}", *shape) for n, shape in enumerate(shapes)}
+    with concurrent.futures.ThreadPoolExecutor(len(shapes)) as pool:
+        list(pool.map(send_rival, owners.keys(), owners.values()))
+
+
+server = start_server(STET_MEMORY=LEAST_MEMORY)
+try:
+    for step in (owners_with_floods_of_their_own, floods_and_owners_at_once):
+        timed(step)
+    stop_server(server)
+finally:
+    server.kill()
