@@ -11,7 +11,7 @@ None.
 5. A passenger whose confirmation isn't delivered is on the operators' list.
 6. Nothing that the server has acknowledged is lost.
 7. An attempt whose number of parts is disputed never delivers a confirmation, whichever report came first.
-8. However many receipts were accepted, a record of sending can still be saved.
+8. However many receipts were accepted, a record of sending can be saved in the memory that README.md gives.
 9. Nobody waits for ever: once all of its deadlines have passed, an undelivered confirmation is on `RESEND`. A delivered one never is.
 10. A move changes no submission's status, no doubt and no carrier's figures, and a delivered confirmation stays delivered.
 11. The order of accepted reports doesn't change the times that a confirmation is listed for, and a repeated `MOVED` counts once.
@@ -22,7 +22,7 @@ None.
 - Only `ERR conflict` disputes an attempt, and it comes before `ERR full`. A dispute changes no submission's status and no carrier's figures, and the refused `SENT` adds no departure time.
 - A refused submission shows only in `could_be` lines and decisions, and its receipts confirm nobody. If it's reported again with the right number of parts, it's accepted and they count for its status, though a disputed attempt stays so. Under another label, it's a second submission.
 - Reports are repeats only if they agree in every field. A `SENT` with a new time is a second submission, but one with a new validity isn't: the longest validity stands, even if the `SENT` that gave it was refused.
-- A `SENT` that takes receipts from confirmations with over 20,000 submissions between them is saved in steps, each with a longer validity. Until it gets its reply, `SHOW` may give it an earlier deadline.
+- A `SENT` that takes receipts from about 50 other submissions or more, or from a few with large confirmations, is saved in steps, each with a longer validity. Until it gets its reply, `SHOW` may give it an earlier deadline.
 - A submission's deadline is its `sent_at`, plus its validity, plus 2 minutes. A receipt with no `submitted_at` only fits it up to then. A passed deadline changes no status, outcome or figure.
 - `RESEND` lists the confirmations on `DUE` that have no live attempt. Refused submissions keep no attempt live, and add no carrier to `avoid`.
 - Identifiers are compared exactly, so a gateway has to convert a carrier's that switch between hex and decimal.

@@ -90,7 +90,7 @@ A new receipt gets `ERR full` if its carrier's identifier already has **10,000**
 - With no `submitted_at`, that's those whose `done_at` is within 72 hours and 4 minutes of its own.
 - With a `submitted_at`, it's those whose `submitted_at` is within 4 minutes of its own.
 
-So a `SENT` has at most 20,000 receipts to pair, and an identifier with 1,000 receipts a day never meets the limit. Pairing that many takes memory, so don't set `STET_MEMORY` below 256M. A repeat of a stored receipt always gets `OK`. A refused receipt isn't kept and counts for nobody, even if it's a failure, so take up such a flood with the carrier.
+So a `SENT` has at most 20,000 receipts to pair, and an identifier with 1,000 receipts a day never meets the limit. They may all have to be saved in one change, so don't set `STET_MEMORY` below 512M. A repeat of a stored receipt always gets `OK`. A refused receipt isn't kept and counts for nobody, even if it's a failure, so take up such a flood with the carrier.
 
 ## Data from older builds
 It opens, but its past conflicts, pairings and floods aren't put right. An older build may refuse the data afterward, so take a backup first. None of its departure times is out of date, and its submissions from before there were validities have one of 72 hours. The first start rebuilds indexes, and requests wait meanwhile, for up to 30 s for each million entries.
@@ -134,7 +134,7 @@ The proofs are about what a command stores, and the outcome that's worked out fr
 - Two servers that hold the same submissions, validities, refusals, receipts and decisions agree on every pairing and every submission's status.
 
 **Where the proofs stop**
-- They don't show that a command finishes. One that panics or runs out of memory saves nothing, so it's only tested that a `SENT` gets through behind a flood. REVIEWS.md has a case where it doesn't.
+- They don't show that a command finishes. One that panics or runs out of memory saves nothing, so it's only tested that a `SENT` gets through behind a flood.
 - They don't cover what an operator sees. Finding the confirmations for `DUE` and `RESEND`, paging, and writing each reply are only tested.
 - Signing in, reading a request's words, and giving each command its own reply once it's on disk are only tested too.
 - They start from an empty server, and trust the store's reads and writes. So they don't cover data from older builds.
@@ -154,6 +154,6 @@ A change isn't saved if it would:
 - That the limit on floods is tight enough, and loose enough, is tested too. test/floods.py times records of sending behind floods of several shapes, with the largest confirmation, and sends 1,000 receipts a day. The slowest `SENT` took about 0.6 s.
 - test/deadlines.py times `RESEND` among 200,000 live confirmations, where the slowest page took about 0.2 s. It also times receipts behind 60,000 submissions that are past their deadlines.
 - test/moves.py moves 40,000 confirmations in the built server, with kills between the steps, and moves the largest confirmation through 100 times.
-- A `SENT` that takes receipts from very large confirmations is saved in steps, and it's tested that it ends up the same. slow/large_owners.py tries that with 300 of the largest.
+- A `SENT` that takes receipts from many or large confirmations is saved in steps. It's tested that each step is small, and that it ends up the same. In 512M, test/memory.py sends one behind a flood and 1,700 confirmations, slow/large_owners.py behind 300 of the largest, and slow/heaviest_sendings.py sends six of the costliest at once, after 7 million receipts.
 
 test/load.py runs the built server under load. With `BOOKINGS=1300000`, about a day's worth, it took in 7.8 million reports in about ten minutes, using 200 MB of memory (under `STET_MEMORY=1G`) and 1 GB of disk.

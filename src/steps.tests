@@ -36,7 +36,7 @@ fn answers(take state: State) -> List<Text> {
 }
 
 test "a report that's saved in steps ends up as it would have at once" {
-  (size, validity, expected) = each(
+  (owners, validity, expected) = each(
     (10, longest_validity, List<Int>()),
     (3, longest_validity, [240, 480]),
     (3, 241, [240]),
@@ -45,6 +45,7 @@ test "a report that's saved in steps ends up as it would have at once" {
   )
   sending = Sending { submission: submission(0s), part_count: 1, departure: at(99h), validity }
   var at_once = with_ten_owners(), in_steps = with_ten_owners(), taken = List<Int>()
+  size = owners * size_of(at_once.confirmations.get("own1") else panic("it was sent"))
   while first_step(in_steps, sending, size) is some(step) {
     in_steps.record_sending(step)
     taken.push(step.validity)

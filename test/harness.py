@@ -11,7 +11,7 @@ TEN_AM = 10 * 3600
 DEPARTURE = "2027-03-09T18:30:00+05:30"
 
 # The least that README.md allows.
-LEAST_MEMORY = "256M"
+LEAST_MEMORY = "512M"
 
 
 def stamp(seconds):
