@@ -520,3 +520,45 @@ test "whatever fails, a move is saved whole or not at all, and an acknowledged o
     expect was_saved or (was_dropped and reply != "OK")
   })
 }
+
+fn book_many(prefix: Str, count: Int, departure: Str) {
+  lines = List.filled_by(count, n => "BOOKED {prefix}{100 + n} {departure}")
+  expect send("gateway", lines.join("\n")) == List.filled(count, "OK").join("\n")
+}
+
+fn cursor_of(request: Str) -> Text {
+  reply = send("operator", request)
+  ["OK", "100", cursor] = reply.lines()[0].words().list()[..] else panic("there's no cursor")
+  cursor
+}
+
+test "a cursor continues the request that gave it and no other, through a restart" {
+  with_server(() => {
+    ninth = "{march("09T00:00:00")} {march("10T00:00:00")}"
+    tenth = "{march("10T00:00:00")} {march("11T00:00:00")}"
+    at = march("01T10:00:00")
+    book_many("d", 6, march("09T18:30:00"))
+    book_many("e", 150, march("10T06:30:00"))
+    cursor = cursor_of("DUE {tenth}")
+    for other in ["DUE {ninth}", "RESEND {tenth} {at}", "DOUBTFUL jio"] {
+      expect send("operator", "{other} {cursor}") == "ERR bad"
+    }
+
+    expect send("operator", "DUE {tenth} junk") == "ERR bad"
+    rest = send("operator", "DUE {tenth} {cursor}")
+    expect rest.starts_with("OK 50\ne200 ")
+    start([])
+    reconnect()
+    expect send("operator", "DUE {tenth} {cursor}") == rest
+
+    resend_cursor = cursor_of("RESEND {tenth} {at}")
+    expect send("operator", "RESEND {ninth} {at} {resend_cursor}") == "ERR bad"
+    expect send("operator", "RESEND {tenth} {march("01T10:01:00")} {resend_cursor}")
+      .starts_with("OK 50\ne200 ")
+
+    book_many("soon", 150, "2027-03-01T11:00:00Z")
+    moving_cursor = cursor_of("DUE now +6h")
+    move_clock(1s)
+    expect send("operator", "DUE now +6h {moving_cursor}").starts_with("OK 50\nsoon200 ")
+  })
+}
