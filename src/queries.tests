@@ -164,11 +164,86 @@ test "a page of RESEND that has read enough ends early, and the next goes on fro
   expect second.items == ["last 2027-03-01T13:30:00+05:30 unsent attempts=0 doubts=0 avoid=-"]
 }
 
-test "a cursor from DUE gives RESEND's first page, and the other way round" {
+// Each of these lists has 101 rows, and the requests in a group are for the same one.
+const long_lists: List<List<Text>> = [
+  ["DUE @13:00 @14:00"],
+  ["DUE @13:00 @13:30"],
+  ["DUE @12:00 @14:00"],
+  ["DUE @14:00 @15:00"],
+  ["DUE now +2h"],
+  ["DUE now +120m"],
+  ["DUE 2027-03-01T07:30:00Z @14:00"],
+  ["RESEND @13:00 @14:00 now", "RESEND @13:00 @14:00 @12:01"],
+  ["RESEND @14:00 @15:00 now"],
+  ["RESEND now +2h now", "RESEND  now  +2h  +1h"],
+  ["DOUBTFUL jio"],
+  ["DOUBTFUL vi"],
+  ["UNMATCHED jio"],
+  ["UNMATCHED vi"],
+]
+
+fn desk_with_long_lists() -> Desk {
   var desk = Desk()
-  for n in 0..101 { desk.report("BOOKED pnr{n} @13:00") }
-  (one, other) = each(("DUE now +2h", "RESEND now +2h now"), ("RESEND now +2h now", "DUE now +2h"))
-  ["OK", "100", cursor] =
-    desk.ask(one).lines()[0].words().list()[..] else panic("there's no cursor")
-  for stray in [cursor, "r.", "r.x"] { expect desk.ask("{other} {stray}") == desk.ask(other) }
+  for carrier in ["jio", "vi"] {
+    for name in ["a", "b"] { desk.report("SENT {name} @20:00 1 1/1 {carrier} 7 @10:00") }
+    for n in 100..201 {
+      for id in [7, 8] {
+        desk.report("RECEIPT {carrier} {id} DELIVRD @01T10:00:00.{n} -")
+      }
+    }
+  }
+
+  for hour in [13, 14] {
+    for n in 100..201 { desk.report("BOOKED pnr{hour}{n} @{hour}:00") }
+  }
+
+  desk
+}
+
+fn first_cursor(edit desk: Desk, request: Str) -> Text {
+  desk.ask(request).lines()[0].words().get(2) else panic("there's no cursor")
+}
+
+test "a cursor gives the rest of its own list, and any other list refuses it" {
+  var desk = desk_with_long_lists()
+  for own in long_lists {
+    cursor = first_cursor(edit desk, own[0])
+    last_page = desk.pages(own[0])[1]
+    for request in long_lists.flat_map(it => it) {
+      reply = desk.ask("{request} {cursor}")
+      if own.has(request) {
+        expect reply == "OK {last_page.size}\n{last_page.join("\n")}"
+      } else {
+        expect reply == "ERR bad"
+      }
+    }
+  }
+}
+
+test "a cursor that's cut, lengthened or altered anywhere is refused" {
+  var desk = desk_with_long_lists()
+  for request in long_lists.map(it => it[0]) {
+    cursor = first_cursor(edit desk, request)
+    var damaged: List<Text> = ["junk", ".", "r.", "r.x", "{cursor}A", "{cursor}."]
+    for at in 0..cursor.size {
+      (before, after) = (cursor[..at], cursor[at + 1..])
+      for letter in ["", "A", "0", "."] { damaged.push("{before}{letter}{after}") }
+      if at > 0 { damaged.extend(["{before}", "{cursor[at..]}"]) }
+    }
+
+    for word in damaged.filter(it => it != cursor) {
+      expect desk.ask("{request} {word}") == "ERR bad"
+    }
+  }
+}
+
+test "the longest cursor fits in a request" {
+  var desk = Desk()
+  (carrier, id) = ("c".repeat(32), "i".repeat(64))
+  for n in 100..201 {
+    desk.report("RECEIPT {carrier} {id} DELIVRD @01T10:00:00.{n} @10:00")
+  }
+
+  request = "UNMATCHED {carrier}"
+  expect "{request} {first_cursor(edit desk, request)}".size < 1_024
 }
