@@ -15,6 +15,7 @@ None.
 9. Nobody waits for ever: once all of its deadlines have passed, an undelivered confirmation is on `RESEND`. A delivered one never is.
 10. A move changes no submission's status, no doubt and no carrier's figures, and a delivered confirmation stays delivered.
 11. The order of accepted reports doesn't change the times that a confirmation is listed for, and a repeated `MOVED` counts once.
+12. A cursor from one list or period never hides the rows of another.
 
 ## Other rules
 - An attempt belongs to one gateway, so `delhi/1` and `mumbai/1` never pool their parts. Its parts may go through different carriers.
@@ -40,7 +41,6 @@ None.
 - A doubtful receipt stays listed until an operator decides it, even once a copy with the time of submission has confirmed its owner.
 - A doubtful failure counts for nobody, so it doesn't hold back a submission that has a sure delivery.
 - An operator can dismiss any receipt, and assign one only to a submission that it fits. Later reports don't undo a decision, but a later decision replaces it.
-- A cursor that's damaged, or is from another list, gives the first page. `DUE` and `RESEND` are different lists.
 - At most 20 receipts are shown for a submission, or submissions for a receipt, and then the line `more`.
 - Names of carriers, gateways and operators are 1 to 32 of `a-z`, `0-9`, `-` and `_`. Other identifiers are 1 to 64 printable ASCII characters, and times are in the years 2000 to 2999.
 - Every stored receipt counts toward the limit on floods, including progress and dismissed ones, and whatever the validities of its submissions.

@@ -48,6 +48,8 @@ A request is a line of words, and the first is `AUTH gateway TOKEN` or `AUTH ope
 
 `from`, `until` and `at` may also be `now` or a distance from it, as in `DUE now +6h` or `CARRIERS -24h now`. The answer to a question is `OK n` and then n lines. If a list goes on, a cursor follows the n, and you add it to the same request for the next page.
 
+A cursor only continues the request that gave it: the same command, with the same carrier or with `from` and `until` written the same. So `DUE now +6h` goes on as the clock moves, and `RESEND`'s `at` may differ between pages. Any other cursor, including a damaged one, gets `ERR bad`. Cursors outlast a restart, but may not outlast an upgrade.
+
 A write gets `OK` once it's on disk. A rejected one gets `ERR word` (src/rejection.stet explains each), and changes nothing, except that a `SENT` which gets `ERR conflict` or `ERR full` is kept as a *refused* submission, with its validity, and a conflict disputes its attempt. After `ERR down` or a lost connection, send every report again that hasn't had `OK` or a rejection, which is always safe. The server closes the connection after `ERR down`, a failed `AUTH`, an unknown command, a line over 1,024 bytes (`ERR long`) or ten idle minutes.
 
 ## Rescheduled trains
@@ -149,6 +151,7 @@ A change isn't saved if it would:
 ## What's only tested
 - Every reply to `SHOW`, `DUE`, `RESEND`, `CARRIERS`, `DOUBTFUL` and `UNMATCHED` is compared with a plain model, after each of a random series of reports and decisions from two gateways and two operators. That covers the carriers' figures, `doubts`, reading `DUE`'s index, and that the order of reports changes no reply. The model runs on tables in memory.
 - Examples cover the meaning of each `stat`, reading a validity, the rest of parsing, pages, limits, sign-in, `ERR busy`, and that tokens stay out of the log and the disk.
+- Each list's cursor is tried on every other command and on other periods and carriers, and with each of its characters altered. They're told apart by a checksum of 64 bits.
 - Simulations of the whole server cover races, restarts, and that acknowledged reports, moves, conflicts and decisions survive crashes and disk faults.
 - The built server is tested for finding receipts by the index in the store's files, and for keeping `DUE` and other gateways quick when one identifier has very many receipts.
 - That the limit on floods is tight enough, and loose enough, is tested too. test/floods.py times records of sending behind floods of several shapes, with the largest confirmation, and sends 1,000 receipts a day. The slowest `SENT` took about 0.6 s.

@@ -1,6 +1,7 @@
 // Parses a line into a request. README.md lists the commands.
 import time
 import ./access { Caller, Role }
+import ./cursors { Cursor }
 import ./rejection { Rejection }
 import ./reports {
   AttemptId, AttemptLabel, ConfirmationId, MessageId, Move, Name, PartId, PartNumber, Receipt,
@@ -22,11 +23,11 @@ pub data Period { from: Time, until: Time }
 
 pub type Query =
   | show(confirmation: ConfirmationId)
-  | due(period: Period, cursor: Text)
-  | resend(period: Period, at: Time, cursor: Text)
+  | due(period: Period, cursor: Cursor)
+  | resend(period: Period, at: Time, cursor: Cursor)
   | carriers(period: Period)
-  | doubtful(carrier: Name, cursor: Text)
-  | unmatched(carrier: Name, cursor: Text)
+  | doubtful(carrier: Name, cursor: Cursor)
+  | unmatched(carrier: Name, cursor: Cursor)
 
 // Parses a connection's first line, and returns the role and the token.
 pub fn parse_sign_in(line: [u8]) -> (Role, Text)? {
@@ -118,15 +119,18 @@ fn parse_from_operator(operator: Name, words: [Str], now: Moment) -> Request {
 fn parse_query(words: [Str], now: Moment) -> Query {
   match words {
     ["SHOW", id] => :show(parse_confirmation(id))
-    ["DUE", from, until, ..] => :due(parse_period(from, until, now), parse_cursor(words[3..]))
+    ["DUE", from, until, ..] =>
+      :due(parse_period(from, until, now), parse_cursor(words[..3], words[3..]))
     ["RESEND", from, until, at, ..] => :resend(
       parse_period(from, until, now),
       parse_relative_time(at, now),
-      parse_cursor(words[4..]),
+      parse_cursor(words[..3], words[4..]),
     )
     ["CARRIERS", from, until] => :carriers(parse_period(from, until, now))
-    ["DOUBTFUL", carrier, ..] => :doubtful(parse_name(carrier), parse_cursor(words[2..]))
-    ["UNMATCHED", carrier, ..] => :unmatched(parse_name(carrier), parse_cursor(words[2..]))
+    ["DOUBTFUL", carrier, ..] =>
+      :doubtful(parse_name(carrier), parse_cursor(words[..2], words[2..]))
+    ["UNMATCHED", carrier, ..] =>
+      :unmatched(parse_name(carrier), parse_cursor(words[..2], words[2..]))
     else => fail Rejection.args
   }
 }
@@ -155,13 +159,10 @@ fn parse_validity(words: [Str]) -> Validity {
   Validity.of(count.checked_mul(unit) else fail Rejection.bad) else fail Rejection.bad
 }
 
-// The first page of a list has no cursor.
-fn parse_cursor(words: [Str]) -> Text {
-  match words {
-    [] => ""
-    [cursor] => cursor
-    else => fail Rejection.args
-  }
+// `list` has a period as it was written, so that one which is relative to now can still go on.
+fn parse_cursor(list: [Str], words: [Str]) -> Cursor {
+  if words.size > 1 { fail Rejection.args }
+  cursors.parse(list, words.first())
 }
 
 // Parses "delhi/1", which is a gateway and its label.

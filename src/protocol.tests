@@ -31,8 +31,9 @@ expect from_gateway("SENT pnr 2027-03-02T12:00:00Z 1 1/1 Jio 7 2027-03-01T09:00:
 expect from_gateway("RECEIPT jio 7 DELIVERED 2027-03-01T09:00:00Z -") fails :bad
 expect from_gateway("RECEIPT jio 7 DELIVRD 2027-03-01T09:00:00Z") fails :args
 
-expect from_operator("DUE -90m +2h")
-  == :query(:due(Period { from: now - 90m, until: now + 2h }, ""))
+expect from_operator("DUE -90m +2h") == :query(
+  :due(Period { from: now - 90m, until: now + 2h }, cursors.parse(["DUE", "-90m", "+2h"], none))
+)
 
 expect from_operator("DUE +2h now") fails :bad
 expect from_operator("DUE now +99999999h") fails :bad
@@ -89,8 +90,13 @@ test "a validity is digits and then m or h, from 1 minute to 72 hours" {
   }
 }
 
-expect from_operator("RESEND now +6h -90m")
-  == :query(:resend(Period { from: now, until: now + 6h }, now - 90m, ""))
+expect from_operator("RESEND now +6h -90m") == :query(
+  :resend(
+    Period { from: now, until: now + 6h },
+    now - 90m,
+    cursors.parse(["RESEND", "now", "+6h"], none),
+  )
+)
 
 expect from_operator("RESEND now +6h") fails :args
 expect from_operator("RESEND now +6h now cursor extra") fails :args

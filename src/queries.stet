@@ -4,6 +4,7 @@ import time
 import server/store { Page }
 import ./carriers { Tally }
 import ./confirmations { Confirmation, Entry }
+import ./cursors { Cursor }
 import ./pairing { Pairing }
 import ./protocol { Period, Query }
 import ./receipts
@@ -19,32 +20,39 @@ const page_size = 100
 // A page of RESEND ends once it has read this many confirmations and submissions.
 const max_resend_reads = 10_000
 
-// RESEND reads DUE's index, so this tells their cursors apart.
-const resend_mark = "r."
-
 // The most receipts that are shown for a submission, or submissions for a receipt.
 const max_details = 20
 
 pub fn run(state: State, query: Query) -> Text {
-  page = match query {
-    :show(id) => Page { items: show(state, id) }
-    :due(period, cursor) => due(state, period, cursor)
-    :resend(period, at, cursor) => to_resend(state, period, at, cursor, max_resend_reads)
-    :carriers(period) => Page { items: performance(state, period) }
-    :doubtful(carrier, cursor) => unpaired(state, carrier, :doubtful, cursor)
-    :unmatched(carrier, cursor) => unpaired(state, carrier, :unmatched, cursor)
+  match query {
+    :show(id) => reply(show(state, id))
+    :due(period, cursor) => paged(cursor, position => due(state, period, position))
+    :resend(period, at, cursor) =>
+      paged(cursor, position => to_resend(state, period, at, position, max_resend_reads))
+    :carriers(period) => reply(performance(state, period))
+    :doubtful(carrier, cursor) =>
+      paged(cursor, position => unpaired(state, carrier, :doubtful, position))
+    :unmatched(carrier, cursor) =>
+      paged(cursor, position => unpaired(state, carrier, :unmatched, position))
   }
+}
 
-  cursor = if page.next is some(next) { " {next}" } else { "" }
-  (["OK {page.items.size}{cursor}"] + page.items).join("\n")
+fn paged(cursor: Cursor, page_at: fn(Str) -> Page<Text>) -> Text {
+  page = page_at(cursor.position)
+  reply(page.items, page.next.map(next => cursor.word_for(next)))
+}
+
+fn reply(lines: [Text], cursor: Text? = none) -> Text {
+  ending = if cursor is some(word) { " {word}" } else { "" }
+  (["OK {lines.size}{ending}"] + lines).join("\n")
 }
 
 // Lists the undelivered confirmations that depart in the period, soonest first.
-fn due(state: State, period: Period, cursor: Str) -> Page<Text> {
+fn due(state: State, period: Period, position: Str) -> Page<Text> {
   undelivered =
     state.confirmations.all_by(it => it.undelivered).from(period.from).before(period.until)
   page = undelivered.page<Text>(
-    cursor,
+    position,
     page_size,
     (id, confirmation) => summary(state, id, confirmation),
   )
@@ -55,8 +63,8 @@ fn due(state: State, period: Period, cursor: Str) -> Page<Text> {
 
 // Lists those of them that have no live attempt. It reads one confirmation at a time, so that it
 // can stop when it has read enough, however few it has found.
-fn to_resend(state: State, period: Period, at: Time, cursor: Str, max_reads: Int) -> Page<Text> {
-  var lines = Set<Text>(), position: Text = cursor.strip_prefix(resend_mark) else "", reads = 0
+fn to_resend(state: State, period: Period, at: Time, start: Str, max_reads: Int) -> Page<Text> {
+  var lines = Set<Text>(), position: Text = start, reads = 0
   while lines.size < page_size and reads < max_reads {
     undelivered =
       state.confirmations.all_by(it => it.undelivered).from(period.from).before(period.until)
@@ -72,7 +80,7 @@ fn to_resend(state: State, period: Period, at: Time, cursor: Str, max_reads: Int
     position = one.next else return Page { items: lines.keys() }
   }
 
-  Page { items: lines.keys(), next: "{resend_mark}{position}" }
+  Page { items: lines.keys(), next: position }
 }
 
 fn summary(state: State, id: ConfirmationId, confirmation: Confirmation) -> Text {
@@ -139,10 +147,10 @@ fn performance(state: State, period: Period) -> List<Text> {
 }
 
 // Lists a carrier's final receipts that have this pairing, newest first.
-fn unpaired(state: State, carrier: Name, paired_as: Pairing, cursor: Str) -> Page<Text> {
+fn unpaired(state: State, carrier: Name, paired_as: Pairing, position: Str) -> Page<Text> {
   newest_first =
     state.receipts.all_by(it => it.unpaired).under((carrier, paired_as.label())).reversed()
-  page = newest_first.page<Receipt>(cursor, page_size, (_, filed) => filed.receipt)
+  page = newest_first.page<Receipt>(position, page_size, (_, filed) => filed.receipt)
   Page { items: page.items.flat_map(receipt => show_candidates(state, receipt)), next: page.next }
 }
 
