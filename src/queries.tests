@@ -247,3 +247,55 @@ test "the longest cursor fits in a request" {
   request = "UNMATCHED {carrier}"
   expect "{request} {first_cursor(edit desk, request)}".size < 1_024
 }
+
+// A request's time that's this many seconds after 10:00 on the first day.
+fn after_ten(seconds: Int) -> Text {
+  at = 10 * 3_600 + seconds
+  (day, hour) = (1 + at / 86_400, at / 3_600 % 24)
+  "@{day.zero_pad(2)}T{hour.zero_pad(2)}:{(at / 60 % 60).zero_pad(2)}:{(at % 60).zero_pad(2)}"
+}
+
+// The same, as Desk gives it in a reply.
+fn shown_at(seconds: Int) -> Text {
+  "2027-03-{after_ten(seconds)[1..]}+05:30".replace("2027-03-01T", "@").replace(":00+05:30", "")
+}
+
+test "a failure behind 20 deliveries is shown, and can be dismissed" {
+  var desk = Desk()
+  desk.report("SENT P @09T18:30:00 1 1/1 jio a @10:00")
+  for n in 1..=20 { desk.report("RECEIPT jio a DELIVRD {after_ten(n)} -") }
+  desk.report("RECEIPT jio a EXPIRED {after_ten(30)} -")
+  deliveries = List.filled_by(20, n => "receipt jio a DELIVRD {shown_at(n + 1)} - paired")
+  expect desk.pages("SHOW P")[0][2..]
+    == ["part 1 jio a @10:00 conflicting"]
+      + deliveries[..19]
+      + ["receipt jio a EXPIRED {shown_at(30)} - paired", "more"]
+
+  expect desk.ask("DISMISS jio a EXPIRED {after_ten(30)} -") == "OK"
+  expect desk.outcome("P") is :delivered
+  expect desk.pages("SHOW P")[0][3..] == deliveries + ["more"]
+}
+
+// P0 to P24 use one identifier an hour apart, and a receipt is dated 5 s after the last.
+fn desk_with_hourly_uses() -> Desk {
+  var desk = Desk()
+  for n in 0..=24 {
+    desk.report("SENT P{n} @09T18:30:00 1 1/1 jio a {after_ten(3_600 * n)}")
+  }
+
+  desk.report("RECEIPT jio a DELIVRD {after_ten(86_405)} -")
+  desk
+}
+
+test "an assigned receipt is shown, though over 20 doubtful ones come before it" {
+  var desk = desk_with_hourly_uses()
+  for n in 1..=23 {
+    desk.report("RECEIPT jio a DELIVRD {after_ten(3_600 * n + 5)} -")
+  }
+
+  expect desk.ask("ASSIGN jio a DELIVRD {after_ten(86_405)} - P0 delhi/1 1 @10:00") == "OK"
+  doubtful =
+    List.filled_by(19, n => "receipt jio a DELIVRD {shown_at(3_600 * n + 3_605)} - doubtful")
+  assigned = "receipt jio a DELIVRD {shown_at(86_405)} - assigned P0 delhi/1 1 @10:00 by=asha"
+  expect desk.pages("SHOW P0")[0][3..] == doubtful + [assigned, "more"]
+}
