@@ -203,11 +203,24 @@ fn Model.show(self, pnr: Int) -> List<Text> {
         (it.submitted is none, it.submitted else 0, it.done, it.stat)
       })
 
-      lines.append(at_most_20(fitting.map(it => "receipt {it.words()} {@pairing(it)}")))
+      chosen = @most_telling(fitting, sent)
+      for it in fitting.filter(it => chosen.has(it)) {
+        lines.push("receipt {it.words()} {@pairing(it)}")
+      }
+
+      if fitting.size > 20 { lines.push("more") }
     }
   }
 
   lines
+}
+
+// The 20 receipts that SHOW chooses.
+fn Model.most_telling(self, fitting: [Heard], sent: Sent) -> List<Heard> {
+  own = @owned_by(sent)
+  failed = fitting.filter(it => own.has(it) and failures.has(it.stat))
+  delivered = fitting.filter(it => own.has(it) and it.stat == "DELIVRD")
+  copy (failed + delivered + fitting.filter(it => not own.has(it))).first_items(20)
 }
 
 fn Model.unpaired(self, carrier: Str, pairing: Str) -> List<Heard> {
@@ -471,6 +484,57 @@ test "every reply agrees with the model after every step" (seed: u32) {
     }
 
     expect_agreement(edit rng, edit desk, model)
+  }
+}
+
+// Gives one identifier so many reports that replies may have to leave some out.
+fn crowd(edit rng: random.Rng, edit desk: Desk, edit model: Model, uses: Int, receipts: Int) {
+  for _ in 0..uses {
+    sent = Sent { ..random_sent(edit rng), carrier: "jio", id: 0, at: rng.below(30) }
+    (validity, length) = pick(edit rng, validities)
+    expect sent.report(8000, validity).send(edit desk) == "OK"
+    model.told.push(Told { sent, minutes: length })
+    model.sent.push_unique(sent)
+    model.departures.push_unique((8000, sent.pnr))
+  }
+
+  usual_stat = pick(edit rng, ["DELIVRD", "DELIVRD", "EXPIRED"])
+  for _ in 0..receipts {
+    receipt = Heard {
+      carrier: "jio",
+      id: 0,
+      stat: if rng.below(8) == 0 { random_receipt(edit rng).stat } else { usual_stat },
+      done: rng.below(60),
+      submitted: if rng.below(4) == 0 { pick(edit rng, model.sent).at } else { none },
+    }
+
+    expect receipt.report().send(edit desk) == "OK"
+    model.heard.push_unique(receipt)
+  }
+
+  for _ in 0..rng.below(receipts) { decide(edit rng, edit desk, edit model) }
+}
+
+test "replies agree with the model when submissions have many receipts" (seed: u32) {
+  var rng = random.new(seed), desk = Desk(), model = Model {}
+  uses = 1 + rng.below(3)
+  crowd(edit rng, edit desk, edit model, uses, receipts: 20 + rng.below(50))
+  expect_agreement(edit rng, edit desk, model)
+}
+
+test "an operator can settle every conflict by dismissing failures that SHOW gives" (seed: u32) {
+  var rng = random.new(seed), desk = Desk(), model = Model {}
+  uses = 1 + rng.below(3)
+  crowd(edit rng, edit desk, edit model, uses, receipts: 20 + rng.below(50))
+  for sent in copy model.sent {
+    while model.status(sent) == "conflicting" {
+      shown = desk.ask("SHOW {sent.pnr}")
+      own_failures = model.owned_by(sent).filter(it => failures.has(it.stat))
+      receipt = own_failures.first_where(it => shown.contains(it.words().replace(":00+05:30", "")))
+        else panic("SHOW gives none of its failures")
+      expect desk.ask("DISMISS {receipt.words()}") == "OK"
+      model.decisions.push(Decision { receipt, owner: none, operator: "asha" })
+    }
   }
 }
 
