@@ -16,6 +16,7 @@ None.
 10. A move changes no submission's status, no doubt and no carrier's figures, and a delivered confirmation stays delivered.
 11. The order of accepted reports doesn't change the times that a confirmation is listed for, and a repeated `MOVED` counts once.
 12. A cursor from one list or period never hides the rows of another.
+13. `SHOW` always gives a `conflicting` submission a failure that can be dismissed.
 
 ## Other rules
 - An attempt belongs to one gateway, so `delhi/1` and `mumbai/1` never pool their parts. Its parts may go through different carriers.
@@ -41,7 +42,8 @@ None.
 - A doubtful receipt stays listed until an operator decides it, even once a copy with the time of submission has confirmed its owner.
 - A doubtful failure counts for nobody, so it doesn't hold back a submission that has a sure delivery.
 - An operator can dismiss any receipt, and assign one only to a submission that it fits. Later reports don't undo a decision, but a later decision replaces it.
-- At most 20 receipts are shown for a submission, or submissions for a receipt, and then the line `more`.
+- `SHOW` gives a submission's final receipts with a `submitted_at` first, by that time, and then the others by `done_at`. If there are over 20, it chooses the failures that count for it, then the deliveries that do, and then the rest, taking each group in that order. It gives those 20 in that order too, and then the line `more`.
+- At most 20 submissions are shown for a receipt, and then the line `more`.
 - Names of carriers, gateways and operators are 1 to 32 of `a-z`, `0-9`, `-` and `_`. Other identifiers are 1 to 64 printable ASCII characters, and times are in the years 2000 to 2999.
 - Every stored receipt counts toward the limit on floods, including progress and dismissed ones, and whatever the validities of its submissions.
 - The limit on floods goes by `submitted_at` if a receipt gives one, and otherwise by `done_at`. So 10,000 receipts that give one identifier and one time of submission are a flood, even if they were done over months.

@@ -7,9 +7,11 @@ import ./confirmations { Confirmation, Entry }
 import ./cursors { Cursor }
 import ./pairing { Pairing }
 import ./protocol { Period, Query }
-import ./receipts
+import ./receipts { Filed }
 import ./rejection { Rejection }
-import ./reports { AttemptId, ConfirmationId, Name, Receipt, Submission, Time, longest_validity }
+import ./reports {
+  AttemptId, ConfirmationId, Meaning, Name, Receipt, Submission, Time, Validity, longest_validity,
+}
 import ./resend
 import ./state { State }
 import ./submissions
@@ -130,14 +132,35 @@ fn show_entry(state: State, entry: Entry) -> List<Text> {
     max_details + 1,
     it => it.receipt.stat.is_final(),
   )
-  details = finals.map(it => "receipt {format_receipt(it.receipt)} {format_pairing(it.pairing)}")
+  has_more = finals.size > max_details
+  shown = if has_more { most_telling(state, entry, validity, finals) } else { finals }
+  details = shown.map(it => "receipt {format_receipt(it.receipt)} {format_pairing(it.pairing)}")
   var line =
     "part {part.number} {carrier} {message_id} {format_time(sent_at)} {entry.status.label()}"
   if validity < longest_validity {
     line.add(" deadline={format_time(pairing.deadline(entry.submission, validity))}")
   }
 
-  [line] + shortened(details)
+  [line] + ended(details, has_more)
+}
+
+// Chooses among too many final receipts, given the first few. Failures that count for the
+// submission come before all others, so that a conflict can be settled, and then its deliveries.
+fn most_telling(state: State, entry: Entry, validity: Validity, first: [Filed]) -> List<Filed> {
+  // The status saves a search for what isn't there.
+  meanings: List<Meaning> = match entry.status {
+    :conflicting => [:failure, :delivery]
+    :failed => [:failure]
+    :delivered(_) => [:delivery]
+    :awaiting | :in_progress => []
+  }
+
+  own = meanings.flat_map(meaning => {
+    receipts.counted(state.receipts, entry.submission, validity, meaning, max_details)
+  })
+
+  others = first.filter(it => it.pairing.owner() != entry.submission)
+  receipts.in_order((own + others).first_items(max_details))
 }
 
 fn performance(state: State, period: Period) -> List<Text> {
@@ -156,16 +179,13 @@ fn unpaired(state: State, carrier: Name, paired_as: Pairing, position: Str) -> P
 
 fn show_candidates(state: State, receipt: Receipt) -> List<Text> {
   candidates = submissions.candidates(state.submissions, receipt, max_details + 1)
-  details = candidates.map(it => "could_be {format_candidate(it.submission)}")
-  ["receipt {format_receipt(receipt)}"] + shortened(details)
+  shown = candidates.first_items(max_details)
+  details = shown.map(it => "could_be {format_candidate(it.submission)}")
+  ["receipt {format_receipt(receipt)}"] + ended(details, has_more: candidates.size > max_details)
 }
 
-fn shortened(take details: List<Text>) -> List<Text> {
-  if details.size > max_details {
-    details.truncate(max_details)
-    details.push("more")
-  }
-
+fn ended(take details: List<Text>, has_more: Bool) -> List<Text> {
+  if has_more { details.push("more") }
   details
 }
 

@@ -2,7 +2,7 @@
 import system
 import server/store
 import ./pairing { Pairing, Span, could_belong }
-import ./reports { MessageId, Name, Receipt, Submission, Time, Validity }
+import ./reports { Meaning, MessageId, Name, Receipt, Submission, Time, Validity }
 
 // A record of sending pairs all of its receipts in one change, so they have to be limited. With
 // 1,000 a day, an identifier has at most 8,000 within a receipt's reach.
@@ -27,6 +27,8 @@ pub data Indexes {
   unpaired: store.Index<(Name, Text, Time)>,
   // The final receipts that are in doubt, so that a list needn't read an identifier's other ones.
   doubts: store.Index<Place>,
+  // With `open`, this finds the receipts that count for a submission, among any number that don't.
+  assigned: store.Index<Submission>,
 }
 
 pub Indexes is store.Indexes<Key, Filed> {
@@ -34,6 +36,7 @@ pub Indexes is store.Indexes<Key, Filed> {
     claim if filed.pairing is :unmatched | :paired(_) { @open.has((key.0, key.1, key.2, key.3)) }
 
     if filed.pairing is :unmatched | :paired(_) { @open.add((key.0, key.1, key.2, key.3)) }
+    if filed.pairing is :assigned(owner, _) { @assigned.add(owner) }
     Receipt { carrier, stat, done_at, .. } = filed.receipt
     if stat.is_final() and filed.pairing is :unmatched | :doubtful {
       @unpaired.add((carrier, filed.pairing.label(), done_at))
@@ -192,6 +195,36 @@ pub fn owned_by(receipts: Table, submission: Submission, validity: Validity) -> 
     system.no_limit,
     filed => filed.pairing.owner() == submission,
   )
+}
+
+// Returns the first `limit` of the receipts with this meaning that count for the submission.
+pub fn counted(
+  receipts: Table,
+  submission: Submission,
+  validity: Validity,
+  meaning: Meaning,
+  limit: Size,
+) -> List<Filed> {
+  var found = List<Filed>()
+  for filed_by in FiledBy.all {
+    (first, last) = places_for(submission, validity, filed_by)
+    for row in receipts.all_by(it => it.open).from(first).through(last) {
+      if found.size >= limit { break }
+      filed = row.value()
+      if filed.pairing.owner() == submission and filed.receipt.stat.meaning == meaning {
+        found.push(filed)
+      }
+    }
+  }
+
+  assigned = receipts.all_with_key(it => it.assigned, submission).values()
+  found.append(assigned.filter(filed => filed.receipt.stat.meaning == meaning))
+  copy in_order(found).first_items(limit)
+}
+
+// Sorts a submission's receipts into the order in which `fitting` finds them.
+pub fn in_order(found: [Filed]) -> List<Filed> {
+  found.sorted_by(filed => (filed.receipt.submitted_at is none, key_of(filed.receipt)))
 }
 
 // Whether a final receipt is in doubt between this submission and another.
