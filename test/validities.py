@@ -1,6 +1,7 @@
 #!/usr/bin/env python3
 """Runs the built server with a busy identifier that has many different validities."""
 import concurrent.futures
+import random
 import time
 
 from harness import DEPARTURE, TEN_AM, Client, march, seconds_for, start_server, stop_server, timed
@@ -56,7 +57,34 @@ def every_three_seconds():
         sending.result()
 
 
-for step in (a_thousand_a_day, every_three_seconds):
+# The validity of a use that's sent this many minutes before the last.
+MIXES = {
+    "one validity": lambda age, rng: 90,
+    "any at random": lambda age, rng: rng.randint(1, 4320),
+    "kept until one train leaves": lambda age, rng: min(age + 1, 4319),
+    "the same, with a few for longer": lambda age, rng: 4319 if rng.random() < 0.001 else min(age + 1, 4319),
+    "the same, with later trains": lambda age, rng: min(age + rng.choice([1, 1, 1, 20]) * (age > 300) + 1, 4319),
+    "long ones and then short": lambda age, rng: rng.randint(2200, 4319) if age > 2000 else rng.randint(1, 7),
+    "whole hours": lambda age, rng: 60 * rng.randint(1, 72) if age > 500 else 1,
+}
+
+
+def every_mix():
+    """The receipts come after the last use, so most of these have thousands of uses that are past their
+    deadlines, and some have few that fit or none."""
+    gateway, operator, rng, count = Client("gateway"), Client("operator"), random.Random(1), 15_000
+    for kind, (mix, validity) in enumerate(MIXES.items()):
+        carrier = f"carrier{kind}"
+        uses = [(17.3 * n, validity(int(17.3 * (count - n)) // 60, rng)) for n in range(count)]
+        gateway.report(sendings(carrier, uses))
+        lines = receipts(carrier, [17.3 * count + 130 + 13.1 * n for n in range(100)])
+        pairing = seconds_for(lambda: gateway.report(lines))
+        operator.ask(f"DOUBTFUL {carrier}")
+        print(f"{mix}: the receipts took {pairing:.2f} s, and the page {operator.slowest_page:.2f} s", flush=True)
+        assert pairing < 2 and operator.slowest_page < 2
+
+
+for step in (every_mix, a_thousand_a_day, every_three_seconds):
     server = start_server(data=step.__name__)
     try:
         timed(step)
