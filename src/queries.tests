@@ -299,3 +299,10 @@ test "an assigned receipt is shown, though over 20 doubtful ones come before it"
   assigned = "receipt jio a DELIVRD {shown_at(86_405)} - assigned P0 delhi/1 1 @10:00 by=asha"
   expect desk.pages("SHOW P0")[0][3..] == doubtful + [assigned, "more"]
 }
+
+test "of over 20 submissions that fit a receipt, the last 20 are shown" {
+  var desk = desk_with_hourly_uses()
+  last = List.filled_by(20, n => "could_be P{n + 5} delhi/1 1 {shown_at(3_600 * (n + 5))}")
+  expect desk.pages("DOUBTFUL jio")[0]
+    == ["receipt jio a DELIVRD {shown_at(86_405)} -"] + last + ["more"]
+}
