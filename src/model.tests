@@ -234,7 +234,7 @@ fn Model.list(self, carrier: Str, pairing: Str) -> List<Text> {
 
   oldest_first.reversed().flat_map(receipt => {
     candidates = @candidates(receipt).sorted_by(it => (it.at, it.pnr, it.attempt, it.part))
-    ["receipt {receipt.words()}"] + at_most_20(candidates.map(it => "could_be {it.words()}"))
+    ["receipt {receipt.words()}"] + last_20(candidates.map(it => "could_be {it.words()}"))
   })
 }
 
@@ -268,8 +268,8 @@ fn ratio(total: Int, count: Int) -> Text {
   if count == 0 { "-" } else { "{total / count}" }
 }
 
-fn at_most_20(take lines: List<Text>) -> List<Text> {
-  if lines.size > 20 { lines.first_items(20) + ["more"] } else { lines }
+fn last_20(take lines: List<Text>) -> List<Text> {
+  if lines.size > 20 { lines.last_items(20) + ["more"] } else { lines }
 }
 
 fn reply(take lines: List<Text>) -> Text { (["OK {lines.size}"] + lines).join("\n") }
@@ -519,6 +519,13 @@ test "replies agree with the model when submissions have many receipts" (seed: u
   var rng = random.new(seed), desk = Desk(), model = Model {}
   uses = 1 + rng.below(3)
   crowd(edit rng, edit desk, edit model, uses, receipts: 20 + rng.below(50))
+  expect_agreement(edit rng, edit desk, model)
+}
+
+test "replies agree with the model when receipts fit many submissions" (seed: u32) {
+  var rng = random.new(seed), desk = Desk(), model = Model {}
+  uses = 20 + rng.below(30)
+  crowd(edit rng, edit desk, edit model, uses, receipts: 6)
   expect_agreement(edit rng, edit desk, model)
 }
 

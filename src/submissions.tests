@@ -6,7 +6,7 @@ fn store_one(edit table: Table, submission: Submission, validity: Validity) {
 }
 
 // This is `index_missed_no_submission`, which the proofs take as given.
-test "the index finds the earliest submissions that a receipt fits" (seed: u32) {
+test "the index finds the latest submissions that a receipt fits" (seed: u32) {
   var rng = random.new(seed), table: Table = store.Table()
   validities = [1, 2, 3, 60, 61, 4319, longest_validity]
   for n in 0..rng.below(60) {
@@ -23,7 +23,7 @@ test "the index finds the earliest submissions that a receipt fits" (seed: u32) 
     Candidate { submission: from_key(row.key()), validity: row.value().validity }
   })
 
-  fitting = stored.filter(it => pairing.fits(heard, it.submission, it.validity))
+  fitting = stored.filter(it => pairing.fits(heard, it.submission, it.validity)).reversed()
   for limit in [u8(1), 2, 21, 100] {
     expect indexed_candidates(table, heard, limit) == fitting.first_items(limit)
     expect candidates(table, heard, limit) == fitting.first_items(limit)
@@ -33,7 +33,7 @@ test "the index finds the earliest submissions that a receipt fits" (seed: u32) 
 test "submissions that are past their deadlines hide no other, however many there are" {
   var table: Table = store.Table()
   for n in 0..max_expired + each(0, 1) { store_one(edit table, submission(1ms * n), 1 + n % 500) }
-  valid = [submission(-1h), submission(9h), submission(10h)]
+  valid = [submission(10h), submission(9h), submission(-1h)]
   for it in valid { store_one(edit table, it, 12 * 60) }
   expect candidates(table, receipt(:delivered, 10h), 21).map(it => it.submission) == valid
 }
