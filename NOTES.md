@@ -43,7 +43,7 @@ None.
 - A doubtful failure counts for nobody, so it doesn't hold back a submission that has a sure delivery.
 - An operator can dismiss any receipt, and assign one only to a submission that it fits. Later reports don't undo a decision, but a later decision replaces it.
 - `SHOW` gives a submission's final receipts with a `submitted_at` first, by that time, and then the others by `done_at`. If there are over 20, it chooses the failures that count for it, then the deliveries that do, and then the rest, taking each group in that order. It gives those 20 in that order too, and then the line `more`.
-- At most 20 submissions are shown for a receipt, and then the line `more`.
+- A receipt's `could_be` lines are in order of sending. If over 20 submissions fit it, they give the last 20, and then the line `more`.
 - Names of carriers, gateways and operators are 1 to 32 of `a-z`, `0-9`, `-` and `_`. Other identifiers are 1 to 64 printable ASCII characters, and times are in the years 2000 to 2999.
 - Every stored receipt counts toward the limit on floods, including progress and dismissed ones, and whatever the validities of its submissions.
 - The limit on floods goes by `submitted_at` if a receipt gives one, and otherwise by `done_at`. So 10,000 receipts that give one identifier and one time of submission are a flood, even if they were done over months.

@@ -72,15 +72,6 @@ pub fn sending_times(receipt: Receipt) -> Span {
   }
 }
 
-// A submission with this validity that was sent any earlier had passed its deadline by `done_at`.
-pub fn earliest_sending(receipt: Receipt, validity: Validity) -> Moment {
-  claim every submission: Submission {
-    (submission.sent_at >= result) == (receipt.done_at <= deadline(submission, validity))
-  }
-
-  receipt.done_at - 1m * validity - clock_tolerance
-}
-
 // Where to look for a submission's receipts, among those that give the time of submission.
 pub fn submitted_times(submission: Submission) -> Span {
   claim every receipt: Receipt {

@@ -179,7 +179,7 @@ fn unpaired(state: State, carrier: Name, paired_as: Pairing, position: Str) -> P
 
 fn show_candidates(state: State, receipt: Receipt) -> List<Text> {
   candidates = submissions.candidates(state.submissions, receipt, max_details + 1)
-  shown = candidates.first_items(max_details)
+  shown = candidates.first_items(max_details).reversed()
   details = shown.map(it => "could_be {format_candidate(it.submission)}")
   ["receipt {format_receipt(receipt)}"] + ended(details, has_more: candidates.size > max_details)
 }

@@ -55,7 +55,7 @@ pub spec fn could_own(submissions: Table, submission: Submission, receipt: Recei
     and could_belong(receipt, submission, validity)
 }
 
-// Returns up to `limit` of the submissions that a receipt could belong to, earliest first.
+// Returns the last `limit` of the submissions that a receipt could belong to, latest first.
 pub fn candidates(submissions: Table, receipt: Receipt, limit: u8) -> List<Candidate> {
   claim are_candidates(result, submissions, receipt)
   claim if finds_all(submissions, receipt) { is_complete(result, submissions, receipt, limit) }
@@ -71,7 +71,7 @@ pub fn candidates(submissions: Table, receipt: Receipt, limit: u8) -> List<Candi
     .from(bound(carrier, message_id, times.first))
     .through(bound(carrier, message_id, times.last))
   var found = List<Candidate>(), expired = 0
-  for row in in_time {
+  for row in in_time.reversed() {
     invariant are_candidates(found, submissions, receipt)
     invariant every each in found { _rest.rows_left().get(key_of(each.submission)) is none }
     invariant every each: Submission {
@@ -101,25 +101,25 @@ fn indexed_candidates(submissions: Table, receipt: Receipt, limit: u8) -> List<C
   claim are_candidates(result, submissions, receipt)
 
   Receipt { carrier, message_id, .. } = receipt
-  var found = List<Candidate>(), validity: Validity = 1
+  var found = List<Candidate>(), validity: Validity = longest_validity
   loop {
     invariant all_fit(found, submissions, receipt)
 
-    earliest = (carrier, message_id, Int(validity), pairing.earliest_sending(receipt, validity))
-    rest = submissions.all_by(it => it.by_validity).under((carrier, message_id)).from(earliest)
+    latest = (carrier, message_id, Int(validity), pairing.sending_times(receipt).last)
+    rest = submissions.all_by(it => it.by_validity).under((carrier, message_id)).through(latest)
 
     // The first row that doesn't fit may show that some validities aren't in use.
     var next: Validity? = none
-    for row in rest.limit(limit) {
+    for row in rest.reversed().limit(limit) {
       invariant all_fit(found, submissions, receipt)
 
       candidate = Candidate { submission: from_key(row.key()), validity: row.value().validity }
-      if candidate.validity > validity {
+      if candidate.validity < validity {
         next = candidate.validity
         break
       }
 
-      next = Validity.of(validity + 1)
+      next = Validity.of(validity - 1)
       if not pairing.fits(receipt, candidate.submission, candidate.validity) { break }
       found.push(candidate)
     }
@@ -128,6 +128,7 @@ fn indexed_candidates(submissions: Table, receipt: Receipt, limit: u8) -> List<C
   }
 
   found.sort()
+  found.reverse()
   found.dedup()  // The index has no repeats, but the proof can't see that.
   found.truncate(limit)
   found
