@@ -129,7 +129,7 @@ The proofs are about what a command stores, and the outcome that's worked out fr
 - An undelivered confirmation is always filed for `DUE` under at least one time: each that isn't out of date, or all of them if they all are. If a train was moved back, its real time may not be among those (see "Rescheduled trains").
 - The rule that `RESEND` goes by picks exactly the confirmations with no live attempt. So it picks an undelivered one once all of its deadlines have passed, and never a delivered one. The carriers to avoid are exactly those of its spent submissions.
 
-**Doubts.** These are proved provided that two searches miss nothing, which is only tested. One finds the waiting or paired receipts that a `SENT` fits. The other finds the submissions that a receipt fits, when over 1,000 uses of its identifier are past their deadlines.
+**Doubts.** These are proved provided that two searches miss nothing, which is only tested. One finds the waiting or paired receipts that a `SENT` fits. The other finds the submissions that a receipt fits, when over 250 uses of its identifier are past their deadlines.
 - Whichever report came first, a receipt that no operator has decided counts for a submission exactly when it fits that one and no other. If it fits several, it's doubtful.
 - So a submission is only delivered on a receipt that fits no other, or that an operator gave it.
 - An accepted submission with such a `DELIVRD` receipt is always delivered, or conflicting if it has a failure too, unless an operator has dismissed the receipt.
@@ -156,6 +156,7 @@ A change isn't saved if it would:
 - The built server is tested for finding receipts by the index in the store's files, and for keeping `DUE` and other gateways quick when one identifier has very many receipts.
 - That the limit on floods is tight enough, and loose enough, is tested too. test/floods.py times records of sending behind floods of several shapes, with the largest confirmation, and sends 1,000 receipts a day. The slowest `SENT` took about 0.6 s.
 - test/deadlines.py times `RESEND` among 200,000 live confirmations, where the slowest page took about 0.2 s. It also times receipts behind 60,000 submissions that are past their deadlines.
+- test/validities.py times receipts and `DOUBTFUL` for a busy identifier with many mixes of validities, and checks the replies. The slowest page took about 0.5 s.
 - test/moves.py moves 40,000 confirmations in the built server, with kills between the steps, and moves the largest confirmation through 100 times.
 - A `SENT` that takes receipts from many or large confirmations is saved in steps. It's tested that each step is small, and that it ends up the same. In 512M, test/memory.py sends one behind a flood and 1,700 confirmations, slow/large_owners.py behind 300 of the largest, and slow/heaviest_sendings.py sends six of the costliest at once, after 7 million receipts.
 

@@ -9,22 +9,32 @@ pub type Key = (Name, MessageId, Moment, PartId)
 // The validity is the longest that has been reported.
 pub data Known { validity: Validity = longest_validity }
 
-pub data Indexes {
-  // Of an identifier's submissions with one validity, those that a receipt fits are all together.
-  by_validity: store.Index<(Name, MessageId, Int, Moment)>,
-}
+// The index puts an identifier's submissions in groups, each in order of sending. Every submission
+// is grouped by the whole hours of its validity. If there are minutes left over, it's also grouped
+// by the minute of its deadline, and by the second.
+type Grouping = hours | minute | second
+
+// The key is a carrier, an identifier, the name of a Grouping, a group, and the time of sending.
+pub data Indexes { groups: store.Index<(Name, MessageId, Text, Int, Moment)> }
 
 pub Indexes is store.Indexes<Key, Known> {
   fn add_keys(edit self, key: Key, known: Known) {
-    @by_validity.add((key.0, key.1, known.validity, key.2))
+    (carrier, message_id, sent_at, _) = key
+    @groups.add((carrier, message_id, Grouping.hours.name, known.validity / 60, sent_at))
+    if known.validity % 60 == 0 { return }
+    second = second_of(pairing.deadline(from_key(key), known.validity))
+    @groups.add((carrier, message_id, Grouping.minute.name, second / 60, sent_at))
+    @groups.add((carrier, message_id, Grouping.second.name, second, sent_at))
   }
 }
+
+fn second_of(at: Moment) -> Int { at.round_up(1s).seconds() }
 
 pub type Table = store.Table<Key, Known, store.OnDisk, Indexes>
 
 // How many submissions that are past their deadlines a receipt steps over, before it uses the
 // index.
-const max_expired = 1_000
+const max_expired = 250
 
 pub fn key_of(submission: Submission) -> Key {
   (submission.carrier, submission.message_id, submission.sent_at, submission.part)
@@ -95,43 +105,69 @@ pub fn candidates(submissions: Table, receipt: Receipt, limit: u8) -> List<Candi
   found
 }
 
-// The same, for a receipt with no time of submission. Its cost goes by how many different
-// validities the identifier has had, and not by how many submissions.
+// The same, for a receipt with no time of submission. A submission that fits it either does so by
+// its whole hours alone, or has its deadline in the next hour. So it reads the end of at most 192
+// groups, whatever validities there are, and only steps over deadlines in the receipt's own second.
 fn indexed_candidates(submissions: Table, receipt: Receipt, limit: u8) -> List<Candidate> {
   claim are_candidates(result, submissions, receipt)
 
-  Receipt { carrier, message_id, .. } = receipt
-  var found = List<Candidate>(), validity: Validity = longest_validity
-  loop {
+  second = second_of(receipt.done_at)
+  minute = second / 60
+  var found = List<Candidate>()
+  for (grouping, first, last) in [
+    (Grouping.hours, 0, longest_validity / 60),
+    (Grouping.minute, minute + 1, minute + 59),
+    (Grouping.second, second, 60 * minute + 59),
+  ] {
     invariant all_fit(found, submissions, receipt)
 
-    latest = (carrier, message_id, Int(validity), pairing.sending_times(receipt).last)
-    rest = submissions.all_by(it => it.by_validity).under((carrier, message_id)).through(latest)
-
-    // The first row that doesn't fit may show that some validities aren't in use.
-    var next: Validity? = none
-    for row in rest.reversed().limit(limit) {
+    var group = last
+    while group >= first {
       invariant all_fit(found, submissions, receipt)
 
-      candidate = Candidate { submission: from_key(row.key()), validity: row.value().validity }
-      if candidate.validity < validity {
-        next = candidate.validity
-        break
-      }
-
-      next = Validity.of(validity - 1)
-      if not pairing.fits(receipt, candidate.submission, candidate.validity) { break }
-      found.push(candidate)
+      group = add_from_group(edit found, submissions, receipt, limit, grouping, group) else break
     }
-
-    validity = next else break
   }
 
-  found.sort()
-  found.reverse()
-  found.dedup()  // The index has no repeats, but the proof can't see that.
-  found.truncate(limit)
+  found.dedup()  // It has no repeats, but the proof can't see that.
   found
+}
+
+// Keeps `found` as the latest that fit, with those of one more group. Returns the next group down
+// that may have any.
+fn add_from_group(
+  edit found: List<Candidate>,
+  submissions: Table,
+  receipt: Receipt,
+  limit: u8,
+  grouping: Grouping,
+  group: Int,
+) -> Int? {
+  claim if all_fit(old found, submissions, receipt) { all_fit(found, submissions, receipt) }
+
+  Receipt { carrier, message_id, .. } = receipt
+  latest_first = submissions
+    .all_by(it => it.groups)
+    .under((carrier, message_id, grouping.name))
+    .through((carrier, message_id, grouping.name, group, pairing.sending_times(receipt).last))
+    .reversed()
+  for row in latest_first {
+    invariant if all_fit(old found, submissions, receipt) { all_fit(found, submissions, receipt) }
+
+    if row.walk_key().3 < group { return row.walk_key().3 }
+    candidate = Candidate { submission: from_key(row.key()), validity: row.value().validity }
+    place = found.count(it => it > candidate)
+    if place >= limit { return group - 1 }
+    if pairing.fits(receipt, candidate.submission, candidate.validity) {
+      if not found.has(candidate) { found.insert(place, candidate) }
+      found.truncate(limit)
+    } else if grouping is not :second {
+      // Any that fit behind this one have their deadlines in the next hour, so are in other groups.
+      return group - 1
+    }
+  }
+
+  none
 }
 
 fn bound(carrier: Name, message_id: MessageId, at: Moment) -> store.Prefix<Key> {

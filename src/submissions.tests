@@ -18,13 +18,33 @@ test "the index finds the latest submissions that a receipt fits" (seed: u32) {
     store_one(edit table, sent, validities[rng.below(validities.size)])
   }
 
-  heard = receipt(:delivered, 0s)
+  expect_latest_found(table, receipt(:delivered, 0s))
+}
+
+test "the index finds them whatever their validities, at each end of its groups" (seed: u32) {
+  var rng = random.new(seed), table: Table = store.Table()
+  nudges = [-1s, -1ms, 0s, 0s, 1ms, 500ms, 1s, 30s, 59s]
+  done = 1m * rng.below(60) + nudges[rng.below(nudges.size)]
+  for n in 0..rng.below(150) {
+    hours = [0, 0, 1, 71, rng.below(72)][rng.below(5)]
+    validity: Validity = 60 * hours + [1, 59, 60, 1 + rng.below(60)][rng.below(4)]
+
+    // The deadline is about this many minutes after the receipt.
+    left = [-1, 0, 0, 1, 58, 59, 60, rng.below(validity + 5)][rng.below(8)]
+    sent = done + 1m * (left - validity - 2) + nudges[rng.below(nudges.size)]
+    store_one(edit table, submission(sent, "{n % 9}"), validity)
+  }
+
+  expect_latest_found(table, receipt(:delivered, done))
+}
+
+fn expect_latest_found(table: Table, heard: Receipt) {
   stored = table.all().map(row => {
     Candidate { submission: from_key(row.key()), validity: row.value().validity }
   })
 
   fitting = stored.filter(it => pairing.fits(heard, it.submission, it.validity)).reversed()
-  for limit in [u8(1), 2, 21, 100] {
+  for limit in [u8(1), 2, 21, 100, 255] {
     expect indexed_candidates(table, heard, limit) == fitting.first_items(limit)
     expect candidates(table, heard, limit) == fitting.first_items(limit)
   }

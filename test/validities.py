@@ -69,17 +69,30 @@ MIXES = {
 }
 
 
+def doubtful(carrier, uses, times):
+    """The first two words of each line of DOUBTFUL, for receipts that come after every use."""
+    deadlines, lines = [round(1000 * (at + 60 * validity + 120)) for at, validity in uses], []
+    for done in [round(1000 * at) for at in reversed(times)]:
+        fitting = [f"could_be P{n}" for n, deadline in enumerate(deadlines) if done <= deadline]
+        if len(fitting) > 1:
+            lines += [f"receipt {carrier}"] + fitting[-20:] + ["more"] * (len(fitting) > 20)
+    return lines
+
+
 def every_mix():
     """The receipts come after the last use, so most of these have thousands of uses that are past their
-    deadlines, and some have few that fit or none."""
+    deadlines, and some have few that fit or none. The proofs assume that the index of submissions misses
+    none, so each reply is checked too."""
     gateway, operator, rng, count = Client("gateway"), Client("operator"), random.Random(1), 15_000
     for kind, (mix, validity) in enumerate(MIXES.items()):
         carrier = f"carrier{kind}"
         uses = [(17.3 * n, validity(int(17.3 * (count - n)) // 60, rng)) for n in range(count)]
         gateway.report(sendings(carrier, uses))
-        lines = receipts(carrier, [17.3 * count + 130 + 13.1 * n for n in range(100)])
+        times = [17.3 * count + 130 + 13.1 * n for n in range(100)]
+        lines = receipts(carrier, times)
         pairing = seconds_for(lambda: gateway.report(lines))
-        operator.ask(f"DOUBTFUL {carrier}")
+        listed = operator.ask(f"DOUBTFUL {carrier}")
+        assert [" ".join(line.split()[:2]) for line in listed] == doubtful(carrier, uses, times), mix
         print(f"{mix}: the receipts took {pairing:.2f} s, and the page {operator.slowest_page:.2f} s", flush=True)
         assert pairing < 2 and operator.slowest_page < 2
 
