@@ -46,6 +46,8 @@ A request is a line of words, and the first is `AUTH gateway TOKEN` or `AUTH ope
 | `ASSIGN receipt submission` | Resolving a doubt. Give the five words after `receipt`, and the four after `could_be` |
 | `DISMISS receipt` | Making a receipt count for nobody |
 
+A line `more` says that only 20 were given. For a submission, those are chosen first from the failures that count for it, and then from its deliveries, so a `conflicting` one always shows a failure to `DISMISS`. For a receipt, they're the last 20 submissions that it fits.
+
 `from`, `until` and `at` may also be `now` or a distance from it, as in `DUE now +6h` or `CARRIERS -24h now`. The answer to a question is `OK n` and then n lines. If a list goes on, a cursor follows the n, and you add it to the same request for the next page.
 
 A cursor only continues the request that gave it: the same command, with the same carrier or with `from` and `until` written the same. So `DUE now +6h` goes on as the clock moves, and `RESEND`'s `at` may differ between pages. Any other cursor, including a damaged one, gets `ERR bad`. Cursors outlast a restart, but may not outlast an upgrade.
@@ -137,7 +139,7 @@ The proofs are about what a command stores, and the outcome that's worked out fr
 
 **Where the proofs stop**
 - They don't show that a command finishes. One that panics or runs out of memory saves nothing, so it's only tested that a `SENT` gets through behind a flood.
-- They don't cover what an operator sees. Finding the confirmations for `DUE` and `RESEND`, paging, and writing each reply are only tested.
+- They don't cover what an operator sees. Finding the confirmations for `DUE` and `RESEND`, paging, choosing 20 receipts or submissions, and writing each reply are only tested.
 - Signing in, reading a request's words, and giving each command its own reply once it's on disk are only tested too.
 - They start from an empty server, and trust the store's reads and writes. So they don't cover data from older builds.
 
@@ -149,7 +151,7 @@ A change isn't saved if it would:
 - end a doubt or undo a decision, other than by a decision
 
 ## What's only tested
-- Every reply to `SHOW`, `DUE`, `RESEND`, `CARRIERS`, `DOUBTFUL` and `UNMATCHED` is compared with a plain model, after each of a random series of reports and decisions from two gateways and two operators. That covers the carriers' figures, `doubts`, reading `DUE`'s index, and that the order of reports changes no reply. The model runs on tables in memory.
+- Every reply to `SHOW`, `DUE`, `RESEND`, `CARRIERS`, `DOUBTFUL` and `UNMATCHED` is compared with a plain model, after each of a random series of reports and decisions from two gateways and two operators. That covers the carriers' figures, `doubts`, reading `DUE`'s index, and that the order of reports changes no reply. Other series crowd one identifier, so that replies have to choose their 20, and settle every conflict from what `SHOW` gives. The model runs on tables in memory.
 - Examples cover the meaning of each `stat`, reading a validity, the rest of parsing, pages, limits, sign-in, `ERR busy`, and that tokens stay out of the log and the disk.
 - Each list's cursor is tried on every other command and on other periods and carriers, and with each of its characters altered. They're told apart by a checksum of 64 bits.
 - Simulations of the whole server cover races, restarts, and that acknowledged reports, moves, conflicts and decisions survive crashes and disk faults.
@@ -157,6 +159,7 @@ A change isn't saved if it would:
 - That the limit on floods is tight enough, and loose enough, is tested too. test/floods.py times records of sending behind floods of several shapes, with the largest confirmation, and sends 1,000 receipts a day. The slowest `SENT` took about 0.6 s.
 - test/deadlines.py times `RESEND` among 200,000 live confirmations, where the slowest page took about 0.2 s. It also times receipts behind 60,000 submissions that are past their deadlines.
 - test/validities.py times receipts and `DOUBTFUL` for a busy identifier with many mixes of validities, and checks the replies. The slowest page took about 0.5 s.
+- test/crowded_show.py times `SHOW` for 1,000 submissions whose own receipts are behind a flood, and checks which it gives.
 - test/moves.py moves 40,000 confirmations in the built server, with kills between the steps, and moves the largest confirmation through 100 times.
 - A `SENT` that takes receipts from many or large confirmations is saved in steps. It's tested that each step is small, and that it ends up the same. In 512M, test/memory.py sends one behind a flood and 1,700 confirmations, slow/large_owners.py behind 300 of the largest, and slow/heaviest_sendings.py sends six of the costliest at once, after 7 million receipts.
 

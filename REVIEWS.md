@@ -1,4 +1,5 @@
 # Reviews
+Each describes the program as it was then. Both bugs have since been fixed, as have points 3, 13 and 14. The owner has accepted point 1.
 
 ## 2027-01-07, of 177d01a
 One bug was found, and it needs both a flood of receipts and little memory. `D` stands for `2027-03-09T18:30:00+05:30`, `E` and `F` for 12 and 14 hours later, and `T` for `2027-03-01T10:00:00+05:30`.
