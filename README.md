@@ -33,7 +33,7 @@ A request is a line of words, and the first is `AUTH gateway TOKEN` or `AUTH ope
 | `SENT confirmation departure attempt part/parts carrier id sent_at [validity]` | A carrier took one part, and called it `id`. This is a *submission*. `attempt` is a label that the gateway chooses, and `validity` is how long the carrier was told to keep trying |
 | `RECEIPT carrier id stat done_at submitted_at` | A carrier's receipt, with the carrier's own times. `submitted_at` is `-` if it gave none |
 
-`stat` is SMPP's. `DELIVRD` is a delivery, `UNDELIV`, `EXPIRED`, `DELETED` and `REJECTD` are failures, and `ENROUTE`, `ACCEPTD` and `UNKNOWN` are progress.
+`stat` is SMPP's. `DELIVRD` is a delivery, `UNDELIV`, `EXPIRED`, `DELETED` and `REJECTD` are failures, and `ENROUTE`, `ACCEPTD` and `UNKNOWN` are progress. An attempt has up to 255 parts, and a confirmation up to 1,000 submissions and 100 departure times.
 
 | An operator sends | For |
 |-|-|
@@ -86,7 +86,9 @@ Refused submissions play no part in that. A page may be short or empty though th
 ## How receipts are paired
 A receipt could belong to a submission that has the same carrier and identifier, and was sent within 2 minutes of its `submitted_at`. With no `submitted_at`, it could belong to any whose deadline is at or after `done_at`. Either way, the sending may be up to 2 minutes after `done_at`. Those limits are inclusive, and the 2 minutes are because clocks differ.
 
-A receipt counts only while exactly one submission fits. So a record of sending that comes late can put a delivered confirmation back on the list. A refused submission is one of those that may fit, since the carrier has it all the same, but it's no part of its confirmation. NOTES.md has the finer rules.
+A receipt counts only while exactly one submission fits. So a record of sending that comes late can put a delivered confirmation back on the list. A refused submission is one of those that may fit, since the carrier has it all the same, but it's no part of its confirmation. Records are kept for ever, since removing a submission would make a doubtful receipt look certain.
+
+A submission with both a delivery and a failure is `conflicting`, and isn't delivered until an operator dismisses the failure. An operator can dismiss any receipt, and assign one only to a submission that it fits. Only a later decision undoes a decision. NOTES.md has the finer rules.
 
 ## Floods of receipts
 A new receipt gets `ERR full` if its carrier's identifier already has **10,000** receipts of the same kind close to it:
