@@ -1,4 +1,9 @@
 // Helpers that run the protocol's lines on a State, with no server.
+//
+// A time in India in March 2027 has a short form, which is the same in requests and in replies.
+// @04T10:05:30 is on the 4th. The day is left out if it's the 1st, and the seconds if they're 0, as
+// in @10:05. Any other time is written in full.
+import time
 import server/saved_state
 import ./access { Caller }
 import ./commands
@@ -8,10 +13,12 @@ import ./queries
 import ./state { State }
 
 // The time, for a request that is relative to it: 12:00 in India on 2027-03-01.
-const noon = Moment.from_seconds(1_803_882_600)
+pub const noon = Moment.from_seconds(1_803_882_600)
 
-// A word such as @10:05 stands for that time in India on 2027-03-01, in requests and in replies.
-// A request can also give a day of that month and the seconds, as in @04T10:05:30.
+// This is later than the deadline of anything that's sent in the first few days.
+pub const departure = "@09T18:30"
+pub const due_that_day = "DUE @09T00:00 @10T00:00"
+
 pub type Desk { pub state: State = state.new() }
 
 pub fn Desk.new() -> Desk { Desk {} }
@@ -26,7 +33,7 @@ pub fn Desk.request(edit self, caller: Caller, line: Str) -> Text {
     "ERR {reason.name}"
   }
 
-  reply.replace("2027-03-01T", "@").replace(":00+05:30", "")
+  shorten_times(reply)
 }
 
 // The server would refuse a command that broke one of the store's rules.
@@ -39,7 +46,9 @@ fn Desk.run(edit self, command: Command) -> Text {
   reply
 }
 
-pub fn Desk.report(edit self, line: Str) { expect @request(:gateway("delhi"), line) == "OK" }
+pub fn Desk.send(edit self, line: Str) -> Text { @request(:gateway("delhi"), line) }
+
+pub fn Desk.report(edit self, line: Str) { expect @send(line) == "OK" }
 
 pub fn Desk.ask(edit self, line: Str) -> Text { @request(:operator("asha"), line) }
 
@@ -57,9 +66,30 @@ pub fn Desk.outcome(self, id: Str) -> Outcome {
   (@state.confirmations.get(id) else panic("there's no such confirmation")).outcome()
 }
 
+// ## Times
+
+// The time that's this many seconds after 10:00 on the 1st.
+pub fn after_ten(seconds: Int) -> Text {
+  shorten_times(time.Timestamp.of(noon - 2h + 1s * seconds).format_with_offset(330))
+}
+
 fn expand_times(line: Str) -> Text { line.words().map(word => expand_time(word)).join(" ") }
 
 fn expand_time(word: Str) -> Text {
-  time = word.strip_prefix("@") else return word
-  if time.has('T') { "2027-03-{time}+05:30" } else { "2027-03-01T{time}:00+05:30" }
+  short = word.strip_prefix("@") else return word
+  day = if short.has('T') { "" } else { "01T" }
+  seconds = if short.count(":") == 2 { "" } else { ":00" }
+  "2027-03-{day}{short}{seconds}+05:30"
+}
+
+fn shorten_times(text: Str) -> Text {
+  pieces = text.split_text("2027-03-").list()
+  var shortened: Text = pieces[0]
+  for piece in pieces[1..] {
+    (day_and_time, rest) = piece.cut_text("+05:30")
+    shortened.add("@{day_and_time.trim_prefix("01T").trim_suffix(":00")}")
+    shortened.add(rest else panic("replies are in Indian time"))
+  }
+
+  shortened
 }

@@ -274,7 +274,7 @@ fn last_20(take lines: List<Text>) -> List<Text> {
 
 fn reply(take lines: List<Text>) -> Text { (["OK {lines.size}"] + lines).join("\n") }
 
-// Minute 0 is midnight in India on 2027-04-01.
+// Minute 0 is midnight in India on 2027-04-01. Desk only shortens the times in March.
 fn stamp(minute: Int) -> Text {
   (day, hour) = (1 + minute / 1440, minute / 60 % 24)
   "2027-04-{day.zero_pad(2)}T{hour.zero_pad(2)}:{(minute % 60).zero_pad(2)}:00+05:30"
@@ -442,9 +442,8 @@ fn decide(edit rng: random.Rng, edit desk: Desk, edit model: Model) {
 
 // ## Tests
 
-// Desk shortens the times in a reply.
 fn expect_reply(edit desk: Desk, question: Str, take lines: List<Text>) {
-  expect desk.ask(question) == reply(lines).replace(":00+05:30", "")
+  expect desk.ask(question) == reply(lines)
 }
 
 fn expect_agreement(edit rng: random.Rng, edit desk: Desk, model: Model) {
@@ -537,7 +536,7 @@ test "an operator can settle every conflict by dismissing failures that SHOW giv
     while model.status(sent) == "conflicting" {
       shown = desk.ask("SHOW {sent.pnr}")
       own_failures = model.owned_by(sent).filter(it => failures.has(it.stat))
-      receipt = own_failures.first_where(it => shown.contains(it.words().replace(":00+05:30", "")))
+      receipt = own_failures.first_where(it => shown.contains(it.words()))
         else panic("SHOW gives none of its failures")
       expect desk.ask("DISMISS {receipt.words()}") == "OK"
       model.decisions.push(Decision { receipt, owner: none, operator: "asha" })

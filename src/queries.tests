@@ -1,4 +1,4 @@
-import ./desk { Desk }
+import ./desk { Desk, after_ten, noon }
 
 test "operators see which receipts are in doubt, and between which submissions" {
   var desk = Desk()
@@ -155,7 +155,6 @@ test "a page of RESEND that has read enough ends early, and the next goes on fro
   var desk = Desk()
   for n in 0..3 { desk.report("SENT {n} @13:00 1 1/1 jio {n} @10:00") }
   desk.report("BOOKED last @13:30")
-  noon: Time = Moment.from_seconds(1_803_882_600)
   period = Period { from: noon, until: noon + 2h }
   first = to_resend(desk.state, period, noon, "", max_reads: 4)
   second =
@@ -188,7 +187,7 @@ fn desk_with_long_lists() -> Desk {
     for name in ["a", "b"] { desk.report("SENT {name} @20:00 1 1/1 {carrier} 7 @10:00") }
     for n in 100..201 {
       for id in [7, 8] {
-        desk.report("RECEIPT {carrier} {id} DELIVRD @01T10:00:00.{n} -")
+        desk.report("RECEIPT {carrier} {id} DELIVRD @10:00:00.{n} -")
       }
     }
   }
@@ -241,35 +240,23 @@ test "the longest cursor fits in a request" {
   var desk = Desk()
   (carrier, id) = ("c".repeat(32), "i".repeat(64))
   for n in 100..201 {
-    desk.report("RECEIPT {carrier} {id} DELIVRD @01T10:00:00.{n} @10:00")
+    desk.report("RECEIPT {carrier} {id} DELIVRD @10:00:00.{n} @10:00")
   }
 
   request = "UNMATCHED {carrier}"
   expect "{request} {first_cursor(edit desk, request)}".size < 1_024
 }
 
-// A request's time that's this many seconds after 10:00 on the first day.
-fn after_ten(seconds: Int) -> Text {
-  at = 10 * 3_600 + seconds
-  (day, hour) = (1 + at / 86_400, at / 3_600 % 24)
-  "@{day.zero_pad(2)}T{hour.zero_pad(2)}:{(at / 60 % 60).zero_pad(2)}:{(at % 60).zero_pad(2)}"
-}
-
-// The same, as Desk gives it in a reply.
-fn shown_at(seconds: Int) -> Text {
-  "2027-03-{after_ten(seconds)[1..]}+05:30".replace("2027-03-01T", "@").replace(":00+05:30", "")
-}
-
 test "a failure behind 20 deliveries is shown, and can be dismissed" {
   var desk = Desk()
-  desk.report("SENT P @09T18:30:00 1 1/1 jio a @10:00")
+  desk.report("SENT P @09T18:30 1 1/1 jio a @10:00")
   for n in 1..=20 { desk.report("RECEIPT jio a DELIVRD {after_ten(n)} -") }
   desk.report("RECEIPT jio a EXPIRED {after_ten(30)} -")
-  deliveries = List.filled_by(20, n => "receipt jio a DELIVRD {shown_at(n + 1)} - paired")
+  deliveries = List.filled_by(20, n => "receipt jio a DELIVRD {after_ten(n + 1)} - paired")
   expect desk.pages("SHOW P")[0][2..]
     == ["part 1 jio a @10:00 conflicting"]
       + deliveries[..19]
-      + ["receipt jio a EXPIRED {shown_at(30)} - paired", "more"]
+      + ["receipt jio a EXPIRED {after_ten(30)} - paired", "more"]
 
   expect desk.ask("DISMISS jio a EXPIRED {after_ten(30)} -") == "OK"
   expect desk.outcome("P") is :delivered
@@ -280,7 +267,7 @@ test "a failure behind 20 deliveries is shown, and can be dismissed" {
 fn desk_with_hourly_uses() -> Desk {
   var desk = Desk()
   for n in 0..=24 {
-    desk.report("SENT P{n} @09T18:30:00 1 1/1 jio a {after_ten(3_600 * n)}")
+    desk.report("SENT P{n} @09T18:30 1 1/1 jio a {after_ten(3_600 * n)}")
   }
 
   desk.report("RECEIPT jio a DELIVRD {after_ten(86_405)} -")
@@ -295,14 +282,14 @@ test "an assigned receipt is shown, though over 20 doubtful ones come before it"
 
   expect desk.ask("ASSIGN jio a DELIVRD {after_ten(86_405)} - P0 delhi/1 1 @10:00") == "OK"
   doubtful =
-    List.filled_by(19, n => "receipt jio a DELIVRD {shown_at(3_600 * n + 3_605)} - doubtful")
-  assigned = "receipt jio a DELIVRD {shown_at(86_405)} - assigned P0 delhi/1 1 @10:00 by=asha"
+    List.filled_by(19, n => "receipt jio a DELIVRD {after_ten(3_600 * n + 3_605)} - doubtful")
+  assigned = "receipt jio a DELIVRD {after_ten(86_405)} - assigned P0 delhi/1 1 @10:00 by=asha"
   expect desk.pages("SHOW P0")[0][3..] == doubtful + [assigned, "more"]
 }
 
 test "of over 20 submissions that fit a receipt, the last 20 are shown" {
   var desk = desk_with_hourly_uses()
-  last = List.filled_by(20, n => "could_be P{n + 5} delhi/1 1 {shown_at(3_600 * (n + 5))}")
+  last = List.filled_by(20, n => "could_be P{n + 5} delhi/1 1 {after_ten(3_600 * (n + 5))}")
   expect desk.pages("DOUBTFUL jio")[0]
-    == ["receipt jio a DELIVRD {shown_at(86_405)} -"] + last + ["more"]
+    == ["receipt jio a DELIVRD {after_ten(86_405)} -"] + last + ["more"]
 }

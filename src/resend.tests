@@ -1,39 +1,35 @@
-import ./desk { Desk }
-
-// Every confirmation here departs then. Desk shortens it in a reply.
-const departure = "@09T18:30:00"
-const departs = "2027-03-09T18:30"
+import ./desk { Desk, departure }
 
 fn Desk.resend_at(edit self, at: Str) -> List<Text> {
-  @pages("RESEND @09T00:00:00 @10T00:00:00 {at}").flat_map(page => page)
+  @pages("RESEND @09T00:00 @10T00:00 {at}").flat_map(page => page)
 }
 
 test "a passenger is listed just after the deadline, until a receipt comes that's dated in time" {
   var desk = Desk()
   desk.report("SENT A {departure} 1 1/1 bsnl 7b @10:00 6h")
-  desk.report("SENT B {departure} 1 1/1 bsnl 7b @02T19:00:00 6h")
+  desk.report("SENT B {departure} 1 1/1 bsnl 7b @02T19:00 6h")
   desk.report("RECEIPT bsnl 7b DELIVRD @02T19:00:08 -")
   if each(true, false) { desk.report("RECEIPT bsnl 7b ENROUTE @10:01 -") }
   expect desk.resend_at("@16:02") == []
-  expect desk.resend_at("@01T16:02:01") == ["A {departs} pending attempts=1 doubts=0 avoid=bsnl"]
+  expect desk.resend_at("@16:02:01") == ["A {departure} pending attempts=1 doubts=0 avoid=bsnl"]
 
   desk.report("RECEIPT bsnl 7b DELIVRD @16:02 -")
-  expect desk.resend_at("@09T00:00:00") == []
+  expect desk.resend_at("@09T00:00") == []
 }
 
 test "a disputed attempt is never live, and neither a refused submission nor a doubt counts" {
   var desk = Desk()
   desk.report("SENT C {departure} 1 1/2 vi c1 @11:00 1h")
   desk.report("SENT E {departure} 1 1/1 vi c2 @13:00 1h")
-  desk.report("RECEIPT vi c2 DELIVRD @01T13:00:05 -")
+  desk.report("RECEIPT vi c2 DELIVRD @13:00:05 -")
   for words in ["vi c2 @11:00 1h", "vi c2 @11:00 2h", "jio c3 @09:00 1m"] {
-    expect desk.request(:gateway("delhi"), "SENT C {departure} 1 2/3 {words}") == "ERR conflict"
+    expect desk.send("SENT C {departure} 1 2/3 {words}") == "ERR conflict"
   }
 
-  expect desk.resend_at("@11:00") == ["C {departs} failed attempts=1 doubts=0 avoid=-"]
-  expect desk.resend_at("@01T14:02:01") == [
-    "C {departs} failed attempts=1 doubts=0 avoid=vi",
-    "E {departs} pending attempts=1 doubts=1 avoid=vi",
+  expect desk.resend_at("@11:00") == ["C {departure} failed attempts=1 doubts=0 avoid=-"]
+  expect desk.resend_at("@14:02:01") == [
+    "C {departure} failed attempts=1 doubts=0 avoid=vi",
+    "E {departure} pending attempts=1 doubts=1 avoid=vi",
   ]
 }
 
@@ -41,22 +37,22 @@ test "an attempt is given up once it has a lost part, whether or not that was se
   var desk = Desk()
   desk.report("SENT F {departure} 1 1/2 jio f1 @10:00 1h")
   desk.report("SENT F {departure} 1 2/2 vi f2 @10:00 1h")
-  desk.report("RECEIPT jio f1 DELIVRD @01T10:00:09 -")
-  desk.report("RECEIPT vi f2 UNDELIV @01T10:00:09 -")
-  expect desk.resend_at("@10:30") == ["F {departs} failed attempts=1 doubts=0 avoid=vi"]
+  desk.report("RECEIPT jio f1 DELIVRD @10:00:09 -")
+  desk.report("RECEIPT vi f2 UNDELIV @10:00:09 -")
+  expect desk.resend_at("@10:30") == ["F {departure} failed attempts=1 doubts=0 avoid=vi"]
 
   desk.report("SENT F {departure} 2 1/2 airtel f3 @10:30 1h")
-  desk.report("RECEIPT airtel f3 DELIVRD @01T10:30:09 -")
+  desk.report("RECEIPT airtel f3 DELIVRD @10:30:09 -")
   expect desk.resend_at("@11:32") == []
-  expect desk.resend_at("@01T11:32:01") == ["F {departs} pending attempts=2 doubts=0 avoid=vi"]
+  expect desk.resend_at("@11:32:01") == ["F {departure} pending attempts=2 doubts=0 avoid=vi"]
 
   desk.report("SENT F {departure} 2 2/2 airtel f4 @11:40 10m")
   expect desk.resend_at("@11:52") == []
-  expect desk.resend_at("@01T11:52:01")
-    == ["F {departs} pending attempts=2 doubts=0 avoid=airtel,vi"]
+  expect desk.resend_at("@11:52:01")
+    == ["F {departure} pending attempts=2 doubts=0 avoid=airtel,vi"]
 
   desk.report("RECEIPT airtel f4 DELIVRD @15:00 @11:40")
-  expect desk.outcome("F") == :delivered and desk.resend_at("@09T00:00:00") == []
+  expect desk.outcome("F") == :delivered and desk.resend_at("@09T00:00") == []
 }
 
 test "the unsent and the conflicting are listed at once, and the silent after 72 hours" {
@@ -64,12 +60,12 @@ test "the unsent and the conflicting are listed at once, and the silent after 72
   desk.report("BOOKED G {departure}")
   desk.report("SENT H {departure} 1 1/1 jio h @10:00")
   desk.report("SENT J {departure} 1 1/1 jio j @10:00 4320m")
-  for stat in ["DELIVRD", "UNDELIV"] { desk.report("RECEIPT jio j {stat} @01T10:00:09 -") }
+  for stat in ["DELIVRD", "UNDELIV"] { desk.report("RECEIPT jio j {stat} @10:00:09 -") }
   expect not desk.ask("SHOW J").contains("deadline=")
 
-  g = "G {departs} unsent attempts=0 doubts=0 avoid=-"
-  h = "H {departs} pending attempts=1 doubts=0 avoid=jio"
-  j = "J {departs} pending attempts=1 doubts=1 avoid=jio"
-  expect desk.resend_at(each("@04T10:02:00", "2000-01-01T00:00:00Z")) == [g, j]
+  g = "G {departure} unsent attempts=0 doubts=0 avoid=-"
+  h = "H {departure} pending attempts=1 doubts=0 avoid=jio"
+  j = "J {departure} pending attempts=1 doubts=1 avoid=jio"
+  expect desk.resend_at(each("@04T10:02", "2000-01-01T00:00:00Z")) == [g, j]
   expect desk.resend_at(each("@04T10:02:01", "2999-12-31T00:00:00Z")) == [g, h, j]
 }
