@@ -66,6 +66,14 @@ pub fn Desk.outcome(self, id: Str) -> Outcome {
   (@state.confirmations.get(id) else panic("there's no such confirmation")).outcome()
 }
 
+// Each choice is another order of three reports.
+pub fn desk_after_any_order(reports: [Text]) -> Desk {
+  var desk = Desk()
+  (first, step) = (each(0..3), each(1, 2))
+  for n in 0..3 { desk.report(reports[(first + n * step) % 3]) }
+  desk
+}
+
 // ## Times
 
 // The time that's this many seconds after 10:00 on the 1st.
