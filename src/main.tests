@@ -37,10 +37,27 @@ fn reconnect() {
   sign_in_both()
 }
 
+fn restart() {
+  start([])
+  reconnect()
+}
+
+fn lose_power_and_restart() {
+  power_loss()
+  restart()
+}
+
 // Sends a request on the named connection, which stays open. Returns the reply, which is empty if
 // there wasn't one.
 fn send(connection: Str, request: Str) -> Text {
   write_bytes(connection, "{request}\n", 10s).bytes().utf8_lossy().trim_end()
+}
+
+// Sends the requests at the same time, in every order that the simulation finds, and returns their
+// replies. Each is a caller's name and a line, and has a connection of its own.
+fn race(role: Str, requests: [(Str, Text)]) -> List<Text> {
+  for n, (name, _) in requests { sign_in("racer{n}", role, name) }
+  simulate(only: [], () => tasks.map_index(requests.size, n => send("racer{n}", requests[n].1)))
 }
 
 test "a booking keeps its departure times, through a power failure" {
@@ -49,9 +66,7 @@ test "a booking keeps its departure times, through a power failure" {
       expect send("gateway", "BOOKED pnr 2027-03-{day}T12:00:00Z") == "OK"
     }
 
-    power_loss()
-    start([])
-    reconnect()
+    lose_power_and_restart()
     expect send("operator", "SHOW pnr")
       == "OK 1\npnr 2027-03-02T17:30:00+05:30,2027-03-03T17:30:00+05:30 unsent attempts=0 doubts=0"
     expect send("operator", "SHOW other") == "ERR missing"
@@ -143,14 +158,19 @@ test "a passenger comes onto the list as departure approaches" {
   })
 }
 
+fn cursor_of(request: Str) -> Text {
+  reply = send("operator", request)
+  ["OK", "100", cursor] = reply.lines()[0].words().list()[..] else panic("there's no cursor")
+  cursor
+}
+
 test "a cursor still works once the clock has moved on" {
   with_server(() => {
     for n in 100..201 {
       expect send("gateway", "BOOKED pnr{n} 2027-03-01T10:00:00Z") == "OK"
     }
 
-    first_page = send("operator", "DUE now +2h")
-    ["OK", "100", cursor] = first_page.lines()[0].words().list()[..] else panic("there's no cursor")
+    cursor = cursor_of("DUE now +2h")
     move_clock(5m)
     expect send("operator", "DUE now +2h {cursor}").starts_with("OK 1\npnr200 ")
   })
@@ -199,28 +219,20 @@ test "a line that's cut off isn't run" {
 
 test "when two gateways and a receipt race for one identifier, neither is confirmed" {
   with_server(() => {
-    sign_in("mumbai", "gateway", "mumbai")
-    sign_in("relay", "gateway", "delhi")
-    reports: List<(Str, Text)> = [
-      ("gateway", sent("a")),
-      ("mumbai", sent("b")),
-      ("relay", delivery),
-    ]
-    replies = simulate(only: [], () => tasks.map(reports, ((name, line)) => send(name, line)))
-    expect replies == ["OK", "OK", "OK"]
+    reports: List<(Str, Text)> = [("delhi", sent("a")), ("mumbai", sent("b")), ("delhi", delivery)]
+    expect race("gateway", reports) == ["OK", "OK", "OK"]
     for id in ["a", "b"] { expect summary(id) == "pending attempts=1 doubts=1" }
   })
 }
 
 test "when two numbers of parts race for one attempt, it's disputed whichever wins" {
   with_server(() => {
-    for name in ["second", "relay"] { sign_in(name, "gateway", "delhi") }
     reports: List<(Str, Text)> = [
-      ("gateway", sent("a")),
-      ("second", sent("a").replace("1/1 jio 7", "2/2 jio 8")),
-      ("relay", delivery),
+      ("delhi", sent("a")),
+      ("delhi", sent("a").replace("1/1 jio 7", "2/2 jio 8")),
+      ("delhi", delivery),
     ]
-    replies = simulate(only: [], () => tasks.map(reports, ((name, line)) => send(name, line)))
+    replies = race("gateway", reports)
     expect replies == ["OK", "ERR conflict", "OK"] or replies == ["ERR conflict", "OK", "OK"]
     expect summary("a") == "failed attempts=1 doubts=0"
   })
@@ -241,8 +253,7 @@ test "after a restart, records of sending reach a saved receipt from either end 
       ("c", too_late, "delivered attempts=1 doubts=0"),
       ("d", other, "pending attempts=1 doubts=1"),
     ] {
-      start([])
-      reconnect()
+      restart()
       expect send("gateway", sent(id).replace("01T09:00:00", sent_at)) == "OK"
       expect summary("a") == a_afterward
     }
@@ -252,13 +263,12 @@ test "after a restart, records of sending reach a saved receipt from either end 
 test "when two operators decide one doubt at once, only one confirmation gets the receipt" {
   with_server(() => {
     expect send("gateway", "{sent("a")}\n{sent("b")}\n{delivery}") == "OK\nOK\nOK"
-    for id in ["a", "b"] { sign_in(id, "operator", "asha") }
     assign = delivery.replace("RECEIPT", "ASSIGN")
-    replies = simulate(
-      only: [],
-      () => tasks.map(["a", "b"], id => send(id, "{assign} {id} delhi/1 1 2027-03-01T09:00:00Z")),
-    )
-    expect replies == ["OK", "OK"]
+    decisions: List<(Str, Text)> = [
+      ("asha", "{assign} a delhi/1 1 2027-03-01T09:00:00Z"),
+      ("asha", "{assign} b delhi/1 1 2027-03-01T09:00:00Z"),
+    ]
+    expect race("operator", decisions) == ["OK", "OK"]
     expect [summary("a"), summary("b")].sorted()
       == ["delivered attempts=1 doubts=0", "pending attempts=1 doubts=0"]
   })
@@ -311,9 +321,7 @@ test "whatever fails, a report is saved whole or not at all, and an acknowledged
 
     // A gateway that isn't sure sends it again.
     expect send("gateway", sent("b")) == "OK"
-    power_loss()
-    start([])
-    reconnect()
+    lose_power_and_restart()
     expect summary("a") == doubted and summary("b") == doubted
     expect send("operator", "CARRIERS -1h +1h").contains("jio sent=2 delivered=0 ")
   })
@@ -330,9 +338,7 @@ test "whatever fails, a conflict that was answered keeps its passenger on the li
       expect send("gateway", second_part) == "ERR conflict"
     }
 
-    power_loss()
-    start([])
-    reconnect()
+    lose_power_and_restart()
     expect send("operator", "DUE 2027-03-01T00:00:00Z 2027-03-02T00:00:00Z")
       == "OK 1\na 2027-03-01T17:30:00+05:30 failed attempts=1 doubts=0"
     expect send("operator", "SHOW a").lines()[2..4].join("\n")
@@ -347,9 +353,7 @@ test "whatever fails, a report that two connections send at once is kept if eith
     sign_in("relay", "gateway", "delhi")
     replies = simulate(() => tasks.map(["gateway", "relay"], name => send(name, sent("a"))))
 
-    power_loss()
-    start([])
-    reconnect()
+    lose_power_and_restart()
     expect summary("a") == "pending attempts=1 doubts=0"
       or (summary("a") == "ERR missing" and not replies.has("OK"))
   })
@@ -381,9 +385,7 @@ test "whatever fails, a decision is saved whole or not at all, and an acknowledg
 
     // After the restart, neither a repeat nor another use of the identifier undoes it.
     expect send("operator", decision) == "OK"
-    power_loss()
-    start([])
-    reconnect()
+    lose_power_and_restart()
     expect send("gateway", "{delivery}\n{sent("c")}") == "OK\nOK"
     expect summary("a") == pending and summary("b") == b_afterward and summary("c") == pending
     expect send("operator", "SHOW a").ends_with(shown_as)
@@ -428,8 +430,7 @@ test "a longer validity pairs one receipt and puts another in doubt, and a resta
     expect shown.lines()[3].ends_with(" delivered deadline={march("03T10:02:00")}")
     expect figures.contains("bsnl sent=2 delivered=1 ")
 
-    start([])
-    reconnect()
+    restart()
     expect bsnl_answers() == after
     expect send("gateway", "{a} 6h") == "OK" and bsnl_answers() == after
     expect send("gateway", a) == "OK"
@@ -450,14 +451,12 @@ fn bsnl_answers() -> List<Text> {
 
 test "when two validities and a receipt race, the longer stands" {
   with_server(() => {
-    for name in ["second", "relay"] { sign_in(name, "gateway", "delhi") }
     reports: List<(Str, Text)> = [
-      ("gateway", "{sent("a")} 1h"),
-      ("second", "{sent("a")} 6h"),
-      ("relay", delivery.replace("T09:", "T12:")),
+      ("delhi", "{sent("a")} 1h"),
+      ("delhi", "{sent("a")} 6h"),
+      ("delhi", delivery.replace("T09:", "T12:")),
     ]
-    replies = simulate(only: [], () => tasks.map(reports, ((name, line)) => send(name, line)))
-    expect replies == ["OK", "OK", "OK"]
+    expect race("gateway", reports) == ["OK", "OK", "OK"]
     expect send("operator", "SHOW a").contains(" delivered deadline={march("01T20:32:00")}\n")
   })
 }
@@ -477,8 +476,7 @@ test "a move outlasts a repeat, later reports of the old time and a restart" {
     expect send("gateway", "BOOKED P1 {was}\nSENT P1 {was} 2 1/1 vi b {march("01T11:05:00")}")
       == "OK\nOK"
 
-    start([])
-    reconnect()
+    restart()
     line = "P1 {now} pending attempts=2 doubts=0"
     expect due_on(9) == "OK 0" and due_on(10) == "OK 1\n{line}"
     expect send("operator", "SHOW P1").starts_with("OK 6\n{line}\nmoved {was}\nattempt ")
@@ -488,16 +486,13 @@ test "a move outlasts a repeat, later reports of the old time and a restart" {
 test "when two gateways' moves and a booking race, the same times are listed whichever wins" {
   with_server(() => {
     (d, e, f) = (march("09T18:30:00"), march("10T06:30:00"), march("10T09:00:00"))
-    sign_in("mumbai", "gateway", "mumbai")
-    sign_in("relay", "gateway", "delhi")
     is_moved_back = each(false, true)
     reports: List<(Str, Text)> = [
-      ("gateway", "MOVED P {d} {e}"),
+      ("delhi", "MOVED P {d} {e}"),
       ("mumbai", "MOVED P {e} {if is_moved_back { d } else { f }}"),
-      ("relay", "BOOKED P {d}"),
+      ("delhi", "BOOKED P {d}"),
     ]
-    replies = simulate(only: [], () => tasks.map(reports, ((name, line)) => send(name, line)))
-    expect replies == ["OK", "OK", "OK"]
+    expect race("gateway", reports) == ["OK", "OK", "OK"]
 
     times = if is_moved_back { "{d},{e}" } else { f }
     listed = "OK 1\nP {times} unsent attempts=0 doubts=0"
@@ -511,9 +506,7 @@ test "whatever fails, a move is saved whole or not at all, and an acknowledged o
     expect send("gateway", "BOOKED P {was}") == "OK"
     reply = simulate(() => send("gateway", "MOVED P {was} {now}"))
 
-    power_loss()
-    start([])
-    reconnect()
+    lose_power_and_restart()
     days = [due_on(9), due_on(10)]
     was_saved = days == ["OK 0", "OK 1\nP {now} unsent attempts=0 doubts=0"]
     was_dropped = days == ["OK 1\nP {was} unsent attempts=0 doubts=0", "OK 0"]
@@ -524,12 +517,6 @@ test "whatever fails, a move is saved whole or not at all, and an acknowledged o
 fn book_many(prefix: Str, count: Int, departure: Str) {
   lines = List.filled_by(count, n => "BOOKED {prefix}{100 + n} {departure}")
   expect send("gateway", lines.join("\n")) == List.filled(count, "OK").join("\n")
-}
-
-fn cursor_of(request: Str) -> Text {
-  reply = send("operator", request)
-  ["OK", "100", cursor] = reply.lines()[0].words().list()[..] else panic("there's no cursor")
-  cursor
 }
 
 test "a cursor continues the request that gave it and no other, through a restart" {
@@ -547,8 +534,7 @@ test "a cursor continues the request that gave it and no other, through a restar
     expect send("operator", "DUE {tenth} junk") == "ERR bad"
     rest = send("operator", "DUE {tenth} {cursor}")
     expect rest.starts_with("OK 50\ne200 ")
-    start([])
-    reconnect()
+    restart()
     expect send("operator", "DUE {tenth} {cursor}") == rest
 
     resend_cursor = cursor_of("RESEND {tenth} {at}")
