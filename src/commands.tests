@@ -35,3 +35,18 @@ test "a confirmation has room for 100 departure times" {
 
   expect desk.ask("SHOW pnr") == shown
 }
+
+test "a name that's used again a year later joins the old confirmation, unless it's made distinct" {
+  var desk = Desk()
+  next_year = "2028-03-09T18:30:00+05:30"
+  desk.report("SENT P {departure} 1 1/1 jio a @10:00")
+  desk.report("RECEIPT jio a DELIVRD @10:00:05 -")
+  desk.report("SENT P {next_year} 2 1/1 jio b 2028-03-01T10:00:00+05:30")
+  desk.report("RECEIPT jio b UNDELIV 2028-03-01T10:00:05+05:30 -")
+  expect desk.ask("SHOW P").lines()[1] == "P {departure},{next_year} delivered attempts=2 doubts=0"
+  expect desk.ask("DUE 2028-01-01T00:00:00+05:30 2029-01-01T00:00:00+05:30") == "OK 0"
+
+  desk.report("BOOKED P-20280301 {next_year}")
+  expect desk.ask("DUE 2028-01-01T00:00:00+05:30 2029-01-01T00:00:00+05:30")
+    == "OK 1\nP-20280301 {next_year} unsent attempts=0 doubts=0"
+}

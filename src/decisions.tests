@@ -1,6 +1,6 @@
 // Operators' decisions, by ASSIGN and DISMISS.
 import ./confirmations { Outcome }
-import ./desk { Desk }
+import ./desk { Desk, departure, due_that_day }
 
 const doubted = "jio 7 DELIVRD @12:01 -"
 
@@ -77,4 +77,17 @@ test "a longer validity undoes no decision" {
   expect desk.ask(decision) == "OK"
   desk.report("SENT first @18:00 1 1/1 jio 7 @10:00 6h")
   expect desk.outcome("first") == :pending and desk.outcome("second") == outcome
+}
+
+test "a wrong ASSIGN stands when the carrier names the real owner, until it's dismissed" {
+  var desk = Desk()
+  desk.report("SENT A {departure} 1 1/1 jio a @10:00")
+  desk.report("SENT B {departure} 1 1/1 jio a @11:00")
+  desk.report("RECEIPT jio a DELIVRD @11:00:05 -")
+  expect desk.ask("ASSIGN jio a DELIVRD @11:00:05 - A delhi/1 1 @10:00") == "OK"
+  desk.report("RECEIPT jio a DELIVRD @11:00:05 @11:00")
+  expect desk.ask(due_that_day) == "OK 0"
+
+  expect desk.ask("DISMISS jio a DELIVRD @11:00:05 -") == "OK"
+  expect desk.ask(due_that_day) == "OK 1\nA {departure} pending attempts=1 doubts=0"
 }

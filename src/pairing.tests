@@ -148,3 +148,31 @@ test "a carrier's last receipt counts up to 2 minutes past the 72 hours" {
   expect desk.outcome("G") == :pending
   expect desk.ask("UNMATCHED jio") == "OK 1\nreceipt jio g EXPIRED @04T10:02:01 -"
 }
+
+// The carrier delivers B's message at 10:01:25. Its clock is 90 s slow, and it rounds down.
+test "a carrier's rounding comes out of the 2 minutes for clocks" {
+  var desk = Desk()
+  desk.report("SENT A {departure} 1 1/1 jio a 2027-02-28T10:00:00+05:30")
+  desk.report("SENT B {departure} 1 1/1 jio a @10:01:20")
+  desk.report("RECEIPT jio a DELIVRD @09:59 -")
+  expect desk.ask(due_that_day) == "OK 1\nB {departure} pending attempts=1 doubts=0"
+  expect desk.ask("DOUBTFUL jio") == "OK 0"
+}
+
+test "one submission that two gateways report is its own rival, until an operator decides" {
+  var desk = Desk()
+  (sent, delivery) = ("SENT P {departure} 1 1/1 jio a @10:00", "jio a DELIVRD @10:00:05 @10:00")
+  desk.report(sent)
+  desk.report("RECEIPT {delivery}")
+  expect desk.request(:gateway("mumbai"), sent) == "OK"
+  expect desk.ask(due_that_day) == "OK 1\nP {departure} pending attempts=2 doubts=2"
+  expect desk.ask("DOUBTFUL jio") == """
+    OK 3
+    receipt {delivery}
+    could_be P delhi/1 1 @10:00
+    could_be P mumbai/1 1 @10:00
+    """
+
+  expect desk.ask("ASSIGN {delivery} P mumbai/1 1 @10:00") == "OK"
+  expect desk.ask("SHOW P").lines()[1] == "P {departure} delivered attempts=2 doubts=0"
+}

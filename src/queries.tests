@@ -1,4 +1,4 @@
-import ./desk { Desk, after_ten, noon }
+import ./desk { Desk, after_ten, departure, noon }
 
 test "operators see which receipts are in doubt, and between which submissions" {
   var desk = Desk()
@@ -53,13 +53,13 @@ test "a receipt with very many candidates says that there are more" {
 test "every kind of undelivered confirmation is due, soonest first" {
   var desk = Desk()
   desk.report("BOOKED forgotten @15:00")
-  for (id, departure) in [
+  for (id, time) in [
     ("bounced", "@14:00"),
     ("silent", "@13:00"),
     ("torn", "@16:00"),
     ("fine", "@13:00"),
   ] {
-    desk.report("SENT {id} {departure} 1 1/1 jio {id} @10:00")
+    desk.report("SENT {id} {time} 1 1/1 jio {id} @10:00")
   }
 
   for id in ["bounced", "torn"] { desk.report("RECEIPT jio {id} UNDELIV @10:01 -") }
@@ -123,7 +123,7 @@ test "each carrier's submissions are counted once, under their present status" {
 
 test "a rescheduled passenger is due before each time, and appears once on a page" {
   var desk = Desk()
-  for departure in ["@15:00", "@11:00", "@20:00"] { desk.report("BOOKED pnr {departure}") }
+  for time in ["@15:00", "@11:00", "@20:00"] { desk.report("BOOKED pnr {time}") }
   for period in ["-2h now", "now +4h", "+4h +9h", "-2h +9h"] {
     expect desk.ask("DUE {period}") == "OK 1\npnr @11:00,@15:00,@20:00 unsent attempts=0 doubts=0"
   }
@@ -249,7 +249,7 @@ test "the longest cursor fits in a request" {
 
 test "a failure behind 20 deliveries is shown, and can be dismissed" {
   var desk = Desk()
-  desk.report("SENT P @09T18:30 1 1/1 jio a @10:00")
+  desk.report("SENT P {departure} 1 1/1 jio a @10:00")
   for n in 1..=20 { desk.report("RECEIPT jio a DELIVRD {after_ten(n)} -") }
   desk.report("RECEIPT jio a EXPIRED {after_ten(30)} -")
   deliveries = List.filled_by(20, n => "receipt jio a DELIVRD {after_ten(n + 1)} - paired")
@@ -267,7 +267,7 @@ test "a failure behind 20 deliveries is shown, and can be dismissed" {
 fn desk_with_hourly_uses() -> Desk {
   var desk = Desk()
   for n in 0..=24 {
-    desk.report("SENT P{n} @09T18:30 1 1/1 jio a {after_ten(3_600 * n)}")
+    desk.report("SENT P{n} {departure} 1 1/1 jio a {after_ten(3_600 * n)}")
   }
 
   desk.report("RECEIPT jio a DELIVRD {after_ten(86_405)} -")
@@ -292,4 +292,27 @@ test "of over 20 submissions that fit a receipt, the last 20 are shown" {
   last = List.filled_by(20, n => "could_be P{n + 5} delhi/1 1 {after_ten(3_600 * (n + 5))}")
   expect desk.pages("DOUBTFUL jio")[0]
     == ["receipt jio a DELIVRD {after_ten(86_405)} -"] + last + ["more"]
+}
+
+// Pn is sent n seconds after 10:00, and its receipt comes after all of them have been.
+fn report_use(edit desk: Desk, n: Int) {
+  desk.report("SENT P{n} {departure} 1 1/1 jio a {after_ten(n)}")
+  desk.report("RECEIPT jio a DELIVRD {after_ten(100 + n)} -")
+}
+
+test "there's no line `more` for exactly 20 receipts or submissions, and there is for 21" {
+  var desk = Desk()
+  heard = List.filled_by(21, n => "receipt jio a DELIVRD {after_ten(101 + n)} -")
+  could_be = List.filled_by(21, n => "could_be P{n + 1} delhi/1 1 {after_ten(n + 1)}")
+  shown = heard[..20].map(line => "{line} doubtful")
+
+  for n in 1..=20 { report_use(edit desk, n) }
+  expect desk.pages("DOUBTFUL jio")
+    == [heard[..20].reversed().flat_map(it => [it] + could_be[..20])]
+  expect desk.pages("SHOW P1")[0][3..] == shown
+
+  report_use(edit desk, 21)
+  expect desk.pages("DOUBTFUL jio")
+    == [heard.reversed().flat_map(it => [it] + could_be[1..] + ["more"])]
+  expect desk.pages("SHOW P1")[0][3..] == shown + ["more"]
 }

@@ -69,3 +69,12 @@ test "the unsent and the conflicting are listed at once, and the silent after 72
   expect desk.resend_at(each("@04T10:02", "2000-01-01T00:00:00Z")) == [g, j]
   expect desk.resend_at(each("@04T10:02:01", "2999-12-31T00:00:00Z")) == [g, h, j]
 }
+
+test "a passenger isn't listed before the deadline, even when the train is leaving" {
+  var desk = Desk()
+  desk.report("SENT A @18:00 1 1/1 jio a @10:00")
+  desk.report("SENT B @18:00 1 1/1 vi b @10:00 6h")
+  pending = "@18:00 pending attempts=1 doubts=0"
+  expect desk.ask("DUE @00:00 @02T00:00") == "OK 2\nA {pending}\nB {pending}"
+  expect desk.ask("RESEND @00:00 @02T00:00 @18:00") == "OK 1\nB {pending} avoid=vi"
+}
