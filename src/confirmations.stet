@@ -272,7 +272,7 @@ pub spec fn fails_unless_agreed(confirmations: Table, sending: Sending) -> Bool 
   if confirmations.row(part.confirmation) is some(confirmation) {
     every attempt in confirmation.attempts {
       if attempt.id == part.attempt and attempt.part_count != sending.part_count {
-        is_lost(attempt) and not is_whole(attempt)
+        attempt_has_failed(attempt) and not is_whole(attempt)
       }
     }
   }
@@ -318,7 +318,7 @@ pub fn Confirmation.outcome(self) -> Outcome {
 
   // Operators aren't told that it has failed while some attempt could still arrive.
   claim (result is :failed)
-    == (@attempts.size > 0 and every attempt in @attempts { is_lost(attempt) })
+    == (@attempts.size > 0 and every attempt in @attempts { attempt_has_failed(attempt) })
 
   if @attempts.is_empty() { return :unsent }
   if @attempts.any(attempt => attempt.outcome() is :delivered) { return :delivered }
@@ -327,15 +327,16 @@ pub fn Confirmation.outcome(self) -> Outcome {
 
 pub fn Attempt.outcome(self) -> Outcome {
   claim (result is :delivered) == is_whole(self)
-  claim (result is :failed) == is_lost(self)
+  claim (result is :failed) == attempt_has_failed(self)
 
   if @is_disputed { return :failed }
   var outcome = Outcome.delivered
   for number in 1..@part_count + 1 {
     // The attempt counts as delivered for as long as every part so far has arrived.
-    invariant (outcome is :delivered) == every earlier in 1..number { has_arrived(self, earlier) }
+    invariant (outcome is :delivered)
+      == every earlier in 1..number { part_has_arrived(self, earlier) }
     invariant outcome is not :failed
-      and every earlier in 1..number { not has_failed(self, earlier) }
+      and every earlier in 1..number { not part_has_failed(self, earlier) }
 
     match @outcome_of_part(number) {
       :failed => return :failed
@@ -348,8 +349,8 @@ pub fn Attempt.outcome(self) -> Outcome {
 }
 
 fn Attempt.outcome_of_part(self, number: Int) -> Outcome {
-  claim (result is :delivered) == has_arrived(self, number)
-  claim (result is :failed) == has_failed(self, number)
+  claim (result is :delivered) == part_has_arrived(self, number)
+  claim (result is :failed) == part_has_failed(self, number)
 
   if not @entries.any(it => it.is_part(number)) { return :unsent }
   if @entries.any(it => it.is_part(number) and it.status is :delivered(_)) { return :delivered }
@@ -365,20 +366,21 @@ pub fn Entry.is_part(self, number: Int) -> Bool { @submission.part.number == num
 // Nobody knows what the whole of a disputed attempt is.
 spec fn is_whole(attempt: Attempt) -> Bool {
   not attempt.is_disputed
-    and every number in 1..attempt.part_count + 1 { has_arrived(attempt, number) }
+    and every number in 1..attempt.part_count + 1 { part_has_arrived(attempt, number) }
 }
 
-spec fn is_lost(attempt: Attempt) -> Bool {
-  attempt.is_disputed or any number in 1..attempt.part_count + 1 { has_failed(attempt, number) }
+spec fn attempt_has_failed(attempt: Attempt) -> Bool {
+  attempt.is_disputed
+    or any number in 1..attempt.part_count + 1 { part_has_failed(attempt, number) }
 }
 
-spec fn has_arrived(attempt: Attempt, number: Int) -> Bool {
+spec fn part_has_arrived(attempt: Attempt, number: Int) -> Bool {
   any entry in attempt.entries {
     entry.submission.part.number == number and entry.status is :delivered(_)
   }
 }
 
-spec fn has_failed(attempt: Attempt, number: Int) -> Bool {
+spec fn part_has_failed(attempt: Attempt, number: Int) -> Bool {
   (any entry in attempt.entries { entry.submission.part.number == number })
     and every entry in attempt.entries {
       if entry.submission.part.number == number { entry.status is :failed }

@@ -108,8 +108,8 @@ fn Model.attempt_outcome(self, attempt: [Sent]) -> Str {
   if @is_disputed(attempt) { return "failed" }
   parts = List.filled_by(attempt[0].parts, i => attempt.filter(it => it.part == i + 1))
   if parts.all(tries => tries.any(it => @status(it) == "delivered")) { return "delivered" }
-  is_lost = parts.any(tries => tries.size > 0 and tries.all(it => @status(it) == "failed"))
-  if is_lost { "failed" } else { "pending" }
+  has_failed_part = parts.any(tries => tries.size > 0 and tries.all(it => @status(it) == "failed"))
+  if has_failed_part { "failed" } else { "pending" }
 }
 
 fn Model.outcome(self, pnr: Int) -> Str {

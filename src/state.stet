@@ -1,6 +1,6 @@
-// The stored data, and every way to change it. validity.stet has the terms that the claims use,
+// The stored data, and every way to change it. invariants.stet has the terms that the claims use,
 // and promises.stet has what follows from them.
-part promises, validity
+part invariants, promises
 
 import server/saved_state
 import server/store
@@ -183,8 +183,7 @@ pub fn State.record_sending(edit self, sending: Sending) {
 fn State.note_submission(edit self, submission: Submission, validity: Validity, known: Known?) {
   proved require known == @submissions.row(submissions.key_of(submission))
   claim has_noted(@submissions, old @submissions, submission, validity)
-  claim has_same_accepted(@confirmations, old @confirmations)
-  claim keeps_terms(@confirmations, old @confirmations)
+  claim differs_only_in_statuses(@confirmations, old @confirmations)
   claim if (old self).is_valid_but_for(submission) {
     @is_valid() and has_same_reports_and_decisions(@receipts, old @receipts)
   }
@@ -269,8 +268,7 @@ fn State.add_to_confirmation(edit self, sending: Sending) -> Bool {
 fn State.reconsider(edit self, candidate: Candidate, is_new: Bool) {
   claim if (old self).has_just_stored(candidate, is_new) { @is_valid() }
   claim identical(@submissions, old @submissions)
-  claim has_same_accepted(@confirmations, old @confirmations)
-  claim keeps_terms(@confirmations, old @confirmations)
+  claim differs_only_in_statuses(@confirmations, old @confirmations)
   claim if (old self).has_just_stored(candidate, is_new) {
     has_same_reports_and_decisions(@receipts, old @receipts)
   }
@@ -327,8 +325,7 @@ fn State.reconsider(edit self, candidate: Candidate, is_new: Bool) {
   spec paired = @receipts
   for loser in losers {
     invariant identical(@submissions, old @submissions) and identical(@receipts, paired)
-    invariant has_same_accepted(@confirmations, old @confirmations)
-    invariant keeps_terms(@confirmations, old @confirmations)
+    invariant differs_only_in_statuses(@confirmations, old @confirmations)
     invariant if was_valid { @is_well_filed() }
     invariant if was_valid {
       every each: Submission { @has_right_status(each) or _rest.has(each) }
@@ -425,7 +422,7 @@ fn State.file(edit self, receipt: Receipt, previous: Pairing?, paired_as: Pairin
   claim identical(@submissions, old @submissions)
   claim if (old self).is_well_filed() { @is_well_filed() }
   claim @has_refiled(old self, receipt, paired_as)
-  claim keeps_terms(@confirmations, old @confirmations)
+  claim differs_only_in_statuses(@confirmations, old @confirmations)
   claim every each: Submission {
     was = status_in(old @confirmations, each)
     status_in(@confirmations, each)
@@ -470,8 +467,7 @@ fn State.recount(edit self, submission: Submission) {
     each == submission or status_in(@confirmations, each) == status_in(old @confirmations, each)
   }
 
-  claim has_same_accepted(@confirmations, old @confirmations)
-  claim keeps_terms(@confirmations, old @confirmations)
+  claim differs_only_in_statuses(@confirmations, old @confirmations)
   claim if (old self).is_well_filed() and owners_fit(@submissions, @receipts) {
     @has_right_status(submission)
   }
@@ -488,8 +484,7 @@ fn State.recount_from(edit self, submission: Submission, owned: [Receipt]) {
     each == submission or status_in(@confirmations, each) == status_in(old @confirmations, each)
   }
 
-  claim has_same_accepted(@confirmations, old @confirmations)
-  claim keeps_terms(@confirmations, old @confirmations)
+  claim differs_only_in_statuses(@confirmations, old @confirmations)
   claim if owns_just(@receipts, submission, owned) { @has_right_status(submission) }
 
   @change_status(submission, _ => status.status_from(owned))
@@ -498,7 +493,7 @@ fn State.recount_from(edit self, submission: Submission, owned: [Receipt]) {
 fn State.change_status(edit self, submission: Submission, revise: fn(Status) -> Status) {
   claim identical(@submissions, old @submissions) and identical(@receipts, old @receipts)
   claim if (old self).is_well_filed() { @is_well_filed() }
-  claim keeps_terms(@confirmations, old @confirmations)
+  claim differs_only_in_statuses(@confirmations, old @confirmations)
   claim match status_in(old @confirmations, submission) {
     some(was) => status_in(@confirmations, submission) == revise(was)
     none => status_in(@confirmations, submission) is none

@@ -18,12 +18,14 @@ spec fn State.is_well_filed(self) -> Bool {
 }
 
 // A receipt only ever counts for a reported submission that it could belong to.
-spec fn owners_fit(known: submissions.Table, filed: receipts.Table) -> Bool {
-  every receipt: Receipt { may_own(known, receipt, owner_of(filed, receipt)) }
+spec fn owners_fit(submission_table: submissions.Table, receipt_table: receipts.Table) -> Bool {
+  every receipt: Receipt {
+    may_own(submission_table, receipt, owner_of(receipt_table, receipt))
+  }
 }
 
-spec fn may_own(known: submissions.Table, receipt: Receipt, owner: Submission?) -> Bool {
-  if owner is some(submission) { could_own(known, submission, receipt) }
+spec fn may_own(submission_table: submissions.Table, receipt: Receipt, owner: Submission?) -> Bool {
+  if owner is some(submission) { could_own(submission_table, submission, receipt) }
 }
 
 spec fn State.has_right_status(self, submission: Submission) -> Bool {
@@ -33,36 +35,40 @@ spec fn State.has_right_status(self, submission: Submission) -> Bool {
 }
 
 // Whether this is what the receipts that count for the submission say.
-spec fn is_right(stored: Status, filed: receipts.Table, submission: Submission) -> Bool {
-  has_progress = has_receipt(filed, submission, :progress)
-  has_delivery = has_receipt(filed, submission, :delivery)
-  has_failure = has_receipt(filed, submission, :failure)
+spec fn is_right(stored: Status, receipt_table: receipts.Table, submission: Submission) -> Bool {
+  has_progress = has_receipt(receipt_table, submission, :progress)
+  has_delivery = has_receipt(receipt_table, submission, :delivery)
+  has_failure = has_receipt(receipt_table, submission, :failure)
   match stored {
     :awaiting => not has_progress and not has_delivery and not has_failure
     :in_progress => has_progress and not has_delivery and not has_failure
-    :delivered(at) => is_first_delivery(filed, submission, at) and not has_failure
+    :delivered(at) => is_first_delivery(receipt_table, submission, at) and not has_failure
     :failed => has_failure and not has_delivery
     :conflicting => has_delivery and has_failure
   }
 }
 
-spec fn has_receipt(filed: receipts.Table, submission: Submission, meaning: Meaning) -> Bool {
+spec fn has_receipt(
+  receipt_table: receipts.Table,
+  submission: Submission,
+  meaning: Meaning,
+) -> Bool {
   any receipt: Receipt {
-    owner_of(filed, receipt) == submission and receipt.stat.meaning == meaning
+    owner_of(receipt_table, receipt) == submission and receipt.stat.meaning == meaning
   }
 }
 
-spec fn is_first_delivery(filed: receipts.Table, submission: Submission, at: Time) -> Bool {
+spec fn is_first_delivery(receipt_table: receipts.Table, submission: Submission, at: Time) -> Bool {
   (any receipt: Receipt {
-    delivers(filed, receipt, submission) and receipt.done_at == at
+    delivers(receipt_table, receipt, submission) and receipt.done_at == at
   })
     and every receipt: Receipt {
-      if delivers(filed, receipt, submission) { at <= receipt.done_at }
+      if delivers(receipt_table, receipt, submission) { at <= receipt.done_at }
     }
 }
 
-spec fn delivers(filed: receipts.Table, receipt: Receipt, submission: Submission) -> Bool {
-  owner_of(filed, receipt) == submission and receipt.stat is :delivered
+spec fn delivers(receipt_table: receipts.Table, receipt: Receipt, submission: Submission) -> Bool {
+  owner_of(receipt_table, receipt) == submission and receipt.stat is :delivered
 }
 
 // ## Pairings
@@ -75,14 +81,18 @@ pub spec fn State.is_paired_rightly(self) -> Bool {
   }
 }
 
-spec fn suits(paired_as: Pairing, known: submissions.Table, receipt: Receipt) -> Bool {
+spec fn suits(paired_as: Pairing, submission_table: submissions.Table, receipt: Receipt) -> Bool {
   match paired_as {
     :assigned(_, _) | :dismissed(_) => true
-    :unmatched => every each: Submission { not may_own(known, receipt, each) }
-    :paired(owner) => every each: Submission { may_own(known, receipt, each) == (each == owner) }
+    :unmatched => every each: Submission { not may_own(submission_table, receipt, each) }
+    :paired(owner) => every each: Submission {
+      may_own(submission_table, receipt, each) == (each == owner)
+    }
     :doubtful => any one: Submission {
       any other: Submission {
-        one != other and may_own(known, receipt, one) and may_own(known, receipt, other)
+        one != other
+          and may_own(submission_table, receipt, one)
+          and may_own(submission_table, receipt, other)
       }
     }
   }
@@ -119,9 +129,9 @@ pub spec fn has_noted(
     }
 }
 
-spec fn owns_just(filed: receipts.Table, submission: Submission, owned: [Receipt]) -> Bool {
+spec fn owns_just(receipt_table: receipts.Table, submission: Submission, owned: [Receipt]) -> Bool {
   every receipt: Receipt {
-    owned.has(receipt) == (owner_of(filed, receipt) == submission)
+    owned.has(receipt) == (owner_of(receipt_table, receipt) == submission)
   }
 }
 
@@ -143,15 +153,21 @@ spec fn has_same_reports_and_decisions(one: receipts.Table, other: receipts.Tabl
   }
 }
 
+// Pairing receipts changes statuses, and nothing that a gateway has reported of a confirmation.
+spec fn differs_only_in_statuses(now: confirmations.Table, before: confirmations.Table) -> Bool {
+  has_same_accepted(now, before)
+    and has_same_disputes(now, before)
+    and has_same_times(now, before)
+    and (every each: PartId { part_count_in(now, each) == part_count_in(before, each) })
+    and every each: Sending { has_terms(now, each) or not has_terms(before, each) }
+}
+
 spec fn has_same_accepted(one: confirmations.Table, other: confirmations.Table) -> Bool {
   every each: Submission { is_accepted(one, each) == is_accepted(other, each) }
 }
 
-spec fn keeps_terms(now: confirmations.Table, before: confirmations.Table) -> Bool {
-  (every each: Sending { has_terms(now, each) or not has_terms(before, each) })
-    and (every each: PartId { part_count_in(now, each) == part_count_in(before, each) })
-    and every each: PartId { is_disputed(now, each) == is_disputed(before, each) }
-    and has_same_times(now, before)
+spec fn has_same_disputes(one: confirmations.Table, other: confirmations.Table) -> Bool {
+  every each: PartId { is_disputed(one, each) == is_disputed(other, each) }
 }
 
 spec fn has_same_times(one: confirmations.Table, other: confirmations.Table) -> Bool {
