@@ -1,13 +1,11 @@
 // Carries out the requests that write.
-import ./confirmations {
-  disputes, fails_unless_agreed, has_terms, has_time, is_accepted, is_disputed, is_out_of_date,
-}
+import ./confirmations { fails_unless_agreed, has_terms, has_time, is_accepted, is_out_of_date }
 import ./pairing { could_belong }
 import ./protocol { Command }
 import ./receipts { index_missed_nothing, is_in_flood, pairing_of }
-import ./reports { ConfirmationId, PartId, Receipt, Time }
-import ./state { State, has_noted }
-import ./submissions { index_missed_no_submission, is_known }
+import ./reports { ConfirmationId, Receipt, Time }
+import ./state { State, has_noted, has_noted_dispute, has_same_disputes }
+import ./submissions { index_missed_no_submission }
 
 // Returns the reply.
 pub fn run(edit state: State, command: Command) -> Text {
@@ -20,10 +18,6 @@ pub fn run(edit state: State, command: Command) -> Text {
 
   // Once a gateway has reported a submission, whatever the reply, a receipt that could be its own
   // isn't taken for someone else's.
-  claim if (old state).is_valid() and command is :sent(sending) {
-    is_known(state.submissions, sending.submission)
-  }
-
   claim if (old state).is_valid() and (old state).is_paired_rightly() and indexes_missed_nothing() {
     every receipt: Receipt {
       if command is :sent(sending) and pairing_of(state.receipts, receipt) is some(:paired(owner)) {
@@ -46,10 +40,9 @@ pub fn run(edit state: State, command: Command) -> Text {
   }
 
   // Nothing else disputes an attempt, and nothing ends a dispute.
-  claim every each: PartId {
-    is_disputed(state.confirmations, each)
-      == (is_disputed(old state.confirmations, each)
-        or (command is :sent(sending) and disputes(sending, old state.confirmations, each)))
+  claim match command {
+    :sent(sending) => has_noted_dispute(state.confirmations, old state.confirmations, sending)
+    else => has_same_disputes(state.confirmations, old state.confirmations)
   }
 
   // **Neither the order of accepted reports nor a repeat changes a confirmation's times.** It has

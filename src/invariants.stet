@@ -3,9 +3,12 @@
 part of state
 
 pub spec fn State.is_valid(self) -> Bool {
-  @is_well_filed()
-    and owners_fit(@submissions, @receipts)
-    and every submission: Submission { @has_right_status(submission) }
+  @is_valid_but_for_statuses() and every submission: Submission { @has_right_status(submission) }
+}
+
+// This much also holds in the middle of a command, until its statuses are brought up to date.
+spec fn State.is_valid_but_for_statuses(self) -> Bool {
+  @is_well_filed() and owners_fit(@submissions, @receipts)
 }
 
 // Each row is under its own key, and a receipt can find each submission that a confirmation has.
@@ -98,23 +101,7 @@ spec fn suits(paired_as: Pairing, submission_table: submissions.Table, receipt: 
   }
 }
 
-// All that may be wrong is that receipts can't find this submission yet.
-spec fn State.is_valid_but_for(self, submission: Submission) -> Bool {
-  receipts.is_well_filed(@receipts)
-    and confirmations.is_well_filed(@confirmations)
-    and owners_fit(@submissions, @receipts)
-    and (every each: Submission { @has_right_status(each) })
-    and every each: Submission {
-      each == submission or is_known(@submissions, each) or not is_accepted(@confirmations, each)
-    }
-}
-
-// The submission is stored with this validity, and if it's new, no receipt counts for it yet.
-spec fn State.has_just_stored(self, candidate: Candidate, is_new: Bool) -> Bool {
-  @is_valid()
-    and validity_in(@submissions, candidate.submission) == candidate.validity
-    and if is_new { owns_just(@receipts, candidate.submission, []) }
-}
+// ## What a command changes
 
 // The submission has the longer of this validity and any that it had, and no other has changed.
 pub spec fn has_noted(
@@ -155,7 +142,8 @@ spec fn has_same_reports_and_decisions(one: receipts.Table, other: receipts.Tabl
 
 // Pairing receipts changes statuses, and nothing that a gateway has reported of a confirmation.
 spec fn differs_only_in_statuses(now: confirmations.Table, before: confirmations.Table) -> Bool {
-  has_same_accepted(now, before)
+  (every id: ConfirmationId { (now.row(id) is none) == (before.row(id) is none) })
+    and has_same_accepted(now, before)
     and has_same_disputes(now, before)
     and has_same_times(now, before)
     and (every each: PartId { part_count_in(now, each) == part_count_in(before, each) })
@@ -166,7 +154,7 @@ spec fn has_same_accepted(one: confirmations.Table, other: confirmations.Table) 
   every each: Submission { is_accepted(one, each) == is_accepted(other, each) }
 }
 
-spec fn has_same_disputes(one: confirmations.Table, other: confirmations.Table) -> Bool {
+pub spec fn has_same_disputes(one: confirmations.Table, other: confirmations.Table) -> Bool {
   every each: PartId { is_disputed(one, each) == is_disputed(other, each) }
 }
 
@@ -192,6 +180,39 @@ spec fn has_noted_departure(
       is_given = id == sending.submission.part.confirmation and time == sending.departure
       has_time(now, id, time) == (has_time(before, id, time) or (was_accepted and is_given))
         and is_out_of_date(now, id, time) == is_out_of_date(before, id, time)
+    }
+  }
+}
+
+// The report has disputed its attempt if it gave another number of parts. No other attempt is newly
+// disputed, and no dispute has ended.
+pub spec fn has_noted_dispute(
+  now: confirmations.Table,
+  before: confirmations.Table,
+  sending: Sending,
+) -> Bool {
+  own = sending.submission.part
+  (if disputes(sending, now, own) { is_disputed(now, own) }) and every each: PartId {
+    is_disputed(now, each) == (is_disputed(before, each) or disputes(sending, before, each))
+  }
+}
+
+// The submission has its old receipts and just those that it gained. Apart from the losers, every
+// other has the same ones as before.
+spec fn has_transferred(
+  now: receipts.Table,
+  before: receipts.Table,
+  submission: Submission,
+  gained: [Receipt],
+  losers: Set<Submission>,
+) -> Bool {
+  every receipt: Receipt {
+    (was, owner) = (owner_of(before, receipt), owner_of(now, receipt))
+    if gained.has(receipt) {
+      was is none and owner == submission
+    } else {
+      owner == was
+        or (owner is none and was is some(loser) and loser != submission and losers.has(loser))
     }
   }
 }

@@ -123,18 +123,11 @@ pub fn State.record_sending(edit self, sending: Sending) {
 
   claim if (old @confirmations).row(sending.submission.part.confirmation) is none { succeeds }
 
-  // It records this submission and no other, and can only pair a receipt or put one in doubt.
-  claim if (old self).is_valid() {
-    every each: Submission {
-      is_known(@submissions, each)
-        == (each == sending.submission or is_known(old @submissions, each))
-    }
-  }
-
-  claim if (old self).is_valid() { has_same_reports_and_decisions(@receipts, old @receipts) }
-
-  // The longest validity stands, even if the report is refused.
+  // It records this submission and no other, and the longest validity stands, even if it's refused.
   claim has_noted(@submissions, old @submissions, sending.submission, sending.validity)
+
+  // It can only pair a receipt or put one in doubt.
+  claim if (old self).is_valid() { has_same_reports_and_decisions(@receipts, old @receipts) }
 
   // The submission becomes part of its confirmation unless it's refused.
   claim every each: Submission {
@@ -144,195 +137,11 @@ pub fn State.record_sending(edit self, sending: Sending) {
 
   claim if succeeds { has_terms(@confirmations, sending) }
   claim has_noted_departure(@confirmations, old @confirmations, sending, succeeds)
-  claim every each: PartId {
-    is_disputed(@confirmations, each)
-      == (is_disputed(old @confirmations, each) or disputes(sending, old @confirmations, each))
-  }
+  claim has_noted_dispute(@confirmations, old @confirmations, sending)
 
-  claim if disputes(sending, @confirmations, sending.submission.part) {
-    is_disputed(@confirmations, sending.submission.part)
-  }
-
-  submission = sending.submission
-  known = @submissions.get(submissions.key_of(submission))
-  is_new = @add_to_confirmation(sending) catch reason {
-    // The carrier has the message all the same, so a receipt may still be this submission's.
-    @note_submission(submission, sending.validity, known)
-    fail reason
-  }
-
-  spec was_valid = (old self).is_valid()
-  prove if was_valid { confirmations.is_well_filed(@confirmations) }
-  if is_new {
-    carriers.update(edit @tallies, submission.carrier, submission.sent_at, tally => {
-      tally.count_submission(submission.sent_at, :awaiting, 1)
-    })
-
-    // If it was refused before, it may have receipts already.
-    if known is not none { @recount(submission) }
-  }
-
-  prove identical(@submissions, old @submissions) and identical(@receipts, old @receipts)
-  prove if was_valid { @has_right_status(submission) }
-  prove if was_valid { @is_valid_but_for(submission) }
-  prove if (old self).is_paired_rightly() { @is_paired_rightly() }
-  @note_submission(submission, sending.validity, known)
-}
-
-// Stores a submission for receipts to find, unless it's `known` with as long a validity already.
-fn State.note_submission(edit self, submission: Submission, validity: Validity, known: Known?) {
-  proved require known == @submissions.row(submissions.key_of(submission))
-  claim has_noted(@submissions, old @submissions, submission, validity)
-  claim differs_only_in_statuses(@confirmations, old @confirmations)
-  claim if (old self).is_valid_but_for(submission) {
-    @is_valid() and has_same_reports_and_decisions(@receipts, old @receipts)
-  }
-
-  claim if (old self).is_valid_but_for(submission)
-      and (old self).is_paired_rightly()
-      and index_missed_nothing() {
-    @is_paired_rightly()
-  }
-
-  if known is some(earlier) and earlier.validity >= validity { return }
-  spec before = self
-  @submissions.put(submissions.key_of(submission), Known { validity })
-  prove has_noted(@submissions, before.submissions, submission, validity)
-  prove every receipt: Receipt {
-    every each: Submission {
-      could_own(@submissions, each, receipt)
-        == (could_own(before.submissions, each, receipt)
-          or (each == submission and pairing.could_belong(receipt, submission, validity)))
-    }
-  }
-
-  prove if before.is_valid_but_for(submission) {
-    @has_just_stored(Candidate { submission, validity }, known is none)
-  }
-
-  @reconsider(Candidate { submission, validity }, is_new: known is none)
-}
-
-// Returns false if the submission was there already.
-fn State.add_to_confirmation(edit self, sending: Sending) -> Bool {
-  claim identical(@submissions, old @submissions) and identical(@receipts, old @receipts)
-  claim if confirmations.is_well_filed(old @confirmations) {
-    confirmations.is_well_filed(@confirmations)
-  }
-
-  // A new submission starts out with no receipt, and no other status changes.
-  claim if succeeds {
-    result == not is_accepted(old @confirmations, sending.submission) and every each: Submission {
-      status_in(@confirmations, each)
-        == if result and each == sending.submission {
-          some(Status.awaiting)
-        } else {
-          status_in(old @confirmations, each)
-        }
-    }
-  }
-
-  claim if succeeds { has_terms(@confirmations, sending) }
-  claim has_noted_departure(@confirmations, old @confirmations, sending, succeeds)
-  claim every each: PartId {
-    is_disputed(@confirmations, each)
-      == (is_disputed(old @confirmations, each) or disputes(sending, old @confirmations, each))
-  }
-
-  claim if disputes(sending, @confirmations, sending.submission.part) {
-    is_disputed(@confirmations, sending.submission.part)
-  }
-
-  // A refusal can only dispute an attempt.
-  claim if fails {
-    identical(self, State { ..old self, confirmations: @confirmations })
-      and every each: Submission {
-        status_in(@confirmations, each) == status_in(old @confirmations, each)
-      }
-  }
-
-  id = sending.submission.part.confirmation
-  var confirmation = @confirmations.get(id) else Confirmation(sending.departure)
-  is_new = confirmation.add(sending) catch :conflict {
-    @confirmations.put(id, confirmation)  // Its attempt is now disputed.
-    fail Rejection.conflict
-  }
-
-  confirmation.note_departure(sending.departure)
-  @confirmations.put(id, confirmation)
-  is_new
-}
-
-// Pairs receipts again, now that there's one more submission that they could belong to, or one
-// with a later deadline.
-fn State.reconsider(edit self, candidate: Candidate, is_new: Bool) {
-  claim if (old self).has_just_stored(candidate, is_new) { @is_valid() }
-  claim identical(@submissions, old @submissions)
-  claim differs_only_in_statuses(@confirmations, old @confirmations)
-  claim if (old self).has_just_stored(candidate, is_new) {
-    has_same_reports_and_decisions(@receipts, old @receipts)
-  }
-
-  claim if (old self).has_just_stored(candidate, is_new) and index_missed_nothing() {
-    every each: Receipt { is_reconsidered(@receipts, old @receipts, each, candidate) }
-  }
-
-  spec was_valid = @has_just_stored(candidate, is_new)
-  Candidate { submission, validity } = candidate
-  var losers = Set<Submission>(), gained = List<Receipt>()
-  open = receipts.open_to(@receipts, submission, validity)
-  for done, filed in open {
-    invariant if was_valid {
-      every earlier in open[..done] {
-        is_reconsidered(@receipts, old @receipts, earlier.receipt, candidate)
-      }
-    }
-
-    invariant identical(@submissions, old @submissions)
-    invariant identical(@confirmations, old @confirmations)
-    invariant if was_valid { @is_well_filed() and owners_fit(@submissions, @receipts) }
-    invariant if was_valid {
-      every each: Receipt {
-        pairing_of(@receipts, each) == pairing_of(old @receipts, each)
-          or is_reconsidered(@receipts, old @receipts, each, candidate)
-      }
-    }
-
-    invariant if was_valid {
-      every each: Submission {
-        @has_right_status(each) or losers.has(each) or each == submission
-      }
-    }
-
-    invariant if was_valid and gained.is_empty() { @has_right_status(submission) }
-    invariant if was_valid and is_new { owns_just(@receipts, submission, gained) }
-
-    revised = filed.pairing.considering(filed.receipt, candidate)
-    if revised == filed.pairing { continue }
-    @put_receipt(filed.receipt, filed.pairing, revised)
-    if filed.pairing.owner() is some(loser) { losers.add(loser) }
-    if revised.owner() == submission { gained.push(filed.receipt) }
-  }
-
-  // Statuses come last, since a large confirmation is too costly to rewrite for each receipt.
-  if not gained.is_empty() {
-    // One that isn't new may have had receipts before these.
-    if is_new { @recount_from(submission, gained) } else { @recount(submission) }
-  }
-
-  prove if was_valid { @has_right_status(submission) }
-
-  spec paired = @receipts
-  for loser in losers {
-    invariant identical(@submissions, old @submissions) and identical(@receipts, paired)
-    invariant differs_only_in_statuses(@confirmations, old @confirmations)
-    invariant if was_valid { @is_well_filed() }
-    invariant if was_valid {
-      every each: Submission { @has_right_status(each) or _rest.has(each) }
-    }
-
-    @recount(loser)
-  }
+  // This comes first, since the carrier has the message even if its confirmation refuses it.
+  found = @note_submission(sending.submission, sending.validity)
+  if @add_to_confirmation(sending) { @count_accepted(sending.submission, found) }
 }
 
 pub fn State.record_receipt(edit self, receipt: Receipt) {
@@ -368,6 +177,163 @@ pub fn State.record_receipt(edit self, receipt: Receipt) {
 
   // Two candidates are enough for a doubt.
   @file(receipt, none, pairing.pair(receipt, submissions.candidates(@submissions, receipt, 2)))
+}
+
+// ## The stages of a record of sending
+
+// Stores a submission for receipts to find, unless it has as long a validity already. If this is
+// its first report, it returns all the receipts that count for it, which saves a search for them.
+fn State.note_submission(edit self, submission: Submission, validity: Validity) -> List<Receipt>? {
+  claim has_noted(@submissions, old @submissions, submission, validity)
+  claim differs_only_in_statuses(@confirmations, old @confirmations)
+  claim if (old self).is_valid() {
+    @is_valid() and has_same_reports_and_decisions(@receipts, old @receipts)
+  }
+
+  claim if (old self).is_valid() and result is some(owned) {
+    owns_just(@receipts, submission, owned)
+  }
+
+  claim if (old self).is_valid() and (old self).is_paired_rightly() and index_missed_nothing() {
+    @is_paired_rightly()
+  }
+
+  known = @submissions.get(submissions.key_of(submission))
+  if known is some(earlier) and earlier.validity >= validity { return none }
+  @submissions.put(submissions.key_of(submission), Known { validity })
+  prove has_noted(@submissions, old @submissions, submission, validity)
+  prove every receipt: Receipt {
+    every each: Submission {
+      could_own(@submissions, each, receipt)
+        == (could_own(old @submissions, each, receipt)
+          or (each == submission and pairing.could_belong(receipt, submission, validity)))
+    }
+  }
+
+  prove if (old self).is_valid() { @is_valid() }
+
+  // Statuses come last, since a large confirmation is too costly to rewrite for each receipt.
+  Transfers { gained, losers } = @pair_again(Candidate { submission, validity })
+  @recount_all(losers)
+  if known is none { return gained }  // It isn't in a confirmation yet, so it has no status.
+  if not gained.is_empty() { @recount(submission) }
+  none
+}
+
+// The receipts that a submission has gained, and the other submissions that have lost one to doubt.
+data Transfers { gained: List<Receipt>, losers: Set<Submission> }
+
+// Pairs receipts again, now that there's one more submission that they could belong to, or one
+// with a later deadline. It leaves every status as it was.
+fn State.pair_again(edit self, candidate: Candidate) -> Transfers {
+  spec was_ready = (old self).is_valid()
+    and validity_in(old @submissions, candidate.submission) == candidate.validity
+  claim identical(@submissions, old @submissions) and identical(@confirmations, old @confirmations)
+  claim if was_ready { @is_valid_but_for_statuses() }
+  claim if was_ready { has_same_reports_and_decisions(@receipts, old @receipts) }
+  claim if was_ready {
+    has_transferred(@receipts, old @receipts, candidate.submission, result.gained, result.losers)
+  }
+
+  claim if was_ready and index_missed_nothing() {
+    every each: Receipt { is_reconsidered(@receipts, old @receipts, each, candidate) }
+  }
+
+  Candidate { submission, validity } = candidate
+  var gained = List<Receipt>(), losers = Set<Submission>()
+  open = receipts.open_to(@receipts, submission, validity)
+  for done, filed in open {
+    invariant identical(@submissions, old @submissions)
+    invariant identical(@confirmations, old @confirmations)
+    invariant if was_ready { @is_valid_but_for_statuses() }
+    invariant if was_ready {
+      has_transferred(@receipts, old @receipts, submission, gained, losers)
+    }
+
+    invariant if was_ready {
+      every earlier in open[..done] {
+        is_reconsidered(@receipts, old @receipts, earlier.receipt, candidate)
+      }
+    }
+
+    invariant if was_ready {
+      every each: Receipt {
+        pairing_of(@receipts, each) == pairing_of(old @receipts, each)
+          or is_reconsidered(@receipts, old @receipts, each, candidate)
+      }
+    }
+
+    revised = filed.pairing.considering(filed.receipt, candidate)
+    if revised == filed.pairing { continue }
+    @put_receipt(filed.receipt, filed.pairing, revised)
+    if filed.pairing.owner() is some(loser) { losers.add(loser) }
+    if revised.owner() == submission { gained.push(filed.receipt) }
+  }
+
+  Transfers { gained, losers }
+}
+
+// Returns false if the submission was there already.
+fn State.add_to_confirmation(edit self, sending: Sending) -> Bool {
+  claim identical(@submissions, old @submissions) and identical(@receipts, old @receipts)
+  claim if confirmations.is_well_filed(old @confirmations) {
+    confirmations.is_well_filed(@confirmations)
+  }
+
+  // A new submission starts out with no receipt, and no other status changes.
+  claim if succeeds {
+    result == not is_accepted(old @confirmations, sending.submission) and every each: Submission {
+      status_in(@confirmations, each)
+        == if result and each == sending.submission {
+          some(Status.awaiting)
+        } else {
+          status_in(old @confirmations, each)
+        }
+    }
+  }
+
+  claim if succeeds { has_terms(@confirmations, sending) }
+  claim has_noted_departure(@confirmations, old @confirmations, sending, succeeds)
+  claim has_noted_dispute(@confirmations, old @confirmations, sending)
+
+  // A refusal can only dispute an attempt.
+  claim if fails {
+    identical(self, State { ..old self, confirmations: @confirmations })
+      and every each: Submission {
+        status_in(@confirmations, each) == status_in(old @confirmations, each)
+      }
+  }
+
+  id = sending.submission.part.confirmation
+  var confirmation = @confirmations.get(id) else Confirmation(sending.departure)
+  is_new = confirmation.add(sending) catch :conflict {
+    @confirmations.put(id, confirmation)  // Its attempt is now disputed.
+    fail Rejection.conflict
+  }
+
+  confirmation.note_departure(sending.departure)
+  @confirmations.put(id, confirmation)
+  is_new
+}
+
+// Gives a newly accepted submission its status, and counts it for its carrier. Its receipts are
+// searched for unless they've been `found`, since it may have gained some while it was refused.
+fn State.count_accepted(edit self, submission: Submission, take found: List<Receipt>?) {
+  claim identical(@submissions, old @submissions) and identical(@receipts, old @receipts)
+  claim differs_only_in_statuses(@confirmations, old @confirmations)
+  claim if (old self).is_valid_but_for_statuses()
+      and (every each: Submission { each == submission or (old self).has_right_status(each) })
+      and status_in(old @confirmations, submission) is some(:awaiting)
+      and (if (old found) is some(owned) { owns_just(@receipts, submission, owned) }) {
+    @is_valid()
+  }
+
+  carriers.update(edit @tallies, submission.carrier, submission.sent_at, tally => {
+    tally.count_submission(submission.sent_at, :awaiting, 1)
+  })
+
+  owned = found else @receipts_of(submission)
+  if not owned.is_empty() { @recount_from(submission, owned) }
 }
 
 // ## Operators' decisions
@@ -459,6 +425,31 @@ fn State.put_receipt(edit self, receipt: Receipt, previous: Pairing?, paired_as:
   })
 }
 
+fn State.recount_all(edit self, stale: Set<Submission>) {
+  spec was_ready = (old self).is_valid_but_for_statuses()
+  claim identical(@submissions, old @submissions) and identical(@receipts, old @receipts)
+  claim differs_only_in_statuses(@confirmations, old @confirmations)
+  claim if was_ready {
+    @is_well_filed() and every each: Submission {
+      if stale.has(each) or (old self).has_right_status(each) { @has_right_status(each) }
+    }
+  }
+
+  for submission in stale {
+    invariant identical(@submissions, old @submissions) and identical(@receipts, old @receipts)
+    invariant differs_only_in_statuses(@confirmations, old @confirmations)
+    invariant if was_ready {
+      @is_well_filed() and every each: Submission {
+        if stale.has(each) or (old self).has_right_status(each) {
+          @has_right_status(each) or _rest.has(each)
+        }
+      }
+    }
+
+    @recount(submission)
+  }
+}
+
 // Works out a submission's status again, from all of its receipts.
 fn State.recount(edit self, submission: Submission) {
   claim identical(@submissions, old @submissions) and identical(@receipts, old @receipts)
@@ -468,13 +459,16 @@ fn State.recount(edit self, submission: Submission) {
   }
 
   claim differs_only_in_statuses(@confirmations, old @confirmations)
-  claim if (old self).is_well_filed() and owners_fit(@submissions, @receipts) {
-    @has_right_status(submission)
-  }
+  claim if (old self).is_valid_but_for_statuses() { @has_right_status(submission) }
 
-  owned =
-    receipts.owned_by(@receipts, submission, submissions.validity_of(@submissions, submission))
-  @recount_from(submission, owned.map(filed => filed.receipt))
+  @recount_from(submission, @receipts_of(submission))
+}
+
+fn State.receipts_of(self, submission: Submission) -> List<Receipt> {
+  claim if @is_valid_but_for_statuses() { owns_just(@receipts, submission, result) }
+
+  validity = submissions.validity_of(@submissions, submission)
+  receipts.owned_by(@receipts, submission, validity).map(filed => filed.receipt)
 }
 
 fn State.recount_from(edit self, submission: Submission, owned: [Receipt]) {
