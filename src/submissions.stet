@@ -9,14 +9,18 @@ pub type Key = (Name, MessageId, Moment, PartId)
 // The validity is the longest that has been reported.
 pub data Known { validity: Validity = longest_validity }
 
-// The index puts an identifier's submissions in groups, each in order of sending. Every submission
-// is grouped by the whole hours of its validity. If there are minutes left over, it's also grouped
-// by the minute of its deadline, and by the second.
+// The index lets a receipt get past any number of submissions whose deadlines have passed. It puts
+// an identifier's submissions in groups, each in order of sending. One group for each validity
+// would do, but a search would then have up to 4,320 to read. So there are three groupings:
+// - `hours` has every submission, by the whole hours of its validity.
+// - `minute` has those with minutes left over, by the minute of their deadline.
+// - `second` has those again, by the second of their deadline.
 type Grouping = hours | minute | second
 
 // The key is a carrier, an identifier, the name of a Grouping, a group, and the time of sending.
 pub data Indexes { groups: store.Index<(Name, MessageId, Text, Int, Moment)> }
 
+// Editing this, or what it calls, makes the next start go through every row (see AGENTS.md).
 pub Indexes is store.Indexes<Key, Known> {
   fn add_keys(edit self, key: Key, known: Known) {
     (carrier, message_id, sent_at, _) = key
@@ -42,6 +46,10 @@ pub fn key_of(submission: Submission) -> Key {
 
 fn from_key(key: Key) -> Submission {
   Submission { carrier: key.0, message_id: key.1, sent_at: key.2, part: key.3 }
+}
+
+fn candidate_from(key: Key, known: Known) -> Candidate {
+  Candidate { submission: from_key(key), validity: known.validity }
 }
 
 pub spec fn is_known(submissions: Table, submission: Submission) -> Bool {
@@ -91,7 +99,7 @@ pub fn candidates(submissions: Table, receipt: Receipt, limit: u8) -> List<Candi
     }
 
     if found.size >= limit { return found }
-    candidate = Candidate { submission: from_key(row.key()), validity: row.value().validity }
+    candidate = candidate_from(row.key(), row.value())
     if pairing.fits(receipt, candidate.submission, candidate.validity) {
       found.push(candidate)
     } else {
@@ -105,45 +113,72 @@ pub fn candidates(submissions: Table, receipt: Receipt, limit: u8) -> List<Candi
   found
 }
 
-// The same, for a receipt with no time of submission. A submission that fits it either does so by
-// its whole hours alone, or has its deadline in the next hour. So it reads the end of at most 192
-// groups, whatever validities there are, and only steps over deadlines in the receipt's own second.
+fn bound(carrier: Name, message_id: MessageId, at: Moment) -> store.Prefix<Key> {
+  (carrier, message_id, at)
+}
+
+// ## Searching the index
+
+// Does the job of `candidates`, for a receipt with no time of submission.
 fn indexed_candidates(submissions: Table, receipt: Receipt, limit: u8) -> List<Candidate> {
   claim are_candidates(result, submissions, receipt)
 
-  second = second_of(receipt.done_at)
-  minute = second / 60
-  var found = List<Candidate>()
-  for (grouping, first, last) in [
-    (Grouping.hours, 0, longest_validity / 60),
-    (Grouping.minute, minute + 1, minute + 59),
-    (Grouping.second, second, 60 * minute + 59),
-  ] {
-    invariant all_fit(found, submissions, receipt)
+  var latest = Latest { limit }
+  for grouping in Grouping.all {
+    invariant all_fit(latest.kept, submissions, receipt)
 
+    (first, last) = grouping.groups_to_search(receipt)
     var group = last
     while group >= first {
-      invariant all_fit(found, submissions, receipt)
+      invariant all_fit(latest.kept, submissions, receipt)
 
-      group = add_from_group(edit found, submissions, receipt, limit, grouping, group) else break
+      // If the walk ran on into a lower group, those in between are empty.
+      stopped_in = walk_group(submissions, receipt, grouping, group, edit latest) else break
+      group = min(stopped_in, group - 1)
     }
   }
 
-  found.dedup()  // It has no repeats, but the proof can't see that.
-  found
+  latest.kept.dedup()  // It has no repeats, but the proof can't see that.
+  latest.kept
 }
 
-// Keeps `found` as the latest that fit, with those of one more group. Returns the next group down
-// that may have any.
-fn add_from_group(
-  edit found: List<Candidate>,
+// The first and last groups that a receipt has to search, which come to 73 + 59 + 60 = 192. The 73
+// of `hours` give every submission that fits, apart from some whose deadlines are less than 59
+// minutes after the receipt. Those are in the next 59 minutes, or in the rest of its own minute.
+fn Grouping.groups_to_search(self, receipt: Receipt) -> (Int, Int) {
+  second = second_of(receipt.done_at)
+  minute = second / 60
+  match self {
+    :hours => (0, longest_validity / 60)
+    :minute => (minute + 1, minute + 59)
+    :second => (second, 60 * minute + 59)
+  }
+}
+
+// Whether a walk can leave a group once it meets a submission that's past its deadline.
+fn Grouping.stops_at_expired(self) -> Bool {
+  match self {
+    // The rest were sent no later, and their validities are at most 59 minutes longer. So any that
+    // fit are found by their deadlines.
+    :hours => true
+
+    // The order of sending says nothing about these deadlines. But of the groups that are searched,
+    // only the receipt's own second can have any that have passed.
+    :minute | :second => false
+  }
+}
+
+// Walks back through a group, and offers `latest` the submissions that fit. Returns the group of
+// the row that it stopped at, or none if the grouping ran out of rows.
+fn walk_group(
   submissions: Table,
   receipt: Receipt,
-  limit: u8,
   grouping: Grouping,
   group: Int,
+  edit latest: Latest,
 ) -> Int? {
-  claim if all_fit(old found, submissions, receipt) { all_fit(found, submissions, receipt) }
+  spec did_all_fit = all_fit((old latest).kept, submissions, receipt)
+  claim if did_all_fit { all_fit(latest.kept, submissions, receipt) }
 
   Receipt { carrier, message_id, .. } = receipt
   latest_first = submissions
@@ -152,27 +187,39 @@ fn add_from_group(
     .through((carrier, message_id, grouping.name, group, pairing.sending_times(receipt).last))
     .reversed()
   for row in latest_first {
-    invariant if all_fit(old found, submissions, receipt) { all_fit(found, submissions, receipt) }
+    invariant if did_all_fit { all_fit(latest.kept, submissions, receipt) }
 
-    if row.walk_key().3 < group { return row.walk_key().3 }
-    candidate = Candidate { submission: from_key(row.key()), validity: row.value().validity }
-    place = found.count(it => it > candidate)
-    if place >= limit { return group - 1 }
+    (_, _, _, row_group, _) = row.walk_key()
+    if row_group < group { return row_group }
+    candidate = candidate_from(row.key(), row.value())
+    if not latest.has_room_for(candidate) { return group }
     if pairing.fits(receipt, candidate.submission, candidate.validity) {
-      if not found.has(candidate) { found.insert(place, candidate) }
-      found.truncate(limit)
-    } else if grouping is not :second {
-      // Any that fit behind this one have their deadlines in the next hour, so are in other groups.
-      return group - 1
+      latest.add(candidate)
+    } else if grouping.stops_at_expired() {
+      return group
     }
   }
 
   none
 }
 
-fn bound(carrier: Name, message_id: MessageId, at: Moment) -> store.Prefix<Key> {
-  (carrier, message_id, at)
+// Keeps the last `limit` of the candidates that are added, once each and latest first.
+type Latest { limit: u8, kept: List<Candidate> = [] }
+
+fn Latest.has_room_for(self, candidate: Candidate) -> Bool {
+  @kept.size < @limit or (@kept.last() is some(earliest) and earliest <= candidate)
 }
+
+fn Latest.add(edit self, take candidate: Candidate) {
+  claim every each in @kept { each == old candidate or (old @kept).has(each) }
+
+  if @kept.has(candidate) { return }
+  position = @kept.count(it => it > candidate)
+  @kept.insert(position, candidate)
+  @kept.truncate(@limit)
+}
+
+// ## For claims
 
 // Each is a different submission that the receipt fits, with the validity that stands.
 spec fn are_candidates(found: [Candidate], submissions: Table, receipt: Receipt) -> Bool {
