@@ -156,7 +156,7 @@ fn most_telling(state: State, entry: Entry, validity: Validity, first: [Filed]) 
   }
 
   own = meanings.flat_map(meaning => {
-    receipts.counted(state.receipts, entry.submission, validity, meaning, max_details)
+    receipts.first_owned_by(state.receipts, entry.submission, validity, meaning, max_details)
   })
 
   others = first.filter(it => it.pairing.owner() != entry.submission)

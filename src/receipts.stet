@@ -31,9 +31,11 @@ pub data Indexes {
   assigned: store.Index<Submission>,
 }
 
+// Editing this, or what it calls, makes the next start go through every row (see AGENTS.md). That's
+// why its code spells out a key's place twice, where a helper would be tidier.
 pub Indexes is store.Indexes<Key, Filed> {
   fn add_keys(edit self, key: Key, filed: Filed) {
-    claim if filed.pairing is :unmatched | :paired(_) { @open.has((key.0, key.1, key.2, key.3)) }
+    claim if filed.pairing is :unmatched | :paired(_) { @open.has(place_of(key)) }
 
     if filed.pairing is :unmatched | :paired(_) { @open.add((key.0, key.1, key.2, key.3)) }
     if filed.pairing is :assigned(owner, _) { @assigned.add(owner) }
@@ -56,18 +58,30 @@ pub fn key_of(receipt: Receipt) -> Key {
   (receipt.carrier, receipt.message_id, filed_by.name, at, receipt.done_at, receipt.stat.code)
 }
 
-// The first and last places where a receipt of this submission could be.
-fn places_for(submission: Submission, validity: Validity, filed_by: FiledBy) -> (Place, Place) {
+// The places between two times, under one identifier and one FiledBy. Both ends are included.
+data Range { first: Place, last: Place }
+
+// Where a submission's receipts could be.
+fn ranges_for(submission: Submission, validity: Validity) -> [Range; 2] {
+  [range_for(submission, validity, :submitted), range_for(submission, validity, :done)]
+}
+
+fn range_for(submission: Submission, validity: Validity, filed_by: FiledBy) -> Range {
   Submission { carrier, message_id, .. } = submission
   Span { first, last } = match filed_by {
     :submitted => pairing.submitted_times(submission)
     :done => pairing.done_times(submission, validity)
   }
 
-  ((carrier, message_id, filed_by.name, first), (carrier, message_id, filed_by.name, last))
+  Range {
+    first: (carrier, message_id, filed_by.name, first),
+    last: (carrier, message_id, filed_by.name, last),
+  }
 }
 
 fn bound(place: Place) -> store.Prefix<Key> { place }
+
+// ## Floods
 
 // Whether there's no room for this receipt. So long as such receipts are refused, a submission
 // fits at most `max_nearby` that give the time of submission, and as many that don't.
@@ -97,25 +111,8 @@ fn count_nearby(receipts: Table, receipt: Receipt) -> Size {
   nearby.count()
 }
 
-// Returns the receipts whose pairing a new submission, or a longer validity, may change.
-pub fn open_to(receipts: Table, submission: Submission, validity: Validity) -> List<Filed> {
-  claim are_stored(receipts, result)
-
-  FiledBy.all.flat_map(filed_by => open_filed_by(receipts, submission, validity, filed_by))
-}
-
-// Those of them that are filed in one way, earliest first.
-pub fn open_filed_by(
-  receipts: Table,
-  submission: Submission,
-  validity: Validity,
-  filed_by: FiledBy,
-) -> List<Filed> {
-  claim are_stored(receipts, result)
-
-  (first, last) = places_for(submission, validity, filed_by)
-  receipts.all_by(it => it.open).from(first).through(last).values()
-}
+// ## Searching the table
+// These are proved to miss nothing, but they read every receipt in a submission's ranges.
 
 // Returns up to `limit` of the wanted receipts that could belong to the submission.
 pub fn fitting(
@@ -138,7 +135,7 @@ pub fn fitting(
   }
 
   var found = List<Filed>()
-  for done, filed_by in FiledBy.all {
+  for done, range in ranges_for(submission, validity) {
     invariant are_stored(receipts, found)
     invariant every filed in found {
       could_belong(filed.receipt, submission, validity) and is_wanted(filed)
@@ -150,7 +147,7 @@ pub fn fitting(
       }
     }
 
-    (first, last) = places_for(submission, validity, filed_by)
+    Range { first, last } = range
     proof bound_is_by_time(first)
     proof bound_is_by_time(last)
 
@@ -179,6 +176,7 @@ pub fn fitting(
   found
 }
 
+// Returns all the receipts that count for the submission. Its status rests on these.
 pub fn owned_by(receipts: Table, submission: Submission, validity: Validity) -> List<Filed> {
   claim if is_well_filed(receipts) {
     every receipt: Receipt {
@@ -197,49 +195,89 @@ pub fn owned_by(receipts: Table, submission: Submission, validity: Validity) -> 
   )
 }
 
-// Returns the first `limit` of the receipts with this meaning that count for the submission.
-pub fn counted(
+// Sorts a submission's receipts into the order in which `fitting` finds them.
+pub fn in_order(found: [Filed]) -> List<Filed> {
+  found.sorted_by(filed => (filed.receipt.submitted_at is none, key_of(filed.receipt)))
+}
+
+// ## Searching the indexes
+// These step over the thousands of receipts that can't matter, but it's only tested that they miss
+// nothing, since the prover doesn't know which rows a disk table's index has.
+
+// Returns the receipts whose pairing a new submission, or a longer validity, may change.
+pub fn open_to(receipts: Table, submission: Submission, validity: Validity) -> List<Filed> {
+  claim are_stored(receipts, result)
+
+  ranges_for(submission, validity).flat_map(range => open_in(receipts, range))
+}
+
+// Those of them that give no time of submission, earliest first.
+pub fn open_by_done_time(
+  receipts: Table,
+  submission: Submission,
+  validity: Validity,
+) -> List<Filed> {
+  open_in(receipts, range_for(submission, validity, :done))
+}
+
+fn open_in(receipts: Table, range: Range) -> List<Filed> {
+  claim are_stored(receipts, result)
+
+  receipts.all_by(it => it.open).from(range.first).through(range.last).values()
+}
+
+// Returns the first `limit` of `owned_by` that have this meaning. SHOW can't use `owned_by` itself,
+// which would read a flood of doubtful receipts again for each of 1,000 submissions.
+pub fn first_owned_by(
   receipts: Table,
   submission: Submission,
   validity: Validity,
   meaning: Meaning,
   limit: Size,
 ) -> List<Filed> {
-  var found = List<Filed>()
-  for filed_by in FiledBy.all {
-    (first, last) = places_for(submission, validity, filed_by)
-    for row in receipts.all_by(it => it.open).from(first).through(last) {
-      if found.size >= limit { break }
-      filed = row.value()
-      if filed.pairing.owner() == submission and filed.receipt.stat.meaning == meaning {
-        found.push(filed)
-      }
-    }
-  }
+  paired = search_index(receipts, it => it.open, ranges_for(submission, validity), limit, filed => {
+    filed.pairing.owner() == submission and filed.receipt.stat.meaning == meaning
+  })
 
   assigned = receipts.all_with_key(it => it.assigned, submission).values()
-  found.append(assigned.filter(filed => filed.receipt.stat.meaning == meaning))
-  copy in_order(found).first_items(limit)
-}
-
-// Sorts a submission's receipts into the order in which `fitting` finds them.
-pub fn in_order(found: [Filed]) -> List<Filed> {
-  found.sorted_by(filed => (filed.receipt.submitted_at is none, key_of(filed.receipt)))
+  owned = paired + assigned.filter(filed => filed.receipt.stat.meaning == meaning)
+  copy in_order(owned).first_items(limit)
 }
 
 // Whether a final receipt is in doubt between this submission and another.
 pub fn has_doubt(receipts: Table, submission: Submission, validity: Validity) -> Bool {
-  for filed_by in FiledBy.all {
-    (first, last) = places_for(submission, validity, filed_by)
-    for row in receipts.all_by(it => it.doubts).from(first).through(last) {
-      if pairing.fits(row.value().receipt, submission, validity) { return true }
+  doubts = search_index(receipts, it => it.doubts, ranges_for(submission, validity), 1, filed => {
+    pairing.fits(filed.receipt, submission, validity)
+  })
+
+  not doubts.is_empty()
+}
+
+// Returns the first `limit` of the wanted receipts that an index has in these ranges.
+fn search_index(
+  receipts: Table,
+  index: pure fn(Indexes) -> store.Index<Place>,
+  ranges: [Range],
+  limit: Size,
+  is_wanted: fn(Filed) -> Bool,
+) -> List<Filed> {
+  require limit > 0
+
+  var found = List<Filed>()
+  for range in ranges {
+    for row in receipts.all_by(index).from(range.first).through(range.last) {
+      filed = row.value()
+      if is_wanted(filed) { found.push(filed) }
+      if found.size == limit { return found }
     }
   }
 
-  false
+  found
 }
 
 // ## For claims
+
+spec fn place_of(key: Key) -> Place { (key.0, key.1, key.2, key.3) }
 
 // A receipt's pairing, or none if it hasn't been reported.
 pub spec fn pairing_of(receipts: Table, receipt: Receipt) -> Pairing? {

@@ -31,7 +31,7 @@ pub fn first_step(state: State, sending: Sending, size: Int = step_size) -> Send
   if stored >= validity { return none }
 
   var losers = Set<Submission>(), rewritten = 0
-  for filed in receipts.open_filed_by(state.receipts, submission, validity, :done) {
+  for filed in receipts.open_by_done_time(state.receipts, submission, validity) {
     :paired(owner) = filed.pairing else continue
     if owner == submission or not losers.add(owner) { continue }
     confirmation = state.confirmations.get(owner.part.confirmation) else panic("it was reported")
