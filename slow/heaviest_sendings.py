@@ -6,7 +6,7 @@ minutes, so run this by hand, in an empty folder:
     PORT=7000 PROGRAM=PROJECT/tmp/main PYTHONPATH=PROJECT/test PROJECT/slow/heaviest_sendings.py"""
 import concurrent.futures
 
-from harness import DAY, LEAST_MEMORY, Client, seconds_for, stamp, start_server, stop_server, timed
+from harness import DAY, LEAST_MEMORY, Client, run, seconds_for, stamp
 
 CARRIER, LABEL = "c" * 32, "l" * 64
 TIMES = [stamp(9 * DAY + n) for n in range(100)]
@@ -69,10 +69,4 @@ def floods_and_owners_at_once():
         list(pool.map(send_rival, owners.keys(), owners.values()))
 
 
-server = start_server(STET_MEMORY=LEAST_MEMORY)
-try:
-    for step in (owners_with_floods_of_their_own, floods_and_owners_at_once):
-        timed(step)
-    stop_server(server)
-finally:
-    server.kill()
+run(owners_with_floods_of_their_own, floods_and_owners_at_once, memory=LEAST_MEMORY)

@@ -3,7 +3,7 @@
 change can save. Storing them takes minutes, so run this by hand, in an empty folder:
 
     PORT=7000 PROGRAM=PROJECT/tmp/main PYTHONPATH=PROJECT/test PROJECT/slow/large_owners.py"""
-from harness import DAY, LEAST_MEMORY, Client, stamp, start_server, stop_server, timed
+from harness import DAY, LEAST_MEMORY, Client, run, stamp
 
 OWNERS = 300
 CARRIER, SHARED_ID = "c" * 32, "i" * 64
@@ -24,10 +24,4 @@ def send_rival():
     assert " delivered=0 " in figures and f" doubtful_receipts={OWNERS} " in figures, figures
 
 
-server = start_server(STET_MEMORY=LEAST_MEMORY)
-try:
-    for step in (store_owners, send_rival):
-        timed(step)
-    stop_server(server)
-finally:
-    server.kill()
+run(store_owners, send_rival, memory=LEAST_MEMORY)

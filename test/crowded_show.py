@@ -1,7 +1,7 @@
 #!/usr/bin/env python3
 """Times SHOW in the built server, for the largest confirmation behind a flood. Each submission's own
 receipts come after thousands that are in doubt, and are found by the indexes in the store's files."""
-from harness import DAY, Client, stamp, start_server, timed
+from harness import DAY, Client, run, stamp
 
 USES = range(1000)
 
@@ -37,9 +37,4 @@ def show():
 
 
 for step in (store, show):
-    server = start_server(STET_MEMORY="100M")
-    try:
-        timed(step)
-    finally:
-        server.kill()
-        server.wait()
+    run(step, memory="100M", ends_by_kill=True)

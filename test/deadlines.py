@@ -1,6 +1,6 @@
 #!/usr/bin/env python3
 """Runs the built server with very many submissions that have short validities."""
-from harness import DAY, Client, resend, seconds_for, stamp, start_server, stop_server, timed
+from harness import DAY, Client, resend, run, seconds_for, stamp
 
 DEPARTURE = stamp(9 * DAY)
 HOUR = 3600
@@ -56,14 +56,4 @@ def longer_validity_behind_many_owners():
     assert [line.split()[-1] for line in operator.ask(due)] == ["doubts=1"] * len(times)
 
 
-server = start_server()
-try:
-    for step in (
-        resend_among_live_confirmations,
-        receipts_behind_expired_submissions,
-        longer_validity_behind_many_owners,
-    ):
-        timed(step)
-    stop_server(server)
-finally:
-    server.kill()
+run(resend_among_live_confirmations, receipts_behind_expired_submissions, longer_validity_behind_many_owners)

@@ -4,7 +4,7 @@ sending have to get through, and an identifier that's only busy mustn't be taken
 import itertools
 import random
 
-from harness import DAY, DEPARTURE, TEN_AM, Client, march, seconds_for, stamp, start_server, stop_server, timed
+from harness import DAY, DEPARTURE, TEN_AM, Client, march, run, seconds_for, stamp
 
 
 def flood(gateway, receipts):
@@ -88,10 +88,4 @@ def a_thousand_a_day():
         gateway.report(reorder(lines, order, rng))
 
 
-server = start_server()
-try:
-    for step in (every_message_is_zero, busy_identifier, floods_of_every_shape, a_thousand_a_day):
-        timed(step)
-    stop_server(server)
-finally:
-    server.kill()
+run(every_message_is_zero, busy_identifier, floods_of_every_shape, a_thousand_a_day)

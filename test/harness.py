@@ -1,5 +1,8 @@
 """Starts the built server and talks to it, for the scripts in this folder."""
+import contextlib
+import glob
 import os
+import resource
 import socket
 import subprocess
 import time
@@ -27,20 +30,45 @@ def march(seconds):
     return time.strftime(f"%Y-%m-%dT%H:%M:%S{fraction}+05:30", time.gmtime(1_803_859_200 + whole))
 
 
-def start_server(prepare=None, data="data", **settings):
-    server = subprocess.Popen(
+@contextlib.contextmanager
+def server(data="data", memory=None, max_files=None, ends_by_kill=False):
+    """Runs the server for the length of a `with`. It then has to stop cleanly, unless it's to be killed."""
+    settings = {
+        "GATEWAY_TOKENS": f"delhi:{TOKENS['gateway']}",
+        "OPERATOR_TOKENS": f"asha:{TOKENS['operator']}",
+    }
+    if memory:
+        settings["STET_MEMORY"] = memory
+
+    def limit_files():
+        resource.setrlimit(resource.RLIMIT_NOFILE, (max_files, max_files))
+
+    process = subprocess.Popen(
         [os.environ["PROGRAM"], "--listen", f"127.0.0.1:{PORT}", "--data", data],
-        env={
-            **os.environ,
-            **settings,
-            "GATEWAY_TOKENS": f"delhi:{TOKENS['gateway']}",
-            "OPERATOR_TOKENS": f"asha:{TOKENS['operator']}",
-        },
+        env={**os.environ, **settings},
         stdout=subprocess.PIPE,
-        preexec_fn=prepare,
+        preexec_fn=limit_files if max_files else None,
     )
-    assert server.stdout.readline().startswith(b"listening"), "the server didn't start"
-    return server
+    try:
+        assert process.stdout.readline().startswith(b"listening"), "the server didn't start"
+        yield
+        if not ends_by_kill:
+            process.terminate()
+            assert process.wait(30) == 0, "the server didn't stop cleanly"
+    finally:
+        process.kill()
+        process.wait()
+
+
+def run(*steps, **options):
+    """Runs and times the steps in turn, on one `server` with these options."""
+    with server(**options):
+        for step in steps:
+            print(f"{step.__name__}: {seconds_for(step):.1f} s", flush=True)
+
+
+def check_rows_are_in_files(data="data"):
+    assert glob.glob(f"{data}/store/*.table"), "the rows never reached the store's files"
 
 
 class Client:
@@ -87,15 +115,3 @@ def seconds_for(action):
     began = time.monotonic()
     action()
     return time.monotonic() - began
-
-
-def stop_server(server):
-    server.terminate()
-    assert server.wait(30) == 0, "the server didn't stop cleanly"
-
-
-def timed(step):
-    began = time.monotonic()
-    result = step()
-    print(f"{step.__name__}: {time.monotonic() - began:.1f} s", flush=True)
-    return result

@@ -1,6 +1,6 @@
 #!/usr/bin/env python3
 """Times RESEND in the built server, among the largest confirmations."""
-from harness import DAY, Client, resend, stamp, start_server, stop_server, timed
+from harness import DAY, Client, resend, run, stamp
 
 HOUR = 3600
 
@@ -19,9 +19,4 @@ def resend_among_largest_confirmations():
         assert {line.split()[0] for line in resend(operator, f"{period} {stamp(DAY)}")} == {name}
 
 
-server = start_server()
-try:
-    timed(resend_among_largest_confirmations)
-    stop_server(server)
-finally:
-    server.kill()
+run(resend_among_largest_confirmations)

@@ -3,24 +3,18 @@
 gives every message one identifier, kills, receipts that wait in the store's files, and more clients
 than fit. BOOKINGS sets the size of the busy spell."""
 import concurrent.futures
-import glob
 import itertools
 import os
 import random
-import resource
 import socket
 import threading
 
-from harness import DAY, PORT, TOKENS, Client, seconds_for, stamp, start_server, stop_server, timed
+from harness import DAY, PORT, TOKENS, Client, check_rows_are_in_files, run, seconds_for, server, stamp
 
 BOOKINGS = int(os.environ.get("BOOKINGS", 10_000))
 GATEWAYS = 4
 CARRIERS = ["airtel", "bsnl", "jio", "vi"]
 MAX_FILES = 256
-
-
-def limit_files():
-    resource.setrlimit(resource.RLIMIT_NOFILE, (MAX_FILES, MAX_FILES))
 
 
 def booking_reports(number):
@@ -152,15 +146,11 @@ def receipts_in_files():
         ([f"SENT b{n} {stamp(0)} 1 1/1 jio {n} {stamp(at + 120)}" for n in range(count)], 2 * count),
     ]
     for lines, doubted in rounds:
-        server = start_server(data="files", STET_MEMORY="100M")
-        try:
+        with server(data="files", memory="100M", ends_by_kill=True):
             Client("gateway").report(lines)
             due = Client("operator").ask(f"DUE {day}")
             assert len(due) == doubted and all(line.endswith("doubts=1") for line in due)
-            assert glob.glob("files/store/*.table"), "the rows never reached the store's files"
-        finally:
-            server.kill()
-            server.wait()
+            check_rows_are_in_files("files")
 
 
 def too_many_clients():
@@ -177,26 +167,7 @@ def too_many_clients():
     gateway.report([f"BOOKED crowded {stamp(300 * DAY)}"])
 
 
-server = start_server()
-try:
-    timed(busy_spell)
-    server.kill()
-    server.wait()
-    server = timed(start_server)
-    for step in (
-        check_busy_spell,
-        largest_confirmation,
-        one_identifier,
-        due_behind_many_receipts,
-        costly_batches,
-    ):
-        timed(step)
-    stop_server(server)
-
-    timed(receipts_in_files)
-
-    server = start_server(limit_files)
-    timed(too_many_clients)
-    stop_server(server)
-finally:
-    server.kill()
+run(busy_spell, ends_by_kill=True)
+run(check_busy_spell, largest_confirmation, one_identifier, due_behind_many_receipts, costly_batches)
+receipts_in_files()
+run(too_many_clients, max_files=MAX_FILES)

@@ -1,7 +1,7 @@
 #!/usr/bin/env python3
 """Runs the built server in the least memory that README.md allows. A record of sending has to be
 saved, however many receipts and confirmations it puts in doubt."""
-from harness import DAY, DEPARTURE, LEAST_MEMORY, TEN_AM, Client, march, start_server, timed
+from harness import DAY, DEPARTURE, LEAST_MEMORY, TEN_AM, Client, march, run
 
 SHARED = f"{'c' * 32} {'i' * 64}"
 T = march(TEN_AM)
@@ -59,9 +59,4 @@ for data, step in [
     ("owners", send_behind_many_owners),
     ("both", send_behind_many_owners_and_flood),
 ]:
-    server = start_server(data=data, STET_MEMORY=LEAST_MEMORY)
-    try:
-        timed(step)
-    finally:
-        server.kill()
-        server.wait()
+    run(step, data=data, memory=LEAST_MEMORY, ends_by_kill=True)

@@ -1,8 +1,6 @@
 #!/usr/bin/env python3
 """Runs the built server with very many moves, and with the largest confirmations."""
-import glob
-
-from harness import DAY, Client, seconds_for, stamp, start_server, timed
+from harness import DAY, Client, check_rows_are_in_files, run, seconds_for, stamp
 
 NAMES = sorted(f"P{n}" for n in range(40_000))
 
@@ -17,7 +15,7 @@ def book_everyone():
 
 def move_everyone():
     """Every tenth train is then moved back."""
-    assert glob.glob("data/store/*.table"), "the rows never reached the store's files"
+    check_rows_are_in_files()
     gateway = Client("gateway")
     gateway.report([f"MOVED {name} {stamp(DAY)} {stamp(2 * DAY)}" for name in NAMES])
     gateway.report([f"MOVED {name} {stamp(2 * DAY)} {stamp(DAY)}" for name in NAMES[::10]])
@@ -54,9 +52,4 @@ def largest_confirmation():
 
 # The server is killed after each step, so each reads what the last one saved.
 for step in (book_everyone, move_everyone, check_everyone, largest_confirmation):
-    server = start_server(STET_MEMORY="100M")
-    try:
-        timed(step)
-    finally:
-        server.kill()
-        server.wait()
+    run(step, memory="100M", ends_by_kill=True)

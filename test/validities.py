@@ -4,7 +4,7 @@ import concurrent.futures
 import random
 import time
 
-from harness import DEPARTURE, TEN_AM, Client, march, seconds_for, start_server, stop_server, timed
+from harness import DEPARTURE, TEN_AM, Client, march, run, seconds_for
 
 
 def sendings(carrier, uses):
@@ -98,9 +98,4 @@ def every_mix():
 
 
 for step in (every_mix, a_thousand_a_day, every_three_seconds):
-    server = start_server(data=step.__name__)
-    try:
-        timed(step)
-        stop_server(server)
-    finally:
-        server.kill()
+    run(step, data=step.__name__)
