@@ -6,40 +6,27 @@ minutes, so run this by hand, in an empty folder:
     PORT=7000 PROGRAM=PROJECT/tmp/main PYTHONPATH=PROJECT/test PROJECT/slow/heaviest_sendings.py"""
 import concurrent.futures
 
-from harness import DAY, LEAST_MEMORY, Client, run, seconds_for, stamp
+from harness import LEAST_MEMORY, Client, run, seconds_for
+from lines import DEPARTURE, booked, longest, longest_receipt, longest_sent
 
-CARRIER, LABEL = "c" * 32, "l" * 64
-TIMES = [stamp(9 * DAY + n) for n in range(100)]
-
-
-def long(word):
-    return f"{word:_>64}"
-
-
-def sent(name, message_id, at, validity=""):
-    return f"SENT {long(name)} {TIMES[0]} {LABEL} 1/1 {CARRIER} {long(message_id)} {stamp(at)} {validity}"
-
-
-def receipt(message_id, stat, done, submitted=None):
-    submitted_at = "-" if submitted is None else stamp(submitted)
-    return f"RECEIPT {CARRIER} {long(message_id)} {stat} {stamp(done)} {submitted_at}"
+TIMES = [DEPARTURE + n for n in range(100)]
 
 
 def store_owner(gateway, message_id, at, times=1, submissions=1):
     """Stores a confirmation that's delivered by a receipt with no time of submission."""
     name = f"{message_id}-{at}"
-    lines = [f"BOOKED {long(name)} {time}" for time in TIMES[:times]]
-    lines += [sent(name, f"{name}-{n}", 0) for n in range(submissions - 1)]
-    gateway.report(lines + [sent(name, message_id, at, "1m"), receipt(message_id, "DELIVRD", at + 29)])
+    lines = [booked(longest(name), time) for time in TIMES[:times]]
+    lines += [longest_sent(name, f"{name}-{n}", 0) for n in range(submissions - 1)]
+    gateway.report(lines + [longest_sent(name, message_id, at, "1m"), longest_receipt(message_id, at + 29)])
     return name
 
 
 def send_rival(message_id, owners):
-    seconds = seconds_for(lambda: Client("gateway").report([sent(f"{message_id}-rival", message_id, 0)]))
+    seconds = seconds_for(lambda: Client("gateway").report([longest_sent(f"{message_id}-rival", message_id, 0)]))
     print(f"a SENT behind {len(owners)} owners took {seconds:.1f} s", flush=True)
     operator = Client("operator")
     for name in owners:
-        assert operator.ask(f"SHOW {long(name)}")[0].endswith(" pending attempts=1 doubts=1"), name
+        assert operator.ask(f"SHOW {longest(name)}")[0].endswith(" pending attempts=1 doubts=1"), name
 
 
 def owners_with_floods_of_their_own():
@@ -48,7 +35,7 @@ def owners_with_floods_of_their_own():
     gateway, owners = Client("gateway"), []
     for at in range(300, 701 * 300, 300):
         owners.append(store_owner(gateway, "own", at))
-        gateway.report([receipt("own", "ENROUTE", at + n / 1000, at) for n in range(10_000)])
+        gateway.report([longest_receipt("own", at + n / 1000, at, "ENROUTE") for n in range(10_000)])
     send_rival("own", owners)
 
 
@@ -57,8 +44,8 @@ def store_flood_and_owners(message_id, count, times, submissions):
     that give the time of submission each change the carrier's figures for another quarter hour."""
     gateway = Client("gateway")
     owners = [store_owner(gateway, message_id, 152 * k, times, submissions) for k in range(count)]
-    gateway.report([receipt(message_id, "DELIVRD", n / 1000) for n in range(10_000 - count)])
-    gateway.report([receipt(message_id, "DELIVRD", n * 900, 0) for n in range(10_000)])
+    gateway.report([longest_receipt(message_id, n / 1000) for n in range(10_000 - count)])
+    gateway.report([longest_receipt(message_id, n * 900, 0) for n in range(10_000)])
     return owners
 
 

@@ -1,7 +1,8 @@
 #!/usr/bin/env python3
 """Times SHOW in the built server, for the largest confirmation behind a flood. Each submission's own
 receipts come after thousands that are in doubt, and are found by the indexes in the store's files."""
-from harness import DAY, Client, run, stamp
+from harness import Client, run
+from lines import DAY, assign, receipt, sent
 
 USES = range(1000)
 
@@ -9,19 +10,19 @@ USES = range(1000)
 def store():
     """One use in three is given a failure, and then one in two a delivery."""
     gateway, operator = Client("gateway"), Client("operator")
-    gateway.report([f"SENT P {stamp(9 * DAY)} 1 1/1 vi 0 {stamp(n)}" for n in USES])
-    gateway.report([f"RECEIPT vi 0 DELIVRD {stamp(DAY + n)} -" for n in range(9000)])
-    gateway.report([f"RECEIPT vi 0 EXPIRED {stamp(2 * DAY + n)} -" for n in USES])
-    operator.report([f"ASSIGN {failure(n)} P delhi/1 1 {stamp(n)}" for n in USES[::3]])
-    operator.report([f"ASSIGN {delivery(n)} P delhi/1 1 {stamp(n)}" for n in USES[::2]])
+    gateway.report([sent("P", "vi", 0, n) for n in USES])
+    gateway.report([delivery(n) for n in range(9000)])
+    gateway.report([failure(n) for n in USES])
+    operator.report([assign(failure(n), "P", n) for n in USES[::3]])
+    operator.report([assign(delivery(8000 + n), "P", n) for n in USES[::2]])
 
 
 def failure(n):
-    return f"vi 0 EXPIRED {stamp(2 * DAY + n)} -"
+    return receipt("vi", 0, 2 * DAY + n, stat="EXPIRED")
 
 
 def delivery(n):
-    return f"vi 0 DELIVRD {stamp(DAY + 8000 + n)} -"
+    return receipt("vi", 0, DAY + n)
 
 
 def show():

@@ -4,7 +4,11 @@ sending have to get through, and an identifier that's only busy mustn't be taken
 import itertools
 import random
 
-from harness import DAY, DEPARTURE, TEN_AM, Client, march, run, seconds_for, stamp
+from harness import Client, run, seconds_for
+from lines import (
+    DAY, DEPARTURE, LONGEST_CARRIER, largest_confirmation, longest, longest_receipt, longest_sent, period, receipt,
+    sent, stamp,
+)
 
 
 def flood(gateway, receipts):
@@ -19,23 +23,18 @@ def report_quickly(gateway, line):
 
 def every_message_is_zero():
     gateway, operator = Client("gateway"), Client("operator")
-    receipts = [f"RECEIPT vi 0 DELIVRD {march(TEN_AM + 1 + n)} -" for n in range(250_000)]
+    receipts = [receipt("vi", 0, 1 + n) for n in range(250_000)]
     flood(gateway, receipts)
     for name in "PQ":
-        report_quickly(gateway, f"SENT {name} {DEPARTURE} 1 1/1 vi 0 {march(TEN_AM)}")
+        report_quickly(gateway, sent(name, "vi", 0, 0))
 
-    due = operator.ask(f"DUE {march(8 * DAY)} {march(9 * DAY)}")
-    assert due == [f"{name} {DEPARTURE} pending attempts=1 doubts=1" for name in "PQ"], due
-    gateway.report([receipts[0], f"RECEIPT vi 1 DELIVRD {march(TEN_AM + 1)} -"])
+    due = operator.ask(f"DUE {period(8 * DAY)}")
+    assert due == [f"{name} {stamp(DEPARTURE)} pending attempts=1 doubts=1" for name in "PQ"], due
+    gateway.report([receipts[0], receipt("vi", 1, 1)])
 
 
 def busy_identifier():
-    Client("gateway").report([f"RECEIPT bsnl 7 DELIVRD {march(87 * n)} -" for n in range(30_000)])
-
-
-def receipt(carrier, message_id, stat, done, submitted):
-    submitted_at = "-" if submitted is None else stamp(submitted)
-    return f"RECEIPT {carrier} {message_id} {stat} {stamp(done)} {submitted_at}"
+    Client("gateway").report([receipt("bsnl", 7, 87 * n) for n in range(30_000)])
 
 
 def reorder(lines, order, rng):
@@ -46,13 +45,13 @@ def reorder(lines, order, rng):
 
 ORDERS = ["oldest first", "newest first", "shuffled"]
 
-# The stat, done_at and submitted_at of a flood's nth receipt. All fit a sending at 0.
+# The done_at, submitted_at and stat of a flood's nth receipt. All fit a sending at 0.
 FLOODS = {
-    "one minute": lambda n: ("DELIVRD", n / 1000, None),
-    "three days": lambda n: (["ENROUTE", "EXPIRED"][n % 2], n * 6, None),
-    "done over years": lambda n: ("DELIVRD", n * 3600, 0),
-    "each delivered earlier": lambda n: ("DELIVRD", DAY - n, n / 200 - 100),
-    "both kinds": lambda n: ("DELIVRD", n * 6, [0, None][n % 2]),
+    "one minute": lambda n: (n / 1000, None, "DELIVRD"),
+    "three days": lambda n: (n * 6, None, ["ENROUTE", "EXPIRED"][n % 2]),
+    "done over years": lambda n: (n * 3600, 0, "DELIVRD"),
+    "each delivered earlier": lambda n: (DAY - n, n / 200 - 100, "DELIVRD"),
+    "both kinds": lambda n: (n * 6, [0, None][n % 2], "DELIVRD"),
 }
 
 
@@ -60,22 +59,18 @@ def floods_of_every_shape():
     """Each flood has the longest names, and is paired with the largest confirmation. Two more
     sendings then put every receipt in doubt."""
     gateway, operator, rng = Client("gateway"), Client("operator"), random.Random(1)
-    carrier, label, departure = "c" * 32, "l" * 64, stamp(9 * DAY)
-    large = "p" * 64
-    sent = f"SENT {large} {departure} {label}"
-    gateway.report([f"{sent} {n % 255 + 1}/255 jio {n:064} {stamp(0)}" for n in range(990)])
+    gateway.report(largest_confirmation("large", 0, submissions=990))
     for kind, ((shape, nth), order) in enumerate(zip(FLOODS.items(), itertools.cycle(ORDERS))):
-        message_id, rival = f"{kind:064}", f"{kind:r>64}"
-        receipts = [receipt(carrier, message_id, *nth(n)) for n in range(40_000)]
+        message_id, rival = longest(f"flood{kind}"), f"rival{kind}"
+        receipts = [longest_receipt(message_id, *nth(n)) for n in range(40_000)]
         flood(gateway, reorder(receipts, order, rng))
         print(f"{shape}, {order}", flush=True)
-        report_quickly(gateway, f"{sent} 1/255 {carrier} {message_id} {stamp(0)}")
+        report_quickly(gateway, longest_sent("large", message_id, 0, part="1/255"))
         for at in (121, 0):
-            line = f"SENT {rival} {departure} {label} 1/1 {carrier} {message_id} {stamp(at)}"
-            report_quickly(gateway, line)
+            report_quickly(gateway, longest_sent(rival, message_id, at))
 
-        shown = operator.ask(f"SHOW {large}") + operator.ask(f"SHOW {rival}")
-        parts = [line.split() for line in shown if line.startswith(f"part 1 {carrier} {message_id}")]
+        shown = operator.ask(f"SHOW {longest('large')}") + operator.ask(f"SHOW {longest(rival)}")
+        parts = [line.split() for line in shown if line.startswith(f"part 1 {LONGEST_CARRIER} {message_id}")]
         assert [words[-1] for words in parts] == ["awaiting"] * 3, parts
 
 
@@ -84,7 +79,7 @@ def a_thousand_a_day():
     gateway, rng = Client("gateway"), random.Random(2)
     times = [day * DAY + (n if day % 2 else DAY - 1 - n) for day in range(12) for n in range(1000)]
     for kind, (is_dated, order) in enumerate(itertools.product([False, True], ORDERS)):
-        lines = [receipt("steady", kind, "DELIVRD", at, at - 5 if is_dated else None) for at in times]
+        lines = [receipt("steady", kind, at, at - 5 if is_dated else None) for at in times]
         gateway.report(reorder(lines, order, rng))
 
 

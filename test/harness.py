@@ -1,4 +1,4 @@
-"""Starts the built server and talks to it, for the scripts in this folder."""
+"""Starts the built server and talks to it, for the scripts in test/ and slow/."""
 import contextlib
 import glob
 import os
@@ -9,25 +9,9 @@ import time
 
 PORT = int(os.environ["PORT"])
 TOKENS = {"gateway": "gateway-0123456789abcdef", "operator": "operator-0123456789abcdef"}
-DAY = 86_400
-TEN_AM = 10 * 3600
-DEPARTURE = "2027-03-09T18:30:00+05:30"
 
 # The least that README.md allows.
 LEAST_MEMORY = "512M"
-
-
-def stamp(seconds):
-    whole, ms = divmod(round(seconds * 1000), 1000)
-    fraction = f".{ms:03}" if ms else ""
-    return time.strftime(f"%Y-%m-%dT%H:%M:%S{fraction}Z", time.gmtime(1_800_000_000 + whole))
-
-
-def march(seconds):
-    """A time in India, counted from the start of 2027-03-01."""
-    whole, ms = divmod(round(seconds * 1000), 1000)
-    fraction = f".{ms:03}" if ms else ""
-    return time.strftime(f"%Y-%m-%dT%H:%M:%S{fraction}+05:30", time.gmtime(1_803_859_200 + whole))
 
 
 @contextlib.contextmanager

@@ -4,19 +4,17 @@ import concurrent.futures
 import random
 import time
 
-from harness import DEPARTURE, TEN_AM, Client, march, run, seconds_for
+from harness import Client, run, seconds_for
+from lines import booked, receipt, sent
 
 
 def sendings(carrier, uses):
     """Each use is a time in seconds and a validity in minutes."""
-    return [
-        f"SENT P{n} {DEPARTURE} 1 1/1 {carrier} 0 {march(TEN_AM + at)} {validity}m"
-        for n, (at, validity) in enumerate(uses)
-    ]
+    return [sent(f"P{n}", carrier, 0, at, f"{validity}m") for n, (at, validity) in enumerate(uses)]
 
 
 def receipts(carrier, times):
-    return [f"RECEIPT {carrier} 0 DELIVRD {march(TEN_AM + at)} -" for at in times]
+    return [receipt(carrier, 0, at) for at in times]
 
 
 def count_doubtful(operator, carrier):
@@ -45,7 +43,7 @@ def every_three_seconds():
 
     def send_steadily(other):
         for n in range(200):
-            other.report([f"BOOKED other{n} {DEPARTURE}"])
+            other.report([booked(f"other{n}")])
             time.sleep(0.01)
 
     read_page()
