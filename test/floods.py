@@ -1,13 +1,13 @@
 #!/usr/bin/env python3
-"""Runs the built server behind a carrier that gives very many receipts one identifier. Records of
-sending have to get through, and an identifier that's only busy mustn't be taken for a flood."""
+"""A carrier gives very many receipts one identifier. Records of sending have to get through, DUE and SHOW
+have to stay quick, and an identifier that's only busy mustn't be taken for a flood."""
 import itertools
 import random
 
 from harness import Client, run, seconds_for
 from lines import (
-    DAY, DEPARTURE, LONGEST_CARRIER, largest_confirmation, longest, longest_receipt, longest_sent, period, receipt,
-    sent, stamp,
+    DAY, DEPARTURE, LONGEST_CARRIER, assign, dismiss, largest_confirmation, longest, longest_receipt, longest_sent,
+    period, receipt, sent, stamp,
 )
 
 
@@ -83,4 +83,61 @@ def a_thousand_a_day():
         gateway.report(reorder(lines, order, rng))
 
 
+def due_behind_many_receipts():
+    """A page of DUE is quick, however many receipts share its submissions' identifier. Receipts can
+    be progress or dismissed, and may give the time of submission."""
+    gateway, operator = Client("gateway"), Client("operator")
+    kinds = itertools.product(["ENROUTE", "DELIVRD"], [False, True])
+    for kind, (stat, is_dated) in enumerate(kinds):
+        at = 210 * DAY + kind
+        gateway.report([sent(f"s{kind}-{n}", "slow", kind, at, departure=at) for n in range(100)])
+        receipts = [receipt("slow", kind, at + n, at if is_dated else None, stat) for n in range(10_000)]
+        storing = seconds_for(lambda: gateway.report(receipts))
+        if stat == "DELIVRD":
+            operator.report([dismiss(each) for each in receipts])
+
+        request = f"DUE {period(at, 1)}"
+        assert [line.split()[-1] for line in operator.ask(request)] == ["doubts=0"] * 100
+        reading = min(seconds_for(lambda: operator.ask(request)) for _ in range(3))
+        assert reading < storing / 5, f"DUE took {reading:.3f} s, and storing {storing:.3f} s"
+
+
+USES = range(1000)
+
+
+def failure(n):
+    return receipt("vi", 0, 2 * DAY + n, stat="EXPIRED")
+
+
+def delivery(n):
+    return receipt("vi", 0, DAY + n)
+
+
+def assign_behind_flood():
+    """One confirmation uses an identifier 1,000 times. One use in three is given a failure, and then one
+    in two a delivery. Those come after thousands of receipts that are in doubt."""
+    gateway, operator = Client("gateway"), Client("operator")
+    gateway.report([sent("P", "vi", 0, n) for n in USES])
+    gateway.report([delivery(n) for n in range(9000)])
+    gateway.report([failure(n) for n in USES])
+    operator.report([assign(failure(n), "P", n) for n in USES[::3]])
+    operator.report([assign(delivery(8000 + n), "P", n) for n in USES[::2]])
+
+
+def show_behind_flood():
+    """This follows a restart, so each use's own receipts are found by the indexes in the store's files."""
+    operator = Client("operator")
+    lines = operator.ask("SHOW P")[2:]
+    assert operator.slowest_page < 2, f"SHOW took {operator.slowest_page:.1f} s"
+    assert len(lines) == 22 * len(USES)
+    for n in USES:
+        _, *receipts, more = [line.split() for line in lines[22 * n : 22 * n + 22]]
+        own = ["DELIVRD"] * (n % 2 == 0) + ["EXPIRED"] * (n % 3 == 0)
+        expected = [("DELIVRD", "doubtful")] * (20 - len(own)) + [(stat, "assigned") for stat in own]
+        assert [(words[3], words[6]) for words in receipts] == expected and more == ["more"], n
+
+
 run(every_message_is_zero, busy_identifier, floods_of_every_shape, a_thousand_a_day)
+run(due_behind_many_receipts, data="due")
+for step in (assign_behind_flood, show_behind_flood):
+    run(step, data="show", memory="100M", ends_by_kill=True)

@@ -1,16 +1,14 @@
 #!/usr/bin/env python3
-"""Runs the built server on real sockets: a busy spell, the largest confirmation, a carrier that
-gives every message one identifier, kills, receipts that wait in the store's files, and more clients
-than fit. BOOKINGS sets the size of the busy spell."""
+"""Many clients at once: a busy spell that ends in a kill, gateways that have to take turns, and more
+clients than fit. BOOKINGS sets the size of the busy spell."""
 import concurrent.futures
-import itertools
 import os
 import random
 import socket
 import threading
 
-from harness import PORT, TOKENS, Client, check_rows_are_in_files, run, seconds_for, server
-from lines import DAY, assign, booked, dismiss, largest_confirmation, longest, longest_receipt, period, receipt, sent
+from harness import PORT, TOKENS, Client, run, seconds_for
+from lines import DAY, assign, booked, dismiss, period, receipt, sent
 
 BOOKINGS = int(os.environ.get("BOOKINGS", 10_000))
 GATEWAYS = 4
@@ -59,48 +57,6 @@ def check_busy_spell():
     assert sum(int(each["failed"]) for each in figures) == len(lost)
 
 
-def deliver_largest_confirmation():
-    name, at = longest("delivered"), 100 * DAY
-    gateway, operator = Client("gateway"), Client("operator")
-    gateway.report(largest_confirmation(name, at, departures=[at]))
-    gateway.report([longest_receipt(n, at) for n in range(254)])
-    assert " pending " in operator.ask(f"SHOW {name}")[0]
-    gateway.report([longest_receipt(254, at)])
-    assert " delivered " in operator.ask(f"SHOW {name}")[0]
-
-
-def one_identifier():
-    count, at = 10_000, 200 * DAY
-    lines = []
-    for n in range(count):
-        lines.append(receipt("broken", 0, at + count - n))
-        lines.append(sent(f"zero{n}", "broken", 0, at, departure=at))
-    Client("gateway").report(lines)
-    operator = Client("operator")
-    due = operator.ask(f"DUE {period(at, 1)}")
-    assert len(due) == count and all(line.endswith("doubts=1") for line in due)
-    assert sum(line.startswith("receipt") for line in operator.ask("DOUBTFUL broken")) == count
-
-
-def due_behind_many_receipts():
-    """A page of DUE is quick, however many receipts share its submissions' identifier. Receipts can
-    be progress or dismissed, and may give the time of submission."""
-    gateway, operator = Client("gateway"), Client("operator")
-    kinds = itertools.product(["ENROUTE", "DELIVRD"], [False, True])
-    for kind, (stat, is_dated) in enumerate(kinds):
-        at = 210 * DAY + kind
-        gateway.report([sent(f"s{kind}-{n}", "slow", kind, at, departure=at) for n in range(100)])
-        receipts = [receipt("slow", kind, at + n, at if is_dated else None, stat) for n in range(10_000)]
-        storing = seconds_for(lambda: gateway.report(receipts))
-        if stat == "DELIVRD":
-            operator.report([dismiss(each) for each in receipts])
-
-        request = f"DUE {period(at, 1)}"
-        assert [line.split()[-1] for line in operator.ask(request)] == ["doubts=0"] * 100
-        reading = min(seconds_for(lambda: operator.ask(request)) for _ in range(3))
-        assert reading < storing / 5, f"DUE took {reading:.3f} s, and storing {storing:.3f} s"
-
-
 def check_takes_turns(client, lines):
     """Sends costly lines all at once, and checks that another gateway isn't kept waiting."""
     other, waits = Client("gateway"), []
@@ -133,25 +89,6 @@ def costly_batches():
     check_takes_turns(operator, [dismiss(each) for each in receipts])
 
 
-def receipts_in_files():
-    """The proofs assume that the index of receipts misses none. A scene has too few rows to reach
-    the store's files, so this tries it there, at both ends of the times that a receipt allows."""
-    count, at = 20_000, 10 * DAY
-    submitted = [at, None]
-    earliest = [at - 120, at - 3 * DAY - 120]
-    rounds = [
-        ([receipt("jio", n, at, submitted[n % 2]) for n in range(count)], 0),
-        ([sent(f"a{n}", "jio", n, earliest[n % 2], departure=0) for n in range(count)], 0),
-        ([sent(f"b{n}", "jio", n, at + 120, departure=0) for n in range(count)], 2 * count),
-    ]
-    for lines, doubted in rounds:
-        with server(data="files", memory="100M", ends_by_kill=True):
-            Client("gateway").report(lines)
-            due = Client("operator").ask(f"DUE {period(0, 1)}")
-            assert len(due) == doubted and all(line.endswith("doubts=1") for line in due)
-            check_rows_are_in_files("files")
-
-
 def too_many_clients():
     """The server has too few files for everyone, and goes on serving those who are signed in."""
     gateway, admitted = Client("gateway"), []
@@ -167,6 +104,5 @@ def too_many_clients():
 
 
 run(busy_spell, ends_by_kill=True)
-run(check_busy_spell, deliver_largest_confirmation, one_identifier, due_behind_many_receipts, costly_batches)
-receipts_in_files()
+run(check_busy_spell, costly_batches)
 run(too_many_clients, max_files=MAX_FILES)

@@ -1,11 +1,64 @@
 #!/usr/bin/env python3
-"""Runs the built server with a busy identifier that has many different validities."""
+"""A carrier gives very many submissions one identifier. Pairing and DOUBTFUL have to stay quick and right,
+whatever their validities."""
 import concurrent.futures
 import random
 import time
 
-from harness import Client, run, seconds_for
-from lines import booked, receipt, sent
+from harness import Client, check_rows_are_in_files, run, seconds_for
+from lines import DAY, booked, period, receipt, sent
+
+
+def all_at_one_time():
+    count, at = 10_000, 200 * DAY
+    lines = []
+    for n in range(count):
+        lines.append(receipt("broken", 0, at + count - n))
+        lines.append(sent(f"zero{n}", "broken", 0, at, departure=at))
+    Client("gateway").report(lines)
+    operator = Client("operator")
+    due = operator.ask(f"DUE {period(at, 1)}")
+    assert len(due) == count and all(line.endswith("doubts=1") for line in due)
+    assert sum(line.startswith("receipt") for line in operator.ask("DOUBTFUL broken")) == count
+
+
+def receipts_behind_expired_submissions():
+    """A carrier gives every message one identifier, and all but two are past their deadlines. The
+    proofs assume that the index of submissions misses none, so this also tries that on disk."""
+    gateway, operator = Client("gateway"), Client("operator")
+    uses = [(f"gone{n}", n / 1000, f"{n % 24 + 1}h") for n in range(60_000)]
+    uses += [("first", 60, "4319m"), ("last", 3 * DAY + 120, "1m")]
+    lines = [sent(name, "vi", 0, at, validity) for name, at, validity in uses]
+    storing = seconds_for(lambda: gateway.report(lines))
+    check_rows_are_in_files()
+
+    # These run from the earliest time that fits the last, to just past the deadline of the first.
+    receipts = [receipt("vi", 0, 3 * DAY + n) for n in range(122)]
+    pairing = seconds_for(lambda: gateway.report(receipts))
+    listing = seconds_for(lambda: operator.ask("DOUBTFUL vi"))
+    assert max(pairing, listing) < storing / 10, (pairing, listing, storing)
+
+    assert [line.split()[1] for line in operator.ask("DOUBTFUL vi")] == ["vi", "first", "last"] * 121
+    assert " delivered " in operator.ask("SHOW last")[0]
+
+
+def longer_validity_behind_many_owners():
+    """One report takes a receipt from as many submissions as can each have one of their own. Their
+    confirmations are large enough for it to be saved in steps."""
+    gateway, operator = Client("gateway"), Client("operator")
+    times = range(0, 3 * DAY, 151)
+    gateway.report([sent(f"own{at}", "bsnl", 0, at, "1m", departure=0) for at in times])
+    for n in range(14):
+        gateway.report([sent(f"own{at}", "bsnl", f"{at}-{n}", at, departure=0) for at in times])
+    gateway.report([receipt("bsnl", 0, at + 30) for at in times])
+    due = f"DUE {period(0, 1)}"
+    assert operator.ask(due) == []
+
+    gateway.report([sent("rival", "bsnl", 0, 0, "1m")])
+    longer = [sent("rival", "bsnl", 0, 0, validity) for validity in ("", "6h")]
+    seconds = seconds_for(lambda: gateway.report(longer))
+    assert seconds < 2, f"the SENT took {seconds:.1f} s"
+    assert [line.split()[-1] for line in operator.ask(due)] == ["doubts=1"] * len(times)
 
 
 def sendings(carrier, uses):
@@ -95,5 +148,6 @@ def every_mix():
         assert pairing < 2 and operator.slowest_page < 2
 
 
-for step in (every_mix, a_thousand_a_day, every_three_seconds):
+run(receipts_behind_expired_submissions, memory="100M")
+for step in (all_at_one_time, longer_validity_behind_many_owners, every_mix, a_thousand_a_day, every_three_seconds):
     run(step, data=step.__name__)

@@ -2,7 +2,7 @@
 """One SENT takes a receipt from each of 300 of the largest confirmations, which is more than one
 change can save. Storing them takes minutes, so run this by hand, in an empty folder:
 
-    PORT=7000 PROGRAM=PROJECT/tmp/main PYTHONPATH=PROJECT/test PROJECT/slow/large_owners.py"""
+    PORT=7000 PROGRAM=PROJECT/tmp/main PYTHONPATH=PROJECT/test PROJECT/slow/sending_behind_large_confirmations.py"""
 from harness import LEAST_MEMORY, Client, run
 from lines import DAY, longest_receipt, longest_sent, period
 
