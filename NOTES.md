@@ -31,6 +31,8 @@ These are the ones that neither SPEC.md nor README.md gives.
 - A refused `SENT` adds no departure time. Its submission shows only in `could_be` lines and decisions, and its receipts confirm nobody.
 - If a refused submission is reported again with the right number of parts, it's accepted and its receipts count for its status. Under another label, it's a second submission.
 - A `SENT` that takes receipts from about 50 other submissions or more, or from a few with large confirmations, is saved in steps, each with a longer validity. Until it gets its reply, `SHOW` may give it an earlier deadline.
+- A report that gives a departure time which is out of date counts in every other way.
+- A submission that was stored before there were validities has one of 72 hours.
 - If a record of sending never comes, or is malformed, the server doesn't know of that submission, so its receipt may go to another that fits.
 
 **Doubts and decisions**
@@ -40,8 +42,9 @@ These are the ones that neither SPEC.md nor README.md gives.
 
 **Replies**
 - A confirmation with several departure times is due before each one that it's listed for, so it may be on more than one page.
+- A confirmation's line gives just the times that it's listed for. In `SHOW`, a `moved` line follows it for each time that's out of date, earliest first, even if they all are.
 - A confirmation that's moved to an earlier time while a list is being read may miss its remaining pages. It's there when the list is read again.
 - A period includes `from` and not `until`. `CARRIERS` widens it to whole quarter hours, and counts submissions by when they were sent and final receipts by when they were done.
-- A delivery that's dated before its sending counts as taking no time. Each delivery's time is rounded down to whole seconds, and percentages and means are rounded down too.
+- A delivery is dated by its earliest receipt, and counts as taking no time if that's before its sending. Each delivery's time is rounded down to whole seconds, and percentages and means are rounded down too.
 - `SHOW` gives a submission's final receipts with a `submitted_at` first, by that time, and then the others by `done_at`. When it has to choose 20, it takes its failures, its deliveries and then the rest, each in that order.
 - A receipt's `could_be` lines are in order of sending.
